@@ -1,0 +1,92 @@
+// One dimension of a view, and the arithmetic on lists of them.
+
+pub type Length = Int where it >= 0
+
+// An axis that never takes a step has no stride to speak of, so its stride is always 0. Otherwise a
+// huge step or stride there could overflow, though it describes a view that's perfectly good.
+pub data Axis { length: Length, stride: Int } where length >= 2 or stride == 0
+
+pub fn Axis.new(length: Length, stride: Int) -> Axis {
+  Axis { length, stride: if length >= 2 { stride } else { 0 } }
+}
+
+// How many bytes before its first record an axis reaches, and how many after.
+pub spec fn back(axis: Axis) -> Int {
+  claim result >= 0
+
+  if axis.stride < 0 { (axis.length - 1) * -axis.stride } else { 0 }
+}
+
+pub spec fn ahead(axis: Axis) -> Int {
+  claim result >= 0
+
+  if axis.stride > 0 { (axis.length - 1) * axis.stride } else { 0 }
+}
+
+pub spec fn has_records(axes: [Axis]) -> Bool {
+  every axis in axes { axis.length > 0 }
+}
+
+// The number of records, which may be too large for an Int.
+pub spec fn count(axes: [Axis]) -> Int {
+  claim result >= 0
+  claim (result > 0) == has_records(axes)
+
+  last = axes.last() else return 1
+  count(axes[..axes.size - 1]) * last.length
+}
+
+pub spec fn is_index(axes: [Axis], index: [Int]) -> Bool {
+  index.size == axes.size and every i, axis in axes { 0 <= index[i] < axis.length }
+}
+
+// The distance in bytes from the first record to the one at an index.
+pub spec fn distance(axes: [Axis], index: [Int]) -> Int {
+  last = axes.last() else return 0
+  position = index.last() else return 0
+  distance(axes[..axes.size - 1], index[..index.size - 1]) + position * last.stride
+}
+
+// Whether the lowest and the highest record are both inside a buffer.
+pub spec fn fits(buffer_size: Int, record_size: Int, offset: Int, axes: [Axis]) -> Bool {
+  axes.sum(back) <= offset
+    and offset + axes.sum(ahead) + (if has_records(axes) { record_size } else { 0 }) <= buffer_size
+}
+
+// Returns how far the axes reach before the first record and after it, or none if either is farther
+// than any buffer is long.
+pub fn reach(axes: [Axis]) -> (Size, Size)? {
+  claim never panics
+  claim (result is none) == (max(axes.sum(back), axes.sum(ahead)) > Size.largest())
+  claim if result is some((before, after)) { before == axes.sum(back) and after == axes.sum(ahead) }
+
+  var before: Size = 0, after: Size = 0
+  for i, axis in axes {
+    invariant before == axes[..i].sum(back) and after == axes[..i].sum(ahead)
+
+    span = try (axis.length - 1).checked_mul(axis.stride)
+    if span < 0 {
+      before = try Size.of(try before.checked_sub(span))
+    } else {
+      after = try Size.of(try after.checked_add(span))
+    }
+  }
+
+  (before, after)
+}
+
+// Returns the number of records, or none if it doesn't fit in an Int.
+pub fn checked_count(axes: [Axis]) -> Length? {
+  claim never panics
+  claim if result is some(total) { total == count(axes) } else { count(axes) > Int.max_value() }
+
+  if axes.any(axis => axis.length == 0) { return 0 }
+  var total: Length = 1
+  for i, axis in axes {
+    invariant total == count(axes[..i])
+
+    total = try total.checked_mul(axis.length)
+  }
+
+  total
+}
