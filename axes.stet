@@ -90,3 +90,24 @@ pub fn checked_count(axes: [Axis]) -> Length? {
 
   total
 }
+
+// Changing one axis and its position changes only that axis's share of the distance.
+pub proof fn distance_with(axes: [Axis], index: [Int], at: Int, axis: Axis, position: Int) {
+  require index.size == axes.size, 0 <= at < axes.size
+  claim distance(axes.with_item_at(at, axis), index) - index[at] * axis.stride
+    == distance(axes, index.with_item_at(at, position)) - position * axes[at].stride
+
+  last = axes.size - 1
+  if at < last {
+    distance_with(axes[..last], index[..last], at, axis, position)
+  }
+}
+
+pub proof fn distance_without(axes: [Axis], index: [Int], at: Int) {
+  require index.size == axes.size, 0 <= at < axes.size
+  claim distance(axes.without(at), index.without(at))
+    == distance(axes, index) - index[at] * axes[at].stride
+
+  last = axes.size - 1
+  if at < last { distance_without(axes[..last], index[..last], at) }
+}

@@ -5,13 +5,19 @@
 
 pub module
 
+part rearranging
+
 import ./axes { Axis, ahead, back, checked_count, count, distance, fits, is_index, reach }
+import ./axes { distance_with, distance_without }
 
 pub type Problem =
   | negative_length(Int)
   | bad_record_size(Int)
   | wrong_rank(Int, Int)  // The number of axes that was needed, and the number given.
   | bad_index(Int, Int)   // The index, and the length of its axis.
+  | bad_axis(Int)
+  | bad_range(Int, Int, Int)  // The start, the stop and the length of the axis.
+  | bad_step(Int)
   | outside_buffer
   | too_large
 
@@ -22,6 +28,9 @@ Problem is Shown {
       :bad_record_size(size) => "a record can't have {size} bytes here"
       :wrong_rank(needed, given) => "expected a number for each of {needed} axes, but got {given}"
       :bad_index(index, length) => "index {index} is outside an axis of length {length}"
+      :bad_axis(axis) => "the view has no axis {axis}"
+      :bad_range(start, stop, length) => "{start}..{stop} isn't a range within 0..{length}"
+      :bad_step(step) => "a step must be at least 1, but it's {step}"
       :outside_buffer => "the view would reach outside its buffer"
       :too_large => "the view has too many records to count or to store"
     }
@@ -119,7 +128,7 @@ pub fn View.count(self) -> Int fails Problem {
 pub fn View.offset_of(self, index: [Int]) -> Size fails Problem {
   claim never panics
   claim succeeds == is_index(@axes, index)
-  claim if succeeds { result == @offset + distance(@axes, index) }
+  claim if succeeds { result == @address(index) }
   claim if succeeds { result + @record_size <= @buffer_size }
 
   if index.size != @axes.size { fail :wrong_rank(@axes.size, index.size) }
@@ -178,4 +187,11 @@ fn without_strides(shape: [Int]) -> List<Axis> {
 
 spec fn View.has_shape(self, shape: [Int]) -> Bool {
   @axes.size == shape.size and every i, axis in @axes { axis.length == shape[i] }
+}
+
+// Where the record at an index starts.
+spec fn View.address(self, index: [Int]) -> Int { @offset + distance(@axes, index) }
+
+spec fn View.has_same_buffer(self, other: View) -> Bool {
+  @buffer_size == other.buffer_size and @record_size == other.record_size
 }

@@ -1,0 +1,85 @@
+import strided { View }
+import ./model { Model, indexes, product }
+
+const huge = Int.max_value()
+
+// Shows the records of a view over the alphabet, in row-major order.
+fn letters(view: View) -> Text {
+  alphabet = "abcdefghijklmnopqrstuvwxyz"
+  indexes(view.shape()).map(index => view.get(alphabet, index).utf8_lossy()).join("")
+}
+
+// abcd
+// efgh
+// ijkl
+fn grid() -> View { View.packed(26, 1, [3, 4]) }
+
+test "slices, flips and picks show the records that were asked for" {
+  expect letters(grid().slice(0, 1, 3).slice(1, 1, 4, step: 2)) == "fhjl"
+  expect letters(grid().flip(0)) == "ijklefghabcd"
+  expect letters(grid().flip(1).slice(1, 0, 4, step: 3)) == "daheli"
+  expect letters(grid().pick(1, 2)) == "cgk"
+  expect letters(grid().pick(0, 2).pick(0, 3)) == "l"
+}
+
+test "an empty slice may start at the end of a flipped axis" {
+  expect grid().flip(0).slice(0, 3, 3).shape() == [0, 4]
+}
+
+test "a huge step keeps just the first position" {
+  expect letters(grid().slice(0, 1, 3, step: huge).flip(0)) == "efgh"
+}
+
+test "a range is refused, and not cut to fit" {
+  expect grid().slice(1, 0, 5) fails :bad_range(0, 5, 4)
+  expect grid().slice(1, -1, 2) fails :bad_range(-1, 2, 4)
+  expect grid().slice(1, 3, 2) fails :bad_range(3, 2, 4)
+  expect grid().slice(1, 0, 2, step: 0) fails :bad_step(0)
+  expect grid().pick(0, 3) fails :bad_index(3, 3)
+  expect grid().flip(2) fails :bad_axis(2)
+}
+
+// These ranges go a little past what's valid, so that refusals are compared too.
+type AxisNumber = Int where -1 <= it <= 3
+type Small = Int where -1 <= it <= 5
+type Side = Int where 0 <= it <= 5
+type Shape = List<Side> where it.size <= 3
+type Width = Int where 1 <= it <= 6
+
+type Step = slice(AxisNumber, Small, Small, Small) | flip(AxisNumber) | pick(AxisNumber, Small)
+
+fn on_view(view: View, step: Step) -> View {
+  match step {
+    :slice(axis, start, stop, every_nth) => view.slice(axis, start, stop, every_nth)
+    :flip(axis) => view.flip(axis)
+    :pick(axis, position) => view.pick(axis, position)
+  }
+}
+
+fn on_model(model: Model, step: Step) -> Model? {
+  match step {
+    :slice(axis, start, stop, every_nth) => model.slice(axis, start, stop, every_nth)
+    :flip(axis) => model.flip(axis)
+    :pick(axis, position) => model.pick(axis, position)
+  }
+}
+
+fn listed(view: View) -> Model {
+  starts = indexes(view.shape()).map(index => Int(view.offset_of(index)))
+  Model { shape: view.shape(), record_size: view.record_size, starts }
+}
+
+test "any chain of steps agrees with the model" (sides: Shape, width: Width, steps: List<Step>) {
+  shape = sides.map(side => Int(side))
+  var view = View.packed(product(shape) * width, width, shape), model = Model.packed(width, shape)
+  for step in steps {
+    if on_model(model, step) is some(next) {
+      model = next
+      view = on_view(view, step)
+    } else {
+      expect on_view(view, step) fails _
+    }
+
+    expect listed(view) == model
+  }
+}
