@@ -86,4 +86,53 @@ pub fn View.pick(self, axis: Int, position: Int) -> View fails Problem {
   View { ..self, offset: @offset + position * whole.stride, axes }
 }
 
+// Reorders the axes, so that axis i of the result is axis order[i] of this view.
+pub fn View.permute(self, order: [Int]) -> View fails Problem {
+  claim never panics
+  claim succeeds == is_permutation(order, range_list(0, @rank()))
+  claim if succeeds {
+    result.has_same_buffer(self)
+      and result.offset == @offset
+      and result.axes == order.map(axis => @axes[axis])
+  }
+
+  numbers = List.filled_by(@rank(), axis => Int(axis))
+  prove numbers == range_list(0, @rank())
+  if order.sorted() != numbers { fail :bad_order(order) }
+  axes = order.map(axis => @axes[axis])
+  prove is_permutation(axes, @axes) by {
+    permutation_map(order, numbers, axis => @axes.get(axis) else Axis(0, 0))
+    prove numbers.map(axis => @axes.get(axis) else Axis(0, 0)) == @axes
+    prove order.map(axis => @axes.get(axis) else Axis(0, 0)) == axes
+  }
+
+  View { ..self, axes }
+}
+
+// Exchanges two axes.
+pub fn View.swap_axes(self, first: Int, second: Int) -> View fails Problem {
+  claim never panics
+  claim succeeds == (0 <= first < @rank() and 0 <= second < @rank())
+  claim if succeeds {
+    result.has_same_buffer(self)
+      and result.offset == @offset
+      and result.axes == @axes.swapped(first, second)
+  }
+
+  _ = @axis(first)
+  _ = @axis(second)
+  var axes = @axes
+  axes.swap(first, second)
+  View { ..self, axes }
+}
+
+// Reverses the order of the axes, which transposes a matrix.
+pub fn View.transpose(self) -> View {
+  claim never panics
+  claim result.has_same_buffer(self) and result.offset == @offset
+  claim result.axes == @axes.reversed()
+
+  View { ..self, axes: @axes.reversed() }
+}
+
 fn View.axis(self, axis: Int) -> Axis fails Problem { @axes.get(axis) else fail :bad_axis(axis) }

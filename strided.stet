@@ -18,6 +18,7 @@ pub type Problem =
   | bad_axis(Int)
   | bad_range(Int, Int, Int)  // The start, the stop and the length of the axis.
   | bad_step(Int)
+  | bad_order(List<Int>)
   | outside_buffer
   | too_large
 
@@ -31,6 +32,7 @@ Problem is Shown {
       :bad_axis(axis) => "the view has no axis {axis}"
       :bad_range(start, stop, length) => "{start}..{stop} isn't a range within 0..{length}"
       :bad_step(step) => "a step must be at least 1, but it's {step}"
+      :bad_order(order) => "{order} doesn't name each of the view's axes once"
       :outside_buffer => "the view would reach outside its buffer"
       :too_large => "the view has too many records to count or to store"
     }

@@ -19,6 +19,8 @@ pub fn indexes(shape: [Int]) -> List<List<Int>> {
   all
 }
 
+pub fn numbers_below(limit: Int) -> List<Int> { List.filled_by(limit, i => Int(i)) }
+
 pub fn changed(take numbers: List<Int>, at: Int, number: Int) -> List<Int> {
   numbers[at] = number
   numbers
@@ -66,3 +68,22 @@ pub fn Model.pick(self, axis: Int, position: Int) -> Model? {
   if position < 0 or position >= length { return none }
   @gather(removed(@shape, axis), index => inserted(index, axis, position))
 }
+
+pub fn Model.permute(self, order: [Int]) -> Model? {
+  rank = @shape.size
+  if order.size != rank or numbers_below(rank).any(axis => not order.has(axis)) { return none }
+  @gather(order.map(axis => @shape[axis]), index => {
+    var source = List.filled(rank, 0)
+    for at, axis in order { source[axis] = index[at] }
+    source
+  })
+}
+
+pub fn Model.swap_axes(self, first: Int, second: Int) -> Model? {
+  var order = numbers_below(@shape.size)
+  if not order.has(first) or not order.has(second) { return none }
+  order.swap(first, second)
+  @permute(order)
+}
+
+pub fn Model.transpose(self) -> Model { @gather(@shape.reversed(), index => index.reversed()) }

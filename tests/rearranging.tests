@@ -39,6 +39,17 @@ test "a range is refused, and not cut to fit" {
   expect grid().flip(2) fails :bad_axis(2)
 }
 
+test "axes can be put in any order" {
+  expect letters(grid().transpose()) == "aeibfjcgkdhl"
+  cube = View.packed(24, 1, [2, 3, 4])
+  expect cube.permute([2, 0, 1]).shape() == [4, 2, 3]
+  expect cube.permute([2, 0, 1]).strides() == [1, 12, 4]
+  expect cube.swap_axes(0, 1).strides() == [4, 12, 1]
+  expect cube.permute([0, 1, 1]) fails :bad_order([0, 1, 1])
+  expect cube.permute([1, 0]) fails :bad_order([1, 0])
+  expect cube.swap_axes(0, 3) fails :bad_axis(3)
+}
+
 // These ranges go a little past what's valid, so that refusals are compared too.
 type AxisNumber = Int where -1 <= it <= 3
 type Small = Int where -1 <= it <= 5
@@ -46,13 +57,22 @@ type Side = Int where 0 <= it <= 5
 type Shape = List<Side> where it.size <= 3
 type Width = Int where 1 <= it <= 6
 
-type Step = slice(AxisNumber, Small, Small, Small) | flip(AxisNumber) | pick(AxisNumber, Small)
+type Step =
+  | slice(AxisNumber, Small, Small, Small)
+  | flip(AxisNumber)
+  | pick(AxisNumber, Small)
+  | permute(List<AxisNumber>)
+  | swap_axes(AxisNumber, AxisNumber)
+  | transpose
 
 fn on_view(view: View, step: Step) -> View {
   match step {
     :slice(axis, start, stop, every_nth) => view.slice(axis, start, stop, every_nth)
     :flip(axis) => view.flip(axis)
     :pick(axis, position) => view.pick(axis, position)
+    :permute(order) => view.permute(order.map(axis => Int(axis)))
+    :swap_axes(first, second) => view.swap_axes(first, second)
+    :transpose => view.transpose()
   }
 }
 
@@ -61,6 +81,9 @@ fn on_model(model: Model, step: Step) -> Model? {
     :slice(axis, start, stop, every_nth) => model.slice(axis, start, stop, every_nth)
     :flip(axis) => model.flip(axis)
     :pick(axis, position) => model.pick(axis, position)
+    :permute(order) => model.permute(order.map(axis => Int(axis)))
+    :swap_axes(first, second) => model.swap_axes(first, second)
+    :transpose => model.transpose()
   }
 }
 
@@ -81,5 +104,15 @@ test "any chain of steps agrees with the model" (sides: Shape, width: Width, ste
     }
 
     expect listed(view) == model
+  }
+}
+
+test "every order of three axes agrees with the model" {
+  step = Step.permute([each(0, 1, 2), each(0, 1, 2), each(0, 1, 2)])
+  view = View.packed(24, 1, [2, 3, 4])
+  if on_model(Model.packed(1, [2, 3, 4]), step) is some(model) {
+    expect listed(on_view(view, step)) == model
+  } else {
+    expect on_view(view, step) fails :bad_order(_)
   }
 }
