@@ -135,4 +135,84 @@ pub fn View.transpose(self) -> View {
   View { ..self, axes: @axes.reversed() }
 }
 
+// Inserts a new axis at the given place, along which the whole view is repeated.
+pub fn View.repeat(self, axis: Int, times: Int) -> View fails Problem {
+  claim never panics
+  claim succeeds == (0 <= axis <= @rank() and times >= 0)
+  claim if succeeds {
+    result.has_same_buffer(self)
+      and result.offset == @offset
+      and result.axes == @axes[..axis] + [Axis(times, 0)] + @axes[axis..]
+  }
+
+  if not (0 <= axis <= @rank()) { fail :bad_axis(axis) }
+  if times < 0 { fail :negative_length(times) }
+  var axes = @axes
+  axes.insert(axis, Axis(times, 0))
+  View { ..self, axes }
+}
+
+// Repeats the view to fill a shape, by NumPy's rule. The view's axes line up with the last ones of
+// the shape, and each must either have the same length or a length of 1.
+pub fn View.broadcast(self, shape: [Int]) -> View fails Problem {
+  claim never panics
+  claim if succeeds {
+    result.has_same_buffer(self) and result.offset == @offset and result.has_shape(shape)
+  }
+
+  check_lengths(shape)
+  added = shape.size - @rank()
+  if added < 0 { fail :wrong_shape(@shape(), shape) }
+  var axes = without_strides(shape[..added])
+  for i, axis in @axes {
+    invariant axes.size == added + i and every j, done in axes { done.length == shape[j] }
+    invariant axes.sum(back) == @axes[..i].sum(back) and axes.sum(ahead) == @axes[..i].sum(ahead)
+    invariant if has_records(axes) { has_records(@axes[..i]) }
+
+    length = shape[added + i]
+    if axis.length != length and axis.length != 1 { fail :wrong_shape(@shape(), shape) }
+    axes.push(Axis { length, stride: axis.stride })
+  }
+
+  View { ..self, axes }
+}
+
+// Selects one field of every record. The field's bytes are the records of the result, so a field
+// within a field is selected by calling this again.
+pub fn View.field(self, field: Field) -> View fails Problem {
+  claim never panics
+  claim succeeds == (0 <= field.offset < field.offset + field.size <= @record_size)
+  claim if succeeds {
+    result.buffer_size == @buffer_size
+      and result.record_size == field.size
+      and result.axes == @axes
+      and (@is_empty() or result.offset == @offset + field.offset)
+  }
+
+  if not (0 <= field.offset and 1 <= field.size <= @record_size - field.offset) {
+    fail :bad_field(field)
+  }
+
+  // The buffer of an empty view needn't have room for a record.
+  skipped = if @is_empty() { 0 } else { field.offset }
+  View { ..self, record_size: field.size, offset: @offset + skipped }
+}
+
+// Cuts each record into smaller ones of the given size, which run along a new last axis. This turns
+// a field that holds an array, such as x, y and z, into a dimension.
+pub fn View.split_records(self, size: Int) -> View fails Problem {
+  claim never panics
+  claim succeeds == (size >= 1 and @record_size % size == 0)
+  claim if succeeds {
+    result.buffer_size == @buffer_size
+      and result.record_size == size
+      and result.offset == @offset
+      and (@is_empty() or result.axes == @axes + [Axis(@record_size / size, size)])
+  }
+
+  if size < 1 or @record_size % size != 0 { fail :bad_record_size(size) }
+  pieces = Axis(@record_size / size, if @is_empty() { 0 } else { size })
+  View { ..self, record_size: size, axes: @axes + [pieces] }
+}
+
 fn View.axis(self, axis: Int) -> Axis fails Problem { @axes.get(axis) else fail :bad_axis(axis) }

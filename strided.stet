@@ -8,7 +8,7 @@ pub module
 part rearranging
 
 import ./axes { Axis, ahead, back, checked_count, count, distance, fits, is_index, reach }
-import ./axes { distance_with, distance_without }
+import ./axes { has_records, distance_with, distance_without }
 
 pub type Problem =
   | negative_length(Int)
@@ -19,6 +19,8 @@ pub type Problem =
   | bad_range(Int, Int, Int)  // The start, the stop and the length of the axis.
   | bad_step(Int)
   | bad_order(List<Int>)
+  | bad_field(Field)
+  | wrong_shape(List<Int>, List<Int>)  // A view's shape, and the one that it doesn't suit.
   | outside_buffer
   | too_large
 
@@ -33,6 +35,8 @@ Problem is Shown {
       :bad_range(start, stop, length) => "{start}..{stop} isn't a range within 0..{length}"
       :bad_step(step) => "a step must be at least 1, but it's {step}"
       :bad_order(order) => "{order} doesn't name each of the view's axes once"
+      :bad_field(field) => "the record has no field of {field.size} bytes at {field.offset}"
+      :wrong_shape(shape, other) => "a view of shape {shape} doesn't suit the shape {other}"
       :outside_buffer => "the view would reach outside its buffer"
       :too_large => "the view has too many records to count or to store"
     }
@@ -40,6 +44,9 @@ Problem is Shown {
 }
 
 pub type RecordSize = Int where 1 <= it <= 1 << 56
+
+// A run of bytes within a record.
+pub data Field { offset: Int, size: Int }
 
 // The record at index [i, j, …] starts at byte offset + i * strides[0] + j * strides[1] + ….
 pub type View {

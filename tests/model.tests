@@ -87,3 +87,30 @@ pub fn Model.swap_axes(self, first: Int, second: Int) -> Model? {
 }
 
 pub fn Model.transpose(self) -> Model { @gather(@shape.reversed(), index => index.reversed()) }
+
+pub fn Model.repeat(self, axis: Int, times: Int) -> Model? {
+  if axis < 0 or axis > @shape.size or times < 0 { return none }
+  @gather(inserted(@shape, axis, times), index => removed(index, axis))
+}
+
+pub fn Model.broadcast(self, shape: [Int]) -> Model? {
+  if shape.size < @shape.size or shape.any(length => length < 0) { return none }
+  axes = numbers_below(@shape.size)
+  last = shape.last_items(@shape.size)
+  if axes.any(axis => @shape[axis] != 1 and @shape[axis] != last[axis]) { return none }
+  @gather(shape, index => {
+    axes.map(axis => if @shape[axis] == 1 { 0 } else { index.last_items(@shape.size)[axis] })
+  })
+}
+
+pub fn Model.field(self, offset: Int, size: Int) -> Model? {
+  if offset < 0 or size < 1 or offset + size > @record_size { return none }
+  Model { ..self, record_size: size, starts: @starts.map(start => start + offset) }
+}
+
+pub fn Model.split_records(self, size: Int) -> Model? {
+  if size < 1 or @record_size % size != 0 { return none }
+  pieces = @record_size / size
+  starts = @starts.flat_map(start => List.filled_by(pieces, i => start + i * size))
+  Model { shape: @shape + [pieces], record_size: size, starts }
+}

@@ -1,4 +1,4 @@
-import strided { View }
+import strided { Field, View }
 import ./model { Model, indexes, product }
 
 const huge = Int.max_value()
@@ -50,6 +50,32 @@ test "axes can be put in any order" {
   expect cube.swap_axes(0, 3) fails :bad_axis(3)
 }
 
+test "a view can be repeated along a new axis, or one of length 1" {
+  column = grid().slice(1, 0, 1)
+  expect letters(column.repeat(0, 2)) == "aeiaei"
+  expect letters(column.broadcast([2, 3, 2])) == "aaeeiiaaeeii"
+  expect column.broadcast([3, 0]).is_empty()
+  expect column.broadcast([3]) fails :wrong_shape([3, 1], [3])
+  expect column.broadcast([6, 1]) fails :wrong_shape([3, 1], [6, 1])
+  expect column.repeat(3, 2) fails :bad_axis(3)
+  expect column.repeat(2, -1) fails :negative_length(-1)
+}
+
+test "a field of every record is a view too" {
+  records = View.packed(26, 6, [4])
+  expect letters(records.field(Field { offset: 4, size: 2 })) == "efklqrwx"
+  expect letters(records.field(Field { offset: 2, size: 4 }).split_records(2).pick(1, 0))
+    == "cdijopuv"
+  expect records.field(Field { offset: each(-1, 5, huge), size: 2 }) fails :bad_field(_)
+  expect records.field(Field { offset: 1, size: each(0, huge) }) fails :bad_field(_)
+  expect records.split_records(4) fails :bad_record_size(4)
+}
+
+test "an empty view has fields, though its buffer has no room for them" {
+  empty = View.packed(0, 8, [0]).field(Field { offset: 4, size: 4 }).split_records(2)
+  expect empty.shape() == [0, 2] and empty.offset == 0
+}
+
 // These ranges go a little past what's valid, so that refusals are compared too.
 type AxisNumber = Int where -1 <= it <= 3
 type Small = Int where -1 <= it <= 5
@@ -64,6 +90,10 @@ type Step =
   | permute(List<AxisNumber>)
   | swap_axes(AxisNumber, AxisNumber)
   | transpose
+  | repeat(AxisNumber, Small)
+  | broadcast(Shape)
+  | field(Small, Small)
+  | split_records(Small)
 
 fn on_view(view: View, step: Step) -> View {
   match step {
@@ -73,6 +103,10 @@ fn on_view(view: View, step: Step) -> View {
     :permute(order) => view.permute(order.map(axis => Int(axis)))
     :swap_axes(first, second) => view.swap_axes(first, second)
     :transpose => view.transpose()
+    :repeat(axis, times) => view.repeat(axis, times)
+    :broadcast(sides) => view.broadcast(sides.map(side => Int(side)))
+    :field(offset, size) => view.field(Field { offset, size })
+    :split_records(size) => view.split_records(size)
   }
 }
 
@@ -84,6 +118,10 @@ fn on_model(model: Model, step: Step) -> Model? {
     :permute(order) => model.permute(order.map(axis => Int(axis)))
     :swap_axes(first, second) => model.swap_axes(first, second)
     :transpose => model.transpose()
+    :repeat(axis, times) => model.repeat(axis, times)
+    :broadcast(sides) => model.broadcast(sides.map(side => Int(side)))
+    :field(offset, size) => model.field(offset, size)
+    :split_records(size) => model.split_records(size)
   }
 }
 
@@ -96,6 +134,8 @@ test "any chain of steps agrees with the model" (sides: Shape, width: Width, ste
   shape = sides.map(side => Int(side))
   var view = View.packed(product(shape) * width, width, shape), model = Model.packed(width, shape)
   for step in steps {
+    // The model lists every record, so it can't follow a long chain of repeats.
+    if step is :repeat(_, _) and (model.starts.size > 200 or model.shape.size > 5) { continue }
     if on_model(model, step) is some(next) {
       model = next
       view = on_view(view, step)
