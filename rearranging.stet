@@ -215,4 +215,25 @@ pub fn View.split_records(self, size: Int) -> View fails Problem {
   View { ..self, record_size: size, axes: @axes + [pieces] }
 }
 
+// Gives the same records another shape, in the same row-major order. It fails with :needs_copy if
+// no strides can do that.
+pub fn View.reshape(self, shape: [Int]) -> View fails Problem {
+  claim never panics
+  claim if succeeds { result.has_same_buffer(self) and result.has_shape(shape) }
+  claim if succeeds { count(result.axes) == count(@axes) }
+  claim if succeeds {
+    every n in 0..count(@axes) {
+      result.address(nth_index(result.axes, n)) == @address(nth_index(@axes, n))
+    }
+  }
+
+  check_lengths(shape)
+  total = @count()
+  unplaced = without_strides(shape)
+  if checked_count(unplaced) != total { fail :wrong_shape(@shape(), shape) }
+  if total == 0 { return View { ..self, axes: unplaced } }
+  axes = regrouped(merged(@axes), unplaced.map(axis => axis.length)) else fail :needs_copy
+  View { ..self, axes }
+}
+
 fn View.axis(self, axis: Int) -> Axis fails Problem { @axes.get(axis) else fail :bad_axis(axis) }

@@ -9,6 +9,7 @@ part rearranging
 
 import ./axes { Axis, ahead, back, checked_count, count, distance, fits, is_index, reach }
 import ./axes { has_records, distance_with, distance_without }
+import ./order { merged, nth_index, regrouped }
 
 pub type Problem =
   | negative_length(Int)
@@ -21,6 +22,7 @@ pub type Problem =
   | bad_order(List<Int>)
   | bad_field(Field)
   | wrong_shape(List<Int>, List<Int>)  // A view's shape, and the one that it doesn't suit.
+  | needs_copy
   | outside_buffer
   | too_large
 
@@ -37,6 +39,7 @@ Problem is Shown {
       :bad_order(order) => "{order} doesn't name each of the view's axes once"
       :bad_field(field) => "the record has no field of {field.size} bytes at {field.offset}"
       :wrong_shape(shape, other) => "a view of shape {shape} doesn't suit the shape {other}"
+      :needs_copy => "no strides give that shape, so the records would have to be copied"
       :outside_buffer => "the view would reach outside its buffer"
       :too_large => "the view has too many records to count or to store"
     }

@@ -1,6 +1,8 @@
 // A plain model of a view, which knows nothing of strides. It lists where every record starts, in
 // row-major order, and each operation looks up the records of its result one at a time.
 
+import strided { View }
+
 pub data Model { shape: List<Int>, record_size: Int, starts: List<Int> }
 
 pub fn product(shape: [Int]) -> Int {
@@ -113,4 +115,22 @@ pub fn Model.split_records(self, size: Int) -> Model? {
   pieces = @record_size / size
   starts = @starts.flat_map(start => List.filled_by(pieces, i => start + i * size))
   Model { shape: @shape + [pieces], record_size: size, starts }
+}
+
+// Returns none if the shape has another number of records, or if no strides describe the result.
+// The only strides that could are the distances from the first record to its neighbors.
+pub fn Model.reshape(self, shape: [Int]) -> Model? {
+  if product(shape) != @starts.size { return none }
+  reshaped = Model { ..self, shape }
+  first = @starts.first() else return reshaped
+  axes = numbers_below(shape.size)
+  strides =
+    axes.map(axis => if shape[axis] == 1 { 0 } else { @starts[product(shape[axis + 1..])] - first })
+  strided = indexes(shape).map(index => first + axes.sum(axis => index[axis] * strides[axis]))
+  if strided == @starts { reshaped } else { none }
+}
+
+pub fn listed(view: View) -> Model {
+  starts = indexes(view.shape()).map(index => Int(view.offset_of(index)))
+  Model { shape: view.shape(), record_size: view.record_size, starts }
 }

@@ -1,5 +1,5 @@
 import strided { Field, View }
-import ./model { Model, indexes, product }
+import ./model { Model, indexes, listed, product }
 
 const huge = Int.max_value()
 
@@ -123,11 +123,6 @@ fn on_model(model: Model, step: Step) -> Model? {
     :field(offset, size) => model.field(offset, size)
     :split_records(size) => model.split_records(size)
   }
-}
-
-fn listed(view: View) -> Model {
-  starts = indexes(view.shape()).map(index => Int(view.offset_of(index)))
-  Model { shape: view.shape(), record_size: view.record_size, starts }
 }
 
 test "any chain of steps agrees with the model" (sides: Shape, width: Width, steps: List<Step>) {
