@@ -5,10 +5,12 @@
 
 pub module
 
-part rearranging
+part copying, rearranging
 
 import ./axes { Axis, ahead, back, checked_count, count, distance, fits, is_index, reach }
 import ./axes { has_records, distance_with, distance_without }
+import ./engine/engine
+import ./engine/plan { Plan }
 import ./order { merged, nth_index, regrouped }
 
 pub type Problem =

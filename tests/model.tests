@@ -134,3 +134,19 @@ pub fn listed(view: View) -> Model {
   starts = indexes(view.shape()).map(index => Int(view.offset_of(index)))
   Model { shape: view.shape(), record_size: view.record_size, starts }
 }
+
+// Returns the records one after another.
+pub fn Model.read(self, buffer: [u8]) -> List<u8> {
+  var records = List<u8>()
+  for start in @starts { records.extend(buffer[start..start + @record_size]) }
+  records
+}
+
+// Returns the buffer as it is once the records have been written to it, one after another.
+pub fn Model.written(self, take buffer: List<u8>, records: [u8]) -> List<u8> {
+  for i, start in @starts {
+    for byte in 0..@record_size { buffer[start + byte] = records[i * @record_size + byte] }
+  }
+
+  buffer
+}

@@ -1,0 +1,117 @@
+// Turns a copy between two views into as few loops as it can, in the order that suits memory.
+
+import ../axes { Axis }
+
+// One axis of a copy, with its step in bytes in each buffer.
+pub data Loop { length: Int, to_step: Int, from_step: Int }
+
+pub const once = Loop { length: 1, to_step: 0, from_step: 0 }
+
+// Moves `width` bytes at each position of the loops, which are listed from the outermost in.
+pub data Plan {
+  to_start: Int,
+  from_start: Int,
+  width: Int,
+  loops: List<Loop>,
+  // No byte is written twice, so the moves can be made in any order.
+  is_disjoint: Bool = false,
+}
+
+// Plans a copy between two views that have the same shape and at least one record.
+pub fn Plan.new(
+  record_size: Int,
+  to_start: Int,
+  to: [Axis],
+  from_start: Int,
+  from: [Axis],
+) -> Plan {
+  var plan = Plan { to_start, from_start, width: record_size, loops: [] }
+  for i, axis in to {
+    if axis.stride == 0 {
+      // Each pass would overwrite the one before it, so only the last is made.
+      plan.from_start += (axis.length - 1) * from[i].stride
+    } else {
+      plan.loops.push(Loop { length: axis.length, to_step: axis.stride, from_step: from[i].stride })
+    }
+  }
+
+  // Where records of the destination overlap, the order of the writes decides what's left there.
+  plan.is_disjoint = writes_nest(plan.loops, record_size)
+  if plan.is_disjoint { plan.follow_destination() }
+  plan.merge_loops()
+  plan
+}
+
+// Whether each loop steps clear of all that the loops with smaller steps write. That holds for any
+// view that was cut from a packed one. It can say no to interleaved records that never touch, which
+// only costs speed.
+fn writes_nest(loops: [Loop], width: Int) -> Bool {
+  for i, outer in loops {
+    var covered = width
+    for j, inner in loops {
+      if j != i and inner.to_step.abs() <= outer.to_step.abs() {
+        covered += (inner.length - 1) * inner.to_step.abs()
+      }
+    }
+
+    if covered > outer.to_step.abs() { return false }
+  }
+
+  true
+}
+
+// Reorders the loops to write from the lowest address to the highest.
+fn Plan.follow_destination(edit self) {
+  for i in 0..@loops.size {
+    if @loops[i].to_step < 0 { @reverse_loop(i) }
+  }
+
+  @loops.sort_with((a, b) => a.to_step > b.to_step)
+}
+
+// Makes one loop visit the same positions from the other end.
+pub fn Plan.reverse_loop(edit self, at: Int) {
+  Loop { length, to_step, from_step } = @loops[at]
+  @to_start += (length - 1) * to_step
+  @from_start += (length - 1) * from_step
+  @loops[at] = Loop { length, to_step: -to_step, from_step: -from_step }
+}
+
+// Joins each loop that just continues the next one in both buffers. If the innermost then has no
+// gaps in either, it becomes a single wide move.
+fn Plan.merge_loops(edit self) {
+  for i in reverse 1..@loops.size {
+    outer = @loops[i - 1]
+    inner = @loops[i]
+    if outer.to_step == inner.length * inner.to_step
+        and outer.from_step == inner.length * inner.from_step {
+      @loops[i - 1] = Loop { ..inner, length: outer.length * inner.length }
+      @loops.remove(i)
+    }
+  }
+
+  if @loops.last() is some(inner) and inner.to_step == @width and inner.from_step == @width {
+    @width *= inner.length
+    _ = @loops.pop()
+  }
+}
+
+// Calls visit with the offset in each buffer of every position of the loops, in order.
+pub inline fn Plan.each_position(self, visit: fn(Int, Int)) {
+  var positions = List.filled(@loops.size, 0), to_at = @to_start, from_at = @from_start
+  loop {
+    visit(to_at, from_at)
+    var level = @loops.size - 1
+    while level >= 0 and positions[level] == @loops[level].length - 1 {
+      to_at -= positions[level] * @loops[level].to_step
+      from_at -= positions[level] * @loops[level].from_step
+      positions[level] = 0
+      level -= 1
+    }
+
+    if level < 0 { return }
+    positions[level] += 1
+    to_at += @loops[level].to_step
+    from_at += @loops[level].from_step
+  }
+}

@@ -1,0 +1,58 @@
+import random { Rng }
+import strided { Field, View }
+import ./model { listed }
+import ./samples { any_view, noise, small_shape }
+
+test "a copy fills one field, and leaves the bytes between alone" {
+  var buffer = copy "a.b.c.d.e.f.".bytes
+  gaps = View.packed(12, 2, [2, 3]).field(Field { offset: 1, size: 1 })
+  gaps.copy_from(edit buffer, View.packed(6, 1, [3, 2]).transpose(), "123456")
+  expect buffer == "a1b3c5d2e4f6".bytes
+}
+
+test "a copy that's refused changes nothing" {
+  var buffer = copy "......".bytes
+  view = View.packed(6, 1, [2, 3])
+  expect view.copy_from(edit buffer, view.transpose(), "123456") fails :wrong_shape([3, 2], [2, 3])
+  expect view.copy_from(edit buffer, view.pick(1, 0), "123456") fails :wrong_shape([2], [2, 3])
+  expect view.copy_from(
+    edit buffer,
+    View.packed(12, 2, [2, 3]),
+    "123456789012",
+  ) fails :bad_record_size(2)
+  expect view.copy_from(edit buffer, view, "12345") fails :outside_buffer
+  expect view.copy_from(edit buffer[1..], view, "123456") fails :outside_buffer
+  expect buffer == "......".bytes
+}
+
+test "the last record wins where the destination overlaps itself" {
+  var buffer = copy "....".bytes
+  View(4, 2, 2, [3], [-1]).copy_from(edit buffer, View.packed(6, 2, [3]), "aAbBcC")
+  expect buffer == "cCBA".bytes
+}
+
+test "a repeated destination is written once, however often it repeats" {
+  var buffer = copy "..".bytes
+  view = View.packed(2, 1, [2]).broadcast([1 << 60, 1 << 60, 2])
+  view.copy_from(edit buffer, view.flip(2), "ab")
+  expect buffer == "ba".bytes
+}
+
+fn expect_plain_copy(edit rng: Rng, to: View, from: View) {
+  source = noise(edit rng, from.buffer_size)
+  var buffer = noise(edit rng, to.buffer_size)
+  expected = listed(to).written(buffer, listed(from).read(source))
+  to.copy_from(edit buffer, from, source)
+  expect buffer == expected
+}
+
+test "a copy between small views agrees with the model" (seed: u64) {
+  var rng = random.new(seed)
+  for _ in 0..10 {
+    shape = small_shape(edit rng)
+    size = 1 + rng.below(9)
+    to = any_view(edit rng, size, shape)
+    from = any_view(edit rng, size, shape)
+    expect_plain_copy(edit rng, to, from)
+  }
+}
