@@ -14,6 +14,35 @@ pub fn View.copy_from(self, edit buffer: [u8], from: View, from_buffer: [u8]) fa
   if not @is_empty() { engine.run(@plan_from(from), edit buffer, from_buffer) }
 }
 
+// Copies the records into a new buffer, one after another in row-major order.
+pub fn View.pack(self, buffer: [u8]) -> List<u8> fails Problem {
+  @check_buffer(buffer)
+  size = @packed_size() else fail :too_large
+  var records = List.filled(size, u8(0))
+  View.packed(size, @record_size, @shape()).copy_from(edit records, self, buffer)
+  records
+}
+
+// A reshaped view is either of the same buffer, or of a new one that comes with it.
+pub type Reshaped = shared(View) | copied(View, List<u8>)
+
+// Reshapes the view, and copies its records only if no strides can give that shape.
+pub fn View.reshape_or_copy(self, buffer: [u8], shape: [Int]) -> Reshaped fails Problem {
+  @check_buffer(buffer)
+  view = @reshape(shape) catch :needs_copy {
+    records = @pack(buffer)
+    return :copied(View.packed(records.size, @record_size, shape), records)
+  }
+
+  :shared(view)
+}
+
+// The bytes that the records would take side by side, or none if no list could hold that many.
+fn View.packed_size(self) -> Size? {
+  size = try (try checked_count(@axes)).checked_mul(@record_size)
+  if size <= Size.max_items() { size } else { none }
+}
+
 fn View.check_source(self, from: View) fails Problem {
   if from.record_size != @record_size { fail :bad_record_size(from.record_size) }
   var is_same_shape = from.rank() == @rank()

@@ -56,3 +56,17 @@ test "a copy between small views agrees with the model" (seed: u64) {
     expect_plain_copy(edit rng, to, from)
   }
 }
+
+test "packing lists the records in row-major order" (seed: u64) {
+  var rng = random.new(seed)
+  shape = small_shape(edit rng)
+  size = 1 + rng.below(9)
+  view = any_view(edit rng, size, shape)
+  buffer = noise(edit rng, view.buffer_size)
+  expect view.pack(buffer) == listed(view).read(buffer)
+}
+
+test "a view that no buffer could hold isn't packed" {
+  view = View.packed(8, 8, []).broadcast([each(1 << 46, 1 << 61, Int.max_value()), 2])
+  expect view.pack("12345678") fails :too_large
+}

@@ -60,3 +60,12 @@ test "a copy is asked for exactly when no strides would do" {
     }
   }
 }
+
+test "reshape_or_copy copies only when it has to" {
+  view = View.packed(6, 1, [2, 3])
+  flat = View.packed(6, 1, [6])
+  expect view.reshape_or_copy("abcdef", [6]) == :shared(flat)
+  expect view.transpose().reshape_or_copy("abcdef", [6]) == :copied(flat, copy "adbecf".bytes)
+  expect view.transpose().reshape_or_copy("abcdef", [5]) fails :wrong_shape([3, 2], [5])
+  expect view.reshape_or_copy("abcde", [6]) fails :outside_buffer
+}
