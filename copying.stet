@@ -14,6 +14,37 @@ pub fn View.copy_from(self, edit buffer: [u8], from: View, from_buffer: [u8]) fa
   if not @is_empty() { engine.run(@plan_from(from), edit buffer, from_buffer) }
 }
 
+// Like copy_from, for two views of one buffer. They may overlap in any way, and the result is as if
+// all of `from` had been read before anything was written.
+pub fn View.copy_within(self, edit buffer: [u8], from: View) fails Problem {
+  claim if fails { buffer == old buffer }
+
+  @check_buffer(buffer)
+  from.check_buffer(buffer)
+  @check_source(from)
+  if @is_empty() { return }
+  var plan = @plan_from(from)
+  (to_start, to_end) = @byte_range()
+  (from_start, from_end) = from.byte_range()
+  if to_end <= from_start {
+    plan.from_start -= from_start
+    engine.run(plan, edit buffer[..from_start], buffer[from_start..])
+  } else if from_end <= to_start {
+    plan.to_start -= to_start
+    engine.run(plan, edit buffer[to_start..], buffer[..to_start])
+  } else if plan.is_shift() {
+    engine.shift(plan, edit buffer)
+  } else if from.packed_size() is some(size) and size < from_end - from_start {
+    // The temporary buffer holds the records or the range that they lie in, whichever is smaller.
+    records = from.pack(buffer)
+    engine.run(@plan_from(View.packed(size, @record_size, @shape())), edit buffer, records)
+  } else {
+    saved = copy buffer[from_start..from_end]
+    plan.from_start -= from_start
+    engine.run(plan, edit buffer, saved)
+  }
+}
+
 // Copies the records into a new buffer, one after another in row-major order.
 pub fn View.pack(self, buffer: [u8]) -> List<u8> fails Problem {
   @check_buffer(buffer)
@@ -41,6 +72,12 @@ pub fn View.reshape_or_copy(self, buffer: [u8], shape: [Int]) -> Reshaped fails 
 fn View.packed_size(self) -> Size? {
   size = try (try checked_count(@axes)).checked_mul(@record_size)
   if size <= Size.max_items() { size } else { none }
+}
+
+// The first byte that any record has, and the one after the last.
+fn View.byte_range(self) -> (Int, Int) {
+  (before, after) = reach(@axes) else panic("a view reaches farther than any buffer")
+  (@offset - before, @offset + after + @record_size)
 }
 
 fn View.check_source(self, from: View) fails Problem {

@@ -96,6 +96,11 @@ fn Plan.merge_loops(edit self) {
   }
 }
 
+// Whether every byte moves the same distance, to a place that no other byte moves to.
+pub fn Plan.is_shift(self) -> Bool {
+  @is_disjoint and @loops.all(pass => pass.to_step == pass.from_step)
+}
+
 // Calls visit with the offset in each buffer of every position of the loops, in order.
 pub inline fn Plan.each_position(self, visit: fn(Int, Int)) {
   var positions = List.filled(@loops.size, 0), to_at = @to_start, from_at = @from_start
