@@ -1,17 +1,14 @@
 // Carries out a planned copy.
 
+import ./block { Block }
 import ./plan { Plan, once }
+import ./scalar
 
 // Copies from one buffer to another.
 pub fn run(take plan: Plan, edit to: [u8], from: [u8]) {
-  width = plan.width
-  inner = plan.loops.pop() else once
+  block = take_block(edit plan)
   plan.each_position((to_start, from_start) => {
-    for i in 0..inner.length {
-      to_at = to_start + i * inner.to_step
-      from_at = from_start + i * inner.from_step
-      to[to_at..to_at + width].copy_from(from[from_at..from_at + width])
-    }
+    scalar.copy_block(Block { ..block, to_start, from_start }, edit to, from)
   })
 }
 
@@ -25,11 +22,15 @@ pub fn shift(take plan: Plan, edit buffer: [u8]) {
     for i in 0..plan.loops.size { plan.reverse_loop(i) }
   }
 
-  width = plan.width
-  inner = plan.loops.pop() else once
+  block = take_block(edit plan)
   plan.each_position((to_start, from_start) => {
-    for i in 0..inner.length {
-      buffer.copy_items(from_start + i * inner.from_step, to_start + i * inner.to_step, width)
-    }
+    scalar.shift_block(Block { ..block, to_start, from_start }, edit buffer)
   })
+}
+
+// Removes the innermost two loops, which run together as a block.
+fn take_block(edit plan: Plan) -> Block {
+  columns = plan.loops.pop() else once
+  rows = plan.loops.pop() else once
+  Block { to_start: plan.to_start, from_start: plan.from_start, width: plan.width, rows, columns }
 }

@@ -2,8 +2,11 @@
 
 import ../axes { Axis }
 
+// No step is longer than a buffer. Saying so keeps tests for overflow out of the inner loops.
+pub type Step = Int where -(1 << 56) <= it <= 1 << 56
+
 // One axis of a copy, with its step in bytes in each buffer.
-pub data Loop { length: Int, to_step: Int, from_step: Int }
+pub data Loop { length: Size, to_step: Step, from_step: Step }
 
 pub const once = Loop { length: 1, to_step: 0, from_step: 0 }
 

@@ -70,3 +70,10 @@ test "a view that no buffer could hold isn't packed" {
   view = View.packed(8, 8, []).broadcast([each(1 << 46, 1 << 61, Int.max_value()), 2])
   expect view.pack("12345678") fails :too_large
 }
+
+test "records of every size are moved whole" {
+  size = each(1..=40)
+  var rng = random.new(u64(size))
+  to = View.packed(24 * size, size, [3, 8]).slice(1, 0, 8, step: 2)
+  expect_plain_copy(edit rng, to, View.packed(12 * size, size, [4, 3]).transpose())
+}

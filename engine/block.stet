@@ -1,0 +1,38 @@
+// The innermost two loops of a copy, which run together.
+
+import ./plan { Loop }
+
+// Moves `width` bytes at each position of the two loops.
+pub data Block { to_start: Size, from_start: Size, width: Size, rows: Loop, columns: Loop }
+
+// Whether all four corners are inside each buffer. A function that requires this is checked once,
+// and then needs no check for each move.
+pub inline fn Block.is_inside(self, to_size: Size, from_size: Size) -> Bool {
+  (rows, columns) = (@rows.length - 1, @columns.length - 1)
+  corners_fit(@to_start, rows * @rows.to_step, columns * @columns.to_step, to_size - @width)
+    and corners_fit(
+      @from_start,
+      rows * @rows.from_step,
+      columns * @columns.from_step,
+      from_size - @width,
+    )
+}
+
+inline fn corners_fit(start: Int, down: Int, across: Int, last: Int) -> Bool {
+  start + min(down, 0) + min(across, 0) >= 0 and start + max(down, 0) + max(across, 0) <= last
+}
+
+pub inline fn Block.to_at(self, row: Int, column: Int) -> Int {
+  @to_start + row * @rows.to_step + column * @columns.to_step
+}
+
+pub inline fn Block.from_at(self, row: Int, column: Int) -> Int {
+  @from_start + row * @rows.from_step + column * @columns.from_step
+}
+
+// Calls visit with the offset in each buffer of every move, in order.
+pub inline fn Block.each_move(self, visit: fn(Int, Int)) {
+  for row in 0..@rows.length {
+    for column in 0..@columns.length { visit(@to_at(row, column), @from_at(row, column)) }
+  }
+}

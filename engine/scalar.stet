@@ -1,0 +1,66 @@
+// Copies a block with any steps, in order and a record at a time.
+
+import hint
+import ./block { Block }
+
+// A call of memmove for each record would cost several times as much as the move itself, so a small
+// width gets a loop that's built for it.
+pub fn copy_block(block: Block, edit to: [u8], from: [u8]) {
+  match block.width {
+    1 => exact<1>(block, edit to, from)
+    2 => exact<2>(block, edit to, from)
+    3 => from_both_ends<2>(block, edit to, from)
+    4 => exact<4>(block, edit to, from)
+    5..=7 => from_both_ends<4>(block, edit to, from)
+    8 => exact<8>(block, edit to, from)
+    9..=15 => from_both_ends<8>(block, edit to, from)
+    16 => exact<16>(block, edit to, from)
+    17..=32 => from_both_ends<16>(block, edit to, from)
+    else => wide(block, edit to, from)
+  }
+}
+
+// The same within one buffer, where a record may overlap the place that it moves to.
+pub fn shift_block(block: Block, edit buffer: [u8]) {
+  require block.is_inside(buffer.size, buffer.size)
+
+  hint.no_inline()
+  match block.width {
+    1 => block.each_move((to, from) => { buffer[to] = buffer[from] })
+    2 => block.each_move((to, from) => buffer.store_le16(to, buffer.load_le16(from)))
+    4 => block.each_move((to, from) => buffer.store_le32(to, buffer.load_le32(from)))
+    8 => block.each_move((to, from) => buffer.store_le64(to, buffer.load_le64(from)))
+    else => block.each_move((to, from) => buffer.copy_items(from, to, block.width))
+  }
+}
+
+// These loops are kept out of line so that each has the registers to itself.
+fn exact<width>(block: Block, edit to: [u8], from: [u8]) {
+  require block.width == width, block.is_inside(to.size, from.size)
+
+  hint.no_inline()
+  block.each_move((to_at, from_at) => move(edit to, to_at, from, from_at, width))
+}
+
+// Covers a record of up to 2 * half bytes with two moves, which may overlap.
+fn from_both_ends<half>(block: Block, edit to: [u8], from: [u8]) {
+  require half <= block.width <= 2 * half, block.is_inside(to.size, from.size)
+
+  hint.no_inline()
+  rest = block.width - half
+  block.each_move((to_at, from_at) => {
+    move(edit to, to_at, from, from_at, half)
+    move(edit to, to_at + rest, from, from_at + rest, half)
+  })
+}
+
+fn wide(block: Block, edit to: [u8], from: [u8]) {
+  require block.is_inside(to.size, from.size)
+
+  hint.no_inline()
+  block.each_move((to_at, from_at) => move(edit to, to_at, from, from_at, block.width))
+}
+
+inline fn move(edit to: [u8], to_at: Int, from: [u8], from_at: Int, width: Int) {
+  to[to_at..to_at + width].copy_from(from[from_at..from_at + width])
+}
