@@ -36,3 +36,10 @@ pub inline fn Block.each_move(self, visit: fn(Int, Int)) {
     for column in 0..@columns.length { visit(@to_at(row, column), @from_at(row, column)) }
   }
 }
+
+// The same moves, starting from the last row.
+pub fn Block.with_rows_reversed(self) -> Block {
+  last = @rows.length - 1
+  rows = Loop { ..@rows, to_step: -@rows.to_step, from_step: -@rows.from_step }
+  Block { ..self, to_start: @to_at(last, 0), from_start: @from_at(last, 0), rows }
+}

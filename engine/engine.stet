@@ -3,12 +3,17 @@
 import ./block { Block }
 import ./plan { Plan, once }
 import ./scalar
+import ./squares
+import ./tiles
 
 // Copies from one buffer to another.
 pub fn run(take plan: Plan, edit to: [u8], from: [u8]) {
+  if plan.is_disjoint { tiles.cut(edit plan) }
   block = take_block(edit plan)
   plan.each_position((to_start, from_start) => {
-    scalar.copy_block(Block { ..block, to_start, from_start }, edit to, from)
+    here = Block { ..block, to_start, from_start }
+    if plan.is_disjoint and squares.try_copy(here, edit to, from) { return }
+    scalar.copy_block(here, edit to, from)
   })
 }
 

@@ -5,8 +5,9 @@ import ../axes { Axis }
 // No step is longer than a buffer. Saying so keeps tests for overflow out of the inner loops.
 pub type Step = Int where -(1 << 56) <= it <= 1 << 56
 
-// One axis of a copy, with its step in bytes in each buffer.
-pub data Loop { length: Size, to_step: Step, from_step: Step }
+// One axis of a copy, with its step in bytes in each buffer. A loop over tiles advances `hop`
+// positions at a time, and takes a shorter hop if it needs one to end on its last position.
+pub data Loop { length: Size, to_step: Step, from_step: Step, hop: Size = 1 }
 
 pub const once = Loop { length: 1, to_step: 0, from_step: 0 }
 
@@ -74,10 +75,10 @@ fn Plan.follow_destination(edit self) {
 
 // Makes one loop visit the same positions from the other end.
 pub fn Plan.reverse_loop(edit self, at: Int) {
-  Loop { length, to_step, from_step } = @loops[at]
+  Loop { length, to_step, from_step, hop } = @loops[at]
   @to_start += (length - 1) * to_step
   @from_start += (length - 1) * from_step
-  @loops[at] = Loop { length, to_step: -to_step, from_step: -from_step }
+  @loops[at] = Loop { length, to_step: -to_step, from_step: -from_step, hop }
 }
 
 // Joins each loop that just continues the next one in both buffers. If the innermost then has no
@@ -118,8 +119,10 @@ pub inline fn Plan.each_position(self, visit: fn(Int, Int)) {
     }
 
     if level < 0 { return }
-    positions[level] += 1
-    to_at += @loops[level].to_step
-    from_at += @loops[level].from_step
+    pass = @loops[level]
+    hop = min(pass.hop, pass.length - 1 - positions[level])
+    positions[level] += hop
+    to_at += hop * pass.to_step
+    from_at += hop * pass.from_step
   }
 }

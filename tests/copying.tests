@@ -1,7 +1,7 @@
 import random { Rng }
 import strided { Field, View }
-import ./model { listed }
-import ./samples { any_view, noise, small_shape }
+import ./model { listed, product }
+import ./samples { any_view, cut_view, noise, small_shape }
 
 test "a copy fills one field, and leaves the bytes between alone" {
   var buffer = copy "a.b.c.d.e.f.".bytes
@@ -76,4 +76,31 @@ test "records of every size are moved whole" {
   var rng = random.new(u64(size))
   to = View.packed(24 * size, size, [3, 8]).slice(1, 0, 8, step: 2)
   expect_plain_copy(edit rng, to, View.packed(12 * size, size, [4, 3]).transpose())
+}
+
+test "a copy of several tiles agrees with the model" {
+  (size, shape) =
+    each((1, [131, 150].list()), (12, [9, 13, 17].list()), (40, [2, 3, 2, 2, 5, 2, 3].list()))
+  var rng = random.new(each(1, 2))
+  to = cut_view(edit rng, size, shape)
+  from = cut_view(edit rng, size, shape)
+  expect_plain_copy(edit rng, to, from)
+}
+
+fn packed(size: Int, shape: [Int]) -> View { View.packed(product(shape) * size, size, shape) }
+
+test "transposes around the size of a vector agree with the model" {
+  size = each(1, 2, 4, 8)
+  side = 16 / size
+  shape = [each(side - 1, side, 2 * side + 1), each(2 * side - 1, 2 * side, 3 * side + 1)]
+  var rng = random.new(1)
+  from = packed(size, shape.reversed()).transpose()
+  for turned in [from, from.flip(0), from.flip(1)] {
+    expect_plain_copy(edit rng, packed(size, shape), turned)
+  }
+}
+
+test "a transpose into overlapping rows keeps their order" {
+  var rng = random.new(1)
+  expect_plain_copy(edit rng, View(200, 4, 0, [9, 17], [12, 4]), packed(4, [17, 9]).transpose())
 }
