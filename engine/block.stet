@@ -2,6 +2,8 @@
 
 import ./plan { Loop }
 
+pub const cache_line = 64
+
 // Moves `width` bytes at each position of the two loops.
 pub data Block { to_start: Size, from_start: Size, width: Size, rows: Loop, columns: Loop }
 
@@ -42,4 +44,25 @@ pub fn Block.with_rows_reversed(self) -> Block {
   last = @rows.length - 1
   rows = Loop { ..@rows, to_step: -@rows.to_step, from_step: -@rows.from_step }
   Block { ..self, to_start: @to_at(last, 0), from_start: @from_at(last, 0), rows }
+}
+
+// Whether each row is unbroken in the destination, and each column in the source.
+pub fn Block.is_transpose(self) -> Bool {
+  @columns.to_step == @width and @rows.from_step.abs() == @width
+}
+
+// Asks for all the cache lines of a transpose at once. Its runs are too short and too far apart for
+// the processor to guess them, so it would otherwise wait for them a few at a time.
+pub fn Block.prefetch(self, to: [u8], from: [u8]) {
+  lowest_row = if @rows.from_step < 0 { @rows.length - 1 } else { 0 }
+  for column in 0..@columns.length {
+    prefetch_run(from, @from_at(lowest_row, column), @rows.length * @width)
+  }
+
+  for row in 0..@rows.length { prefetch_run(to, @to_at(row, 0), @columns.length * @width) }
+}
+
+inline fn prefetch_run(buffer: [u8], start: Int, size: Int) {
+  for at in start..start + size by cache_line { buffer.prefetch(at) }
+  buffer.prefetch(start + size - 1)
 }

@@ -1,17 +1,23 @@
 // Carries out a planned copy.
 
-import ./block { Block }
-import ./plan { Plan, once }
+import ./block { Block, cache_line }
+import ./plan { Plan, bytes_moved, once }
 import ./scalar
 import ./squares
 import ./tiles
 
+// A copy of this many bytes is unlikely to be in the cache, where prefetching would only cost time.
+const large_copy = 2 << 20
+
 // Copies from one buffer to another.
 pub fn run(take plan: Plan, edit to: [u8], from: [u8]) {
+  is_large = plan.is_disjoint and bytes_moved(plan.loops, plan.width) >= large_copy
   if plan.is_disjoint { tiles.cut(edit plan) }
   block = take_block(edit plan)
+  should_prefetch = is_large and is_scattered(block)
   plan.each_position((to_start, from_start) => {
     here = Block { ..block, to_start, from_start }
+    if should_prefetch { here.prefetch(to, from) }
     if plan.is_disjoint and squares.try_copy(here, edit to, from) { return }
     scalar.copy_block(here, edit to, from)
   })
@@ -38,4 +44,8 @@ fn take_block(edit plan: Plan) -> Block {
   columns = plan.loops.pop() else once
   rows = plan.loops.pop() else once
   Block { to_start: plan.to_start, from_start: plan.from_start, width: plan.width, rows, columns }
+}
+
+fn is_scattered(block: Block) -> Bool {
+  block.is_transpose() and min(block.rows.length, block.columns.length) * block.width >= cache_line
 }

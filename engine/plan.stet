@@ -100,6 +100,13 @@ fn Plan.merge_loops(edit self) {
   }
 }
 
+// For loops whose writes are disjoint, which makes this at most the size of the destination.
+pub fn bytes_moved(loops: [Loop], width: Int) -> Int {
+  var total = width
+  for pass in loops { total *= pass.length }
+  total
+}
+
 // Whether every byte moves the same distance, to a place that no other byte moves to.
 pub fn Plan.is_shift(self) -> Bool {
   @is_disjoint and @loops.all(pass => pass.to_step == pass.from_step)

@@ -2,11 +2,11 @@
 
 import ./block { Block }
 
-// Copies a block whose rows are unbroken in the destination and whose columns are unbroken in the
-// source. Returns false, having done nothing, for any other.
+// Copies a transpose of small records, in no particular order. Returns false, having done nothing,
+// for any other block.
 pub fn try_copy(block: Block, edit to: [u8], from: [u8]) -> Bool {
   width = block.width
-  if block.columns.to_step != width or block.rows.from_step.abs() != width { return false }
+  if not block.is_transpose() { return false }
   if block.rows.length * width < 16 or block.columns.length * width < 32 { return false }
   forward = if block.rows.from_step < 0 { block.with_rows_reversed() } else { block }
   match width {

@@ -4,7 +4,7 @@
 // only a few bytes of each cache line of the other before that line is evicted. A tile is small
 // enough that all its lines stay until they've been used up.
 
-import ./plan { Loop, Plan }
+import ./plan { Loop, Plan, bytes_moved }
 
 // The bytes that a tile moves. Both its source and its destination fit in a first-level cache.
 const cache_budget = 16 << 10
@@ -66,18 +66,11 @@ fn source_distance(pass: Loop) -> Int {
 fn shrink(edit sides: [Loop], width: Int, tile_size: Int) {
   require width <= tile_size
 
-  // The writes are disjoint, so this is at most the size of the destination.
   while bytes_moved(sides, width) > tile_size {
     widest = sides.find_max_by(side => (side.length - 1) * min(side.to_step, source_distance(side)))
       else panic("no loops")
     sides[widest].length = 1 << ((sides[widest].length - 1).bit_width() - 1)
   }
-}
-
-fn bytes_moved(sides: [Loop], width: Int) -> Int {
-  var total = width
-  for side in sides { total *= side.length }
-  total
 }
 
 // The last tile is moved back to end with the loop, and so copies some records a second time. This
