@@ -2,6 +2,7 @@
 
 import ./block { Block, cache_line }
 import ./plan { Plan, bytes_moved, once }
+import ./rows
 import ./scalar
 import ./squares
 import ./tiles
@@ -18,8 +19,9 @@ pub fn run(take plan: Plan, edit to: [u8], from: [u8]) {
   plan.each_position((to_start, from_start) => {
     here = Block { ..block, to_start, from_start }
     if should_prefetch { here.prefetch(to, from) }
-    if plan.is_disjoint and squares.try_copy(here, edit to, from) { return }
-    scalar.copy_block(here, edit to, from)
+    is_done = plan.is_disjoint
+      and (squares.try_copy(here, edit to, from) or rows.try_copy(here, edit to, from))
+    if not is_done { scalar.copy_block(here, edit to, from) }
   })
 }
 
@@ -41,9 +43,15 @@ pub fn shift(take plan: Plan, edit buffer: [u8]) {
 
 // Removes the innermost two loops, which run together as a block.
 fn take_block(edit plan: Plan) -> Block {
-  columns = plan.loops.pop() else once
-  rows = plan.loops.pop() else once
-  Block { to_start: plan.to_start, from_start: plan.from_start, width: plan.width, rows, columns }
+  inner = plan.loops.pop() else once
+  outer = plan.loops.pop() else once
+  Block {
+    to_start: plan.to_start,
+    from_start: plan.from_start,
+    width: plan.width,
+    rows: outer,
+    columns: inner,
+  }
 }
 
 fn is_scattered(block: Block) -> Bool {

@@ -48,6 +48,14 @@ fn main() -> u8 {
     views.extend([image.transpose(), image.flip(1).transpose(), image.flip(0).transpose()])
   }
 
+  for size in [1, 2, 4] {
+    views.push(array(size, [300, 1001]).flip(1))
+    for colors in 2..=4 {
+      views.push(array(size, [colors, 200, 1001]).permute([1, 2, 0]))
+      views.push(array(size, [200, 1001, colors]).permute([2, 0, 1]))
+    }
+  }
+
   views.push(array(4, [37, 130, 141]).permute([2, 0, 1]).flip(1))
   views.push(array(4, List.filled(20, 2)).transpose())
   views.push(array(2, List.filled(13, 3)).transpose())

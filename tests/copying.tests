@@ -104,3 +104,30 @@ test "a transpose into overlapping rows keeps their order" {
   var rng = random.new(1)
   expect_plain_copy(edit rng, View(200, 4, 0, [9, 17], [12, 4]), packed(4, [17, 9]).transpose())
 }
+
+test "rows that are mirrored, repeated or thinned out agree with the model" {
+  size = each(1, 2, 3, 4)
+  shape = [2, each(31, 32, 77)]
+  var rng = random.new(1)
+  for step in [-2 * size, -size, 0, 2 * size, 2 * size + 1, 3 * size, 4 * size, 5 * size] {
+    // The source has no bytes to spare at either end, so reading past a row would be caught.
+    span = (shape[1] - 1) * step
+    from = View(span.abs() + 7 + size, size, max(-span, 0), shape, [7, step])
+    expect_plain_copy(edit rng, packed(size, shape), from)
+  }
+}
+
+test "planes that are interleaved agree with the model" {
+  size = each(1, 2, 4)
+  planes = each(2..=5)
+  var rng = random.new(1)
+  from = packed(size, [planes, 141]).transpose()
+  for source in [from, from.flip(1), from.slice(1, 0, 1).broadcast(from.shape())] {
+    expect_plain_copy(edit rng, packed(size, from.shape()), source)
+  }
+}
+
+test "a long fill keeps to whole records" {
+  var rng = random.new(1)
+  expect_plain_copy(edit rng, packed(27, [700]), packed(27, []).repeat(0, 700))
+}
