@@ -1,6 +1,7 @@
 // Carries out a planned copy.
 
 import ./block { Block, cache_line }
+import ./listed
 import ./plan { Plan, bytes_moved, once }
 import ./rows
 import ./scalar
@@ -13,7 +14,11 @@ const large_copy = 2 << 20
 // Copies from one buffer to another.
 pub fn run(take plan: Plan, edit to: [u8], from: [u8]) {
   is_large = plan.is_disjoint and bytes_moved(plan.loops, plan.width) >= large_copy
-  if plan.is_disjoint { tiles.cut(edit plan) }
+  if plan.is_disjoint {
+    tiles.cut(edit plan)
+    if listed.try_run(plan, edit to, from) { return }
+  }
+
   block = take_block(edit plan)
   should_prefetch = is_large and is_scattered(block)
   plan.each_position((to_start, from_start) => {

@@ -61,6 +61,6 @@ fn wide(block: Block, edit to: [u8], from: [u8]) {
   block.each_move((to_at, from_at) => move(edit to, to_at, from, from_at, block.width))
 }
 
-inline fn move(edit to: [u8], to_at: Int, from: [u8], from_at: Int, width: Int) {
+pub inline fn move(edit to: [u8], to_at: Int, from: [u8], from_at: Int, width: Int) {
   to[to_at..to_at + width].copy_from(from[from_at..from_at + width])
 }

@@ -131,3 +131,10 @@ test "a long fill keeps to whole records" {
   var rng = random.new(1)
   expect_plain_copy(edit rng, packed(27, [700]), packed(27, []).repeat(0, 700))
 }
+
+test "a copy of many short axes agrees with the model" {
+  size = each(1, 2, 3, 4, 8, 20)
+  var rng = random.new(1)
+  from = packed(size, [2, 3, 2, 2, 5, 2, 3, 2]).flip(3).transpose()
+  expect_plain_copy(edit rng, packed(size, from.shape()), from)
+}
