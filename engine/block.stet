@@ -6,6 +6,7 @@ pub const cache_line = 64
 
 // Moves `width` bytes at each position of the two loops.
 pub data Block { to_start: Size, from_start: Size, width: Size, rows: Loop, columns: Loop }
+  where rows.hop == 1 and columns.hop == 1
 
 // Whether all four corners are inside each buffer. A function that requires this is checked once,
 // and then needs no check for each move.

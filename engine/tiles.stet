@@ -4,7 +4,7 @@
 // only a few bytes of each cache line of the other before that line is evicted. A tile is small
 // enough that all its lines stay until they've been used up.
 
-import ./plan { Loop, Plan, bytes_moved }
+import ./plan { Loop, Plan, bytes_moved, once }
 
 // The bytes that a tile moves. Both its source and its destination fit in a first-level cache.
 const cache_budget = 16 << 10
@@ -34,6 +34,9 @@ pub fn cut(edit plan: Plan, tile_size: Int = cache_budget) {
 
   within.retain(side => side.length > 1)
   order_within_tile(edit within)
+
+  // The last two loops become a block, which can't hop, so both must be within the tile.
+  while within.size < 2 { within.insert(0, once) }
   plan.loops = between + within
 }
 

@@ -49,4 +49,14 @@ test "tiles make every move, and no others" (
   var plan = copy whole
   cut(edit plan, size)
   expect Set.of(moves(plan)) == Set.of(moves(whole))
+  expect plan.loops.last_items(2).all(pass => pass.hop == 1)
+}
+
+// A block visits every position of its two loops, so a loop over tiles there would copy each record
+// as many times as the tile is long.
+test "a tile with only one side still supplies both loops of a block" {
+  var plan = packing([2, 100_000], [19_999, 20_000])
+  cut(edit plan)
+  expect plan.loops.any(pass => pass.hop > 1)
+  expect plan.loops.last_items(2).all(pass => pass.hop == 1)
 }
