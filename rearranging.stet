@@ -160,6 +160,14 @@ pub fn View.broadcast(self, shape: [Int]) -> View fails Problem {
     result.has_same_buffer(self) and result.offset == @offset and result.has_shape(shape)
   }
 
+  // The new axes never move, and nor do those that had a length of 1, since their stride was 0.
+  claim if succeeds {
+    every i, axis in result.axes {
+      axis.stride
+        == if i < shape.size - @rank() { 0 } else { @axes[i - (shape.size - @rank())].stride }
+    }
+  }
+
   check_lengths(shape)
   added = shape.size - @rank()
   if added < 0 { fail :wrong_shape(@shape(), shape) }
@@ -167,6 +175,10 @@ pub fn View.broadcast(self, shape: [Int]) -> View fails Problem {
   for i, axis in @axes {
     invariant axes.size == added + i and every j, done in axes { done.length == shape[j] }
     invariant axes.sum(back) == @axes[..i].sum(back) and axes.sum(ahead) == @axes[..i].sum(ahead)
+    invariant every j, done in axes {
+      done.stride == if j < added { 0 } else { @axes[j - added].stride }
+    }
+
     invariant if has_records(axes) { has_records(@axes[..i]) }
 
     length = shape[added + i]

@@ -86,6 +86,16 @@ pub fn View.new(
       and every i, axis in result.axes { axis.length == 1 or axis.stride == strides[i] }
   }
 
+  // A view that fits is never refused.
+  claim if record_size >= 1 and strides.size == shape.size and shape.all(length => length >= 1) {
+    succeeds == fits(
+      buffer_size,
+      record_size,
+      offset,
+      List.filled_by(shape.size, i => Axis(shape[i], strides[i])),
+    )
+  }
+
   size = RecordSize.of(record_size) else fail :bad_record_size(record_size)
   if strides.size != shape.size { fail :wrong_rank(shape.size, strides.size) }
   check_lengths(shape)
@@ -163,6 +173,8 @@ pub fn View.offset_of(self, index: [Int]) -> Size fails Problem {
 pub fn View.get(self, buffer: [u8], index: [Int]) -> [u8] fails Problem {
   from buffer
   claim never panics
+  claim succeeds == (buffer.size >= @buffer_size and is_index(@axes, index))
+  claim if succeeds { result == buffer[@address(index)..][..@record_size] }
 
   @check_buffer(buffer)
   at = @offset_of(index)
@@ -172,7 +184,13 @@ pub fn View.get(self, buffer: [u8], index: [Int]) -> [u8] fails Problem {
 // Overwrites the record at an index.
 pub fn View.set(self, edit buffer: [u8], index: [Int], record: [u8]) fails Problem {
   claim never panics
+  claim succeeds
+    == (buffer.size >= @buffer_size and is_index(@axes, index) and record.size == @record_size)
   claim if fails { buffer == old buffer }
+  claim if succeeds {
+    buffer
+      == (old buffer)[..@address(index)] + record + (old buffer)[@address(index) + @record_size..]
+  }
 
   @check_buffer(buffer)
   if record.size != @record_size { fail :bad_record_size(record.size) }
