@@ -1,6 +1,5 @@
 // Copies a block with any steps, in order and a record at a time.
 
-import hint
 import ./block { Block }
 
 // A call of memmove for each record would cost several times as much as the move itself, so a small
@@ -21,10 +20,9 @@ pub fn copy_block(block: Block, edit to: [u8], from: [u8]) {
 }
 
 // The same within one buffer, where a record may overlap the place that it moves to.
-pub fn shift_block(block: Block, edit buffer: [u8]) {
+pub simd fn shift_block(block: Block, edit buffer: [u8]) {
   require block.is_inside(buffer.size, buffer.size)
 
-  hint.no_inline()
   match block.width {
     1 => block.each_move((to, from) => { buffer[to] = buffer[from] })
     2 => block.each_move((to, from) => buffer.store_le16(to, buffer.load_le16(from)))
@@ -34,19 +32,17 @@ pub fn shift_block(block: Block, edit buffer: [u8]) {
   }
 }
 
-// These loops are kept out of line so that each has the registers to itself.
-fn exact<width>(block: Block, edit to: [u8], from: [u8]) {
+// `simd` also keeps each of these loops out of line, where it has the registers to itself.
+simd fn exact<width>(block: Block, edit to: [u8], from: [u8]) {
   require block.width == width, block.is_inside(to.size, from.size)
 
-  hint.no_inline()
   block.each_move((to_at, from_at) => move(edit to, to_at, from, from_at, width))
 }
 
 // Covers a record of up to 2 * half bytes with two moves, which may overlap.
-fn from_both_ends<half>(block: Block, edit to: [u8], from: [u8]) {
+simd fn from_both_ends<half>(block: Block, edit to: [u8], from: [u8]) {
   require half <= block.width <= 2 * half, block.is_inside(to.size, from.size)
 
-  hint.no_inline()
   rest = block.width - half
   block.each_move((to_at, from_at) => {
     move(edit to, to_at, from, from_at, half)
@@ -54,10 +50,9 @@ fn from_both_ends<half>(block: Block, edit to: [u8], from: [u8]) {
   })
 }
 
-fn wide(block: Block, edit to: [u8], from: [u8]) {
+simd fn wide(block: Block, edit to: [u8], from: [u8]) {
   require block.is_inside(to.size, from.size)
 
-  hint.no_inline()
   block.each_move((to_at, from_at) => move(edit to, to_at, from, from_at, block.width))
 }
 
