@@ -10,3 +10,13 @@
 4. I'm told that a copy is needed only when no strides could give me that shape.
 5. A copy puts each record at the same index of the destination, and changes no other byte. One that's refused changes nothing.
 6. A copy between overlapping views gives the same bytes as copying through a temporary buffer.
+
+## Other rules
+- An axis of length 0 or 1 always has a stride of 0. A view that's made with no records accepts any offset and strides, and sets them to 0.
+- A record or a field has at least one byte. Records have no types, alignment or byte order.
+- There's no limit on the number of axes.
+- Repeating can give a view more records than an Int can count. It can still be sliced and read, but `count`, `reshape` and `pack` fail with `:too_large`. `pack` also fails that way if no list could hold its bytes, and otherwise tries to allocate them.
+- `reshape` needs every length. There's no -1 for one to be worked out.
+- A copy never broadcasts by itself. Call `broadcast` on its source.
+- A buffer may be longer than its view's `buffer_size`. A shorter one fails with `:outside_buffer`, even if the view's records would fit.
+- The temporary buffer of `copy_within` is never larger than the range of bytes that its source lies in.
