@@ -65,10 +65,10 @@ These are GB/s on one core of a shared Xeon, where runs can differ by 2x. To rep
 
 ## What's proved
 - No view reaches outside its buffer, however it was made. `get` and `set` read and write exactly the record at their index.
-- `View(…)` keeps the offset and strides that you give it, and accepts every view with records that fits.
+- If a view has any records, `View(…)` accepts it exactly when it fits, and keeps the offset and every stride that's ever taken.
 - `slice`, `pick`, `flip`, `transpose`, `swap_axes`, `permute`, `repeat`, `field` and `split_records` accept every valid request, and give exactly the records that were asked for. So does `broadcast` when it succeeds.
 - A reshape that succeeds has the shape that you asked for, and the same records in the same order.
-- None of those calls panics, whatever numbers it's given.
+- None of those calls panics, whatever numbers it's given, as long as `buffer_size` is a `Size`.
 - A copy that's refused changes nothing.
 
 ## What's only tested

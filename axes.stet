@@ -7,6 +7,8 @@ pub type Length = Int where it >= 0
 pub data Axis { length: Length, stride: Int } where length >= 2 or stride == 0
 
 pub fn Axis.new(length: Length, stride: Int) -> Axis {
+  claim result.length == length and (length < 2 or result.stride == stride)
+
   Axis { length, stride: if length >= 2 { stride } else { 0 } }
 }
 

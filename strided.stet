@@ -134,12 +134,20 @@ pub fn View.packed(buffer_size: Size, record_size: Int, shape: [Int], offset: In
 // The number of axes. A view with none has exactly one record.
 pub fn View.rank(self) -> Size { @axes.size }
 
-pub fn View.shape(self) -> List<Int> { @axes.map(axis => Int(axis.length)) }
+pub fn View.shape(self) -> List<Int> {
+  claim @has_shape(result)
+
+  @axes.map(axis => Int(axis.length))
+}
 
 // The step in bytes along each axis. It's 0 for an axis whose length is 0 or 1.
 pub fn View.strides(self) -> List<Int> { @axes.map(axis => axis.stride) }
 
-pub fn View.is_empty(self) -> Bool { @axes.any(axis => axis.length == 0) }
+pub fn View.is_empty(self) -> Bool {
+  claim result == (count(@axes) == 0)
+
+  @axes.any(axis => axis.length == 0)
+}
 
 // The number of records. This only fails for a view that repeats them past the range of an Int.
 pub fn View.count(self) -> Int fails Problem {
