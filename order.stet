@@ -101,6 +101,7 @@ proof fn same_with_axis(a: [Axis], b: [Axis], last: Axis) {
   require same_order(a, b), last.length >= 1
   claim same_order(a + [last], b + [last])
 
+  // On both sides, the last axis takes the same share of n and leaves the same for the others.
   prove every n: Int {
     n < 0 or nth_distance(a + [last], n) == nth_distance(b + [last], n)
   } by {
@@ -112,10 +113,6 @@ proof fn same_with_axis(a: [Axis], b: [Axis], last: Axis) {
 proof fn single_is_ignored(axes: [Axis], single: Axis) {
   require single.length == 1
   claim same_order(axes + [single], axes)
-
-  prove every n: Int { nth_distance(axes + [single], n) == nth_distance(axes, n) } by {
-    last_moves_fastest(axes, single, n)
-  }
 }
 
 proof fn pair_is_one_run(axes: [Axis], outer: Axis, inner: Axis, run: Axis) {
@@ -124,6 +121,7 @@ proof fn pair_is_one_run(axes: [Axis], outer: Axis, inner: Axis, run: Axis) {
   require inner.length == 1 or inner.stride == run.stride
   claim same_order(axes + [outer] + [inner], axes + [run])
 
+  // Together, the two reach just as far as the run does.
   prove back(outer) + back(inner) == back(run) and ahead(outer) + ahead(inner) == ahead(run)
   prove every n: Int {
     n < 0 or nth_distance(axes + [outer] + [inner], n) == nth_distance(axes + [run], n)

@@ -24,6 +24,11 @@ pub fn View.slice(self, axis: Int, start: Int, stop: Int, step: Int = 1) -> View
   if not (0 <= start <= stop <= whole.length) { fail :bad_range(start, stop, whole.length) }
   if step < 1 { fail :bad_step(step) }
   length = (stop - start).ceil_div(step)
+
+  // A step that's taken is shorter than the axis, so the new stride can't overflow.
+  prove length < 2 or step <= whole.length - 1
+  prove back(whole) <= @offset and ahead(whole) <= @buffer_size
+  prove length < 2 or (whole.stride * step).abs() <= back(whole) + ahead(whole)
   kept = Axis { length, stride: if length >= 2 { whole.stride * step } else { 0 } }
   prove every index: List<Int> {
     if index.size == @axes.size {
@@ -37,6 +42,11 @@ pub fn View.slice(self, axis: Int, start: Int, stop: Int, step: Int = 1) -> View
 
   // An empty range may start past the last record, and so outside the buffer.
   skipped = if length == 0 { 0 } else { start }
+
+  // The new axis reaches no farther than the old one, in either direction.
+  prove length == 0 or start + (length - 1) * step < whole.length
+  prove back(kept) - skipped * whole.stride <= back(whole)
+  prove ahead(kept) + skipped * whole.stride <= ahead(whole)
   var axes = @axes
   axes[axis] = kept
   View { ..self, offset: @offset + skipped * whole.stride, axes }
@@ -175,9 +185,6 @@ pub fn View.broadcast(self, shape: [Int]) -> View fails Problem {
   for i, axis in @axes {
     invariant axes.size == added + i and every j, done in axes { done.length == shape[j] }
     invariant axes.sum(back) == @axes[..i].sum(back) and axes.sum(ahead) == @axes[..i].sum(ahead)
-    invariant every j, done in axes {
-      done.stride == if j < added { 0 } else { @axes[j - added].stride }
-    }
 
     invariant if has_records(axes) { has_records(@axes[..i]) }
 
