@@ -18,7 +18,7 @@ fn array(record_size: Int, shape: [Int]) -> Array {
 
 fn scrambled(number: u64) -> u64 {
   mixed = number *% 0x9e37_79b9_7f4a_7c15
-  mixed ^ (mixed >> 29)
+  (mixed ^ (mixed >> 29)) *% 0xbf58_476d_1ce4_e5b9
 }
 
 // Copies to the start of the array's buffer, in row-major order.
@@ -188,6 +188,18 @@ fn blocks(edit report: Report, from: Array) {
   })
 }
 
+// Packs each block of a frame in turn, as a codec would.
+fn sweep(edit report: Report, frame: Array) {
+  var out = array(frame.view.record_size, [8, 8])
+  report.time("8 x 8 blocks, packed in order", edit out, (edit to) => {
+    for job in 0..small_jobs {
+      (y, x) = (job / (width / 8) * 8 % height, job % (width / 8) * 8)
+      block = frame.view.slice(0, y, y + 8).slice(1, x, x + 8).pack(frame.bytes)
+      to.bytes[job % 64] ^= block[job % 64]
+    }
+  })
+}
+
 fn patches(edit report: Report, volume: Array) {
   var out = array(8, [3, 3, 3])
   report.time("3 x 3 x 3 patches", edit out, (edit to) => {
@@ -236,6 +248,7 @@ fn main() -> u8 {
     blocks(edit report, rgb)
     blocks(edit report, rgba)
     blocks(edit report, matrix)
+    sweep(edit report, rgba)
     patches(edit report, volume)
     single_records(edit report, matrix, edit volume)
   }
