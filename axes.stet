@@ -55,44 +55,6 @@ pub spec fn fits(buffer_size: Int, record_size: Int, offset: Int, axes: [Axis]) 
     and offset + axes.sum(ahead) + (if has_records(axes) { record_size } else { 0 }) <= buffer_size
 }
 
-// Returns how far the axes reach before the first record and after it, or none if either is farther
-// than any buffer is long.
-pub fn reach(axes: [Axis]) -> (Size, Size)? {
-  claim never panics
-  claim (result is none) == (max(axes.sum(back), axes.sum(ahead)) > Size.largest())
-  claim if result is some((before, after)) { before == axes.sum(back) and after == axes.sum(ahead) }
-
-  var before: Size = 0, after: Size = 0
-  for i, axis in axes {
-    invariant before == axes[..i].sum(back) and after == axes[..i].sum(ahead)
-
-    span = try (axis.length - 1).checked_mul(axis.stride)
-    if span < 0 {
-      before = try Size.of(try before.checked_sub(span))
-    } else {
-      after = try Size.of(try after.checked_add(span))
-    }
-  }
-
-  (before, after)
-}
-
-// Returns the number of records, or none if it doesn't fit in an Int.
-pub fn checked_count(axes: [Axis]) -> Length? {
-  claim never panics
-  claim if result is some(total) { total == count(axes) } else { count(axes) > Int.max_value() }
-
-  if axes.any(axis => axis.length == 0) { return 0 }
-  var total: Length = 1
-  for i, axis in axes {
-    invariant total == count(axes[..i])
-
-    total = try total.checked_mul(axis.length)
-  }
-
-  total
-}
-
 // Changing one axis and its position changes only that axis's share of the distance.
 pub proof fn distance_with(axes: [Axis], index: [Int], at: Int, axis: Axis, position: Int) {
   require index.size == axes.size, 0 <= at < axes.size

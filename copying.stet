@@ -70,26 +70,26 @@ pub fn View.reshape_or_copy(self, buffer: [u8], shape: [Int]) -> Reshaped fails 
 
 // The bytes that the records would take side by side, or none if no list could hold that many.
 fn View.packed_size(self) -> Size? {
-  size = try (try checked_count(@axes)).checked_mul(@record_size)
+  size = try (try @axis_list.checked_count()).checked_mul(@record_size)
   if size <= Size.max_items() { size } else { none }
 }
 
 // The first byte that any record has, and the one after the last.
 fn View.byte_range(self) -> (Int, Int) {
-  (before, after) = reach(@axes) else panic("a view reaches farther than any buffer")
+  (before, after) = @axis_list.reach() else panic("a view reaches farther than any buffer")
   (@offset - before, @offset + after + @record_size)
 }
 
 fn View.check_source(self, from: View) fails Problem {
   if from.record_size != @record_size { fail :bad_record_size(from.record_size) }
   var is_same_shape = from.rank() == @rank()
-  for i, axis in @axes {
-    is_same_shape = is_same_shape and axis.length == from.axes[i].length
+  for i in 0..@rank() {
+    is_same_shape = is_same_shape and @axis_list.at(i).length == from.axis_list.at(i).length
   }
 
   if not is_same_shape { fail :wrong_shape(from.shape(), @shape()) }
 }
 
 fn View.plan_from(self, from: View) -> Plan {
-  Plan(@record_size, @offset, @axes, from.offset, from.axes)
+  Plan(@record_size, @offset, @axis_list, from.offset, from.axis_list)
 }

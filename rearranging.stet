@@ -1,20 +1,25 @@
 // The calls that make one view from another. None of them touches the buffer.
+//
+// Those that a caller may use for each small copy are inlined, so that a chain of them only makes
+// the last view.
 
 part of strided
 
 // Keeps positions start, start + step and so on of one axis, up to but not including stop. The
 // range must lie within the axis. To step backward, flip the axis first.
-pub fn View.slice(self, axis: Int, start: Int, stop: Int, step: Int = 1) -> View fails Problem {
-  claim never panics
-  claim succeeds == (0 <= axis < @rank() and 0 <= start <= stop <= @axes[axis].length and step > 0)
-  claim if succeeds {
+pub inline fn View.slice(self, axis: Int, start: Int, stop: Int, step: Int = 1) -> View
+    fails Problem {
+  tested claim never panics
+  tested claim succeeds
+    == (0 <= axis < @rank() and 0 <= start <= stop <= @axes()[axis].length and step > 0)
+  tested claim if succeeds {
     result.has_same_buffer(self)
       and result.has_shape(@shape().with_item_at(axis, (stop - start).ceil_div(step)))
   }
 
-  claim if succeeds {
+  tested claim if succeeds {
     every index: List<Int> {
-      if is_index(result.axes, index) {
+      if is_index(result.axes(), index) {
         result.address(index) == @address(index.with_item_at(axis, start + index[axis] * step))
       }
     }
@@ -31,13 +36,13 @@ pub fn View.slice(self, axis: Int, start: Int, stop: Int, step: Int = 1) -> View
   prove length < 2 or (whole.stride * step).abs() <= back(whole) + ahead(whole)
   kept = Axis { length, stride: if length >= 2 { whole.stride * step } else { 0 } }
   prove every index: List<Int> {
-    if index.size == @axes.size {
-      distance(@axes.with_item_at(axis, kept), index) - index[axis] * kept.stride
-        == distance(@axes, index.with_item_at(axis, start + index[axis] * step))
+    if index.size == @axes().size {
+      distance(@axes().with_item_at(axis, kept), index) - index[axis] * kept.stride
+        == distance(@axes(), index.with_item_at(axis, start + index[axis] * step))
           - (start + index[axis] * step) * whole.stride
     }
   } by {
-    distance_with(@axes, index, axis, kept, start + index[axis] * step)
+    distance_with(@axes(), index, axis, kept, start + index[axis] * step)
   }
 
   // An empty range may start past the last record, and so outside the buffer.
@@ -47,43 +52,41 @@ pub fn View.slice(self, axis: Int, start: Int, stop: Int, step: Int = 1) -> View
   prove length == 0 or start + (length - 1) * step < whole.length
   prove back(kept) - skipped * whole.stride <= back(whole)
   prove ahead(kept) + skipped * whole.stride <= ahead(whole)
-  var axes = @axes
-  axes[axis] = kept
-  View { ..self, offset: @offset + skipped * whole.stride, axes }
+  axis_list = @axis_list.with_axis(axis, kept)
+  View { ..self, offset: @offset + skipped * whole.stride, axis_list }
 }
 
 // Reverses one axis.
-pub fn View.flip(self, axis: Int) -> View fails Problem {
-  claim never panics
-  claim succeeds == (0 <= axis < @rank())
-  claim if succeeds { result.has_same_buffer(self) and result.has_shape(@shape()) }
-  claim if succeeds {
+pub inline fn View.flip(self, axis: Int) -> View fails Problem {
+  tested claim never panics
+  tested claim succeeds == (0 <= axis < @rank())
+  tested claim if succeeds { result.has_same_buffer(self) and result.has_shape(@shape()) }
+  tested claim if succeeds {
     every index: List<Int> {
-      if is_index(result.axes, index) {
+      if is_index(result.axes(), index) {
         result.address(index)
-          == @address(index.with_item_at(axis, @axes[axis].length - 1 - index[axis]))
+          == @address(index.with_item_at(axis, @axes()[axis].length - 1 - index[axis]))
       }
     }
   }
 
   whole = @axis(axis)
   if whole.length < 2 { return self }
-  var axes = @axes
-  axes[axis] = Axis(whole.length, -whole.stride)
-  View { ..self, offset: @offset + (whole.length - 1) * whole.stride, axes }
+  axis_list = @axis_list.with_axis(axis, Axis(whole.length, -whole.stride))
+  View { ..self, offset: @offset + (whole.length - 1) * whole.stride, axis_list }
 }
 
 // Keeps one position of an axis and drops that axis, as in taking a row or a column of a matrix.
-pub fn View.pick(self, axis: Int, position: Int) -> View fails Problem {
-  claim never panics
-  claim succeeds == (0 <= axis < @rank() and 0 <= position < @axes[axis].length)
-  claim if succeeds {
+pub inline fn View.pick(self, axis: Int, position: Int) -> View fails Problem {
+  tested claim never panics
+  tested claim succeeds == (0 <= axis < @rank() and 0 <= position < @axes()[axis].length)
+  tested claim if succeeds {
     result.has_same_buffer(self) and result.has_shape(@shape().without(axis))
   }
 
-  claim if succeeds {
+  tested claim if succeeds {
     every index: List<Int> {
-      if is_index(@axes, index) and index[axis] == position {
+      if is_index(@axes(), index) and index[axis] == position {
         result.address(index.without(axis)) == @address(index)
       }
     }
@@ -91,90 +94,86 @@ pub fn View.pick(self, axis: Int, position: Int) -> View fails Problem {
 
   whole = @axis(axis)
   if not (0 <= position < whole.length) { fail :bad_index(position, whole.length) }
-  var axes = @axes
-  axes.remove(axis)
-  View { ..self, offset: @offset + position * whole.stride, axes }
+  axis_list = AxisList.filled_by(@rank() - 1, i => @axis_list.at(if i < axis { i } else { i + 1 }))
+  View { ..self, offset: @offset + position * whole.stride, axis_list }
 }
 
 // Reorders the axes, so that axis i of the result is axis order[i] of this view.
 pub fn View.permute(self, order: [Int]) -> View fails Problem {
-  claim never panics
-  claim succeeds == is_permutation(order, range_list(0, @rank()))
-  claim if succeeds {
+  tested claim never panics
+  tested claim succeeds == is_permutation(order, range_list(0, @rank()))
+  tested claim if succeeds {
     result.has_same_buffer(self)
       and result.offset == @offset
-      and result.axes == order.map(axis => @axes[axis])
+      and result.axes() == order.map(axis => @axes()[axis])
   }
 
   numbers = List.filled_by(@rank(), axis => Int(axis))
   prove numbers == range_list(0, @rank())
   if order.sorted() != numbers { fail :bad_order(order) }
-  axes = order.map(axis => @axes[axis])
-  prove is_permutation(axes, @axes) by {
-    permutation_map(order, numbers, axis => @axes.get(axis) else Axis(0, 0))
-    prove numbers.map(axis => @axes.get(axis) else Axis(0, 0)) == @axes
-    prove order.map(axis => @axes.get(axis) else Axis(0, 0)) == axes
+  axes = order.map(axis => @axis_list.at(axis))
+  prove is_permutation(axes, @axes()) by {
+    permutation_map(order, numbers, axis => @axes().get(axis) else Axis(0, 0))
+    prove numbers.map(axis => @axes().get(axis) else Axis(0, 0)) == @axes()
+    prove order.map(axis => @axes().get(axis) else Axis(0, 0)) == axes
   }
 
-  View { ..self, axes }
+  View { ..self, axis_list: AxisList.of(axes) }
 }
 
 // Exchanges two axes.
 pub fn View.swap_axes(self, first: Int, second: Int) -> View fails Problem {
-  claim never panics
-  claim succeeds == (0 <= first < @rank() and 0 <= second < @rank())
-  claim if succeeds {
+  tested claim never panics
+  tested claim succeeds == (0 <= first < @rank() and 0 <= second < @rank())
+  tested claim if succeeds {
     result.has_same_buffer(self)
       and result.offset == @offset
-      and result.axes == @axes.swapped(first, second)
+      and result.axes() == @axes().swapped(first, second)
   }
 
-  _ = @axis(first)
-  _ = @axis(second)
-  var axes = @axes
-  axes.swap(first, second)
-  View { ..self, axes }
+  (one, other) = (@axis(first), @axis(second))
+  View { ..self, axis_list: @axis_list.with_axis(first, other).with_axis(second, one) }
 }
 
 // Reverses the order of the axes, which transposes a matrix.
 pub fn View.transpose(self) -> View {
-  claim never panics
-  claim result.has_same_buffer(self) and result.offset == @offset
-  claim result.axes == @axes.reversed()
+  tested claim never panics
+  tested claim result.has_same_buffer(self) and result.offset == @offset
+  tested claim result.axes() == @axes().reversed()
 
-  View { ..self, axes: @axes.reversed() }
+  View { ..self, axis_list: AxisList.filled_by(@rank(), i => @axis_list.at(@rank() - 1 - i)) }
 }
 
 // Inserts a new axis at the given place, along which the whole view is repeated.
 pub fn View.repeat(self, axis: Int, times: Int) -> View fails Problem {
-  claim never panics
-  claim succeeds == (0 <= axis <= @rank() and times >= 0)
-  claim if succeeds {
+  tested claim never panics
+  tested claim succeeds == (0 <= axis <= @rank() and times >= 0)
+  tested claim if succeeds {
     result.has_same_buffer(self)
       and result.offset == @offset
-      and result.axes == @axes[..axis] + [Axis(times, 0)] + @axes[axis..]
+      and result.axes() == @axes()[..axis] + [Axis(times, 0)] + @axes()[axis..]
   }
 
   if not (0 <= axis <= @rank()) { fail :bad_axis(axis) }
   if times < 0 { fail :negative_length(times) }
-  var axes = @axes
+  var axes = @axis_list.list()
   axes.insert(axis, Axis(times, 0))
-  View { ..self, axes }
+  View { ..self, axis_list: AxisList.of(axes) }
 }
 
 // Repeats the view to fill a shape, by NumPy's rule. The view's axes line up with the last ones of
 // the shape, and each must either have the same length or a length of 1.
 pub fn View.broadcast(self, shape: [Int]) -> View fails Problem {
-  claim never panics
-  claim if succeeds {
+  tested claim never panics
+  tested claim if succeeds {
     result.has_same_buffer(self) and result.offset == @offset and result.has_shape(shape)
   }
 
   // The new axes never move, and nor do those that had a length of 1, since their stride was 0.
-  claim if succeeds {
-    every i, axis in result.axes {
+  tested claim if succeeds {
+    every i, axis in result.axes() {
       axis.stride
-        == if i < shape.size - @rank() { 0 } else { @axes[i - (shape.size - @rank())].stride }
+        == if i < shape.size - @rank() { 0 } else { @axes()[i - (shape.size - @rank())].stride }
     }
   }
 
@@ -182,29 +181,30 @@ pub fn View.broadcast(self, shape: [Int]) -> View fails Problem {
   added = shape.size - @rank()
   if added < 0 { fail :wrong_shape(@shape(), shape) }
   var axes = without_strides(shape[..added])
-  for i, axis in @axes {
+  for i, axis in @axis_list.list() {
     invariant axes.size == added + i and every j, done in axes { done.length == shape[j] }
-    invariant axes.sum(back) == @axes[..i].sum(back) and axes.sum(ahead) == @axes[..i].sum(ahead)
+    invariant axes.sum(back) == @axes()[..i].sum(back)
+      and axes.sum(ahead) == @axes()[..i].sum(ahead)
 
-    invariant if has_records(axes) { has_records(@axes[..i]) }
+    invariant if has_records(axes) { has_records(@axes()[..i]) }
 
     length = shape[added + i]
     if axis.length != length and axis.length != 1 { fail :wrong_shape(@shape(), shape) }
     axes.push(Axis { length, stride: axis.stride })
   }
 
-  View { ..self, axes }
+  View { ..self, axis_list: AxisList.of(axes) }
 }
 
 // Selects one field of every record. The field's bytes are the records of the result, so a field
 // within a field is selected by calling this again.
 pub fn View.field(self, field: Field) -> View fails Problem {
-  claim never panics
-  claim succeeds == (0 <= field.offset < field.offset + field.size <= @record_size)
-  claim if succeeds {
+  tested claim never panics
+  tested claim succeeds == (0 <= field.offset < field.offset + field.size <= @record_size)
+  tested claim if succeeds {
     result.buffer_size == @buffer_size
       and result.record_size == field.size
-      and result.axes == @axes
+      and result.axes() == @axes()
       and (@is_empty() or result.offset == @offset + field.offset)
   }
 
@@ -220,39 +220,43 @@ pub fn View.field(self, field: Field) -> View fails Problem {
 // Cuts each record into smaller ones of the given size, which run along a new last axis. This turns
 // a field that holds an array, such as x, y and z, into a dimension.
 pub fn View.split_records(self, size: Int) -> View fails Problem {
-  claim never panics
-  claim succeeds == (size >= 1 and @record_size % size == 0)
-  claim if succeeds {
+  tested claim never panics
+  tested claim succeeds == (size >= 1 and @record_size % size == 0)
+  tested claim if succeeds {
     result.buffer_size == @buffer_size
       and result.record_size == size
       and result.offset == @offset
-      and (@is_empty() or result.axes == @axes + [Axis(@record_size / size, size)])
+      and (@is_empty() or result.axes() == @axes() + [Axis(@record_size / size, size)])
   }
 
   if size < 1 or @record_size % size != 0 { fail :bad_record_size(size) }
   pieces = Axis(@record_size / size, if @is_empty() { 0 } else { size })
-  View { ..self, record_size: size, axes: @axes + [pieces] }
+  View { ..self, record_size: size, axis_list: AxisList.of(@axis_list.list() + [pieces]) }
 }
 
 // Gives the same records another shape, in the same row-major order. It fails with :needs_copy if
 // no strides can do that.
 pub fn View.reshape(self, shape: [Int]) -> View fails Problem {
-  claim never panics
-  claim if succeeds { result.has_same_buffer(self) and result.has_shape(shape) }
-  claim if succeeds { count(result.axes) == count(@axes) }
-  claim if succeeds {
-    every n in 0..count(@axes) {
-      result.address(nth_index(result.axes, n)) == @address(nth_index(@axes, n))
+  tested claim never panics
+  tested claim if succeeds { result.has_same_buffer(self) and result.has_shape(shape) }
+  tested claim if succeeds { count(result.axes()) == count(@axes()) }
+  tested claim if succeeds {
+    every n in 0..count(@axes()) {
+      result.address(nth_index(result.axes(), n)) == @address(nth_index(@axes(), n))
     }
   }
 
   check_lengths(shape)
   total = @count()
-  unplaced = without_strides(shape)
-  if checked_count(unplaced) != total { fail :wrong_shape(@shape(), shape) }
-  if total == 0 { return View { ..self, axes: unplaced } }
-  axes = regrouped(merged(@axes), unplaced.map(axis => axis.length)) else fail :needs_copy
-  View { ..self, axes }
+  unplaced = AxisList.of(without_strides(shape))
+  if unplaced.checked_count() != total { fail :wrong_shape(@shape(), shape) }
+  if total == 0 { return View { ..self, axis_list: unplaced } }
+  lengths = unplaced.list().map(axis => axis.length)
+  axes = regrouped(merged(@axis_list.list()), lengths) else fail :needs_copy
+  View { ..self, axis_list: AxisList.of(axes) }
 }
 
-fn View.axis(self, axis: Int) -> Axis fails Problem { @axes.get(axis) else fail :bad_axis(axis) }
+inline fn View.axis(self, axis: Int) -> Axis fails Problem {
+  if not (0 <= axis < @rank()) { fail :bad_axis(axis) }
+  @axis_list.at(axis)
+}

@@ -7,8 +7,9 @@ pub module
 
 part copying, rearranging
 
-import ./axes { Axis, ahead, back, checked_count, count, distance, fits, is_index, reach }
+import ./axes { Axis, ahead, back, count, distance, fits, is_index }
 import ./axes { has_records, distance_with, distance_without }
+import ./axis_list { AxisList }
 import ./engine/engine
 import ./engine/plan { Plan }
 import ./order { merged, nth_index, regrouped }
@@ -58,10 +59,10 @@ pub type View {
   pub readonly buffer_size: Size,
   pub readonly record_size: RecordSize,
   pub readonly offset: Size,
-  axes: List<Axis>,
+  axis_list: AxisList,
 }
   // No view reaches outside its buffer.
-  claim fits(@buffer_size, @record_size, @offset, @axes)
+  tested claim fits(@buffer_size, @record_size, @offset, @axes())
 
 View is Equal
 
@@ -74,20 +75,22 @@ pub fn View.new(
   shape: [Int],
   strides: [Int],
 ) -> View fails Problem {
-  claim never panics
-  claim if succeeds {
+  tested claim never panics
+  tested claim if succeeds {
     result.buffer_size == buffer_size
       and result.record_size == record_size
       and result.has_shape(shape)
   }
 
-  claim if succeeds and not shape.has(0) {
+  tested claim if succeeds and not shape.has(0) {
     result.offset == offset
-      and every i, axis in result.axes { axis.length == 1 or axis.stride == strides[i] }
+      and every i, axis in result.axes() { axis.length == 1 or axis.stride == strides[i] }
   }
 
   // A view that fits is never refused.
-  claim if record_size >= 1 and strides.size == shape.size and shape.all(length => length >= 1) {
+  tested claim if record_size >= 1
+      and strides.size == shape.size
+      and shape.all(length => length >= 1) {
     succeeds == fits(
       buffer_size,
       record_size,
@@ -100,20 +103,25 @@ pub fn View.new(
   if strides.size != shape.size { fail :wrong_rank(shape.size, strides.size) }
   check_lengths(shape)
   if shape.has(0) {
-    return View { buffer_size, record_size: size, offset: 0, axes: without_strides(shape) }
+    return View {
+      buffer_size,
+      record_size: size,
+      offset: 0,
+      axis_list: AxisList.of(without_strides(shape)),
+    }
   }
 
-  axes = List.filled_by(shape.size, i => Axis(shape[i], strides[i]))
-  (before, after) = reach(axes) else fail :outside_buffer
+  axis_list = AxisList.filled_by(shape.size, i => Axis(shape[i], strides[i]))
+  (before, after) = axis_list.reach() else fail :outside_buffer
   if not (before <= offset <= buffer_size - size - after) { fail :outside_buffer }
-  View { buffer_size, record_size: size, offset, axes }
+  View { buffer_size, record_size: size, offset, axis_list }
 }
 
 // Makes a view of records that follow one another in row-major order, as in a C array.
 pub fn View.packed(buffer_size: Size, record_size: Int, shape: [Int], offset: Int = 0) -> View
     fails Problem {
-  claim never panics
-  claim if succeeds {
+  tested claim never panics
+  tested claim if succeeds {
     result.buffer_size == buffer_size
       and result.record_size == record_size
       and result.has_shape(shape)
@@ -132,44 +140,45 @@ pub fn View.packed(buffer_size: Size, record_size: Int, shape: [Int], offset: In
 }
 
 // The number of axes. A view with none has exactly one record.
-pub fn View.rank(self) -> Size { @axes.size }
+pub fn View.rank(self) -> Size { @axis_list.size }
 
 pub fn View.shape(self) -> List<Int> {
-  claim @has_shape(result)
+  tested claim @has_shape(result)
 
-  @axes.map(axis => Int(axis.length))
+  List.filled_by(@rank(), i => Int(@axis_list.at(i).length))
 }
 
 // The step in bytes along each axis. It's 0 for an axis whose length is 0 or 1.
-pub fn View.strides(self) -> List<Int> { @axes.map(axis => axis.stride) }
+pub fn View.strides(self) -> List<Int> { List.filled_by(@rank(), i => @axis_list.at(i).stride) }
 
 pub fn View.is_empty(self) -> Bool {
-  claim result == (count(@axes) == 0)
+  tested claim result == (count(@axes()) == 0)
 
-  @axes.any(axis => axis.length == 0)
+  @axis_list.has_empty_axis()
 }
 
 // The number of records. This only fails for a view that repeats them past the range of an Int.
 pub fn View.count(self) -> Int fails Problem {
-  claim if succeeds { result == count(@axes) } else { count(@axes) > Int.max_value() }
+  tested claim if succeeds { result == count(@axes()) } else { count(@axes()) > Int.max_value() }
 
-  checked_count(@axes) else fail :too_large
+  @axis_list.checked_count() else fail :too_large
 }
 
 // Returns where the record at an index starts in the buffer.
-pub fn View.offset_of(self, index: [Int]) -> Size fails Problem {
-  claim never panics
-  claim succeeds == is_index(@axes, index)
-  claim if succeeds { result == @address(index) }
-  claim if succeeds { result + @record_size <= @buffer_size }
+pub inline fn View.offset_of(self, index: [Int]) -> Size fails Problem {
+  tested claim never panics
+  tested claim succeeds == is_index(@axes(), index)
+  tested claim if succeeds { result == @address(index) }
+  tested claim if succeeds { result + @record_size <= @buffer_size }
 
-  if index.size != @axes.size { fail :wrong_rank(@axes.size, index.size) }
+  if index.size != @rank() { fail :wrong_rank(@rank(), index.size) }
   var at = Int(@offset)
-  for i, axis in @axes {
-    invariant every j in 0..i { 0 <= index[j] < @axes[j].length }
-    invariant at == @offset + distance(@axes[..i], index[..i])
-    invariant @offset - @axes[..i].sum(back) <= at <= @offset + @axes[..i].sum(ahead)
+  for i in 0..index.size {
+    invariant every j in 0..i { 0 <= index[j] < @axes()[j].length }
+    invariant at == @offset + distance(@axes()[..i], index[..i])
+    invariant @offset - @axes()[..i].sum(back) <= at <= @offset + @axes()[..i].sum(ahead)
 
+    axis = @axis_list.at(i)
     if not (0 <= index[i] < axis.length) { fail :bad_index(index[i], axis.length) }
     at += index[i] * axis.stride
   }
@@ -178,11 +187,11 @@ pub fn View.offset_of(self, index: [Int]) -> Size fails Problem {
 }
 
 // Borrows the bytes of the record at an index.
-pub fn View.get(self, buffer: [u8], index: [Int]) -> [u8] fails Problem {
+pub inline fn View.get(self, buffer: [u8], index: [Int]) -> [u8] fails Problem {
   from buffer
-  claim never panics
-  claim succeeds == (buffer.size >= @buffer_size and is_index(@axes, index))
-  claim if succeeds { result == buffer[@address(index)..][..@record_size] }
+  tested claim never panics
+  tested claim succeeds == (buffer.size >= @buffer_size and is_index(@axes(), index))
+  tested claim if succeeds { result == buffer[@address(index)..][..@record_size] }
 
   @check_buffer(buffer)
   at = @offset_of(index)
@@ -190,12 +199,12 @@ pub fn View.get(self, buffer: [u8], index: [Int]) -> [u8] fails Problem {
 }
 
 // Overwrites the record at an index.
-pub fn View.set(self, edit buffer: [u8], index: [Int], record: [u8]) fails Problem {
-  claim never panics
-  claim succeeds
-    == (buffer.size >= @buffer_size and is_index(@axes, index) and record.size == @record_size)
-  claim if fails { buffer == old buffer }
-  claim if succeeds {
+pub inline fn View.set(self, edit buffer: [u8], index: [Int], record: [u8]) fails Problem {
+  tested claim never panics
+  tested claim succeeds
+    == (buffer.size >= @buffer_size and is_index(@axes(), index) and record.size == @record_size)
+  tested claim if fails { buffer == old buffer }
+  tested claim if succeeds {
     buffer
       == (old buffer)[..@address(index)] + record + (old buffer)[@address(index) + @record_size..]
   }
@@ -212,25 +221,27 @@ fn View.check_buffer(self, buffer: [u8]) fails Problem {
 }
 
 fn check_lengths(shape: [Int]) fails Problem {
-  claim succeeds == every length in shape { length >= 0 }
+  tested claim succeeds == every length in shape { length >= 0 }
 
   if shape.find_where(length => length < 0) is some(i) { fail :negative_length(shape[i]) }
 }
 
 fn without_strides(shape: [Int]) -> List<Axis> {
   proved require every length in shape { length >= 0 }
-  claim result.size == shape.size and every i, axis in result { axis.length == shape[i] }
-  claim result.sum(back) == 0 and result.sum(ahead) == 0
+  tested claim result.size == shape.size and every i, axis in result { axis.length == shape[i] }
+  tested claim result.sum(back) == 0 and result.sum(ahead) == 0
 
   List.filled_by(shape.size, i => Axis(shape[i], 0))
 }
 
+spec fn View.axes(self) -> [Axis] { @axis_list.items() }
+
 spec fn View.has_shape(self, shape: [Int]) -> Bool {
-  @axes.size == shape.size and every i, axis in @axes { axis.length == shape[i] }
+  @axes().size == shape.size and every i, axis in @axes() { axis.length == shape[i] }
 }
 
 // Where the record at an index starts.
-spec fn View.address(self, index: [Int]) -> Int { @offset + distance(@axes, index) }
+spec fn View.address(self, index: [Int]) -> Int { @offset + distance(@axes(), index) }
 
 spec fn View.has_same_buffer(self, other: View) -> Bool {
   @buffer_size == other.buffer_size and @record_size == other.record_size

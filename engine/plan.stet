@@ -1,6 +1,6 @@
 // Turns a copy between two views into as few loops as it can, in the order that suits memory.
 
-import ../axes { Axis }
+import ../axis_list { AxisList }
 
 // No step is longer than a buffer. Saying so keeps tests for overflow out of the inner loops.
 pub type Step = Int where -(1 << 56) <= it <= 1 << 56
@@ -25,17 +25,18 @@ pub data Plan {
 pub fn Plan.new(
   record_size: Int,
   to_start: Int,
-  to: [Axis],
+  to: AxisList,
   from_start: Int,
-  from: [Axis],
+  from: AxisList,
 ) -> Plan {
   var plan = Plan { to_start, from_start, width: record_size, loops: [] }
-  for i, axis in to {
+  for i in 0..to.size {
+    (axis, from_step) = (to.at(i), from.at(i).stride)
     if axis.stride == 0 {
       // Each pass would overwrite the one before it, so only the last is made.
-      plan.from_start += (axis.length - 1) * from[i].stride
+      plan.from_start += (axis.length - 1) * from_step
     } else {
-      plan.loops.push(Loop { length: axis.length, to_step: axis.stride, from_step: from[i].stride })
+      plan.loops.push(Loop { length: axis.length, to_step: axis.stride, from_step })
     }
   }
 

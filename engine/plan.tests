@@ -1,5 +1,7 @@
-fn axes_of(shape: [Int], strides: [Int]) -> List<Axis> {
-  List.filled_by(shape.size, i => Axis(shape[i], strides[i]))
+import ../axes { Axis }
+
+fn axes_of(shape: [Int], strides: [Int]) -> AxisList {
+  AxisList.filled_by(shape.size, i => Axis(shape[i], strides[i]))
 }
 
 fn planned(record_size: Int, shape: [Int], to: [Int], from: [Int]) -> Plan {

@@ -151,3 +151,15 @@ test "every order of three axes agrees with the model" {
     expect on_view(view, step) fails :bad_order(_)
   }
 }
+
+test "a view with many axes is rearranged as one with few is" {
+  shape = [2, 3, 2, 2, 3, 2].first_items(each(4, 5, 6))
+  (view, model) = (View.packed(product(shape), 1, shape), Model.packed(1, shape))
+  axis = each(0..shape.size)
+  expect listed(view.slice(axis, 1, 2)) == model.slice(axis, 1, 2, 1)
+  expect listed(view.flip(axis)) == model.flip(axis)
+  expect listed(view.pick(axis, 1)) == model.pick(axis, 1)
+  expect listed(view.swap_axes(axis, 1)) == model.swap_axes(axis, 1)
+  expect listed(view.transpose()) == model.transpose()
+  expect view.repeat(axis, 3).pick(axis, 2) == view
+}
