@@ -6,7 +6,8 @@ import ./axes { Axis, Length, ahead, back, count }
 
 const fields = 4
 
-// Fills the fields that aren't needed, so that equal lists are stored alike.
+// Fills the fields that aren't needed, so that equal lists are stored alike. It changes no count
+// or stride, so code can treat all four fields the same way.
 const unused = Axis { length: 1, stride: 0 }
 
 pub type AxisList {
@@ -22,6 +23,8 @@ pub type AxisList {
   } else {
     @size <= fields
   }
+  tested claim (@size > 0 or @first == unused) and (@size > 1 or @second == unused)
+  tested claim (@size > 2 or @third == unused) and (@size > 3 or @fourth == unused)
 
 AxisList is Equal
 
@@ -86,14 +89,38 @@ pub inline fn AxisList.with_axis(self, i: Int, axis: Axis) -> AxisList {
   }
 }
 
-pub fn AxisList.has_empty_axis(self) -> Bool {
+pub inline fn AxisList.has_empty_axis(self) -> Bool {
   tested claim result == (count(@items()) == 0)
 
-  for i in 0..@size {
-    if @at(i).length == 0 { return true }
+  min(min(@first.length, @second.length), min(@third.length, @fourth.length)) == 0
+    or (@rest is some(rest) and rest.value.any(axis => axis.length == 0))
+}
+
+// Returns the same shape with its records side by side in row-major order, and the bytes that they
+// take, or none if no list could hold that many.
+pub inline fn AxisList.packed(self, record_size: Size) -> (AxisList, Size)? {
+  var size: Size = if @has_empty_axis() { 0 } else { record_size }
+  var rest = @rest
+  if edit rest is some(axes) {
+    for i in reverse 0..axes.value.size {
+      axes.value[i] = try outermost(axes.value[i].length, edit size)
+    }
   }
 
-  false
+  fourth = try outermost(@fourth.length, edit size)
+  third = try outermost(@third.length, edit size)
+  second = try outermost(@second.length, edit size)
+  first = try outermost(@first.length, edit size)
+  (AxisList { size: @size, first, second, third, fourth, rest }, size)
+}
+
+// Returns an axis that steps over `size` bytes at a time, and makes that the size of all its steps.
+inline fn outermost(length: Length, edit size: Size) -> Axis? {
+  axis = Axis(length, size)
+  total = try size.checked_mul(length)
+  if total > Size.max_items() { return none }
+  size = total
+  axis
 }
 
 // Returns how far the axes reach before the first record and after it, or none if either is farther

@@ -2,27 +2,50 @@
 
 part of strided
 
+// A copy of up to this many bytes within a buffer goes through the stack, and needs no plan.
+const small_temporary = 512
+
 // Copies each record of `from` to the same index of this view, where the two have different
 // buffers. They must have the same shape and record size. If this view's own records overlap, the
 // later ones in row-major order win.
-pub fn View.copy_from(self, edit buffer: [u8], from: View, from_buffer: [u8]) fails Problem {
-  claim if fails { buffer == old buffer }
+pub inline fn View.copy_from(self, edit buffer: [u8], from: View, from_buffer: [u8]) fails Problem {
+  tested claim if fails { buffer == old buffer }
 
   @check_buffer(buffer)
   from.check_buffer(from_buffer)
+  if @record_size == from.record_size
+      and small.try_rows(@record_size, @layout(), edit buffer, from.layout(), from_buffer) {
+    return
+  }
+
+  @copy_any(edit buffer, from, from_buffer)
+}
+
+fn View.copy_any(self, edit buffer: [u8], from: View, from_buffer: [u8]) fails Problem {
+  tested claim if fails { buffer == old buffer }
+
   @check_source(from)
+  if small.try_copy(@record_size, @layout(), edit buffer, from.layout(), from_buffer) { return }
   if not @is_empty() { engine.run(@plan_from(from), edit buffer, from_buffer) }
 }
 
 // Like copy_from, for two views of one buffer. They may overlap in any way, and the result is as if
 // all of `from` had been read before anything was written.
 pub fn View.copy_within(self, edit buffer: [u8], from: View) fails Problem {
-  claim if fails { buffer == old buffer }
+  tested claim if fails { buffer == old buffer }
 
   @check_buffer(buffer)
   from.check_buffer(buffer)
   @check_source(from)
   if @is_empty() { return }
+  packed = from.side_by_side()
+  if packed is some(temporary) and temporary.buffer_size <= small_temporary {
+    var records = [u8(0); small_temporary]
+    temporary.copy_from(edit records, from, buffer)
+    @copy_from(edit buffer, temporary, records)
+    return
+  }
+
   var plan = @plan_from(from)
   (to_start, to_end) = @byte_range()
   (from_start, from_end) = from.byte_range()
@@ -34,10 +57,10 @@ pub fn View.copy_within(self, edit buffer: [u8], from: View) fails Problem {
     engine.run(plan, edit buffer[to_start..], buffer[..to_start])
   } else if plan.is_shift() {
     engine.shift(plan, edit buffer)
-  } else if from.packed_size() is some(size) and size < from_end - from_start {
+  } else if packed is some(temporary) and temporary.buffer_size < from_end - from_start {
     // The temporary buffer holds the records or the range that they lie in, whichever is smaller.
     records = from.pack(buffer)
-    engine.run(@plan_from(View.packed(size, @record_size, @shape())), edit buffer, records)
+    engine.run(@plan_from(temporary), edit buffer, records)
   } else {
     saved = copy buffer[from_start..from_end]
     plan.from_start -= from_start
@@ -46,11 +69,11 @@ pub fn View.copy_within(self, edit buffer: [u8], from: View) fails Problem {
 }
 
 // Copies the records into a new buffer, one after another in row-major order.
-pub fn View.pack(self, buffer: [u8]) -> List<u8> fails Problem {
+pub inline fn View.pack(self, buffer: [u8]) -> List<u8> fails Problem {
   @check_buffer(buffer)
-  size = @packed_size() else fail :too_large
-  var records = List.filled(size, u8(0))
-  View.packed(size, @record_size, @shape()).copy_from(edit records, self, buffer)
+  packed = @side_by_side() else fail :too_large
+  var records = List.filled(packed.buffer_size, u8(0))
+  packed.copy_from(edit records, self, buffer)
   records
 }
 
@@ -68,11 +91,13 @@ pub fn View.reshape_or_copy(self, buffer: [u8], shape: [Int]) -> Reshaped fails 
   :shared(view)
 }
 
-// The bytes that the records would take side by side, or none if no list could hold that many.
-fn View.packed_size(self) -> Size? {
-  size = try (try @axis_list.checked_count()).checked_mul(@record_size)
-  if size <= Size.max_items() { size } else { none }
+// The same shape in row-major order, in a buffer that it fills, or none if no list is that long.
+inline fn View.side_by_side(self) -> View? {
+  (axis_list, buffer_size) = try @axis_list.packed(@record_size)
+  View { buffer_size, record_size: @record_size, offset: 0, axis_list }
 }
+
+inline fn View.layout(self) -> Layout { Layout { start: @offset, axes: @axis_list } }
 
 // The first byte that any record has, and the one after the last.
 fn View.byte_range(self) -> (Int, Int) {

@@ -1,6 +1,6 @@
 import random { Rng }
 import strided { Field, View }
-import ./model { listed, product }
+import ./model { changed, listed, product }
 import ./samples { any_view, cut_view, noise, small_shape }
 
 test "a copy fills one field, and leaves the bytes between alone" {
@@ -137,4 +137,44 @@ test "a copy of many short axes agrees with the model" {
   var rng = random.new(1)
   from = packed(size, [2, 3, 2, 2, 5, 2, 3, 2]).flip(3).transpose()
   expect_plain_copy(edit rng, packed(size, from.shape()), from)
+}
+
+test "small blocks agree with the model, on both sides of each limit" {
+  size = each(1, 3, 8)
+  columns = each(16, 17, 32, 33, 64, 65).ceil_div(size)
+  shape = each([1].list(), [8].list(), [129].list(), [3, 3].list(), [2, 65].list()) + [columns]
+  var rng = random.new(1)
+  block =
+    packed(size, changed(shape, shape.size - 1, columns + 2)).slice(shape.size - 1, 1, columns + 1)
+  for (to, from) in [
+    (packed(size, shape), block),
+    (block, block),
+    (block.flip(0), block),
+    (block, block.flip(0)),
+  ] {
+    expect_plain_copy(edit rng, to, from)
+  }
+}
+
+test "the last row wins where a small block's rows overlap" {
+  var rng = random.new(1)
+  expect_plain_copy(
+    edit rng,
+    View(200, 4, 0, [3, 2, 6], [each(0, 20), each(0, 8), 4]),
+    packed(4, [3, 2, 6]),
+  )
+}
+
+test "a small block of another shape is refused" {
+  var buffer = List.filled(999, u8(0))
+  shape = each([3, 8].list(), [2, 3, 7].list(), [2, 4, 8].list(), [3, 3, 8].list())
+  expect packed(4, [2, 3, 8]).copy_from(edit buffer, packed(4, shape), [1; 999]) fails :wrong_shape(
+    _, _,
+  )
+  expect not buffer.has(1)
+}
+
+test "a view with no records packs to nothing, however long its other axes are" {
+  shape = changed(List.filled(6, 1 << 40), each(0..6), 0)
+  expect View.packed(0, 4, shape).pack([]).is_empty()
 }

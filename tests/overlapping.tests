@@ -90,3 +90,9 @@ test "every pair of short rows copies as through a temporary buffer" {
     }
   }
 }
+
+test "views on both sides of the size that goes through the stack copy as through a temporary buffer" {
+  var rng = random.new(1)
+  row = View.packed(600, 1, [each(511, 512, 513)])
+  expect_copy_through_temporary(edit rng, moved(row, 5), each(row, row.flip(0)))
+}
