@@ -56,7 +56,7 @@ pub fn View.copy_within(self, edit buffer: [u8], from: View) fails Problem {
     plan.to_start -= to_start
     engine.run(plan, edit buffer[to_start..], buffer[..to_start])
   } else if plan.is_shift() {
-    engine.shift(plan, edit buffer)
+    serial.shift(plan, edit buffer)
   } else if packed is some(temporary) and temporary.buffer_size < from_end - from_start {
     // The temporary buffer holds the records or the range that they lie in, whichever is smaller.
     records = from.pack(buffer)

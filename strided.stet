@@ -12,6 +12,7 @@ import ./axes { has_records, distance_with, distance_without }
 import ./axis_list { AxisList }
 import ./engine/engine
 import ./engine/plan { Plan }
+import ./engine/serial
 import ./engine/small { Layout }
 import ./order { merged, nth_index, regrouped }
 

@@ -1,8 +1,6 @@
 // The innermost two loops of a copy, which run together.
 
-import ./plan { Loop }
-
-pub const cache_line = 64
+import ./plan { Loop, cache_line }
 
 // Moves `width` bytes at each position of the two loops.
 pub data Block { to_start: Size, from_start: Size, width: Size, rows: Loop, columns: Loop }

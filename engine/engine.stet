@@ -1,64 +1,133 @@
-// Carries out a planned copy.
+// Carries out a planned copy between two buffers, on several cores if it's large.
 
-import ./block { Block, cache_line }
-import ./listed
-import ./plan { Plan, bytes_moved, once }
-import ./rows
-import ./scalar
-import ./squares
-import ./tiles
+import parallel
+import ./plan { Loop, Plan, cache_line, default_grain }
+import ./serial
 
-// A copy of this many bytes is unlikely to be in the cache, where prefetching would only cost time.
-const large_copy = 2 << 20
+// A source that runs across the parts is read fastest in runs of at least this many bytes.
+const long_run = 1536
 
-// Copies from one buffer to another.
-pub fn run(take plan: Plan, edit to: [u8], from: [u8]) {
-  is_large = plan.is_disjoint and bytes_moved(plan.loops, plan.width) >= large_copy
-  if plan.is_disjoint {
-    tiles.cut(edit plan)
-    if listed.try_run(plan, edit to, from) { return }
+// A loop with fewer positions than this can't be shared out evenly.
+const few_positions = 16
+
+// A parallel loop can only edit slices that it names, so this is as many as run_by_planes names.
+const most_planes = 8
+
+// `grain` is the least work that's worth giving to another core. Only tests change it.
+pub fn run(take plan: Plan, edit to: [u8], from: [u8], grain: Size = default_grain) {
+  if not plan.is_worth_sharing(grain) {
+    serial.run(plan, edit to, from)
+    return
   }
 
-  block = take_block(edit plan)
-  should_prefetch = is_large and is_scattered(block)
-  plan.each_position((to_start, from_start) => {
-    here = Block { ..block, to_start, from_start }
-    if should_prefetch { here.prefetch(to, from) }
-    is_done = plan.is_disjoint
-      and (squares.try_copy(here, edit to, from) or rows.try_copy(here, edit to, from))
-    if not is_done { scalar.copy_block(here, edit to, from) }
+  // Short outer loops are taken in turn, as long as what's inside them is worth sharing.
+  var turns = Plan { ..plan, loops: [] }
+  while plan.outer_loop().length < few_positions
+      and not splits_records(plan)
+      and plan.loops.size > 0
+      and plan.at_position(0).is_worth_sharing(grain) {
+    turns.loops.push(plan.loops.remove(0))
+  }
+
+  turns.each_position((to_start, from_start) => {
+    turn = Plan { ..plan, to_start, from_start, is_large: true }
+    if splits_records(turn) {
+      run_by_planes(turn, edit to, from, grain)
+    } else {
+      run_in_parts(turn, edit to, from, grain)
+    }
   })
 }
 
-// Copies within one buffer, with no temporary one. As memmove does, it starts at the end that the
-// bytes move toward, so that each has been read before it's overwritten.
-pub fn shift(take plan: Plan, edit buffer: [u8]) {
-  require plan.is_shift()
+// Whether the outer loop writes a few planes that each take a piece of every line of the source.
+fn splits_records(plan: Plan) -> Bool {
+  outer = plan.outer_loop()
+  plan.loops.size >= 2
+    and outer.length <= most_planes
+    and 0 < outer.length * outer.from_step.abs() <= cache_line
+}
 
-  if plan.to_start == plan.from_start { return }
-  if plan.to_start > plan.from_start {
-    for i in 0..plan.loops.size { plan.reverse_loop(i) }
+// Gives each core some positions of the outermost loop, and the stretch of bytes that they write.
+fn run_in_parts(plan: Plan, edit to: [u8], from: [u8], grain: Size) {
+  outer = plan.outer_loop()
+  var parts = plan.count_parts(grain)
+  if plan.loops.any(pass => pass.from_step.abs() > outer.from_step.abs() > 0) {
+    while parts > 4 and outer.length / parts * outer.from_step.abs() < long_run { parts /= 2 }
   }
 
-  block = take_block(edit plan)
-  plan.each_position((to_start, from_start) => {
-    scalar.shift_block(Block { ..block, to_start, from_start }, edit buffer)
+  positions = outer.share(parts)
+  (start, end) = plan.to_range()
+  to[start..end].parallel_chunks(positions * outer.to_step, (at, edit chunk) => {
+    first = at / outer.to_step
+    part = plan.part(first, min(first + positions, outer.length))
+    serial.run(Plan { ..part, to_start: 0 }, edit chunk, from)
   })
 }
 
-// Removes the innermost two loops, which run together as a block.
-fn take_block(edit plan: Plan) -> Block {
-  inner = plan.loops.pop() else once
-  outer = plan.loops.pop() else once
-  Block {
-    to_start: plan.to_start,
-    from_start: plan.from_start,
-    width: plan.width,
-    rows: outer,
-    columns: inner,
-  }
+// A core that wrote a whole plane would have to read the whole source. So each takes a stretch of
+// the source that stays in its cache, and writes its share of every plane.
+fn run_by_planes(plan: Plan, edit to: [u8], from: [u8], grain: Size) {
+  (planes, inner) = (plan.loops[0], plan.loops[1])
+  first_plane = Plan { ..plan.at_position(0), to_start: 0 }
+  positions = inner.share(max(plan.footprint() / (planes.length * grain), 4))
+  size = positions * inner.to_step
+  (start, end) = plan.to_range()
+  in_two(edit to[start..end], 4 * planes.to_step, (edit low, edit high) => {
+    in_four(edit low, planes.to_step, (edit a, edit b, edit c, edit d) => {
+      in_four(edit high, planes.to_step, (edit e, edit f, edit g, edit h) => {
+        parallel.each_index(inner.length.ceil_div(positions), k => {
+          part = first_plane.part(k * positions, min((k + 1) * positions, inner.length))
+          run_plane(part, planes, 0, edit a.chunk_up_to(k, size), from)
+          run_plane(part, planes, 1, edit b.chunk_up_to(k, size), from)
+          if planes.length > 2 {
+            run_plane(part, planes, 2, edit c.chunk_up_to(k, size), from)
+          }
+
+          if planes.length > 3 {
+            run_plane(part, planes, 3, edit d.chunk_up_to(k, size), from)
+          }
+
+          if planes.length > 4 {
+            run_plane(part, planes, 4, edit e.chunk_up_to(k, size), from)
+          }
+
+          if planes.length > 5 {
+            run_plane(part, planes, 5, edit f.chunk_up_to(k, size), from)
+          }
+
+          if planes.length > 6 {
+            run_plane(part, planes, 6, edit g.chunk_up_to(k, size), from)
+          }
+
+          if planes.length > 7 {
+            run_plane(part, planes, 7, edit h.chunk_up_to(k, size), from)
+          }
+        })
+      })
+    })
+  })
 }
 
-fn is_scattered(block: Block) -> Bool {
-  block.is_transpose() and min(block.rows.length, block.columns.length) * block.width >= cache_line
+// Moves a part of the first plane to the same part of another, and runs it.
+fn run_plane(part: Plan, planes: Loop, plane: Int, edit to: [u8], from: [u8]) {
+  from_start = part.from_start + plane * planes.from_step
+  serial.run(Plan { ..part, to_start: 0, from_start }, edit to, from)
+}
+
+// These cut bytes into pieces of one size. If the bytes run out, the last pieces are short or
+// empty.
+inline fn in_two(edit bytes: [u8], size: Int, visit: fn(edit [u8], edit [u8])) {
+  bytes.edit_split(min(size, bytes.size), visit)
+}
+
+inline fn in_four(
+  edit bytes: [u8],
+  size: Int,
+  visit: fn(edit [u8], edit [u8], edit [u8], edit [u8]),
+) {
+  in_two(edit bytes, 2 * size, (edit low, edit high) => {
+    in_two(edit low, size, (edit a, edit b) => {
+      in_two(edit high, size, (edit c, edit d) => visit(edit a, edit b, edit c, edit d))
+    })
+  })
 }

@@ -2,6 +2,14 @@
 
 import ../axis_list { AxisList }
 
+pub const cache_line = 64
+
+// The bytes of work that are worth giving to another core.
+pub const default_grain = 256 << 10
+
+// More parts than cores let those that finish early help the others.
+const most_parts = 32
+
 // No step is longer than a buffer. Saying so keeps tests for overflow out of the inner loops.
 pub type Step = Int where -(1 << 56) <= it <= 1 << 56
 
@@ -19,6 +27,8 @@ pub data Plan {
   loops: List<Loop>,
   // No byte is written twice, so the moves can be made in any order.
   is_disjoint: Bool = false,
+  // It's all or part of a copy that's unlikely to be in the cache, so prefetching pays.
+  is_large: Bool = false,
 }
 
 // Plans a copy between two views that have the same shape and at least one record.
@@ -106,6 +116,77 @@ pub fn bytes_moved(loops: [Loop], width: Int) -> Int {
   var total = width
   for pass in loops { total *= pass.length }
   total
+}
+
+// About how many bytes pass through the cache. That's more than are moved, if the moves have gaps.
+pub fn Plan.footprint(self) -> Int {
+  var to_step = cache_line, from_step = cache_line
+  for pass in @loops {
+    to_step = min(to_step, pass.to_step.abs())
+    from_step = min(from_step, pass.from_step.abs())
+  }
+
+  bytes_moved(@loops, max(@width, max(to_step, from_step)))
+}
+
+pub fn Plan.is_worth_sharing(self, grain: Size) -> Bool {
+  @is_disjoint and @footprint() >= 4 * grain
+}
+
+// How many parts to share the work in. It's a power of two, as the number of cores usually is.
+pub fn Plan.count_parts(self, grain: Size) -> Int {
+  1 << ((@footprint() / grain).clamp(4, most_parts).bit_width() - 1)
+}
+
+// How many positions go in each of so many parts. Where it costs little balance, that's a round
+// number, which takes whole vectors and cache lines.
+pub fn Loop.share(self, parts: Int) -> Int {
+  even = @length.ceil_div(parts)
+  even.round_up(
+    if even >= 1024 { 64 } else if even >= 128 { 16 } else if even >= 32 { 4 } else { 1 }
+  )
+}
+
+// A single move counts as a loop over its bytes, so that it can be cut into parts too.
+pub fn Plan.outer_loop(self) -> Loop {
+  @loops.first() else Loop { length: @width, to_step: 1, from_step: 1 }
+}
+
+// The moves at positions start..stop of the outer loop.
+pub fn Plan.part(self, start: Int, stop: Int) -> Plan {
+  require 0 <= start < stop <= @outer_loop().length
+
+  outer = @outer_loop()
+  var part = self
+  part.to_start += start * outer.to_step
+  part.from_start += start * outer.from_step
+  if part.loops.is_empty() {
+    part.width = stop - start
+  } else if stop - start == 1 {
+    part.loops.remove(0)
+  } else {
+    part.loops[0].length = stop - start
+  }
+
+  part
+}
+
+pub fn Plan.at_position(self, position: Int) -> Plan { @part(position, position + 1) }
+
+// The first byte that's written, and the one after the last.
+pub fn Plan.to_range(self) -> (Int, Int) { @range(@to_start, pass => pass.to_step) }
+
+// The same for the bytes that are read.
+pub fn Plan.from_range(self) -> (Int, Int) { @range(@from_start, pass => pass.from_step) }
+
+inline fn Plan.range(self, first: Int, step_of: fn(Loop) -> Int) -> (Int, Int) {
+  var start = first, end = first + @width
+  for pass in @loops {
+    span = (pass.length - 1) * step_of(pass)
+    if span < 0 { start += span } else { end += span }
+  }
+
+  (start, end)
 }
 
 // Whether every byte moves the same distance, to a place that no other byte moves to.

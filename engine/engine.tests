@@ -1,0 +1,30 @@
+import random
+import ../strided { View }
+import ./plans { any_record_size, expect_plain_run, medium_shape, packed }
+import ../tests/samples { any_view, cut_view }
+
+test "a copy that's cut into parts agrees with a plain one" (seed: u64) {
+  var rng = random.new(seed)
+  (size, shape) = (any_record_size(edit rng), medium_shape(edit rng))
+  to = cut_view(edit rng, size, shape)
+  from = any_view(edit rng, size, shape)
+  grain = 1 << rng.below(12)
+  expect_plain_run(edit rng, to, from, grain)
+}
+
+test "one long move, or a few, are cut into parts" {
+  var rng = random.new(1)
+  view = packed(1, [each(1, 3, 20), 5000]).slice(1, 1, 4998)
+  expect_plain_run(edit rng, view, view.flip(0), 100)
+}
+
+test "records are split into any number of planes" {
+  var rng = random.new(1)
+  from = packed(2, [3, 101, each(2..=9)]).slice(1, 0, each(100, 101)).permute([2, 0, 1])
+  expect_plain_run(edit rng, packed(2, from.shape()), each(from, from.flip(0)), 64)
+}
+
+test "a destination that overlaps itself is never shared out" {
+  var rng = random.new(1)
+  expect_plain_run(edit rng, View(999, 4, 0, [40, 40], [12, 4]), packed(4, [40, 40]), 1)
+}
