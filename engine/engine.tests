@@ -28,3 +28,15 @@ test "a destination that overlaps itself is never shared out" {
   var rng = random.new(1)
   expect_plain_run(edit rng, View(999, 4, 0, [40, 40], [12, 4]), packed(4, [40, 40]), 1)
 }
+
+test "wide moves are copied in streams" {
+  var rng = random.new(1)
+  rows = packed(1, [each(1, 16, 18, 150), 1500]).slice(1, 3, 3 + each(1023, 1024, 1400))
+  expect_plain_run(edit rng, rows, rows.flip(0), 256)
+}
+
+test "one move is copied in streams" {
+  var rng = random.new(1)
+  view = packed(1, [each(4096, 4100, 40_001)])
+  expect_plain_run(edit rng, view, view, 1024)
+}

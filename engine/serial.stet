@@ -6,11 +6,13 @@ import ./plan { Plan, cache_line, once }
 import ./rows
 import ./scalar
 import ./squares
+import ./streams
 import ./tiles
 
 // Copies from one buffer to another.
 pub fn run(take plan: Plan, edit to: [u8], from: [u8]) {
   if plan.is_disjoint {
+    if streams.try_run(plan, edit to, from) { return }
     tiles.cut(edit plan)
     if listed.try_run(plan, edit to, from) { return }
   }
