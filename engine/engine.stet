@@ -69,7 +69,7 @@ fn run_in_parts(plan: Plan, edit to: [u8], from: [u8], grain: Size) {
 fn run_by_planes(plan: Plan, edit to: [u8], from: [u8], grain: Size) {
   (planes, inner) = (plan.loops[0], plan.loops[1])
   first_plane = Plan { ..plan.at_position(0), to_start: 0 }
-  positions = inner.share(max(plan.footprint() / (planes.length * grain), 4))
+  positions = inner.share(max(plan.footprint() / (2 * grain), 4))
   size = positions * inner.to_step
   (start, end) = plan.to_range()
   in_two(edit to[start..end], 4 * planes.to_step, (edit low, edit high) => {

@@ -157,7 +157,7 @@ pub fn Plan.part(self, start: Int, stop: Int) -> Plan {
   require 0 <= start < stop <= @outer_loop().length
 
   outer = @outer_loop()
-  var part = self
+  var part = copy self
   part.to_start += start * outer.to_step
   part.from_start += start * outer.from_step
   if part.loops.is_empty() {

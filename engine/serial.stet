@@ -5,6 +5,7 @@ import ./listed
 import ./plan { Plan, cache_line, once }
 import ./rows
 import ./scalar
+import ./shuffles
 import ./squares
 import ./streams
 import ./tiles
@@ -13,6 +14,7 @@ import ./tiles
 pub fn run(take plan: Plan, edit to: [u8], from: [u8]) {
   if plan.is_disjoint {
     if streams.try_run(plan, edit to, from) { return }
+    if shuffles.try_run(plan, edit to, from) { return }
     tiles.cut(edit plan)
     if listed.try_run(plan, edit to, from) { return }
   }
