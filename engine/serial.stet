@@ -9,11 +9,13 @@ import ./shuffles
 import ./squares
 import ./streams
 import ./tiles
+import ./transposes
 
 // Copies from one buffer to another.
 pub fn run(take plan: Plan, edit to: [u8], from: [u8]) {
   if plan.is_disjoint {
     if streams.try_run(plan, edit to, from) { return }
+    if transposes.try_run(plan, edit to, from) { return }
     if shuffles.try_run(plan, edit to, from) { return }
     tiles.cut(edit plan)
     if listed.try_run(plan, edit to, from) { return }
