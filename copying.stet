@@ -46,25 +46,16 @@ pub fn View.copy_within(self, edit buffer: [u8], from: View) fails Problem {
     return
   }
 
-  var plan = @plan_from(from)
-  (to_start, to_end) = @byte_range()
-  (from_start, from_end) = from.byte_range()
-  if to_end <= from_start {
-    plan.from_start -= from_start
-    engine.run(plan, edit buffer[..from_start], buffer[from_start..])
-  } else if from_end <= to_start {
-    plan.to_start -= to_start
-    engine.run(plan, edit buffer[to_start..], buffer[..to_start])
-  } else if plan.is_shift() {
-    serial.shift(plan, edit buffer)
-  } else if packed is some(temporary) and temporary.buffer_size < from_end - from_start {
+  plan = @plan_from(from)
+  if engine.try_apart(plan, edit buffer) or in_place.try_run(plan, edit buffer) { return }
+  (from_start, from_end) = plan.from_range()
+  if packed is some(temporary) and temporary.buffer_size < from_end - from_start {
     // The temporary buffer holds the records or the range that they lie in, whichever is smaller.
     records = from.pack(buffer)
     engine.run(@plan_from(temporary), edit buffer, records)
   } else {
     saved = copy buffer[from_start..from_end]
-    plan.from_start -= from_start
-    engine.run(plan, edit buffer, saved)
+    engine.run(plan.within(0, from_start), edit buffer, saved)
   }
 }
 
@@ -98,12 +89,6 @@ inline fn View.side_by_side(self) -> View? {
 }
 
 inline fn View.layout(self) -> Layout { Layout { start: @offset, axes: @axis_list } }
-
-// The first byte that any record has, and the one after the last.
-fn View.byte_range(self) -> (Int, Int) {
-  (before, after) = @axis_list.reach() else panic("a view reaches farther than any buffer")
-  (@offset - before, @offset + after + @record_size)
-}
 
 fn View.check_source(self, from: View) fails Problem {
   if from.record_size != @record_size { fail :bad_record_size(from.record_size) }

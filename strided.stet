@@ -11,8 +11,8 @@ import ./axes { Axis, ahead, back, count, distance, fits, is_index }
 import ./axes { has_records, distance_with, distance_without }
 import ./axis_list { AxisList }
 import ./engine/engine
+import ./engine/in_place
 import ./engine/plan { Plan }
-import ./engine/serial
 import ./engine/small { Layout }
 import ./order { merged, nth_index, regrouped }
 

@@ -7,9 +7,6 @@ import ./serial
 // A source that runs across the parts is read fastest in runs of at least this many bytes.
 const long_run = 1536
 
-// A loop with fewer positions than this can't be shared out evenly.
-const few_positions = 16
-
 // A parallel loop can only edit slices that it names, so this is as many as run_by_planes names.
 const most_planes = 8
 
@@ -22,10 +19,7 @@ pub fn run(take plan: Plan, edit to: [u8], from: [u8], grain: Size = default_gra
 
   // Short outer loops are taken in turn, as long as what's inside them is worth sharing.
   var turns = Plan { ..plan, loops: [] }
-  while plan.outer_loop().length < few_positions
-      and not splits_records(plan)
-      and plan.loops.size > 0
-      and plan.at_position(0).is_worth_sharing(grain) {
+  while plan.is_better_in_turns(grain) and not splits_records(plan) {
     turns.loops.push(plan.loops.remove(0))
   }
 
@@ -37,6 +31,22 @@ pub fn run(take plan: Plan, edit to: [u8], from: [u8], grain: Size = default_gra
       run_in_parts(turn, edit to, from, grain)
     }
   })
+}
+
+// Copies within one buffer if the source is all on one side of the destination. Otherwise returns
+// false, having done nothing.
+pub fn try_apart(plan: Plan, edit buffer: [u8], grain: Size = default_grain) -> Bool {
+  (to_start, to_end) = plan.to_range()
+  (from_start, from_end) = plan.from_range()
+  if to_end <= from_start {
+    run(plan.within(0, from_start), edit buffer[..from_start], buffer[from_start..], grain)
+  } else if from_end <= to_start {
+    run(plan.within(to_start, 0), edit buffer[to_start..], buffer[..to_start], grain)
+  } else {
+    return false
+  }
+
+  true
 }
 
 // Whether the outer loop writes a few planes that each take a piece of every line of the source.
@@ -55,12 +65,8 @@ fn run_in_parts(plan: Plan, edit to: [u8], from: [u8], grain: Size) {
     while parts > 4 and outer.length / parts * outer.from_step.abs() < long_run { parts /= 2 }
   }
 
-  positions = outer.share(parts)
-  (start, end) = plan.to_range()
-  to[start..end].parallel_chunks(positions * outer.to_step, (at, edit chunk) => {
-    first = at / outer.to_step
-    part = plan.part(first, min(first + positions, outer.length))
-    serial.run(Plan { ..part, to_start: 0 }, edit chunk, from)
+  plan.each_part(edit to[plan.to_start..], outer.share(parts), (first, stop, edit chunk) => {
+    serial.run(Plan { ..plan.part(first, stop), to_start: 0 }, edit chunk, from)
   })
 }
 

@@ -7,6 +7,9 @@ pub const cache_line = 64
 // The bytes of work that are worth giving to another core.
 pub const default_grain = 256 << 10
 
+// A loop with fewer positions than this can't be shared out evenly.
+pub const few_positions = 16
+
 // More parts than cores let those that finish early help the others.
 const most_parts = 32
 
@@ -172,6 +175,59 @@ pub fn Plan.part(self, start: Int, stop: Int) -> Plan {
 }
 
 pub fn Plan.at_position(self, position: Int) -> Plan { @part(position, position + 1) }
+
+// Whether the outer loop is too short to share out evenly, though each of its positions could be.
+pub fn Plan.is_better_in_turns(self, grain: Size) -> Bool {
+  @loops.size > 0 and @loops[0].length < few_positions and @at_position(0).is_worth_sharing(grain)
+}
+
+// Calls visit on several cores, for the outer loop's positions first..stop and their slabs. A slab
+// is the bytes of one step of that loop in the destination, and `slabs` begins with the first.
+pub inline fn Plan.each_part(
+  self,
+  edit slabs: [u8],
+  positions: Size,
+  visit: pure fn(Int, Int, edit [u8]),
+) {
+  outer = @outer_loop()
+  slabs.first_items(outer.length * outer.to_step)
+    .parallel_chunks(positions * outer.to_step, (at, edit chunk) => {
+      first = at / outer.to_step
+      visit(first, min(first + positions, outer.length), edit chunk)
+    })
+}
+
+// Where the first slab could start so that it holds both what the first position writes and what
+// the given one reads, or none if those are too far apart. It's for a copy within one buffer.
+pub fn Plan.slab_start(self, reader: Int) -> Int? {
+  (to_start, to_end) = @at_position(0).to_range()
+  (from_start, from_end) = @at_position(reader).from_range()
+  start = min(to_start, from_start)
+  if max(to_end, from_end) - start <= @outer_loop().to_step { start } else { none }
+}
+
+// The same moves, in slices of the buffers that begin at the given offsets.
+pub fn Plan.within(self, to_base: Int, from_base: Int) -> Plan {
+  Plan { ..self, to_start: @to_start - to_base, from_start: @from_start - from_base }
+}
+
+// Returns the copy as two: one into a packed buffer of `size()` bytes, and one out of it.
+pub fn Plan.through_temporary(self) -> (Plan, Plan) {
+  require @is_disjoint
+
+  var save = Plan { ..self, to_start: 0 }, restore = Plan { ..self, from_start: 0 }, step = @width
+  for i in reverse 0..@loops.size {
+    save.loops[i].to_step = step
+    restore.loops[i].from_step = step
+    step *= @loops[i].length
+  }
+
+  save.merge_loops()
+  restore.merge_loops()
+  (save, restore)
+}
+
+pub fn Plan.size(self) -> Size { bytes_moved(@loops, @width) }
 
 // The first byte that's written, and the one after the last.
 pub fn Plan.to_range(self) -> (Int, Int) { @range(@to_start, pass => pass.to_step) }

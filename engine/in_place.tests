@@ -1,0 +1,43 @@
+import random { Rng }
+import ../strided { View }
+import ../tests/samples { cut_view, noise }
+import ./plans { any_record_size, medium_shape, packed, plainly_copied, planned }
+
+// Says whether the copy could be made in place.
+fn expect_as_through_temporary(edit rng: Rng, to: View, from: View, grain: Size) -> Bool {
+  var buffer = noise(edit rng, max(to.buffer_size, from.buffer_size))
+  (before, expected) = (copy buffer, plainly_copied(to, buffer, from, buffer))
+  is_done = try_run(planned(to, from), edit buffer, grain)
+  expect buffer == if is_done { expected } else { before }
+  is_done
+}
+
+fn moved(view: View, distance: Int) -> View {
+  View(
+    view.buffer_size + distance,
+    view.record_size,
+    view.offset + distance,
+    view.shape(),
+    view.strides(),
+  )
+}
+
+test "a view that's shifted any distance agrees with a plain copy" (seed: u64) {
+  var rng = random.new(seed)
+  (size, shape) = (any_record_size(edit rng), medium_shape(edit rng))
+  view = cut_view(edit rng, size, shape)
+  shifted = moved(view, rng.below(1 + (view.buffer_size >> rng.below(10))))
+  grain = 1 << rng.below(10)
+  expect expect_as_through_temporary(edit rng, view, shifted, grain)
+  expect expect_as_through_temporary(edit rng, shifted, view, grain)
+}
+
+test "frames are scrolled in each direction" {
+  var rng = random.new(1)
+  frames = packed(3, [each(1, 2), 140, 9])
+  (down, right) = (each(0, 1, 3, 50), each(0, 2))
+  one = frames.slice(1, down, 140).slice(2, right, 9)
+  other = frames.slice(1, 0, 140 - down).slice(2, 0, 9 - right)
+  expect expect_as_through_temporary(edit rng, one, other, 32)
+  expect expect_as_through_temporary(edit rng, other, one, 32)
+}
