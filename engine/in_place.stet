@@ -1,6 +1,12 @@
 // Copies between overlapping views of one buffer, without a temporary copy of the whole source.
+//
+// The usual such copies fall into pieces that only read their own bytes, or into pairs that only
+// read each other's. Each of those goes through a small temporary buffer, which stays in the cache.
+// A slab here is the bytes of one step of the outer loop, such as a row of a frame.
 
-import ./plan { Plan, default_grain }
+import parallel
+import ./plan { Loop, Plan, default_grain, few_positions }
+import ./serial
 import ./shifts
 
 // Carries out the plan, or returns false, having done nothing, if it needs that temporary copy.
@@ -10,5 +16,132 @@ pub fn try_run(take plan: Plan, edit buffer: [u8], grain: Size = default_grain) 
     return true
   }
 
-  false
+  if not plan.is_worth_sharing(grain) or has_repeats(plan) { return false }
+  plan.is_large = true
+  var turns = Plan { ..plan, loops: [] }
+  while plan.is_better_in_turns(grain) and own_slab(plan) is not none {
+    turns.loops.push(plan.loops.remove(0))
+  }
+
+  // Every turn has the same steps, so either all of them are done or none is.
+  var is_done = true
+  turns.each_position((to_start, from_start) => {
+    is_done = is_done and try_turn(Plan { ..plan, to_start, from_start }, edit buffer, grain)
+  })
+
+  is_done
+}
+
+// If a source has more records than room for them, it takes less memory to save its whole range.
+fn has_repeats(plan: Plan) -> Bool {
+  (start, end) = plan.from_range()
+  plan.size() > end - start
+}
+
+// Where the first slab starts, if each slab only reads itself.
+fn own_slab(plan: Plan) -> Int? {
+  if plan.outer_loop().from_step == plan.outer_loop().to_step { plan.slab_start(0) } else { none }
+}
+
+fn try_turn(plan: Plan, edit buffer: [u8], grain: Size) -> Bool {
+  outer = plan.outer_loop()
+  if outer.length < few_positions { return false }
+  if own_slab(plan) is some(start) {
+    by_slabs(plan.within(start, start), edit buffer[start..], grain)
+  } else if outer.from_step == -outer.to_step and plan.slab_start(outer.length - 1) is some(start) {
+    from_both_ends(plan.within(start, start), edit buffer[start..], grain)
+  } else {
+    return false
+  }
+
+  true
+}
+
+// How many slabs to take at a time. A power of two divides evenly into streams and vectors.
+fn group_size(plan: Plan, grain: Size) -> Int {
+  slab = plan.footprint() / plan.outer_loop().length
+  1 << (max(grain / slab, 1).bit_width() - 1)
+}
+
+// For slabs that only read themselves, as in mirroring each row.
+fn by_slabs(plan: Plan, edit slabs: [u8], grain: Size) {
+  (outer, group) = (plan.outer_loop(), group_size(plan, grain))
+  plan.each_part(edit slabs, outer.share(plan.count_parts(grain)), (first, stop, edit chunk) => {
+    base = first * outer.to_step
+    var scratch = List<u8>()
+    for start in first..stop by group {
+      through(
+        plan.part(start, min(start + group, stop)).within(base, base),
+        edit chunk,
+        edit scratch,
+      )
+    }
+  })
+}
+
+// For slabs that each read the one that's as far from the other end, as in flipping a frame.
+fn from_both_ends(plan: Plan, edit slabs: [u8], grain: Size) {
+  outer = plan.outer_loop()
+  half = outer.length / 2
+  if outer.length % 2 == 1 {
+    var scratch = List<u8>()
+    through(plan.at_position(half), edit slabs, edit scratch)
+  }
+
+  at = (outer.length - half) * outer.to_step
+  swap_ends(plan, 0, half, edit slabs[..at], edit slabs[at..], plan.count_parts(grain), grain)
+}
+
+// Exchanges slabs first..stop, which begin `low`, with their opposites, which begin `high`.
+// allow(may-not-terminate): each call halves `parts`.
+fn swap_ends(
+  plan: Plan,
+  first: Int,
+  stop: Int,
+  edit low: [u8],
+  edit high: [u8],
+  parts: Int,
+  grain: Size,
+) {
+  Loop { length, to_step: step, .. } = plan.outer_loop()
+  if parts > 1 and stop - first > 1 {
+    middle = (first + stop) / 2
+    low.edit_split((middle - first) * step, (edit outer_low, edit inner_low) => {
+      high.edit_split((stop - middle) * step, (edit inner_high, edit outer_high) => {
+        _ = parallel.both_complete(
+          () => swap_ends(plan, first, middle, edit outer_low, edit outer_high, parts / 2, grain),
+          () => swap_ends(plan, middle, stop, edit inner_low, edit inner_high, parts / 2, grain),
+        )
+      })
+    })
+
+    return
+  }
+
+  (low_base, high_base) = (first * step, (length - stop) * step)
+  group = group_size(plan, grain)
+  var scratch = List<u8>()
+  for start in first..stop by group {
+    end = min(start + group, stop)
+    to_low = plan.part(start, end).within(low_base, high_base)
+    to_high = plan.part(length - end, length - start).within(high_base, low_base)
+    exchange(to_low, edit low, to_high, edit high, edit scratch)
+  }
+}
+
+// Runs a plan within one buffer.
+fn through(plan: Plan, edit buffer: [u8], edit scratch: List<u8>) {
+  (save, restore) = plan.through_temporary()
+  scratch.grow_to(plan.size(), 0)
+  serial.run(save, edit scratch, buffer)
+  serial.run(restore, edit buffer, scratch)
+}
+
+// Runs two plans that each read from the other's buffer.
+fn exchange(to_low: Plan, edit low: [u8], to_high: Plan, edit high: [u8], edit scratch: List<u8>) {
+  (save, restore) = to_low.through_temporary()
+  scratch.grow_to(to_low.size(), 0)
+  serial.run(save, edit scratch, high)
+  serial.run(to_high, edit high, low)
+  serial.run(restore, edit low, scratch)
 }

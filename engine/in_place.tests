@@ -41,3 +41,35 @@ test "frames are scrolled in each direction" {
   expect expect_as_through_temporary(edit rng, one, other, 32)
   expect expect_as_through_temporary(edit rng, other, one, 32)
 }
+
+test "frames are flipped and mirrored in place" {
+  var rng = random.new(1)
+  frames = packed(each(1, 3), [each(1, 2), each(16, 37), 75]).slice(2, 1, each(74, 75))
+  from = each(frames.flip(1), frames.flip(2), frames.flip(1).flip(2))
+  expect expect_as_through_temporary(edit rng, frames, from, each(16, 256))
+}
+
+test "a view and any flip of it agree with a plain copy, in place or not" (seed: u64) {
+  var rng = random.new(seed)
+  (size, shape) = (any_record_size(edit rng), medium_shape(edit rng))
+  view = cut_view(edit rng, size, shape)
+  var flipped = moved(view, rng.below(2) * rng.below(20))
+  for axis in 0..shape.size {
+    if rng.below(2) == 0 { flipped = flipped.flip(axis) }
+  }
+
+  grain = 1 << rng.below(10)
+  _ = expect_as_through_temporary(edit rng, view, flipped, grain)
+  _ = expect_as_through_temporary(edit rng, flipped, view, grain)
+}
+
+test "a source that repeats is left to be saved whole" {
+  var rng = random.new(1)
+  grid = packed(1, [40, 40])
+  expect not expect_as_through_temporary(
+    edit rng,
+    grid,
+    grid.slice(1, 0, 1).broadcast([40, 40]),
+    16,
+  )
+}
