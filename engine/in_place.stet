@@ -50,6 +50,14 @@ fn try_turn(plan: Plan, edit buffer: [u8], grain: Size) -> Bool {
     by_slabs(plan.within(start, start), edit buffer[start..], grain)
   } else if outer.from_step == -outer.to_step and plan.slab_start(outer.length - 1) is some(start) {
     from_both_ends(plan.within(start, start), edit buffer[start..], grain)
+  } else if is_own_transpose(plan) {
+    start = plan.to_start
+    transpose_band(
+      plan.within(start, start),
+      Band { start: 0, stop: outer.length },
+      edit buffer[start..],
+      grain,
+    )
   } else {
     return false
   }
@@ -127,6 +135,92 @@ fn swap_ends(
     to_high = plan.part(length - end, length - start).within(high_base, low_base)
     exchange(to_low, edit low, to_high, edit high, edit scratch)
   }
+}
+
+fn is_own_transpose(plan: Plan) -> Bool {
+  [rows, columns] = plan.loops else return false
+  plan.to_start == plan.from_start
+    and rows.length == columns.length
+    and rows.from_step == columns.to_step
+    and columns.from_step == rows.to_step
+}
+
+// Some rows of a square matrix, or the columns that have the same numbers.
+data Band { start: Size, stop: Size }
+
+// Where it can, it cuts at a multiple of the records that are transposed at a time.
+fn Band.halves(self) -> (Band, Band) {
+  half = (@stop - @start) / 2
+  middle = @start + if half >= 32 { half.round_up(16) } else { half }
+  (Band { start: @start, stop: middle }, Band { start: middle, stop: @stop })
+}
+
+// The part of a transpose that writes where two bands cross. Each buffer begins with a band's rows.
+fn crossing(plan: Plan, rows: Band, columns: Band) -> Plan {
+  var tile = copy plan
+  tile.to_start = columns.start * plan.loops[1].to_step
+  tile.from_start = rows.start * plan.loops[1].to_step
+  tile.loops[0].length = rows.stop - rows.start
+  tile.loops[1].length = columns.stop - columns.start
+  tile
+}
+
+fn is_small(tile: Plan, grain: Size) -> Bool {
+  tile.footprint() <= 2 * grain or tile.loops.any(pass => pass.length == 1)
+}
+
+// Transposes the square where a band, whose rows begin `rows`, crosses itself.
+// allow(may-not-terminate): each call halves the band.
+fn transpose_band(plan: Plan, band: Band, edit rows: [u8], grain: Size) {
+  square = crossing(plan, band, band)
+  if is_small(square, grain) {
+    var scratch = List<u8>()
+    through(square, edit rows, edit scratch)
+    return
+  }
+
+  (a, b) = band.halves()
+  rows.edit_split((a.stop - a.start) * plan.loops[0].to_step, (edit a_rows, edit b_rows) => {
+    _ = parallel.both_complete(
+      () => transpose_band(plan, a, edit a_rows, grain),
+      () => transpose_band(plan, b, edit b_rows, grain),
+    )
+    swap_bands(plan, a, edit a_rows, b, edit b_rows, grain)
+  })
+}
+
+// Exchanges the two tiles where different bands cross. Halving both gives four pairs of smaller
+// bands, and two pairs that have no rows in common can be done at once.
+// allow(may-not-terminate): each call halves the bands.
+fn swap_bands(
+  plan: Plan,
+  top: Band,
+  edit top_rows: [u8],
+  bottom: Band,
+  edit bottom_rows: [u8],
+  grain: Size,
+) {
+  to_top = crossing(plan, top, bottom)
+  if is_small(to_top, grain) {
+    var scratch = List<u8>()
+    exchange(to_top, edit top_rows, crossing(plan, bottom, top), edit bottom_rows, edit scratch)
+    return
+  }
+
+  ((a, b), (c, d)) = (top.halves(), bottom.halves())
+  step = plan.loops[0].to_step
+  top_rows.edit_split((a.stop - a.start) * step, (edit a_rows, edit b_rows) => {
+    bottom_rows.edit_split((c.stop - c.start) * step, (edit c_rows, edit d_rows) => {
+      _ = parallel.both_complete(
+        () => swap_bands(plan, a, edit a_rows, c, edit c_rows, grain),
+        () => swap_bands(plan, b, edit b_rows, d, edit d_rows, grain),
+      )
+      _ = parallel.both_complete(
+        () => swap_bands(plan, a, edit a_rows, d, edit d_rows, grain),
+        () => swap_bands(plan, b, edit b_rows, c, edit c_rows, grain),
+      )
+    })
+  })
 }
 
 // Runs a plan within one buffer.

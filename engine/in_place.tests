@@ -73,3 +73,18 @@ test "a source that repeats is left to be saved whole" {
     16,
   )
 }
+
+test "square matrices are transposed in place" {
+  var rng = random.new(1)
+  (size, side, grain) = each((1, 17, 1), (3, 70, 1000), (8, 45, 300), (4, 33, 64))
+  matrices =
+    packed(size, [each(1, 2), side + 1, side + 3]).slice(1, 1, side + 1).slice(2, 2, side + 2)
+  expect expect_as_through_temporary(edit rng, matrices, matrices.swap_axes(1, 2), grain)
+}
+
+test "a transpose that also moves or flips the matrix is left to a temporary copy" {
+  var rng = random.new(1)
+  matrix = packed(2, [20, 20])
+  from = each(moved(matrix, 2), matrix.flip(0), matrix.flip(1)).transpose()
+  expect not expect_as_through_temporary(edit rng, matrix, from, 16)
+}
