@@ -1,7 +1,7 @@
 // Carries out a planned copy between two buffers, on several cores if it's large.
 
 import parallel
-import ./plan { Loop, Plan, cache_line, default_grain }
+import ./plan { Loop, Plan, cache_line, default_grain, few_positions }
 import ./serial
 
 // A source that runs across the parts is read fastest in runs of at least this many bytes.
@@ -19,7 +19,7 @@ pub fn run(take plan: Plan, edit to: [u8], from: [u8], grain: Size = default_gra
 
   // Short outer loops are taken in turn, as long as what's inside them is worth sharing.
   var turns = Plan { ..plan, loops: [] }
-  while plan.is_better_in_turns(grain) and not splits_records(plan) {
+  while plan.is_better_in_turns(grain) and not plan.loops[0].shares_lines() {
     turns.loops.push(plan.loops.remove(0))
   }
 
@@ -53,6 +53,7 @@ pub fn try_apart(plan: Plan, edit buffer: [u8], grain: Size = default_grain) -> 
 fn splits_records(plan: Plan) -> Bool {
   outer = plan.outer_loop()
   plan.loops.size >= 2
+    and plan.loops[1].length >= few_positions
     and outer.length <= most_planes
     and 0 < outer.length * outer.from_step.abs() <= cache_line
 }
@@ -62,7 +63,11 @@ fn run_in_parts(plan: Plan, edit to: [u8], from: [u8], grain: Size) {
   outer = plan.outer_loop()
   var parts = plan.count_parts(grain)
   if plan.loops.any(pass => pass.from_step.abs() > outer.from_step.abs() > 0) {
-    while parts > 4 and outer.length / parts * outer.from_step.abs() < long_run { parts /= 2 }
+    span = outer.length * outer.from_step.abs()
+    while parts > 4 and span / parts < long_run { parts /= 2 }
+
+    // Parts that each used only a little of every line would read the source many times over.
+    while parts > 1 and span / parts < cache_line / 2 { parts /= 2 }
   }
 
   plan.each_part(edit to[plan.to_start..], outer.share(parts), (first, stop, edit chunk) => {

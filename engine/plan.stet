@@ -22,6 +22,9 @@ pub data Loop { length: Size, to_step: Step, from_step: Step, hop: Size = 1 }
 
 pub const once = Loop { length: 1, to_step: 0, from_step: 0 }
 
+// Whether positions that are next to each other may read the same cache line.
+pub fn Loop.shares_lines(self) -> Bool { 0 < @from_step.abs() < cache_line }
+
 // Moves `width` bytes at each position of the loops, which are listed from the outermost in.
 pub data Plan {
   to_start: Int,

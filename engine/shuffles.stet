@@ -14,9 +14,6 @@ const vector = 64
 // Marks a byte that a Load doesn't supply.
 const no_lane = 128
 
-// A smaller copy is done before a table would pay for itself.
-const smallest_copy = 16 << 10
-
 // A period of about this many bytes spends little of its time on starting.
 const long_period = 256
 
@@ -38,15 +35,16 @@ data Table { period: Size, stores: List<Store>, from_low: Int, from_high: Int }
 pub fn try_run(plan: Plan, edit to: [u8], from: [u8]) -> Bool {
   require plan.is_disjoint
 
-  if not plan.is_large and bytes_moved(plan.loops, plan.width) < smallest_copy { return false }
+  // A table takes microseconds to make, and the loops in rows.stet are faster within the cache.
+  if not plan.is_large { return false }
   level = plan.loops.find_max_by(pass => if has_short_steps(pass) { pass.length } else { 0 })
     else return false
   var line = Plan { ..plan, loops: [plan.loops[level]] }
   if not has_short_steps(line.outer_loop()) { return false }
 
   // A period takes in the loops inside that one, and any outer ones that read the same lines.
-  planes = plan.loops[..level].filter(shares_lines)
-  var outer = Plan { ..plan, loops: plan.loops[..level].filter(pass => not shares_lines(pass)) }
+  planes = plan.loops[..level].filter(Loop.shares_lines)
+  var outer = Plan { ..plan, loops: plan.loops[..level].filter(pass => not pass.shares_lines()) }
   inner = plan.loops[level + 1..]
   period = period_of(line.outer_loop())
   if bytes_moved(planes, 1) > most_planes or line.outer_loop().length < period { return false }
@@ -56,7 +54,7 @@ pub fn try_run(plan: Plan, edit to: [u8], from: [u8]) -> Bool {
 
   // Several planes in either buffer are already several streams.
   has_planes = not planes.is_empty() or not inner.all(has_short_steps)
-  count = if not plan.is_large { 1 } else if has_planes { 2 } else { most_streams }
+  count = if has_planes { 2 } else { most_streams }
   across = if outer.loops.is_empty() {
     streams.split(edit line, count, period)
   } else {
@@ -75,8 +73,6 @@ pub fn try_run(plan: Plan, edit to: [u8], from: [u8]) -> Bool {
 }
 
 fn has_short_steps(pass: Loop) -> Bool { pass.to_step <= vector and pass.from_step.abs() <= vector }
-
-fn shares_lines(pass: Loop) -> Bool { 0 < pass.from_step.abs() < vector }
 
 // A number of positions that write whole vectors. Unless they all read the same bytes, they also
 // span a vector of the source, so that no load has to reach outside it.

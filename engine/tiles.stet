@@ -44,6 +44,10 @@ fn is_worth_cutting(plan: Plan, tile_size: Int) -> Bool {
   if plan.loops.size < 2 or plan.width >= wide_move { return false }
   if bytes_moved(plan.loops, plan.width) <= tile_size / 64 { return false }
   inner = plan.loops[plan.loops.size - 1]
+  if plan.loops.size == 2 and inner.length >= short_loop and plan.size() <= tile_size {
+    return false
+  }
+
   inner.length < short_loop or plan.loops.any(pass => source_distance(pass) < inner.from_step.abs())
 }
 
