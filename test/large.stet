@@ -1,6 +1,6 @@
 // Checks copies that are too large for the other tests, since some of the engine only runs at
 // scale.
-import strided { View }
+import strided { Field, View }
 
 fn array(record_size: Int, shape: [Int]) -> View {
   var size = record_size
@@ -12,21 +12,26 @@ fn noise(size: Size) -> List<u8> {
   List.filled_by(size, i => u8.wrap((u64(i) *% 0x9e37_79b9_7f4a_7c15) >> 56))
 }
 
-// Lists the records in row-major order, one byte at a time.
-fn plain_pack(view: View, buffer: [u8]) -> List<u8> {
-  var starts: List<Int> = [view.offset]
+// Lists where each record starts, in row-major order.
+fn starts(view: View) -> List<Int> {
+  var all: List<Int> = [view.offset]
   strides = view.strides()
   for axis, length in view.shape() {
     var longer = List<Int>()
-    for start in starts {
+    for start in all {
       for i in 0..length { longer.push(start + i * strides[axis]) }
     }
 
-    starts = longer
+    all = longer
   }
 
+  all
+}
+
+// Lists the records in row-major order, one byte at a time.
+fn plain_pack(view: View, buffer: [u8]) -> List<u8> {
   var records = List<u8>()
-  for start in starts {
+  for start in starts(view) {
     for byte in 0..view.record_size { records.push(buffer[start + byte]) }
   }
 
@@ -39,6 +44,51 @@ fn is_copied_right(from: View) -> Bool {
   if from.pack(buffer) != expected { return false }
   array(from.record_size, from.shape()).copy_within(edit buffer, from)
   buffer == expected
+}
+
+// Copies from another buffer and then from the same one, where the views may overlap.
+fn is_pair_copied_right(to: View, from: View) -> Bool {
+  source = noise(max(to.buffer_size, from.buffer_size))
+  records = plain_pack(from, source)
+  var expected = copy source
+  for i, start in starts(to) {
+    for byte in 0..to.record_size { expected[start + byte] = records[i * to.record_size + byte] }
+  }
+
+  var apart = copy source, within = copy source
+  to.copy_from(edit apart, from, source)
+  to.copy_within(edit within, from)
+  apart == expected and within == expected
+}
+
+// The jobs of bench/load.stet, at its sizes, as a destination and a source.
+fn pairs() -> List<(View, View)> {
+  var all = List<(View, View)>()
+  for size in [3, 4] {
+    frame = array(size, [2160, 3840])
+    colors = frame.split_records(1).slice(2, 0, 3)
+    all.extend([(frame, frame.flip(0)), (frame, frame.flip(1)), (colors, colors.flip(2))])
+    for (down, right) in [(16, 0), (0, 16), (1, 1), (700, 5)] {
+      one = frame.slice(0, down, 2160).slice(1, right, 3840)
+      other = frame.slice(0, 0, 2160 - down).slice(1, 0, 3840 - right)
+      all.extend([(one, other), (other, one)])
+    }
+  }
+
+  rgba = array(4, [2160, 3840])
+  alpha = rgba.field(Field { offset: 3, size: 1 })
+  all.push((rgba.field(Field { offset: 0, size: 3 }), array(3, [2160, 3840])))
+  all.extend([(alpha, array(1, [2160, 3840])), (alpha, array(1, []).broadcast([2160, 3840]))])
+  (matrix, volume) = (array(8, [3000, 3000]), array(8, [200, 200, 200]))
+  all.extend([(matrix, matrix.transpose()), (volume, volume.transpose())])
+  for axis in 0..3 { all.push((volume.pick(axis, 0), volume.pick(axis, 198))) }
+  for size in [4, 12] {
+    field = array(32, [2_000_000]).field(Field { offset: 16, size })
+    all.extend([(field, array(size, [2_000_000])), (array(size, [2_000_000]), field)])
+  }
+
+  (sound, channels) = (array(2, [4_000_000, 6]), array(2, [6, 4_000_000]).transpose())
+  all + [(sound, channels), (channels, sound)]
 }
 
 fn main() -> u8 {
@@ -62,6 +112,15 @@ fn main() -> u8 {
   for view in views {
     if not is_copied_right(view) {
       Log.line("wrong bytes for shape {view.shape()} and strides {view.strides()}")
+      return 1
+    }
+  }
+
+  for (to, from) in pairs() {
+    if not is_pair_copied_right(to, from) {
+      Log.line(
+        "wrong bytes for shape {to.shape()}, from strides {from.strides()} to {to.strides()}"
+      )
       return 1
     }
   }
