@@ -89,6 +89,24 @@ pub inline fn AxisList.with_axis(self, i: Int, axis: Axis) -> AxisList {
   }
 }
 
+pub inline fn AxisList.without(self, at: Int) -> AxisList {
+  require 0 <= at < @size
+  tested claim result.items() == @items().without(at)
+
+  AxisList.filled_by(@size - 1, i => @at(if i < at { i } else { i + 1 }))
+}
+
+pub fn AxisList.inserted(self, at: Int, axis: Axis) -> AxisList {
+  require 0 <= at <= @size
+  tested claim result.items() == @items()[..at] + [axis] + @items()[at..]
+
+  AxisList.filled_by(@size + 1, i => if i == at {
+    axis
+  } else {
+    @at(if i < at { i } else { i - 1 })
+  })
+}
+
 pub inline fn AxisList.has_empty_axis(self) -> Bool {
   tested claim result == (count(@items()) == 0)
 

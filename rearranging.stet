@@ -94,7 +94,7 @@ pub inline fn View.pick(self, axis: Int, position: Int) -> View fails Problem {
 
   whole = @axis(axis)
   if not (0 <= position < whole.length) { fail :bad_index(position, whole.length) }
-  axis_list = AxisList.filled_by(@rank() - 1, i => @axis_list.at(if i < axis { i } else { i + 1 }))
+  axis_list = @axis_list.without(axis)
   View { ..self, offset: @offset + position * whole.stride, axis_list }
 }
 
@@ -111,14 +111,14 @@ pub fn View.permute(self, order: [Int]) -> View fails Problem {
   numbers = List.filled_by(@rank(), axis => Int(axis))
   prove numbers == range_list(0, @rank())
   if order.sorted() != numbers { fail :bad_order(order) }
-  axes = order.map(axis => @axis_list.at(axis))
+  spec axes = order.map(axis => @axes()[axis])
   prove is_permutation(axes, @axes()) by {
     permutation_map(order, numbers, axis => @axes().get(axis) else Axis(0, 0))
     prove numbers.map(axis => @axes().get(axis) else Axis(0, 0)) == @axes()
     prove order.map(axis => @axes().get(axis) else Axis(0, 0)) == axes
   }
 
-  View { ..self, axis_list: AxisList.of(axes) }
+  View { ..self, axis_list: AxisList.filled_by(order.size, i => @axis_list.at(order[i])) }
 }
 
 // Exchanges two axes.
@@ -156,9 +156,7 @@ pub fn View.repeat(self, axis: Int, times: Int) -> View fails Problem {
 
   if not (0 <= axis <= @rank()) { fail :bad_axis(axis) }
   if times < 0 { fail :negative_length(times) }
-  var axes = @axis_list.list()
-  axes.insert(axis, Axis(times, 0))
-  View { ..self, axis_list: AxisList.of(axes) }
+  View { ..self, axis_list: @axis_list.inserted(axis, Axis(times, 0)) }
 }
 
 // Repeats the view to fill a shape, by NumPy's rule. The view's axes line up with the last ones of
@@ -231,7 +229,7 @@ pub fn View.split_records(self, size: Int) -> View fails Problem {
 
   if size < 1 or @record_size % size != 0 { fail :bad_record_size(size) }
   pieces = Axis(@record_size / size, if @is_empty() { 0 } else { size })
-  View { ..self, record_size: size, axis_list: AxisList.of(@axis_list.list() + [pieces]) }
+  View { ..self, record_size: size, axis_list: @axis_list.inserted(@rank(), pieces) }
 }
 
 // Gives the same records another shape, in the same row-major order. It fails with :needs_copy if
@@ -248,10 +246,10 @@ pub fn View.reshape(self, shape: [Int]) -> View fails Problem {
 
   check_lengths(shape)
   total = @count()
-  unplaced = AxisList.of(without_strides(shape))
+  unplaced = AxisList.filled_by(shape.size, i => Axis(shape[i], 0))
   if unplaced.checked_count() != total { fail :wrong_shape(@shape(), shape) }
   if total == 0 { return View { ..self, axis_list: unplaced } }
-  lengths = unplaced.list().map(axis => axis.length)
+  lengths = shape.map(length => Length(length))
   axes = regrouped(merged(@axis_list.list()), lengths) else fail :needs_copy
   View { ..self, axis_list: AxisList.of(axes) }
 }

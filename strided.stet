@@ -7,7 +7,7 @@ pub module
 
 part copying, rearranging
 
-import ./axes { Axis, ahead, back, count, distance, fits, is_index }
+import ./axes { Axis, Length, ahead, back, count, distance, fits, is_index }
 import ./axes { has_records, distance_with, distance_without }
 import ./axis_list { AxisList }
 import ./engine/engine

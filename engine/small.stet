@@ -52,7 +52,7 @@ type Forward = Int where 0 <= it < 1 << 40
 data Side { length: Count = 1, to_step: Forward = 0, from_step: Forward = 0 }
 
 // Copies the commonest small thing, a block of two or three axes whose rows are unbroken and have
-// 17 to 64 bytes. Returns false, having done nothing, for any other views, including those of
+// 8 to 64 bytes. Returns false, having done nothing, for any other views, including those of
 // different shapes. It's inlined, so a block whose sides are constants takes no loop at all.
 pub inline fn try_rows(
   record_size: Size,
@@ -83,7 +83,9 @@ inline fn try_rank<rank>(
   rows = side(to, from, rank - 2) else return false
   planes = (if rank == 3 { side(to, from, 0) } else { Side {} }) else return false
   width = from_row.length * record_size
-  if 16 < width <= 32 {
+  if 8 <= width <= 16 {
+    copy_rows<8>(width, planes, rows, edit to_buffer[to.start..], from_buffer[from.start..])
+  } else if 16 < width <= 32 {
     copy_rows<16>(width, planes, rows, edit to_buffer[to.start..], from_buffer[from.start..])
   } else if 32 < width <= 64 {
     copy_rows<32>(width, planes, rows, edit to_buffer[to.start..], from_buffer[from.start..])

@@ -141,7 +141,7 @@ test "a copy of many short axes agrees with the model" {
 
 test "small blocks agree with the model, on both sides of each limit" {
   size = each(1, 3, 8)
-  columns = each(16, 17, 32, 33, 64, 65).ceil_div(size)
+  columns = each(7, 8, 16, 17, 32, 33, 64, 65).ceil_div(size)
   shape = each([1].list(), [8].list(), [129].list(), [3, 3].list(), [2, 65].list()) + [columns]
   var rng = random.new(1)
   block =
