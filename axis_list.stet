@@ -2,7 +2,7 @@
 // another seldom allocates. They're fields and not an array, since the compiler then keeps them in
 // registers, and a caller's constant lengths reach the loops that copy them.
 
-import ./axes { Axis, Length, ahead, back, count }
+import ./axes { Axis, Length, ahead, back, count, fits, has_records }
 
 const fields = 4
 
@@ -18,13 +18,9 @@ pub type AxisList {
   fourth: Axis,
   rest: Box<List<Axis>>?,
 }
-  tested claim if @rest is some(rest) {
-    rest.value.size == @size - fields > 0
-  } else {
-    @size <= fields
-  }
-  tested claim (@size > 0 or @first == unused) and (@size > 1 or @second == unused)
-  tested claim (@size > 2 or @third == unused) and (@size > 3 or @fourth == unused)
+  claim if @rest is some(rest) { rest.value.size == @size - fields > 0 } else { @size <= fields }
+  claim (@size > 0 or @first == unused) and (@size > 1 or @second == unused)
+  claim (@size > 2 or @third == unused) and (@size > 3 or @fourth == unused)
 
 AxisList is Equal
 
@@ -49,20 +45,20 @@ pub inline fn AxisList.filled_by(size: Size, axis_at: fn(Int) -> Axis) -> AxisLi
 }
 
 pub fn AxisList.of(axes: [Axis]) -> AxisList {
-  tested claim result.items() == axes
+  claim result.items() == axes
 
   AxisList.filled_by(axes.size, i => axes[i])
 }
 
 pub fn AxisList.list(self) -> List<Axis> {
-  tested claim result == @items()
+  claim result == @items()
 
   List.filled_by(@size, i => @at(i))
 }
 
 pub inline fn AxisList.at(self, i: Int) -> Axis {
   require 0 <= i < @size
-  tested claim result == @items()[i]
+  claim result == @items()[i]
 
   match i {
     0 => @first
@@ -75,7 +71,7 @@ pub inline fn AxisList.at(self, i: Int) -> Axis {
 
 pub inline fn AxisList.with_axis(self, i: Int, axis: Axis) -> AxisList {
   require 0 <= i < @size
-  tested claim result.items() == @items().with_item_at(i, axis)
+  claim result.items() == @items().with_item_at(i, axis)
 
   var rest = @rest
   if i >= fields and edit rest is some(axes) { axes.value[i - fields] = axis }
@@ -91,14 +87,14 @@ pub inline fn AxisList.with_axis(self, i: Int, axis: Axis) -> AxisList {
 
 pub inline fn AxisList.without(self, at: Int) -> AxisList {
   require 0 <= at < @size
-  tested claim result.items() == @items().without(at)
+  claim result.items() == @items().without(at)
 
   AxisList.filled_by(@size - 1, i => @at(if i < at { i } else { i + 1 }))
 }
 
 pub fn AxisList.inserted(self, at: Int, axis: Axis) -> AxisList {
   require 0 <= at <= @size
-  tested claim result.items() == @items()[..at] + [axis] + @items()[at..]
+  claim result.items() == @items()[..at] + [axis] + @items()[at..]
 
   AxisList.filled_by(@size + 1, i => if i == at {
     axis
@@ -107,8 +103,14 @@ pub fn AxisList.inserted(self, at: Int, axis: Axis) -> AxisList {
   })
 }
 
+pub inline fn AxisList.reversed(self) -> AxisList {
+  claim result.items() == @items().reversed()
+
+  AxisList.filled_by(@size, i => @at(@size - 1 - i))
+}
+
 pub inline fn AxisList.has_empty_axis(self) -> Bool {
-  tested claim result == (count(@items()) == 0)
+  claim result == (count(@items()) == 0)
 
   min(min(@first.length, @second.length), min(@third.length, @fourth.length)) == 0
     or (@rest is some(rest) and rest.value.any(axis => axis.length == 0))
@@ -117,23 +119,36 @@ pub inline fn AxisList.has_empty_axis(self) -> Bool {
 // Returns the same shape with its records side by side in row-major order, and the bytes that they
 // take, or none if no list could hold that many.
 pub inline fn AxisList.packed(self, record_size: Size) -> (AxisList, Size)? {
+  claim if result is some((axes, bytes)) { fits(bytes, record_size, 0, axes.items()) }
+
   var size: Size = if @has_empty_axis() { 0 } else { record_size }
-  var rest = @rest
-  if edit rest is some(axes) {
-    for i in reverse 0..axes.value.size {
-      axes.value[i] = try outermost(axes.value[i].length, edit size)
-    }
+  spec start = size
+  rest: Box<List<Axis>>? = if @rest is some(axes) {
+    Box.of(try each_outermost(axes.value, edit size))
+  } else {
+    none
   }
 
   fourth = try outermost(@fourth.length, edit size)
   third = try outermost(@third.length, edit size)
   second = try outermost(@second.length, edit size)
   first = try outermost(@first.length, edit size)
-  (AxisList { size: @size, first, second, third, fourth, rest }, size)
+  axes = AxisList { size: @size, first, second, third, fourth, rest }
+  prove axes.items().sum(back) == 0
+  prove axes.items().sum(ahead) == size - start
+  prove has_records(axes.items()) == has_records(@items())
+  (axes, size)
 }
 
 // Returns an axis that steps over `size` bytes at a time, and makes that the size of all its steps.
 inline fn outermost(length: Length, edit size: Size) -> Axis? {
+  claim if result is some(axis) {
+    axis.length == length
+      and back(axis) == 0
+      and size == old size * length
+      and (ahead(axis) == size - old size or length == 0 and old size > 0)
+  }
+
   axis = Axis(length, size)
   total = try size.checked_mul(length)
   if total > Size.max_items() { return none }
@@ -141,12 +156,35 @@ inline fn outermost(length: Length, edit size: Size) -> Axis? {
   axis
 }
 
+// The same for several axes, starting with the last.
+fn each_outermost(axes: [Axis], edit size: Size) -> List<Axis>? {
+  proved require size == 0 or has_records(axes)
+  claim if result is some(laid) {
+    laid.size == axes.size
+      and every i, axis in laid { axis.length == axes[i].length }
+      and laid.sum(back) == 0
+      and laid.sum(ahead) == size - old size
+      and (size == 0) == (old size == 0)
+  }
+
+  var laid = copy axes
+  for i in reverse 0..axes.size {
+    invariant laid.size == axes.size and every j, axis in laid { axis.length == axes[j].length }
+    invariant laid[i..].sum(back) == 0 and laid[i..].sum(ahead) == size - old size
+    invariant (size == 0) == (old size == 0)
+
+    laid[i] = try outermost(axes[i].length, edit size)
+  }
+
+  laid
+}
+
 // Returns how far the axes reach before the first record and after it, or none if either is farther
 // than any buffer is long.
 pub fn AxisList.reach(self) -> (Size, Size)? {
-  tested claim never panics
-  tested claim (result is none) == (max(@items().sum(back), @items().sum(ahead)) > Size.largest())
-  tested claim if result is some((before, after)) {
+  claim never panics
+  claim (result is none) == (max(@items().sum(back), @items().sum(ahead)) > Size.largest())
+  claim if result is some((before, after)) {
     before == @items().sum(back) and after == @items().sum(ahead)
   }
 
@@ -168,8 +206,8 @@ pub fn AxisList.reach(self) -> (Size, Size)? {
 
 // Returns the number of records, or none if it doesn't fit in an Int.
 pub fn AxisList.checked_count(self) -> Length? {
-  tested claim never panics
-  tested claim if result is some(total) {
+  claim never panics
+  claim if result is some(total) {
     total == count(@items())
   } else {
     count(@items()) > Int.max_value()

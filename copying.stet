@@ -9,7 +9,7 @@ const small_temporary = 512
 // buffers. They must have the same shape and record size. If this view's own records overlap, the
 // later ones in row-major order win.
 pub inline fn View.copy_from(self, edit buffer: [u8], from: View, from_buffer: [u8]) fails Problem {
-  tested claim if fails { buffer == old buffer }
+  claim if fails { buffer == old buffer }
 
   @check_buffer(buffer)
   from.check_buffer(from_buffer)
@@ -22,7 +22,7 @@ pub inline fn View.copy_from(self, edit buffer: [u8], from: View, from_buffer: [
 }
 
 fn View.copy_any(self, edit buffer: [u8], from: View, from_buffer: [u8]) fails Problem {
-  tested claim if fails { buffer == old buffer }
+  claim if fails { buffer == old buffer }
 
   @check_source(from)
   if small.try_copy(@record_size, @layout(), edit buffer, from.layout(), from_buffer) { return }
@@ -32,7 +32,7 @@ fn View.copy_any(self, edit buffer: [u8], from: View, from_buffer: [u8]) fails P
 // Like copy_from, for two views of one buffer. They may overlap in any way, and the result is as if
 // all of `from` had been read before anything was written.
 pub fn View.copy_within(self, edit buffer: [u8], from: View) fails Problem {
-  tested claim if fails { buffer == old buffer }
+  claim if fails { buffer == old buffer }
 
   @check_buffer(buffer)
   from.check_buffer(buffer)
@@ -51,7 +51,8 @@ pub fn View.copy_within(self, edit buffer: [u8], from: View) fails Problem {
   (from_start, from_end) = plan.from_range()
   if packed is some(temporary) and temporary.buffer_size < from_end - from_start {
     // The temporary buffer holds the records or the range that they lie in, whichever is smaller.
-    records = from.pack(buffer)
+    var records = List.filled(temporary.buffer_size, u8(0))
+    engine.run(temporary.plan_from(from), edit records, buffer)
     engine.run(@plan_from(temporary), edit buffer, records)
   } else {
     saved = copy buffer[from_start..from_end]

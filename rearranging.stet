@@ -9,15 +9,15 @@ part of strided
 // range must lie within the axis. To step backward, flip the axis first.
 pub inline fn View.slice(self, axis: Int, start: Int, stop: Int, step: Int = 1) -> View
     fails Problem {
-  tested claim never panics
-  tested claim succeeds
+  claim never panics
+  claim succeeds
     == (0 <= axis < @rank() and 0 <= start <= stop <= @axes()[axis].length and step > 0)
-  tested claim if succeeds {
+  claim if succeeds {
     result.has_same_buffer(self)
       and result.has_shape(@shape().with_item_at(axis, (stop - start).ceil_div(step)))
   }
 
-  tested claim if succeeds {
+  claim if succeeds {
     every index: List<Int> {
       if is_index(result.axes(), index) {
         result.address(index) == @address(index.with_item_at(axis, start + index[axis] * step))
@@ -58,10 +58,10 @@ pub inline fn View.slice(self, axis: Int, start: Int, stop: Int, step: Int = 1) 
 
 // Reverses one axis.
 pub inline fn View.flip(self, axis: Int) -> View fails Problem {
-  tested claim never panics
-  tested claim succeeds == (0 <= axis < @rank())
-  tested claim if succeeds { result.has_same_buffer(self) and result.has_shape(@shape()) }
-  tested claim if succeeds {
+  claim never panics
+  claim succeeds == (0 <= axis < @rank())
+  claim if succeeds { result.has_same_buffer(self) and result.has_shape(@shape()) }
+  claim if succeeds {
     every index: List<Int> {
       if is_index(result.axes(), index) {
         result.address(index)
@@ -78,13 +78,13 @@ pub inline fn View.flip(self, axis: Int) -> View fails Problem {
 
 // Keeps one position of an axis and drops that axis, as in taking a row or a column of a matrix.
 pub inline fn View.pick(self, axis: Int, position: Int) -> View fails Problem {
-  tested claim never panics
-  tested claim succeeds == (0 <= axis < @rank() and 0 <= position < @axes()[axis].length)
-  tested claim if succeeds {
+  claim never panics
+  claim succeeds == (0 <= axis < @rank() and 0 <= position < @axes()[axis].length)
+  claim if succeeds {
     result.has_same_buffer(self) and result.has_shape(@shape().without(axis))
   }
 
-  tested claim if succeeds {
+  claim if succeeds {
     every index: List<Int> {
       if is_index(@axes(), index) and index[axis] == position {
         result.address(index.without(axis)) == @address(index)
@@ -94,15 +94,26 @@ pub inline fn View.pick(self, axis: Int, position: Int) -> View fails Problem {
 
   whole = @axis(axis)
   if not (0 <= position < whole.length) { fail :bad_index(position, whole.length) }
+  prove back(whole) <= @offset and ahead(whole) <= @buffer_size
+  prove -back(whole) <= position * whole.stride <= ahead(whole)
+  prove every index: List<Int> {
+    if index.size == @rank() {
+      distance(@axes().without(axis), index.without(axis))
+        == distance(@axes(), index) - index[axis] * whole.stride
+    }
+  } by {
+    distance_without(@axes(), index, axis)
+  }
+
   axis_list = @axis_list.without(axis)
   View { ..self, offset: @offset + position * whole.stride, axis_list }
 }
 
 // Reorders the axes, so that axis i of the result is axis order[i] of this view.
 pub fn View.permute(self, order: [Int]) -> View fails Problem {
-  tested claim never panics
-  tested claim succeeds == is_permutation(order, range_list(0, @rank()))
-  tested claim if succeeds {
+  claim never panics
+  claim succeeds == is_permutation(order, range_list(0, @rank()))
+  claim if succeeds {
     result.has_same_buffer(self)
       and result.offset == @offset
       and result.axes() == order.map(axis => @axes()[axis])
@@ -123,9 +134,9 @@ pub fn View.permute(self, order: [Int]) -> View fails Problem {
 
 // Exchanges two axes.
 pub fn View.swap_axes(self, first: Int, second: Int) -> View fails Problem {
-  tested claim never panics
-  tested claim succeeds == (0 <= first < @rank() and 0 <= second < @rank())
-  tested claim if succeeds {
+  claim never panics
+  claim succeeds == (0 <= first < @rank() and 0 <= second < @rank())
+  claim if succeeds {
     result.has_same_buffer(self)
       and result.offset == @offset
       and result.axes() == @axes().swapped(first, second)
@@ -137,18 +148,18 @@ pub fn View.swap_axes(self, first: Int, second: Int) -> View fails Problem {
 
 // Reverses the order of the axes, which transposes a matrix.
 pub fn View.transpose(self) -> View {
-  tested claim never panics
-  tested claim result.has_same_buffer(self) and result.offset == @offset
-  tested claim result.axes() == @axes().reversed()
+  claim never panics
+  claim result.has_same_buffer(self) and result.offset == @offset
+  claim result.axes() == @axes().reversed()
 
-  View { ..self, axis_list: AxisList.filled_by(@rank(), i => @axis_list.at(@rank() - 1 - i)) }
+  View { ..self, axis_list: @axis_list.reversed() }
 }
 
 // Inserts a new axis at the given place, along which the whole view is repeated.
 pub fn View.repeat(self, axis: Int, times: Int) -> View fails Problem {
-  tested claim never panics
-  tested claim succeeds == (0 <= axis <= @rank() and times >= 0)
-  tested claim if succeeds {
+  claim never panics
+  claim succeeds == (0 <= axis <= @rank() and times >= 0)
+  claim if succeeds {
     result.has_same_buffer(self)
       and result.offset == @offset
       and result.axes() == @axes()[..axis] + [Axis(times, 0)] + @axes()[axis..]
@@ -162,13 +173,13 @@ pub fn View.repeat(self, axis: Int, times: Int) -> View fails Problem {
 // Repeats the view to fill a shape, by NumPy's rule. The view's axes line up with the last ones of
 // the shape, and each must either have the same length or a length of 1.
 pub fn View.broadcast(self, shape: [Int]) -> View fails Problem {
-  tested claim never panics
-  tested claim if succeeds {
+  claim never panics
+  claim if succeeds {
     result.has_same_buffer(self) and result.offset == @offset and result.has_shape(shape)
   }
 
   // The new axes never move, and nor do those that had a length of 1, since their stride was 0.
-  tested claim if succeeds {
+  claim if succeeds {
     every i, axis in result.axes() {
       axis.stride
         == if i < shape.size - @rank() { 0 } else { @axes()[i - (shape.size - @rank())].stride }
@@ -185,6 +196,9 @@ pub fn View.broadcast(self, shape: [Int]) -> View fails Problem {
       and axes.sum(ahead) == @axes()[..i].sum(ahead)
 
     invariant if has_records(axes) { has_records(@axes()[..i]) }
+    invariant every j, done in axes {
+      done.stride == if j < added { 0 } else { @axes()[j - added].stride }
+    }
 
     length = shape[added + i]
     if axis.length != length and axis.length != 1 { fail :wrong_shape(@shape(), shape) }
@@ -197,9 +211,9 @@ pub fn View.broadcast(self, shape: [Int]) -> View fails Problem {
 // Selects one field of every record. The field's bytes are the records of the result, so a field
 // within a field is selected by calling this again.
 pub fn View.field(self, field: Field) -> View fails Problem {
-  tested claim never panics
-  tested claim succeeds == (0 <= field.offset < field.offset + field.size <= @record_size)
-  tested claim if succeeds {
+  claim never panics
+  claim succeeds == (0 <= field.offset < field.offset + field.size <= @record_size)
+  claim if succeeds {
     result.buffer_size == @buffer_size
       and result.record_size == field.size
       and result.axes() == @axes()
@@ -218,9 +232,9 @@ pub fn View.field(self, field: Field) -> View fails Problem {
 // Cuts each record into smaller ones of the given size, which run along a new last axis. This turns
 // a field that holds an array, such as x, y and z, into a dimension.
 pub fn View.split_records(self, size: Int) -> View fails Problem {
-  tested claim never panics
-  tested claim succeeds == (size >= 1 and @record_size % size == 0)
-  tested claim if succeeds {
+  claim never panics
+  claim succeeds == (size >= 1 and @record_size % size == 0)
+  claim if succeeds {
     result.buffer_size == @buffer_size
       and result.record_size == size
       and result.offset == @offset
@@ -235,10 +249,10 @@ pub fn View.split_records(self, size: Int) -> View fails Problem {
 // Gives the same records another shape, in the same row-major order. It fails with :needs_copy if
 // no strides can do that.
 pub fn View.reshape(self, shape: [Int]) -> View fails Problem {
-  tested claim never panics
-  tested claim if succeeds { result.has_same_buffer(self) and result.has_shape(shape) }
-  tested claim if succeeds { count(result.axes()) == count(@axes()) }
-  tested claim if succeeds {
+  claim never panics
+  claim if succeeds { result.has_same_buffer(self) and result.has_shape(shape) }
+  claim if succeeds { count(result.axes()) == count(@axes()) }
+  claim if succeeds {
     every n in 0..count(@axes()) {
       result.address(nth_index(result.axes(), n)) == @address(nth_index(@axes(), n))
     }

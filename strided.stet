@@ -64,7 +64,7 @@ pub type View {
   axis_list: AxisList,
 }
   // No view reaches outside its buffer.
-  tested claim fits(@buffer_size, @record_size, @offset, @axes())
+  claim fits(@buffer_size, @record_size, @offset, @axes())
 
 View is Equal
 
@@ -77,22 +77,20 @@ pub fn View.new(
   shape: [Int],
   strides: [Int],
 ) -> View fails Problem {
-  tested claim never panics
-  tested claim if succeeds {
+  claim never panics
+  claim if succeeds {
     result.buffer_size == buffer_size
       and result.record_size == record_size
       and result.has_shape(shape)
   }
 
-  tested claim if succeeds and not shape.has(0) {
+  claim if succeeds and not shape.has(0) {
     result.offset == offset
       and every i, axis in result.axes() { axis.length == 1 or axis.stride == strides[i] }
   }
 
   // A view that fits is never refused.
-  tested claim if record_size >= 1
-      and strides.size == shape.size
-      and shape.all(length => length >= 1) {
+  claim if record_size >= 1 and strides.size == shape.size and shape.all(length => length >= 1) {
     succeeds == fits(
       buffer_size,
       record_size,
@@ -122,8 +120,8 @@ pub fn View.new(
 // Makes a view of records that follow one another in row-major order, as in a C array.
 pub fn View.packed(buffer_size: Size, record_size: Int, shape: [Int], offset: Int = 0) -> View
     fails Problem {
-  tested claim never panics
-  tested claim if succeeds {
+  claim never panics
+  claim if succeeds {
     result.buffer_size == buffer_size
       and result.record_size == record_size
       and result.has_shape(shape)
@@ -142,10 +140,14 @@ pub fn View.packed(buffer_size: Size, record_size: Int, shape: [Int], offset: In
 }
 
 // The number of axes. A view with none has exactly one record.
-pub fn View.rank(self) -> Size { @axis_list.size }
+pub fn View.rank(self) -> Size {
+  claim result == @axes().size
+
+  @axis_list.size
+}
 
 pub fn View.shape(self) -> List<Int> {
-  tested claim @has_shape(result)
+  claim @has_shape(result)
 
   List.filled_by(@rank(), i => Int(@axis_list.at(i).length))
 }
@@ -154,24 +156,24 @@ pub fn View.shape(self) -> List<Int> {
 pub fn View.strides(self) -> List<Int> { List.filled_by(@rank(), i => @axis_list.at(i).stride) }
 
 pub fn View.is_empty(self) -> Bool {
-  tested claim result == (count(@axes()) == 0)
+  claim result == (count(@axes()) == 0)
 
   @axis_list.has_empty_axis()
 }
 
 // The number of records. This only fails for a view that repeats them past the range of an Int.
 pub fn View.count(self) -> Int fails Problem {
-  tested claim if succeeds { result == count(@axes()) } else { count(@axes()) > Int.max_value() }
+  claim if succeeds { result == count(@axes()) } else { count(@axes()) > Int.max_value() }
 
   @axis_list.checked_count() else fail :too_large
 }
 
 // Returns where the record at an index starts in the buffer.
 pub inline fn View.offset_of(self, index: [Int]) -> Size fails Problem {
-  tested claim never panics
-  tested claim succeeds == is_index(@axes(), index)
-  tested claim if succeeds { result == @address(index) }
-  tested claim if succeeds { result + @record_size <= @buffer_size }
+  claim never panics
+  claim succeeds == is_index(@axes(), index)
+  claim if succeeds { result == @address(index) }
+  claim if succeeds { result + @record_size <= @buffer_size }
 
   if index.size != @rank() { fail :wrong_rank(@rank(), index.size) }
   var at = Int(@offset)
@@ -191,9 +193,9 @@ pub inline fn View.offset_of(self, index: [Int]) -> Size fails Problem {
 // Borrows the bytes of the record at an index.
 pub inline fn View.get(self, buffer: [u8], index: [Int]) -> [u8] fails Problem {
   from buffer
-  tested claim never panics
-  tested claim succeeds == (buffer.size >= @buffer_size and is_index(@axes(), index))
-  tested claim if succeeds { result == buffer[@address(index)..][..@record_size] }
+  claim never panics
+  claim succeeds == (buffer.size >= @buffer_size and is_index(@axes(), index))
+  claim if succeeds { result == buffer[@address(index)..][..@record_size] }
 
   @check_buffer(buffer)
   at = @offset_of(index)
@@ -202,11 +204,11 @@ pub inline fn View.get(self, buffer: [u8], index: [Int]) -> [u8] fails Problem {
 
 // Overwrites the record at an index.
 pub inline fn View.set(self, edit buffer: [u8], index: [Int], record: [u8]) fails Problem {
-  tested claim never panics
-  tested claim succeeds
+  claim never panics
+  claim succeeds
     == (buffer.size >= @buffer_size and is_index(@axes(), index) and record.size == @record_size)
-  tested claim if fails { buffer == old buffer }
-  tested claim if succeeds {
+  claim if fails { buffer == old buffer }
+  claim if succeeds {
     buffer
       == (old buffer)[..@address(index)] + record + (old buffer)[@address(index) + @record_size..]
   }
@@ -223,15 +225,16 @@ fn View.check_buffer(self, buffer: [u8]) fails Problem {
 }
 
 fn check_lengths(shape: [Int]) fails Problem {
-  tested claim succeeds == every length in shape { length >= 0 }
+  claim succeeds == every length in shape { length >= 0 }
 
   if shape.find_where(length => length < 0) is some(i) { fail :negative_length(shape[i]) }
 }
 
 fn without_strides(shape: [Int]) -> List<Axis> {
   proved require every length in shape { length >= 0 }
-  tested claim result.size == shape.size and every i, axis in result { axis.length == shape[i] }
-  tested claim result.sum(back) == 0 and result.sum(ahead) == 0
+  claim result.size == shape.size and every i, axis in result { axis.length == shape[i] }
+  claim every axis in result { axis.stride == 0 }
+  claim result.sum(back) == 0 and result.sum(ahead) == 0
 
   List.filled_by(shape.size, i => Axis(shape[i], 0))
 }

@@ -35,6 +35,8 @@ fn share(plan: Plan, edit buffer: [u8], grain: Size) {
     positions = outer.share(plan.count_parts(grain))
     plan.each_part(edit buffer[start..], positions, (first, stop, edit chunk) => {
       base = start + first * outer.to_step
+
+      // allow(slow-guard): it only looks at a few loops.
       serial.shift(plan.part(first, stop).within(base, base), edit chunk)
     })
   } else if edge <= outer.length / 16 {
@@ -42,6 +44,7 @@ fn share(plan: Plan, edit buffer: [u8], grain: Size) {
   } else if distance >= outer.to_step {
     shift_in_waves(plan, distance / outer.to_step, edit buffer, grain)
   } else {
+    // allow(slow-guard): it only looks at a few loops.
     serial.shift(plan, edit buffer)
   }
 }
@@ -63,6 +66,8 @@ fn shift_with_edges(plan: Plan, edge: Size, edit buffer: [u8], grain: Size) {
   plan.each_part(edit buffer[plan.to_start..], positions, (first, stop, edit chunk) => {
     base = plan.to_start + first * outer.to_step
     (outside, inside) = cut_edge(plan.within(base, base), first, stop, edge)
+
+    // allow(slow-guard): it only looks at a few loops.
     if inside is some(rest) { serial.shift(rest, edit chunk) }
     serial.run(outside.through_temporary().1, edit chunk, saved[first / positions])
   })
