@@ -169,7 +169,6 @@ fn each_outermost(axes: [Axis], edit size: Size) -> List<Axis>? {
 
   var laid = copy axes
   for i in reverse 0..axes.size {
-    invariant laid.size == axes.size and every j, axis in laid { axis.length == axes[j].length }
     invariant laid[i..].sum(back) == 0 and laid[i..].sum(ahead) == size - old size
     invariant (size == 0) == (old size == 0)
 
