@@ -1,7 +1,7 @@
 import random
 import ../strided { View }
 import ./plans { any_record_size, expect_plain_run, medium_shape, packed }
-import ../tests/samples { any_view, cut_view }
+import ../tests/samples { any_view, cut_view, small_shape }
 
 test "a copy that's cut into parts agrees with a plain one" (seed: u64) {
   var rng = random.new(seed)
@@ -39,4 +39,15 @@ test "one move is copied in streams" {
   var rng = random.new(1)
   view = packed(1, [each(4096, 4100, 40_001)])
   expect_plain_run(edit rng, view, view, 1024)
+}
+
+// The package copies most of these without a plan, so its own tests seldom reach the engine.
+test "a plan for any small views agrees with a plain copy" (seed: u64) {
+  var rng = random.new(seed)
+  for _ in 0..10 {
+    (size, shape) = (1 + rng.below(9), small_shape(edit rng))
+    to = any_view(edit rng, size, shape)
+    from = any_view(edit rng, size, shape)
+    if not to.is_empty() { expect_plain_run(edit rng, to, from, default_grain) }
+  }
 }

@@ -1,6 +1,6 @@
 import random { Rng }
 import strided { Field, View }
-import ./model { listed }
+import ./model { listed, product }
 import ./samples { any_view, noise, small_shape }
 
 fn after_copy(text: Str, to: View, from: View) -> Text {
@@ -95,4 +95,16 @@ test "views on both sides of the size that goes through the stack copy as throug
   var rng = random.new(1)
   row = View.packed(600, 1, [each(511, 512, 513)])
   expect_copy_through_temporary(edit rng, moved(row, 5), each(row, row.flip(0)))
+}
+
+// Most of the small views above go through the stack, so these have records that are too wide to.
+test "any two views of wide records copy as through a temporary buffer" (seed: u64) {
+  var rng = random.new(seed)
+  shape = small_shape(edit rng)
+  size = 513 / max(product(shape), 1) + 1 + rng.below(9)
+  one = any_view(edit rng, size, shape)
+  source = if rng.below(3) == 0 { one } else { any_view(edit rng, size, shape) }
+  other = moved(source, rng.below(one.buffer_size + 2))
+  expect_copy_through_temporary(edit rng, one, other)
+  expect_copy_through_temporary(edit rng, other, one)
 }
