@@ -48,20 +48,25 @@ Axes and positions count from 0. One that's out of range fails with a `Problem`,
 A view knows only its buffer's size, so nothing stops you from passing another buffer that's long enough.
 
 ## Speed
-A copy sorts its loops to follow the destination, merges those that adjoin, and moves each unbroken stretch at once. Transposes go by tiles, and common patterns use vector instructions. `copy_within` needs no temporary buffer if the views lie in separate ranges, or if one is the other shifted and its records don't overlap.
+A copy sorts its loops to follow the destination, merges those that adjoin, and moves each unbroken stretch at once. Transposes go by tiles, and common patterns use vector instructions.
+- **Small copies** aren't planned, and a view of up to four axes is sliced without allocating. `slice`, `pick`, `flip`, `get`, `set`, `pack` and `copy_from` are inlined, so an 8 × 8 block that's in the cache is sliced and copied in about 10 ns. One at a random place in a large frame takes about 80 ns, mostly waiting for memory.
+- **Copies of about a megabyte or more run on several cores,** with the same result. Set `STET_CORES=1` to keep a program on one. Those that shuffle small records are fastest with AVX-512, and take up to five times as long with AVX2.
+- **`copy_within` needs no temporary copy of its source** if the views lie in separate ranges, or if one is the other shifted and its records don't overlap. Nor does it for a large flip, a mirror or other change within each row, or the transpose of a square matrix. Those use about half a megabyte on each core, or one row if that's more. A shift on several cores saves the edges of their parts, which is at most about a quarter of it.
 
-These are GB/s on one core of a shared Xeon, where runs can differ by 2x. To repeat them, build bench/main.stet as the demo is built, and pass it the side.
+These are GB/s on a shared Xeon with four cores and AVX-512, where runs can differ by 2x. To repeat them, build bench/main.stet as the demo is built, and pass it the side. bench/load.stet times a whole program's mix of jobs.
 
 | Copy | 256 × 256 | 4096 × 4096 |
 |-|-:|-:|
-| Packed to packed, which is one memmove | 31 | 10 |
-| Transpose, 1-byte records | 14 | 5 |
-| Transpose, 4-byte records | 14 | 6 |
-| Transpose, 3-byte records | 2.4 | 2.1 |
-| Mirror each row, 4-byte records | 30 | 10 |
-| Three planes to RGB pixels | 22 | 11 |
-| A 4-byte field of 24-byte records | 4.4 | 1.5 |
-| As many 4-byte records, reversing 16 or 24 axes of length 2 | 3.4 | 0.6 |
+| Packed to packed | 35 | 26 |
+| Transpose, 1-byte records | 16 | 14 |
+| Transpose, 4-byte records | 16 | 9 |
+| Transpose, 3-byte records | 17 | 16 |
+| Transpose in place, 4-byte records | 11 | 9 |
+| Mirror each row, 4-byte records | 34 | 25 |
+| RGB to BGR | 2.4 | 29 |
+| Three planes to RGB pixels | 31 | 28 |
+| A 4-byte field of 24-byte records | 8 | 7 |
+| As many 4-byte records, reversing 16 or 24 axes of length 2 | 3.2 | 0.4 |
 
 ## What's proved
 - No view reaches outside its buffer, however it was made. `get` and `set` read and write exactly the record at their index.
@@ -72,7 +77,7 @@ These are GB/s on one core of a shared Xeon, where runs can differ by 2x. To rep
 - A copy that's refused changes nothing.
 
 ## What's only tested
-These are compared with a plain model that lists every record (tests/model.tests), and test/large.stet checks copies of several megabytes.
+These are compared with a plain model that lists every record (tests/model.tests). The tests in engine/ put small copies through the code for large ones, and test/large.stet checks copies of up to 72 MB on real threads.
 - A copy moves the right bytes and changes no others, and one between overlapping views gives the same bytes as going through a temporary buffer. That its loops stay inside the buffers is checked at run time.
 - A reshape asks for a copy only when no strides would do.
 - `pack` and `reshape_or_copy` give the right bytes, `View.packed` chooses row-major strides, and `broadcast` accepts just the shapes that it should.
