@@ -12,6 +12,8 @@ const most_planes = 8
 
 // `grain` is the least work that's worth giving to another core. Only tests change it.
 pub fn run(take plan: Plan, edit to: [u8], from: [u8], grain: Size = default_grain) {
+  require plan.is_inside(to.size, from.size)
+
   if not plan.is_worth_sharing(grain) {
     serial.run(plan, edit to, from)
     return

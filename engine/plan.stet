@@ -238,6 +238,11 @@ pub fn Plan.to_range(self) -> (Int, Int) { @range(@to_start, pass => pass.to_ste
 // The same for the bytes that are read.
 pub fn Plan.from_range(self) -> (Int, Int) { @range(@from_start, pass => pass.from_step) }
 
+pub fn Plan.is_inside(self, to_size: Size, from_size: Size) -> Bool {
+  ((to_start, to_end), (from_start, from_end)) = (@to_range(), @from_range())
+  0 <= to_start and to_end <= to_size and 0 <= from_start and from_end <= from_size
+}
+
 inline fn Plan.range(self, first: Int, step_of: fn(Loop) -> Int) -> (Int, Int) {
   var start = first, end = first + @width
   for pass in @loops {

@@ -14,9 +14,13 @@ import ./transposes
 // Copies from one buffer to another.
 pub fn run(take plan: Plan, edit to: [u8], from: [u8]) {
   if plan.is_disjoint {
-    if streams.try_run(plan, edit to, from) { return }
-    if transposes.try_run(plan, edit to, from) { return }
-    if shuffles.try_run(plan, edit to, from) { return }
+    // The first three are for large copies. Within the cache, the loops below start sooner and run
+    // as fast, except that they have no vectors for transposing 3-byte records.
+    if plan.is_large and streams.try_run(plan, edit to, from) { return }
+
+    // allow(slow-guard): it only looks at a few loops.
+    if (plan.is_large or plan.width == 3) and transposes.try_run(plan, edit to, from) { return }
+    if plan.is_large and shuffles.try_run(plan, edit to, from) { return }
     tiles.cut(edit plan)
     if listed.try_run(plan, edit to, from) { return }
   }

@@ -33,10 +33,8 @@ data Table { period: Size, stores: List<Store>, from_low: Int, from_high: Int }
 
 // Carries out the plan, or returns false, having done nothing, if it has no such pattern.
 pub fn try_run(plan: Plan, edit to: [u8], from: [u8]) -> Bool {
-  require plan.is_disjoint
+  require plan.is_disjoint, plan.is_inside(to.size, from.size)
 
-  // A table takes microseconds to make, and the loops in rows.stet are faster within the cache.
-  if not plan.is_large { return false }
   level = plan.loops.find_max_by(pass => if has_short_steps(pass) { pass.length } else { 0 })
     else return false
   var line = Plan { ..plan, loops: [plan.loops[level]] }

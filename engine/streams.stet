@@ -36,7 +36,7 @@ pub fn split(edit plan: Plan, count: Int, unit: Int) -> Loop {
 pub fn try_run(plan: Plan, edit to: [u8], from: [u8]) -> Bool {
   require plan.is_disjoint
 
-  if not plan.is_large or plan.width < narrowest_move { return false }
+  if plan.width < narrowest_move { return false }
   var stretch = plan
   streams = split(edit stretch, most_streams, if plan.loops.is_empty() { cache_line } else { 1 })
   stretch.each_position((to_start, from_start) => {

@@ -17,11 +17,10 @@ const piece = 512
 
 // Carries out the plan, or returns false, having done nothing, if it isn't such a transpose.
 pub fn try_run(plan: Plan, edit to: [u8], from: [u8], tile_size: Size = default_tile) -> Bool {
-  require plan.is_disjoint
+  require plan.is_disjoint, plan.is_inside(to.size, from.size)
 
-  // Smaller copies have their own kernel in squares.stet, except for 3-byte records.
   width = plan.width
-  if not (width is 3 | 4 | 8 | 16 and plan.is_large or width == 3) { return false }
+  if width is not 3 | 4 | 8 | 16 { return false }
   columns = plan.loops.last() else return false
   level = plan.loops.find_where(pass => pass.from_step.abs() == width) else return false
   side = vector / width.round_up(4)
