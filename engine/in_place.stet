@@ -4,7 +4,10 @@
 // read each other's. Each of those goes through a small temporary buffer, which stays in the cache.
 // A slab here is the bytes of one step of the outer loop, such as a row of a frame.
 
+part flips
+
 import parallel
+import ./engine
 import ./plan { Loop, Plan, default_grain, few_positions }
 import ./serial
 import ./shifts
@@ -18,18 +21,35 @@ pub fn try_run(take plan: Plan, edit buffer: [u8], grain: Size = default_grain) 
 
   if not plan.is_worth_sharing(grain) or has_repeats(plan) { return false }
   plan.is_large = true
+  if is_flip(plan) and not has_many_small_slabs(plan, grain) {
+    flip(plan, edit buffer, grain)
+    return true
+  }
+
   var turns = Plan { ..plan, loops: [] }
   while plan.is_better_in_turns(grain) and own_slab(plan) is not none {
     turns.loops.push(plan.loops.remove(0))
   }
 
-  // Every turn has the same steps, so either all of them are done or none is.
-  var is_done = true
+  if turns.loops.is_empty() { return try_turn(plan, edit buffer, grain) }
+
+  // A turn only reads its own slab, so at worst that's all that has to be saved.
+  var scratch = List<u8>()
   turns.each_position((to_start, from_start) => {
-    is_done = is_done and try_turn(Plan { ..plan, to_start, from_start }, edit buffer, grain)
+    turn = Plan { ..plan, to_start, from_start }
+    if not try_turn(turn, edit buffer, grain) {
+      (save, restore) = turn.through_temporary()
+      scratch.grow_to(turn.size(), 0)
+      engine.run(save, edit scratch, buffer, grain)
+      engine.run(restore, edit buffer, scratch, grain)
+    }
   })
 
-  is_done
+  true
+}
+
+fn has_many_small_slabs(plan: Plan, grain: Size) -> Bool {
+  plan.outer_loop().length >= few_positions and is_one_piece(plan.at_position(0), grain)
 }
 
 // If a source has more records than room for them, it takes less memory to save its whole range.
@@ -45,9 +65,10 @@ fn own_slab(plan: Plan) -> Int? {
 
 fn try_turn(plan: Plan, edit buffer: [u8], grain: Size) -> Bool {
   outer = plan.outer_loop()
-  if outer.length < few_positions { return false }
   if own_slab(plan) is some(start) {
     by_slabs(plan.within(start, start), edit buffer[start..], grain)
+  } else if outer.length < few_positions {
+    return false
   } else if outer.from_step == -outer.to_step and plan.slab_start(outer.length - 1) is some(start) {
     from_both_ends(plan.within(start, start), edit buffer[start..], grain)
   } else if is_own_transpose(plan) {

@@ -49,6 +49,32 @@ test "frames are flipped and mirrored in place" {
   expect expect_as_through_temporary(edit rng, frames, from, each(16, 256))
 }
 
+test "any large flip is done in place" (seed: u64) {
+  var rng = random.new(seed)
+  (size, shape) = (any_record_size(edit rng), medium_shape(edit rng))
+  view = cut_view(edit rng, size, shape)
+  var flipped = view
+  for axis in 0..shape.size {
+    if rng.below(2) == 0 { flipped = flipped.flip(axis) }
+  }
+
+  grain = 1 + rng.below(max(view.count() * size / 4, 1))
+  expect expect_as_through_temporary(edit rng, view, flipped, grain)
+}
+
+test "a few large frames are flipped in place" {
+  var rng = random.new(1)
+  frames = packed(2, [each(2, 3, 17), 5, 9])
+  from = each(frames.flip(0), frames.flip(1), frames.flip(0).flip(2))
+  expect expect_as_through_temporary(edit rng, frames, from, 8)
+}
+
+test "a few rows that each only read themselves are copied in place" {
+  var rng = random.new(1)
+  from = packed(2, [3, 7, 20]).swap_axes(1, 2)
+  expect expect_as_through_temporary(edit rng, packed(2, [3, 20, 7]), from, each(16, 200))
+}
+
 test "a view and any flip of it agree with a plain copy, in place or not" (seed: u64) {
   var rng = random.new(seed)
   (size, shape) = (any_record_size(edit rng), medium_shape(edit rng))

@@ -75,6 +75,12 @@ fn pairs() -> List<(View, View)> {
     }
   }
 
+  // These aren't in the load. They have too few slabs to share out.
+  for frames in [array(2, [3, 2160, 3840]), array(2, [12, 540, 3840])] {
+    all.extend([(frames, frames.flip(0)), (frames, frames.flip(0).flip(2))])
+  }
+
+  all.push((array(4, [3, 1000, 2000]), array(4, [3, 2000, 1000]).swap_axes(1, 2)))
   rgba = array(4, [2160, 3840])
   alpha = rgba.field(Field { offset: 3, size: 1 })
   all.push((rgba.field(Field { offset: 0, size: 3 }), array(3, [2160, 3840])))
