@@ -67,9 +67,9 @@ fn try_turn(plan: Plan, edit buffer: [u8], grain: Size) -> Bool {
   outer = plan.outer_loop()
   if own_slab(plan) is some(start) {
     by_slabs(plan.within(start, start), edit buffer[start..], grain)
-  } else if outer.length < few_positions {
-    return false
-  } else if outer.from_step == -outer.to_step and plan.slab_start(outer.length - 1) is some(start) {
+  } else if outer.length >= few_positions
+      and outer.from_step == -outer.to_step
+      and plan.slab_start(outer.length - 1) is some(start) {
     from_both_ends(plan.within(start, start), edit buffer[start..], grain)
   } else if is_own_transpose(plan) {
     start = plan.to_start

@@ -108,6 +108,13 @@ test "square matrices are transposed in place" {
   expect expect_as_through_temporary(edit rng, matrices, matrices.swap_axes(1, 2), grain)
 }
 
+test "a square matrix of a few large records is transposed in place" {
+  var rng = random.new(1)
+  side = each(2, 3, 7, 15)
+  matrix = packed(100, [side, side])
+  expect expect_as_through_temporary(edit rng, matrix, matrix.transpose(), each(10, 100))
+}
+
 test "a transpose that also moves or flips the matrix is left to a temporary copy" {
   var rng = random.new(1)
   matrix = packed(2, [20, 20])
