@@ -3,6 +3,7 @@
 // registers, and a caller's constant lengths reach the loops that copy them.
 
 import ./axes { Axis, Length, ahead, back, count, fits, has_records }
+import ./shapes { is_row_major, same_shape }
 
 const fields = 4
 
@@ -120,9 +121,18 @@ pub inline fn AxisList.has_empty_axis(self) -> Bool {
 // take, or none if no list could hold that many.
 pub inline fn AxisList.packed(self, record_size: Size) -> (AxisList, Size)? {
   claim if result is some((axes, bytes)) { fits(bytes, record_size, 0, axes.items()) }
+  claim if result is some((axes, bytes)) {
+    same_shape(axes.items(), @items())
+      and bytes == record_size * count(@items())
+      and (bytes == 0 or is_row_major(record_size, axes.items()))
+  }
+
+  claim (result is none) == (record_size * count(@items()) > Size.max_items())
 
   var size: Size = if @has_empty_axis() { 0 } else { record_size }
   spec start = size
+  proof bytes_by_fields(self, start)
+  prove record_size * count(@items()) == start * count(@items())
   rest: Box<List<Axis>>? = if @rest is some(axes) {
     Box.of(try each_outermost(axes.value, edit size))
   } else {
@@ -134,20 +144,19 @@ pub inline fn AxisList.packed(self, record_size: Size) -> (AxisList, Size)? {
   second = try outermost(@second.length, edit size)
   first = try outermost(@first.length, edit size)
   axes = AxisList { size: @size, first, second, third, fourth, rest }
-  prove axes.items().sum(back) == 0
-  prove axes.items().sum(ahead) == size - start
+  proof bytes_by_fields(axes, start)
+  proof row_major_by_fields(axes, start)
+  prove size == start * count(axes.items()) and size == start * count(@items())
+  prove same_shape(axes.items(), @items())
   prove has_records(axes.items()) == has_records(@items())
+  proof shapes.row_major_reach(start, axes.items())
   (axes, size)
 }
 
 // Returns an axis that steps over `size` bytes at a time, and makes that the size of all its steps.
 inline fn outermost(length: Length, edit size: Size) -> Axis? {
-  claim if result is some(axis) {
-    axis.length == length
-      and back(axis) == 0
-      and size == old size * length
-      and (ahead(axis) == size - old size or length == 0 and old size > 0)
-  }
+  claim if result is some(axis) { axis == Axis(length, old size) and size == old size * length }
+  claim (result is none) == (old size * length > Size.max_items())
 
   axis = Axis(length, size)
   total = try size.checked_mul(length)
@@ -160,19 +169,26 @@ inline fn outermost(length: Length, edit size: Size) -> Axis? {
 fn each_outermost(axes: [Axis], edit size: Size) -> List<Axis>? {
   proved require size == 0 or has_records(axes)
   claim if result is some(laid) {
-    laid.size == axes.size
-      and every i, axis in laid { axis.length == axes[i].length }
-      and laid.sum(back) == 0
-      and laid.sum(ahead) == size - old size
-      and (size == 0) == (old size == 0)
+    same_shape(laid, axes)
+      and count(laid) == count(axes)
+      and is_row_major(old size, laid)
+      and size == old size * count(axes)
+  } else {
+    old size * count(axes) > Size.max_items()
   }
 
   var laid = copy axes
   for i in reverse 0..axes.size {
-    invariant laid[i..].sum(back) == 0 and laid[i..].sum(ahead) == size - old size
-    invariant (size == 0) == (old size == 0)
+    invariant same_shape(laid, axes) and count(laid[i..]) == count(axes[i..])
+    invariant size == old size * count(axes[i..]) and is_row_major(old size, laid[i..])
 
+    spec inner = laid[i + 1..]
+    proof shapes.count_from_first(axes[i..])
+    proof shapes.count_of_joined(axes[..i], axes[i..])
+    prove old size * count(axes[i..]) <= old size * count(axes)
     laid[i] = try outermost(axes[i].length, edit size)
+    proof shapes.row_major_with_outer(old size, laid[i], inner)
+    prove laid[i..] == [laid[i]] + inner
   }
 
   laid
@@ -221,4 +237,56 @@ pub fn AxisList.checked_count(self) -> Length? {
   }
 
   total
+}
+
+spec fn AxisList.after_fields(self) -> [Axis] {
+  if @rest is some(rest) { rest.value } else { [] }
+}
+
+// The unused fields have a length of 1, so they change no count.
+proof fn bytes_by_fields(list: AxisList, record_size: Int) {
+  spec fourth = record_size * count(list.after_fields()) * list.fourth.length
+  spec third = fourth * list.third.length
+  spec second = third * list.second.length
+  spec whole = record_size * count(list.items())
+
+  require record_size >= 0, record_size == 0 or has_records(list.items())
+
+  claim whole == second * list.first.length
+  claim record_size * count(list.after_fields()) <= fourth <= third <= second <= whole
+
+  shapes.count_of_joined([list.first, list.second, list.third, list.fourth], list.after_fields())
+  prove count(list.items())
+    == count(list.after_fields()) * list.fourth.length * list.third.length * list.second.length
+      * list.first.length
+  if record_size > 0 {
+    prove list.first.length >= 1
+      and list.second.length >= 1
+      and list.third.length >= 1
+      and list.fourth.length >= 1
+    prove 0 <= record_size * count(list.after_fields()) <= fourth
+    prove fourth <= third
+    prove third <= second
+  }
+}
+
+proof fn row_major_by_fields(list: AxisList, record_size: Int) {
+  spec rest = list.after_fields()
+  spec inner = record_size * count(rest)
+
+  require is_row_major(record_size, rest)
+  require list.fourth.length < 2 or list.fourth.stride == inner
+  require list.third.length < 2 or list.third.stride == inner * list.fourth.length
+  require list.second.length < 2
+    or list.second.stride == inner * list.fourth.length * list.third.length
+  require list.first.length < 2
+    or list.first.stride == inner * list.fourth.length * list.third.length * list.second.length
+
+  claim is_row_major(record_size, list.items())
+
+  axes = list.items()
+  if axes.size > 3 { shapes.count_from_first(axes[3..]) }
+  if axes.size > 2 { shapes.count_from_first(axes[2..]) }
+  if axes.size > 1 { shapes.count_from_first(axes[1..]) }
+  prove axes[min(axes.size, fields)..] == rest
 }

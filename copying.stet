@@ -85,6 +85,15 @@ pub fn View.reshape_or_copy(self, buffer: [u8], shape: [Int]) -> Reshaped fails 
 
 // The same shape in row-major order, in a buffer that it fills, or none if no list is that long.
 inline fn View.side_by_side(self) -> View? {
+  claim (result is none) == (@record_size * count(@axes()) > Size.max_items())
+  claim if result is some(packed) {
+    packed.record_size == @record_size
+      and same_shape(packed.axes(), @axes())
+      and packed.offset == 0
+      and packed.buffer_size == @record_size * count(@axes())
+      and (@is_empty() or is_row_major(@record_size, packed.axes()))
+  }
+
   (axis_list, buffer_size) = try @axis_list.packed(@record_size)
   View { buffer_size, record_size: @record_size, offset: 0, axis_list }
 }

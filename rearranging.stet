@@ -174,6 +174,13 @@ pub fn View.repeat(self, axis: Int, times: Int) -> View fails Problem {
 // the shape, and each must either have the same length or a length of 1.
 pub fn View.broadcast(self, shape: [Int]) -> View fails Problem {
   claim never panics
+  claim succeeds
+    == (shape.size >= @rank()
+      and every length in shape { length >= 0 }
+      and every i, axis in @axes() {
+        axis.length == 1 or axis.length == shape[shape.size - @rank() + i]
+      })
+
   claim if succeeds {
     result.has_same_buffer(self) and result.offset == @offset and result.has_shape(shape)
   }

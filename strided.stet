@@ -15,6 +15,7 @@ import ./engine/in_place
 import ./engine/plan { Plan }
 import ./engine/small { Layout }
 import ./order { merged, nth_index, regrouped }
+import ./shapes { has_lengths, is_row_major, product, same_shape }
 
 pub type Problem =
   | negative_length(Int)
@@ -89,6 +90,17 @@ pub fn View.new(
       and every i, axis in result.axes() { axis.length == 1 or axis.stride == strides[i] }
   }
 
+  claim if succeeds and shape.has(0) {
+    result.offset == 0 and every axis in result.axes() { axis.stride == 0 }
+  }
+
+  claim if shape.has(0) {
+    succeeds
+      == (1 <= record_size <= Size.largest()
+        and strides.size == shape.size
+        and every length in shape { length >= 0 })
+  }
+
   // A view that fits is never refused.
   claim if record_size >= 1 and strides.size == shape.size and shape.all(length => length >= 1) {
     succeeds == fits(
@@ -127,15 +139,36 @@ pub fn View.packed(buffer_size: Size, record_size: Int, shape: [Int], offset: In
       and result.has_shape(shape)
   }
 
+  // It accepts just the shapes whose records fit between the offset and the end of the buffer.
+  claim succeeds
+    == (1 <= record_size <= Size.largest()
+      and every length in shape { length >= 0 }
+      and (shape.has(0) or 0 <= offset <= buffer_size - record_size * product(shape)))
+
+  claim if succeeds and not shape.has(0) {
+    result.offset == offset and is_row_major(record_size, result.axes())
+  }
+
   if RecordSize.of(record_size) is none { fail :bad_record_size(record_size) }
   check_lengths(shape)
   var strides = List.filled(shape.size, 0)
   var stride = if shape.has(0) { 0 } else { record_size }
+  spec size = stride
+  spec var axes: [Axis] = []
   for i in reverse 0..shape.size {
+    invariant has_lengths(axes, shape[i..]) and is_row_major(size, axes)
+    invariant every j, axis in axes { axis == Axis(shape[i + j], strides[i + j]) }
+    invariant count(axes) == product(shape[i..]) and stride == size * count(axes)
+
+    proof if not shape.has(0) { shapes.product_of_part(shape, i) }
+    proof shapes.row_major_with_outer(size, Axis(shape[i], stride), axes)
+    spec axes = [Axis(shape[i], stride)] + axes
     strides[i] = stride
     stride = stride.checked_mul(shape[i]) else fail :outside_buffer
   }
 
+  proof shapes.row_major_reach(size, axes)
+  prove axes == List.filled_by(shape.size, i => Axis(shape[i], strides[i]))
   View(buffer_size, record_size, offset, shape, strides)
 }
 
@@ -153,7 +186,12 @@ pub fn View.shape(self) -> List<Int> {
 }
 
 // The step in bytes along each axis. It's 0 for an axis whose length is 0 or 1.
-pub fn View.strides(self) -> List<Int> { List.filled_by(@rank(), i => @axis_list.at(i).stride) }
+pub fn View.strides(self) -> List<Int> {
+  claim result == @axes().map(axis => axis.stride)
+  claim every i, axis in @axes() { axis.length >= 2 or result[i] == 0 }
+
+  List.filled_by(@rank(), i => @axis_list.at(i).stride)
+}
 
 pub fn View.is_empty(self) -> Bool {
   claim result == (count(@axes()) == 0)
@@ -241,9 +279,7 @@ fn without_strides(shape: [Int]) -> List<Axis> {
 
 spec fn View.axes(self) -> [Axis] { @axis_list.items() }
 
-spec fn View.has_shape(self, shape: [Int]) -> Bool {
-  @axes().size == shape.size and every i, axis in @axes() { axis.length == shape[i] }
-}
+spec fn View.has_shape(self, shape: [Int]) -> Bool { has_lengths(@axes(), shape) }
 
 // Where the record at an index starts.
 spec fn View.address(self, index: [Int]) -> Int { @offset + distance(@axes(), index) }
