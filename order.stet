@@ -1,6 +1,9 @@
 // Regroups axes without changing the order in which they visit their records.
 
-import ./axes { Axis, Length, ahead, back, count, distance, has_records }
+part proofs/cuts
+
+import ./axes { Axis, ahead, back, count, distance, has_records }
+import ./shapes { has_lengths, product }
 
 // The index of the nth record in row-major order, in which the last axis moves fastest.
 pub spec fn nth_index(axes: [Axis], n: Int) -> [Int] {
@@ -21,16 +24,32 @@ pub spec fn same_order(a: [Axis], b: [Axis]) -> Bool {
     and every n: Int { n < 0 or nth_distance(a, n) == nth_distance(b, n) }
 }
 
+// Whether every axis takes a step, and none just continues the next one.
+pub spec fn is_merged(runs: [Axis]) -> Bool {
+  every run in runs { run.length >= 2 }
+    and every i in 1..runs.size { runs[i - 1].stride != runs[i].length * runs[i].stride }
+}
+
+// Whether a shape has as many records as the runs, and ends an axis wherever a run ends.
+pub spec fn divides_runs(shape: [Int], runs: [Axis]) -> Bool {
+  product(shape) == count(runs) and every i in 0..=runs.size { has_cut(shape, count(runs[..i])) }
+}
+
+// Whether some first axes of a shape have just this many positions between them.
+spec fn has_cut(shape: [Int], positions: Int) -> Bool {
+  any i in 0..=shape.size { product(shape[..i]) == positions }
+}
+
 // Returns the fewest axes that visit the same records in the same order. Two adjoining axes become
 // one if a step of the outer goes just as far as a whole pass of the inner.
 pub fn merged(axes: [Axis]) -> List<Axis> {
   proved require has_records(axes), count(axes) <= Int.max_value()
   claim never panics
-  claim same_order(result, axes)
+  claim same_order(result, axes) and is_merged(result)
 
   var runs = List<Axis>()
   for i, axis in axes {
-    invariant same_order(runs, axes[..i])
+    invariant same_order(runs, axes[..i]) and is_merged(runs)
 
     proof same_with_axis(runs, axes[..i], axis)
     prove axes[..i + 1] == axes[..i] + [axis]
@@ -40,6 +59,7 @@ pub fn merged(axes: [Axis]) -> List<Axis> {
     } else if runs.last() is some(outer) and axis.length.checked_mul(axis.stride) == outer.stride {
       run = Axis(outer.length * axis.length, axis.stride)
       proof pair_is_one_run(runs[..runs.size - 1], outer, axis, run)
+      prove run.length * run.stride == outer.length * outer.stride
       runs[runs.size - 1] = run
     } else {
       runs.push(axis)
@@ -51,8 +71,8 @@ pub fn merged(axes: [Axis]) -> List<Axis> {
 
 // Cuts each run into one or more axes, so that they have the given lengths. Returns none if an axis
 // would have to cross from one run into the next, where the distance between records changes.
-pub fn regrouped(runs: [Axis], shape: [Length]) -> List<Axis>? {
-  proved require has_records(runs), every length in shape { length >= 1 }
+pub fn regrouped(runs: [Axis], shape: [Int]) -> List<Axis>? {
+  proved require is_merged(runs), every length in shape { length >= 1 }
   proved require runs.sum(back) <= Size.largest(), runs.sum(ahead) <= Size.largest()
   claim never panics
   claim if result is some(axes) {
@@ -61,6 +81,8 @@ pub fn regrouped(runs: [Axis], shape: [Length]) -> List<Axis>? {
       and every i, axis in axes { axis.length == shape[i] }
   }
 
+  claim if divides_runs(shape, runs) { result is not none }
+
   // `rest` is the inner part of the latest run, which no axis covers yet.
   var axes = List<Axis>(), rest = Axis(1, 0), taken: Size = 0
   proof single_is_ignored([], rest)
@@ -68,7 +90,9 @@ pub fn regrouped(runs: [Axis], shape: [Length]) -> List<Axis>? {
     invariant taken <= runs.size and rest.length >= 1 and same_order(axes + [rest], runs[..taken])
     invariant axes.size == i and every j, axis in axes { axis.length == shape[j] }
 
+    proof shapes.count_is_product(axes, shape[..i])
     if rest.length == 1 and length > 1 {
+      prove product(shape[..i]) < product(shape) by { more_to_come(shape, i) }
       next = try runs.get(taken)
       proof single_is_ignored(axes, rest)
       proof same_with_axis(axes, runs[..taken], next)
@@ -77,6 +101,8 @@ pub fn regrouped(runs: [Axis], shape: [Length]) -> List<Axis>? {
       taken += 1
     }
 
+    prove count(runs[..taken]) == product(shape[..i]) * rest.length
+    proof if divides_runs(shape, runs) and length > 1 { next_length_divides(shape, i, rest.length) }
     if rest.length % length != 0 { return none }
     inner = Axis(rest.length / length, rest.stride)
     prove back(rest) <= Size.largest() and ahead(rest) <= Size.largest()
@@ -86,6 +112,8 @@ pub fn regrouped(runs: [Axis], shape: [Length]) -> List<Axis>? {
     rest = inner
   }
 
+  proof shapes.count_is_product(axes, shape)
+  proof if divides_runs(shape, runs) { nothing_is_left(runs, taken, rest.length) }
   if rest.length > 1 or taken < runs.size { return none }
   proof single_is_ignored(axes, rest)
   axes

@@ -259,20 +259,53 @@ pub fn View.reshape(self, shape: [Int]) -> View fails Problem {
   claim never panics
   claim if succeeds { result.has_same_buffer(self) and result.has_shape(shape) }
   claim if succeeds { count(result.axes()) == count(@axes()) }
-  claim if succeeds {
-    every n in 0..count(@axes()) {
-      result.address(nth_index(result.axes(), n)) == @address(nth_index(@axes(), n))
-    }
+  claim if succeeds { result.has_records_of(self) }
+
+  // It has an answer for each shape that has as many records, if they can be counted.
+  claim (succeeds or fails :needs_copy)
+    == (every length in shape { length >= 0 }
+      and product(shape) == count(@axes()) <= Int.max_value())
+
+  // It only asks for a copy if no view at all would do.
+  claim if fails :needs_copy {
+    every other: View { not (other.has_shape(shape) and other.has_records_of(self)) }
   }
 
   check_lengths(shape)
   total = @count()
   unplaced = AxisList.filled_by(shape.size, i => Axis(shape[i], 0))
+  proof shapes.count_is_product(unplaced.items(), shape)
   if unplaced.checked_count() != total { fail :wrong_shape(@shape(), shape) }
   if total == 0 { return View { ..self, axis_list: unplaced } }
-  lengths = shape.map(length => Length(length))
-  axes = regrouped(merged(@axis_list.list()), lengths) else fail :needs_copy
+  runs = merged(@axis_list.list())
+  prove every other: View {
+    if other.has_shape(shape) and other.has_records_of(self) { order.divides_runs(shape, runs) }
+  } by {
+    other_view_divides_runs(self, runs, other, shape)
+  }
+
+  axes = regrouped(runs, shape) else fail :needs_copy
   View { ..self, axis_list: AxisList.of(axes) }
+}
+
+// Whether each record of the other view is at the same place in this one's row-major order.
+spec fn View.has_records_of(self, other: View) -> Bool {
+  every n in 0..count(other.axes()) {
+    @address(nth_index(@axes(), n)) == other.address(nth_index(other.axes(), n))
+  }
+}
+
+proof fn other_view_divides_runs(view: View, runs: [Axis], other: View, shape: [Int]) {
+  require order.same_order(runs, view.axes()), order.is_merged(runs)
+  require product(shape) == count(view.axes()), 0 < product(shape) <= Int.max_value()
+  require other.has_shape(shape), other.has_records_of(view)
+  claim order.divides_runs(shape, runs)
+
+  shapes.count_is_product(other.axes(), shape)
+  order.first_has_no_distance(view.axes())
+  order.first_has_no_distance(other.axes())
+  prove other.offset == view.offset
+  order.only_cuts_keep_order(runs, other.axes(), shape)
 }
 
 inline fn View.axis(self, axis: Int) -> Axis fails Problem {
