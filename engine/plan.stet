@@ -1,6 +1,7 @@
 // Turns a copy between two views into as few loops as it can, in the order that suits memory.
 
 import ../axis_list { AxisList }
+import ./moves { Move, Sweep, bytes_of, spread }
 
 pub const cache_line = 64
 
@@ -36,6 +37,17 @@ pub data Plan {
   // It's all or part of a copy that's unlikely to be in the cache, so prefetching pays.
   is_large: Bool = false,
 }
+
+pub spec fn sweep_of(pass: Loop) -> Sweep {
+  Sweep { length: pass.length, to_step: pass.to_step, from_step: pass.from_step }
+}
+
+pub spec fn Plan.start(self) -> Move { Move { to: @to_start, from: @from_start } }
+
+pub spec fn Plan.sweeps(self) -> [Sweep] { @loops.map(sweep_of) + [bytes_of(@width)] }
+
+// The bytes that the plan moves, in order, before it's cut into tiles.
+pub spec fn Plan.moves(self) -> [Move] { spread([@start()], @sweeps()) }
 
 // Plans a copy between two views that have the same shape and at least one record.
 pub fn Plan.new(
@@ -101,19 +113,29 @@ pub fn Plan.reverse_loop(edit self, at: Int) {
 // Joins each loop that just continues the next one in both buffers. If the innermost then has no
 // gaps in either, it becomes a single wide move.
 fn Plan.merge_loops(edit self) {
+  claim @moves() == (old self).moves()
+
   for i in reverse 1..@loops.size {
+    invariant @moves() == (old self).moves()
+
     outer = @loops[i - 1]
     inner = @loops[i]
     if outer.to_step == inner.length * inner.to_step
         and outer.from_step == inner.length * inner.from_step {
+      spec before = @sweeps()
+      proof moves.joining_keeps_moves([@start()], before, i)
       @loops[i - 1] = Loop { ..inner, length: outer.length * inner.length }
       @loops.remove(i)
+      prove @sweeps() == moves.joined_at(before, i)
     }
   }
 
   if @loops.last() is some(inner) and inner.to_step == @width and inner.from_step == @width {
+    spec before = @sweeps()
+    proof moves.joining_keeps_moves([@start()], before, @loops.size)
     @width *= inner.length
     _ = @loops.pop()
+    prove @sweeps() == moves.joined_at(before, @loops.size + 1)
   }
 }
 

@@ -1,0 +1,35 @@
+// What the claims mean by a copy: a list of the bytes that it moves, in order. None of this is
+// built.
+
+part proofs/joining
+
+// An offset in the destination, and one in the source.
+pub spec data Move { to: Int, from: Int }
+
+// A loop of a copy. The bytes of a record are one too, with steps of 1.
+pub spec data Sweep { length: Int, to_step: Int, from_step: Int }
+
+pub spec fn bytes_of(width: Int) -> Sweep { Sweep { length: width, to_step: 1, from_step: 1 } }
+
+pub spec fn stepped(start: Move, sweep: Sweep, steps: Int) -> Move {
+  Move { to: start.to + steps * sweep.to_step, from: start.from + steps * sweep.from_step }
+}
+
+// The positions of one loop.
+pub spec fn line(start: Move, sweep: Sweep) -> [Move] {
+  range_list(0, sweep.length).map(steps => stepped(start, sweep, steps))
+}
+
+// The same from each of several starts in turn.
+pub spec fn along(starts: [Move], sweep: Sweep) -> [Move] {
+  last = starts.last() else return []
+  along(starts[..starts.size - 1], sweep) + line(last, sweep)
+}
+
+// The positions of loops that are inside one another, listed from the outermost in.
+pub spec fn spread(starts: [Move], sweeps: [Sweep]) -> [Move] {
+  decreases sweeps.size
+
+  outer = sweeps.first() else return starts
+  spread(along(starts, outer), sweeps[1..])
+}
