@@ -1,7 +1,7 @@
 // What the claims mean by a copy: a list of the bytes that it moves, in order. None of this is
 // built.
 
-part proofs/joining
+part proofs/joining, proofs/reordering
 
 // An offset in the destination, and one in the source.
 pub spec data Move { to: Int, from: Int }
@@ -33,3 +33,10 @@ pub spec fn spread(starts: [Move], sweeps: [Sweep]) -> [Move] {
   outer = sweeps.first() else return starts
   spread(along(starts, outer), sweeps[1..])
 }
+
+pub spec fn is_among(a: [Move], b: [Move]) -> Bool {
+  every move in a { b.has(move) }
+}
+
+// Whether two lists have the same moves, in any order.
+pub spec fn same_moves(a: [Move], b: [Move]) -> Bool { is_among(a, b) and is_among(b, a) }

@@ -1,7 +1,7 @@
 // Turns a copy between two views into as few loops as it can, in the order that suits memory.
 
 import ../axis_list { AxisList }
-import ./moves { Move, Sweep, bytes_of, spread }
+import ./moves { Move, Sweep, bytes_of, same_moves, spread }
 
 pub const cache_line = 64
 
@@ -95,19 +95,31 @@ fn writes_nest(loops: [Loop], width: Int) -> Bool {
 
 // Reorders the loops to write from the lowest address to the highest.
 fn Plan.follow_destination(edit self) {
+  claim same_moves(@moves(), (old self).moves())
+
   for i in 0..@loops.size {
+    invariant same_moves(@moves(), (old self).moves())
+
     if @loops[i].to_step < 0 { @reverse_loop(i) }
   }
 
+  spec unsorted = self
   @loops.sort_with((a, b) => a.to_step > b.to_step)
+  proof permutation_map(@loops, unsorted.loops, sweep_of)
+  proof moves.sorting_keeps_moves([@start()], @sweeps(), unsorted.sweeps())
 }
 
 // Makes one loop visit the same positions from the other end.
 pub fn Plan.reverse_loop(edit self, at: Int) {
+  claim same_moves(@moves(), (old self).moves())
+
   Loop { length, to_step, from_step, hop } = @loops[at]
+  spec before = @sweeps()
+  proof moves.reversing_keeps_moves(@start(), before, at)
   @to_start += (length - 1) * to_step
   @from_start += (length - 1) * from_step
   @loops[at] = Loop { length, to_step: -to_step, from_step: -from_step, hop }
+  prove @sweeps() == before.with_item_at(at, moves.reversed(before[at]))
 }
 
 // Joins each loop that just continues the next one in both buffers. If the innermost then has no
