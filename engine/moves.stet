@@ -1,7 +1,7 @@
 // What the claims mean by a copy: a list of the bytes that it moves, in order. None of this is
 // built.
 
-part proofs/joining, proofs/reordering
+part proofs/joining, proofs/nesting, proofs/reordering
 
 // An offset in the destination, and one in the source.
 pub spec data Move { to: Int, from: Int }
@@ -40,3 +40,23 @@ pub spec fn is_among(a: [Move], b: [Move]) -> Bool {
 
 // Whether two lists have the same moves, in any order.
 pub spec fn same_moves(a: [Move], b: [Move]) -> Bool { is_among(a, b) and is_among(b, a) }
+
+// Whether each move writes a higher byte than all the earlier ones, so that none is written twice.
+pub spec fn is_rising(all: [Move]) -> Bool {
+  every j in 0..all.size {
+    every i in 0..j { all[i].to < all[j].to }
+  }
+}
+
+// How far a loop goes in the destination.
+pub spec fn span(sweep: Sweep) -> Int {
+  claim result >= 0
+
+  max(sweep.length - 1, 0) * sweep.to_step.abs()
+}
+
+// Whether each loop steps forward, clear of all that the loops inside it write.
+pub spec fn is_nested(sweeps: [Sweep]) -> Bool {
+  outer = sweeps.first() else return true
+  outer.length >= 1 and outer.to_step > sweeps[1..].sum(span) and is_nested(sweeps[1..])
+}

@@ -1,7 +1,7 @@
 // Turns a copy between two views into as few loops as it can, in the order that suits memory.
 
 import ../axis_list { AxisList }
-import ./moves { Move, Sweep, bytes_of, same_moves, spread }
+import ./moves { Move, Sweep, bytes_of, can_nest, is_nested, is_rising, same_moves, spread }
 
 pub const cache_line = 64
 
@@ -57,8 +57,15 @@ pub fn Plan.new(
   from_start: Int,
   from: AxisList,
 ) -> Plan {
+  proved require record_size >= 1
+
+  // A plan that's marked as disjoint writes no byte twice.
+  claim if result.is_disjoint { is_rising(result.moves()) and is_nested(result.sweeps()) }
+
   var plan = Plan { to_start, from_start, width: record_size, loops: [] }
   for i in 0..to.size {
+    invariant every pass in plan.loops { pass.length >= 2 }
+
     (axis, from_step) = (to.at(i), from.at(i).stride)
     if axis.stride == 0 {
       // Each pass would overwrite the one before it, so only the last is made.
@@ -72,6 +79,7 @@ pub fn Plan.new(
   plan.is_disjoint = writes_nest(plan.loops, record_size)
   if plan.is_disjoint { plan.follow_destination() }
   plan.merge_loops()
+  proof if plan.is_disjoint { moves.nested_loops_rise([plan.start()], plan.sweeps()) }
   plan
 }
 
@@ -79,9 +87,20 @@ pub fn Plan.new(
 // view that was cut from a packed one. It can say no to interleaved records that never touch, which
 // only costs speed.
 fn writes_nest(loops: [Loop], width: Int) -> Bool {
+  spec sweeps = loops.map(sweep_of)
+  proved require every pass in loops { pass.length >= 2 }
+  claim if result { can_nest(sweeps, width) }
+
   for i, outer in loops {
+    invariant every sweep in sweeps[..i] { moves.steps_clear(sweep, sweeps, width) }
+
     var covered = width
     for j, inner in loops {
+      invariant covered
+        == width
+          + moves.span_up_to(sweeps[..j], outer.to_step.abs())
+          - if i < j { moves.span(sweeps[i]) } else { 0 }
+
       if j != i and inner.to_step.abs() <= outer.to_step.abs() {
         covered += (inner.length - 1) * inner.to_step.abs()
       }
@@ -95,11 +114,14 @@ fn writes_nest(loops: [Loop], width: Int) -> Bool {
 
 // Reorders the loops to write from the lowest address to the highest.
 fn Plan.follow_destination(edit self) {
-  claim same_moves(@moves(), (old self).moves())
+  proved require @width >= 1, can_nest(@loops.map(sweep_of), @width)
+  claim same_moves(@moves(), (old self).moves()) and is_nested(@sweeps())
 
   for i in 0..@loops.size {
-    invariant same_moves(@moves(), (old self).moves())
+    invariant same_moves(@moves(), (old self).moves()) and can_nest(@loops.map(sweep_of), @width)
+    invariant every pass in @loops[..i] { pass.to_step >= 0 }
 
+    proof moves.reversed_can_nest(@loops.map(sweep_of), @width, i)
     if @loops[i].to_step < 0 { @reverse_loop(i) }
   }
 
@@ -107,11 +129,15 @@ fn Plan.follow_destination(edit self) {
   @loops.sort_with((a, b) => a.to_step > b.to_step)
   proof permutation_map(@loops, unsorted.loops, sweep_of)
   proof moves.sorting_keeps_moves([@start()], @sweeps(), unsorted.sweeps())
+  proof moves.sorted_can_nest(@loops.map(sweep_of), unsorted.loops.map(sweep_of), @width)
+  proof moves.sorted_is_nested(@loops.map(sweep_of), @width, 0)
 }
 
 // Makes one loop visit the same positions from the other end.
 pub fn Plan.reverse_loop(edit self, at: Int) {
   claim same_moves(@moves(), (old self).moves())
+  claim @loops.map(sweep_of)
+    == (old @loops).map(sweep_of).with_item_at(at, moves.reversed(sweep_of((old @loops)[at])))
 
   Loop { length, to_step, from_step, hop } = @loops[at]
   spec before = @sweeps()
@@ -126,9 +152,11 @@ pub fn Plan.reverse_loop(edit self, at: Int) {
 // gaps in either, it becomes a single wide move.
 fn Plan.merge_loops(edit self) {
   claim @moves() == (old self).moves()
+  claim if is_nested((old self).sweeps()) { is_nested(@sweeps()) }
 
   for i in reverse 1..@loops.size {
     invariant @moves() == (old self).moves()
+    invariant if is_nested((old self).sweeps()) { is_nested(@sweeps()) }
 
     outer = @loops[i - 1]
     inner = @loops[i]
@@ -136,6 +164,7 @@ fn Plan.merge_loops(edit self) {
         and outer.from_step == inner.length * inner.from_step {
       spec before = @sweeps()
       proof moves.joining_keeps_moves([@start()], before, i)
+      proof moves.joining_keeps_nesting(before, i)
       @loops[i - 1] = Loop { ..inner, length: outer.length * inner.length }
       @loops.remove(i)
       prove @sweeps() == moves.joined_at(before, i)
@@ -145,6 +174,7 @@ fn Plan.merge_loops(edit self) {
   if @loops.last() is some(inner) and inner.to_step == @width and inner.from_step == @width {
     spec before = @sweeps()
     proof moves.joining_keeps_moves([@start()], before, @loops.size)
+    proof moves.joining_keeps_nesting(before, @loops.size)
     @width *= inner.length
     _ = @loops.pop()
     prove @sweeps() == moves.joined_at(before, @loops.size + 1)
