@@ -101,9 +101,15 @@ inline fn View.side_by_side(self) -> View? {
 inline fn View.layout(self) -> Layout { Layout { start: @offset, axes: @axis_list } }
 
 fn View.check_source(self, from: View) fails Problem {
+  claim never panics
+  claim succeeds == @matches(from)
+
   if from.record_size != @record_size { fail :bad_record_size(from.record_size) }
   var is_same_shape = from.rank() == @rank()
   for i in 0..@rank() {
+    invariant is_same_shape
+      == (from.rank() == @rank() and same_shape(@axes()[..i], from.axes()[..i]))
+
     is_same_shape = is_same_shape and @axis_list.at(i).length == from.axis_list.at(i).length
   }
 
@@ -111,5 +117,17 @@ fn View.check_source(self, from: View) fails Problem {
 }
 
 fn View.plan_from(self, from: View) -> Plan {
+  proved require @matches(from), has_records(@axes())
+  claim same_effect(result.moves(), @moves_from(from))
+
   Plan(@record_size, @offset, @axis_list, from.offset, from.axis_list)
+}
+
+spec fn View.matches(self, from: View) -> Bool {
+  @record_size == from.record_size and same_shape(@axes(), from.axes())
+}
+
+// Each byte of this view in row-major order, with the byte of `from` that belongs there.
+spec fn View.moves_from(self, from: View) -> [Move] {
+  plain_moves(@record_size, Move { to: @offset, from: from.offset }, @axes(), from.axes())
 }

@@ -16,6 +16,13 @@ pub spec fn nth_index(axes: [Axis], n: Int) -> [Int] {
 
 pub spec fn nth_distance(axes: [Axis], n: Int) -> Int { distance(axes, nth_index(axes, n)) }
 
+// The distance to the nth byte, counting through each record in turn.
+pub spec fn nth_byte(axes: [Axis], record_size: Int, n: Int) -> Int {
+  require record_size >= 1
+
+  nth_distance(axes, n / record_size) + n % record_size
+}
+
 // Whether two lists of axes visit the same records in the same order.
 pub spec fn same_order(a: [Axis], b: [Axis]) -> Bool {
   count(a) == count(b)
@@ -119,7 +126,7 @@ pub fn regrouped(runs: [Axis], shape: [Int]) -> List<Axis>? {
   axes
 }
 
-proof fn last_moves_fastest(axes: [Axis], last: Axis, n: Int) {
+pub proof fn last_moves_fastest(axes: [Axis], last: Axis, n: Int) {
   require last.length >= 1
   claim nth_distance(axes + [last], n)
     == nth_distance(axes, n / last.length) + n % last.length * last.stride

@@ -12,6 +12,7 @@ import ./axes { has_records, distance_with, distance_without }
 import ./axis_list { AxisList }
 import ./engine/engine
 import ./engine/in_place
+import ./engine/moves { Move, plain_moves, same_effect }
 import ./engine/plan { Plan }
 import ./engine/small { Layout }
 import ./order { merged, nth_index, regrouped }

@@ -1,10 +1,41 @@
 // What the claims mean by a copy: a list of the bytes that it moves, in order. None of this is
 // built.
 
-part proofs/joining, proofs/nesting, proofs/reordering
+part proofs/effects, proofs/joining, proofs/nesting, proofs/reordering
+
+import ../axes { Axis, count, has_records }
+import ../order { nth_byte, nth_distance }
+import ../shapes { same_shape }
 
 // An offset in the destination, and one in the source.
 pub spec data Move { to: Int, from: Int }
+
+// The moves of a plain copy between two views, which takes their bytes in row-major order.
+pub spec fn plain_moves(record_size: Int, start: Move, to: [Axis], from: [Axis]) -> [Move] {
+  require record_size >= 1
+
+  range_list(0, count(to) * record_size).map(n => Move {
+    to: start.to + nth_byte(to, record_size, n),
+    from: start.from + nth_byte(from, record_size, n),
+  })
+}
+
+// Where a byte of the destination ends up coming from, or none if no move writes it.
+pub spec fn source_of(all: [Move], byte: Int) -> Int? {
+  claim if result is some(from) {
+    all.has(Move { to: byte, from })
+  } else {
+    every move in all { move.to != byte }
+  }
+
+  last = try all.last()
+  if last.to == byte { last.from } else { source_of(all[..all.size - 1], byte) }
+}
+
+// Whether two lists of moves leave the same bytes in any destination.
+pub spec fn same_effect(a: [Move], b: [Move]) -> Bool {
+  every byte: Int { source_of(a, byte) == source_of(b, byte) }
+}
 
 // A loop of a copy. The bytes of a record are one too, with steps of 1.
 pub spec data Sweep { length: Int, to_step: Int, from_step: Int }

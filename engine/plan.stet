@@ -1,7 +1,10 @@
 // Turns a copy between two views into as few loops as it can, in the order that suits memory.
 
+import ../axes { has_records }
 import ../axis_list { AxisList }
+import ../shapes { same_shape }
 import ./moves { Move, Sweep, bytes_of, can_nest, is_nested, is_rising, same_moves, spread }
+import ./moves { paired, plain_moves, same_effect }
 
 pub const cache_line = 64
 
@@ -57,21 +60,35 @@ pub fn Plan.new(
   from_start: Int,
   from: AxisList,
 ) -> Plan {
-  proved require record_size >= 1
+  spec start = Move { to: to_start, from: from_start }
+  proved require record_size >= 1, same_shape(to.items(), from.items()), has_records(to.items())
+
+  // It leaves the same bytes as copying each record in turn.
+  claim same_effect(result.moves(), plain_moves(record_size, start, to.items(), from.items()))
 
   // A plan that's marked as disjoint writes no byte twice.
   claim if result.is_disjoint { is_rising(result.moves()) and is_nested(result.sweeps()) }
 
   var plan = Plan { to_start, from_start, width: record_size, loops: [] }
+  spec sweeps = paired(to.items(), from.items()) + [bytes_of(record_size)]
+  proof moves.loops_make_plain_moves(record_size, start, to.items(), from.items())
   for i in 0..to.size {
     invariant every pass in plan.loops { pass.length >= 2 }
+    invariant same_effect(
+      spread([plan.start()], plan.loops.map(sweep_of) + sweeps[i..]),
+      spread([start], sweeps),
+    )
 
+    spec done = plan.loops.map(sweep_of)
+    prove sweeps[i..] == [sweeps[i]] + sweeps[i + 1..]
     (axis, from_step) = (to.at(i), from.at(i).stride)
     if axis.stride == 0 {
       // Each pass would overwrite the one before it, so only the last is made.
+      proof moves.repeats_can_go(plan.start(), done, sweeps[i], sweeps[i + 1..])
       plan.from_start += (axis.length - 1) * from_step
     } else {
       plan.loops.push(Loop { length: axis.length, to_step: axis.stride, from_step })
+      prove plan.loops.map(sweep_of) + sweeps[i + 1..] == done + sweeps[i..]
     }
   }
 
@@ -79,7 +96,6 @@ pub fn Plan.new(
   plan.is_disjoint = writes_nest(plan.loops, record_size)
   if plan.is_disjoint { plan.follow_destination() }
   plan.merge_loops()
-  proof if plan.is_disjoint { moves.nested_loops_rise([plan.start()], plan.sweeps()) }
   plan
 }
 
@@ -115,7 +131,7 @@ fn writes_nest(loops: [Loop], width: Int) -> Bool {
 // Reorders the loops to write from the lowest address to the highest.
 fn Plan.follow_destination(edit self) {
   proved require @width >= 1, can_nest(@loops.map(sweep_of), @width)
-  claim same_moves(@moves(), (old self).moves()) and is_nested(@sweeps())
+  claim same_effect(@moves(), (old self).moves()) and is_rising(@moves()) and is_nested(@sweeps())
 
   for i in 0..@loops.size {
     invariant same_moves(@moves(), (old self).moves()) and can_nest(@loops.map(sweep_of), @width)
@@ -131,6 +147,8 @@ fn Plan.follow_destination(edit self) {
   proof moves.sorting_keeps_moves([@start()], @sweeps(), unsorted.sweeps())
   proof moves.sorted_can_nest(@loops.map(sweep_of), unsorted.loops.map(sweep_of), @width)
   proof moves.sorted_is_nested(@loops.map(sweep_of), @width, 0)
+  proof moves.nested_loops_rise([@start()], @sweeps())
+  proof moves.any_order_will_do(@moves(), (old self).moves())
 }
 
 // Makes one loop visit the same positions from the other end.
