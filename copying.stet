@@ -118,7 +118,9 @@ fn View.check_source(self, from: View) fails Problem {
 
 fn View.plan_from(self, from: View) -> Plan {
   proved require @matches(from), has_records(@axes())
+  claim never panics
   claim same_effect(result.moves(), @moves_from(from))
+  claim result.is_sound() and result.extent().fits(@buffer_size, from.buffer_size)
 
   Plan(@record_size, @offset, @axis_list, from.offset, from.axis_list)
 }

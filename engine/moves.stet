@@ -1,9 +1,9 @@
 // What the claims mean by a copy: a list of the bytes that it moves, in order. None of this is
 // built.
 
-part proofs/effects, proofs/joining, proofs/nesting, proofs/reordering
+part proofs/effects, proofs/extents, proofs/joining, proofs/nesting, proofs/reordering
 
-import ../axes { Axis, count, has_records }
+import ../axes { Axis, ahead, back, count, has_records }
 import ../order { nth_byte, nth_distance }
 import ../shapes { same_shape }
 
@@ -91,3 +91,41 @@ pub spec fn is_nested(sweeps: [Sweep]) -> Bool {
   outer = sweeps.first() else return true
   outer.length >= 1 and outer.to_step > sweeps[1..].sum(span) and is_nested(sweeps[1..])
 }
+
+// The first byte that a copy touches in each buffer, and the one after the last.
+pub spec data Extent { to_start: Int, to_end: Int, from_start: Int, from_end: Int }
+
+pub spec fn plain_extent(record_size: Int, start: Move, to: [Axis], from: [Axis]) -> Extent {
+  Extent {
+    to_start: start.to - to.sum(back),
+    to_end: start.to + to.sum(ahead) + record_size,
+    from_start: start.from - from.sum(back),
+    from_end: start.from + from.sum(ahead) + record_size,
+  }
+}
+
+pub spec fn extent_of(start: Move, sweeps: [Sweep]) -> Extent {
+  Extent {
+    to_start: start.to - sweeps.sum(to_back),
+    to_end: start.to + sweeps.sum(to_ahead) + 1,
+    from_start: start.from - sweeps.sum(from_back),
+    from_end: start.from + sweeps.sum(from_ahead) + 1,
+  }
+}
+
+pub spec fn Extent.has(self, move: Move) -> Bool {
+  @to_start <= move.to < @to_end and @from_start <= move.from < @from_end
+}
+
+pub spec fn Extent.is_within(self, limits: Extent) -> Bool {
+  limits.to_start <= @to_start
+    and @to_end <= limits.to_end
+    and limits.from_start <= @from_start
+    and @from_end <= limits.from_end
+}
+
+pub spec fn Extent.fits(self, to_size: Int, from_size: Int) -> Bool {
+  0 <= @to_start and @to_end <= to_size and 0 <= @from_start and @from_end <= from_size
+}
+
+pub spec fn Extent.could_fit(self) -> Bool { @fits(Size.largest(), Size.largest()) }

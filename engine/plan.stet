@@ -4,7 +4,7 @@ import ../axes { has_records }
 import ../axis_list { AxisList }
 import ../shapes { same_shape }
 import ./moves { Move, Sweep, bytes_of, can_nest, is_nested, is_rising, same_moves, spread }
-import ./moves { paired, plain_moves, same_effect }
+import ./moves { Extent, extent_of, paired, plain_extent, plain_moves, same_effect }
 
 pub const cache_line = 64
 
@@ -52,6 +52,15 @@ pub spec fn Plan.sweeps(self) -> [Sweep] { @loops.map(sweep_of) + [bytes_of(@wid
 // The bytes that the plan moves, in order, before it's cut into tiles.
 pub spec fn Plan.moves(self) -> [Move] { spread([@start()], @sweeps()) }
 
+pub spec fn Plan.extent(self) -> Extent { extent_of(@start(), @sweeps()) }
+
+// Whether every loop takes a step in the destination, and some buffers could hold all the moves.
+pub spec fn Plan.is_sound(self) -> Bool {
+  @width >= 1 and every pass in @loops { takes_steps(pass) } and @extent().could_fit()
+}
+
+spec fn takes_steps(pass: Loop) -> Bool { pass.length >= 2 and pass.to_step != 0 and pass.hop == 1 }
+
 // Plans a copy between two views that have the same shape and at least one record.
 pub fn Plan.new(
   record_size: Int,
@@ -61,7 +70,11 @@ pub fn Plan.new(
   from: AxisList,
 ) -> Plan {
   spec start = Move { to: to_start, from: from_start }
+  spec extent = plain_extent(record_size, start, to.items(), from.items())
   proved require record_size >= 1, same_shape(to.items(), from.items()), has_records(to.items())
+  proved require extent.could_fit()
+  claim never panics
+  claim result.is_sound() and result.extent().is_within(extent) and not result.is_large
 
   // It leaves the same bytes as copying each record in turn.
   claim same_effect(result.moves(), plain_moves(record_size, start, to.items(), from.items()))
@@ -72,8 +85,10 @@ pub fn Plan.new(
   var plan = Plan { to_start, from_start, width: record_size, loops: [] }
   spec sweeps = paired(to.items(), from.items()) + [bytes_of(record_size)]
   proof moves.loops_make_plain_moves(record_size, start, to.items(), from.items())
+  proof moves.extent_of_views(record_size, start, to.items(), from.items())
   for i in 0..to.size {
-    invariant every pass in plan.loops { pass.length >= 2 }
+    invariant every pass in plan.loops { takes_steps(pass) }
+    invariant extent_of(plan.start(), plan.loops.map(sweep_of) + sweeps[i..]).is_within(extent)
     invariant same_effect(
       spread([plan.start()], plan.loops.map(sweep_of) + sweeps[i..]),
       spread([start], sweeps),
@@ -81,6 +96,7 @@ pub fn Plan.new(
 
     spec done = plan.loops.map(sweep_of)
     prove sweeps[i..] == [sweeps[i]] + sweeps[i + 1..]
+    proof moves.sweep_is_small(plan.start(), done + sweeps[i..], done.size)
     (axis, from_step) = (to.at(i), from.at(i).stride)
     if axis.stride == 0 {
       // Each pass would overwrite the one before it, so only the last is made.
@@ -91,6 +107,9 @@ pub fn Plan.new(
       prove plan.loops.map(sweep_of) + sweeps[i + 1..] == done + sweeps[i..]
     }
   }
+
+  prove plan.is_sound()
+  proof moves.span_is_extent(plan.sweeps())
 
   // Where records of the destination overlap, the order of the writes decides what's left there.
   plan.is_disjoint = writes_nest(plan.loops, record_size)
@@ -105,6 +124,8 @@ pub fn Plan.new(
 fn writes_nest(loops: [Loop], width: Int) -> Bool {
   spec sweeps = loops.map(sweep_of)
   proved require every pass in loops { pass.length >= 2 }
+  proved require 1 <= width <= Size.largest() - sweeps.sum(moves.span)
+  claim never panics
   claim if result { can_nest(sweeps, width) }
 
   for i, outer in loops {
@@ -117,6 +138,7 @@ fn writes_nest(loops: [Loop], width: Int) -> Bool {
           + moves.span_up_to(sweeps[..j], outer.to_step.abs())
           - if i < j { moves.span(sweeps[i]) } else { 0 }
 
+      prove moves.span_up_to(sweeps[..j + 1], outer.to_step.abs()) <= sweeps.sum(moves.span)
       if j != i and inner.to_step.abs() <= outer.to_step.abs() {
         covered += (inner.length - 1) * inner.to_step.abs()
       }
@@ -130,14 +152,18 @@ fn writes_nest(loops: [Loop], width: Int) -> Bool {
 
 // Reorders the loops to write from the lowest address to the highest.
 fn Plan.follow_destination(edit self) {
-  proved require @width >= 1, can_nest(@loops.map(sweep_of), @width)
+  proved require @is_sound(), can_nest(@loops.map(sweep_of), @width)
+  claim never panics
+  claim @is_sound() and @extent() == (old self).extent()
   claim same_effect(@moves(), (old self).moves()) and is_rising(@moves()) and is_nested(@sweeps())
 
   for i in 0..@loops.size {
     invariant same_moves(@moves(), (old self).moves()) and can_nest(@loops.map(sweep_of), @width)
+    invariant @is_sound() and @extent() == (old self).extent()
     invariant every pass in @loops[..i] { pass.to_step >= 0 }
 
     proof moves.reversed_can_nest(@loops.map(sweep_of), @width, i)
+    proof moves.sweep_is_small(@start(), @sweeps(), i)
     if @loops[i].to_step < 0 { @reverse_loop(i) }
   }
 
@@ -153,7 +179,7 @@ fn Plan.follow_destination(edit self) {
 
 // Makes one loop visit the same positions from the other end.
 pub fn Plan.reverse_loop(edit self, at: Int) {
-  claim same_moves(@moves(), (old self).moves())
+  claim same_moves(@moves(), (old self).moves()) and @extent() == (old self).extent()
   claim @loops.map(sweep_of)
     == (old @loops).map(sweep_of).with_item_at(at, moves.reversed(sweep_of((old @loops)[at])))
 
@@ -170,19 +196,31 @@ pub fn Plan.reverse_loop(edit self, at: Int) {
 // gaps in either, it becomes a single wide move.
 fn Plan.merge_loops(edit self) {
   claim @moves() == (old self).moves()
+  claim if (old self).is_sound() { @is_sound() and @extent() == (old self).extent() }
   claim if is_nested((old self).sweeps()) { is_nested(@sweeps()) }
 
   for i in reverse 1..@loops.size {
     invariant @moves() == (old self).moves()
+    invariant if (old self).is_sound() { @is_sound() and @extent() == (old self).extent() }
     invariant if is_nested((old self).sweeps()) { is_nested(@sweeps()) }
 
     outer = @loops[i - 1]
     inner = @loops[i]
+    prove if (old self).is_sound() {
+      max((inner.length * inner.to_step).abs(), (inner.length * inner.from_step).abs())
+        < 2 * Size.largest()
+    } by {
+      moves.sweep_is_small(@start(), @sweeps(), i)
+    }
+
     if outer.to_step == inner.length * inner.to_step
         and outer.from_step == inner.length * inner.from_step {
       spec before = @sweeps()
-      proof moves.joining_keeps_moves([@start()], before, i)
-      proof moves.joining_keeps_nesting(before, i)
+      proof moves.joining_changes_nothing(@start(), before, i)
+      prove if (old self).is_sound() { 2 <= outer.length * inner.length <= Size.largest() } by {
+        moves.sweep_is_small(@start(), moves.joined_at(before, i), i - 1)
+      }
+
       @loops[i - 1] = Loop { ..inner, length: outer.length * inner.length }
       @loops.remove(i)
       prove @sweeps() == moves.joined_at(before, i)
@@ -191,8 +229,8 @@ fn Plan.merge_loops(edit self) {
 
   if @loops.last() is some(inner) and inner.to_step == @width and inner.from_step == @width {
     spec before = @sweeps()
-    proof moves.joining_keeps_moves([@start()], before, @loops.size)
-    proof moves.joining_keeps_nesting(before, @loops.size)
+    proof moves.joining_changes_nothing(@start(), before, @loops.size)
+    proof moves.sweep_is_small(@start(), before, @loops.size - 1)
     @width *= inner.length
     _ = @loops.pop()
     prove @sweeps() == moves.joined_at(before, @loops.size + 1)
@@ -315,19 +353,47 @@ pub fn Plan.through_temporary(self) -> (Plan, Plan) {
 pub fn Plan.size(self) -> Size { bytes_moved(@loops, @width) }
 
 // The first byte that's written, and the one after the last.
-pub fn Plan.to_range(self) -> (Int, Int) { @range(@to_start, pass => pass.to_step) }
+pub fn Plan.to_range(self) -> (Int, Int) {
+  claim if @width >= 1 {
+    result.0 == @extent().to_start and result.1 == @extent().to_end
+  }
+
+  claim if @width >= 1 {
+    every move in @moves() { result.0 <= move.to < result.1 }
+  }
+
+  proof moves.moves_are_in_extent(@start(), @sweeps())
+  @range(@to_start, pass => pass.to_step)
+}
 
 // The same for the bytes that are read.
-pub fn Plan.from_range(self) -> (Int, Int) { @range(@from_start, pass => pass.from_step) }
+pub fn Plan.from_range(self) -> (Int, Int) {
+  claim if @width >= 1 {
+    result.0 == @extent().from_start and result.1 == @extent().from_end
+  }
+
+  claim if @width >= 1 {
+    every move in @moves() { result.0 <= move.from < result.1 }
+  }
+
+  proof moves.moves_are_in_extent(@start(), @sweeps())
+  @range(@from_start, pass => pass.from_step)
+}
 
 pub fn Plan.is_inside(self, to_size: Size, from_size: Size) -> Bool {
+  claim if @width >= 1 { result == @extent().fits(to_size, from_size) }
+
   ((to_start, to_end), (from_start, from_end)) = (@to_range(), @from_range())
   0 <= to_start and to_end <= to_size and 0 <= from_start and from_end <= from_size
 }
 
 inline fn Plan.range(self, first: Int, step_of: fn(Loop) -> Int) -> (Int, Int) {
   var start = first, end = first + @width
-  for pass in @loops {
+  for i, pass in @loops {
+    invariant start == first - @loops[..i].sum(done => moves.reach(done.length, -step_of(done)))
+    invariant end
+      == first + @width + @loops[..i].sum(done => moves.reach(done.length, step_of(done)))
+
     span = (pass.length - 1) * step_of(pass)
     if span < 0 { start += span } else { end += span }
   }

@@ -78,7 +78,7 @@ pub spec fn joined_at(sweeps: [Sweep], at: Int) -> [Sweep] {
   sweeps[..at - 1] + [joined(sweeps[at - 1], sweeps[at])] + sweeps[at + 1..]
 }
 
-pub proof fn joining_keeps_moves(starts: [Move], sweeps: [Sweep], at: Int) {
+proof fn joining_keeps_moves(starts: [Move], sweeps: [Sweep], at: Int) {
   require 1 <= at < sweeps.size, continues(sweeps[at - 1], sweeps[at])
   claim spread(starts, joined_at(sweeps, at)) == spread(starts, sweeps)
   decreases at
@@ -89,4 +89,19 @@ pub proof fn joining_keeps_moves(starts: [Move], sweeps: [Sweep], at: Int) {
     prove joined_at(sweeps, at)[1..] == joined_at(sweeps[1..], at - 1)
     joining_keeps_moves(along(starts, sweeps[0]), sweeps[1..], at - 1)
   }
+}
+
+pub proof fn joining_changes_nothing(start: Move, sweeps: [Sweep], at: Int) {
+  require 1 <= at < sweeps.size, continues(sweeps[at - 1], sweeps[at])
+
+  spec fewer = joined_at(sweeps, at)
+  claim spread([start], fewer) == spread([start], sweeps)
+  claim if is_nested(sweeps) { is_nested(fewer) }
+  claim if sweeps[at - 1].length >= 1 and sweeps[at].length >= 1 {
+    extent_of(start, fewer) == extent_of(start, sweeps)
+  }
+
+  joining_keeps_moves([start], sweeps, at)
+  joining_keeps_nesting(sweeps, at)
+  joining_keeps_extent(start, sweeps, at)
 }

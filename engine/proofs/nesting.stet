@@ -37,7 +37,7 @@ pub proof fn nested_loops_rise(starts: [Move], sweeps: [Sweep]) {
   }
 }
 
-pub proof fn joining_keeps_nesting(sweeps: [Sweep], at: Int) {
+proof fn joining_keeps_nesting(sweeps: [Sweep], at: Int) {
   require 1 <= at < sweeps.size, continues(sweeps[at - 1], sweeps[at])
   claim if is_nested(sweeps) {
     is_nested(joined_at(sweeps, at)) and joined_at(sweeps, at).sum(span) == sweeps.sum(span)
