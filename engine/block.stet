@@ -1,10 +1,19 @@
 // The innermost two loops of a copy, which run together.
 
-import ./plan { Loop, cache_line }
+import ./moves { Move, Sweep, bytes_of, spread }
+import ./plan { Loop, cache_line, sweep_of }
 
 // Moves `width` bytes at each position of the two loops.
 pub data Block { to_start: Size, from_start: Size, width: Size, rows: Loop, columns: Loop }
   where rows.hop == 1 and columns.hop == 1
+
+pub spec fn Block.start(self) -> Move { Move { to: @to_start, from: @from_start } }
+
+pub spec fn Block.sweeps(self) -> [Sweep] {
+  [sweep_of(@rows), sweep_of(@columns), bytes_of(@width)]
+}
+
+pub spec fn Block.moves(self) -> [Move] { spread([@start()], @sweeps()) }
 
 // Whether all four corners are inside each buffer. A function that requires this is checked once,
 // and then needs no check for each move.

@@ -1,7 +1,12 @@
 // What the claims mean by a copy: a list of the bytes that it moves, in order. None of this is
 // built.
 
-part proofs/effects, proofs/extents, proofs/joining, proofs/nesting, proofs/reordering
+part proofs/effects
+part proofs/extents
+part proofs/joining
+part proofs/nesting
+part proofs/reordering
+part proofs/writing
 
 import ../axes { Axis, ahead, back, count, has_records }
 import ../order { nth_byte, nth_distance }
@@ -30,6 +35,16 @@ pub spec fn source_of(all: [Move], byte: Int) -> Int? {
 
   last = try all.last()
   if last.to == byte { last.from } else { source_of(all[..all.size - 1], byte) }
+}
+
+spec fn byte_after(all: [Move], source: [u8], before: [u8], byte: Int) -> u8? {
+  if source_of(all, byte) is some(from) { source.get(from) } else { before.get(byte) }
+}
+
+// Whether a destination holds what the moves bring from the source, and is otherwise as it was.
+pub spec fn is_copied(all: [Move], source: [u8], before: [u8], after: [u8]) -> Bool {
+  after.size == before.size
+    and every byte in 0..after.size { after[byte] == byte_after(all, source, before, byte) }
 }
 
 // Whether two lists of moves leave the same bytes in any destination.

@@ -1,10 +1,14 @@
 // Copies a block with any steps, in order and a record at a time.
 
 import ./block { Block }
+import ./moves { Move, along, bytes_of, grid_before, is_copied }
+import ./plan { sweep_of }
 
 // A call of memmove for each record would cost several times as much as the move itself, so a small
 // width gets a loop that's built for it.
 pub fn copy_block(block: Block, edit to: [u8], from: [u8]) {
+  claim is_copied(block.moves(), from, old to, to)
+
   match block.width {
     1 => exact<1>(block, edit to, from)
     2 => exact<2>(block, edit to, from)
@@ -35,25 +39,61 @@ pub simd fn shift_block(block: Block, edit buffer: [u8]) {
 // `simd` also keeps each of these loops out of line, where it has the registers to itself.
 simd fn exact<width>(block: Block, edit to: [u8], from: [u8]) {
   require block.width == width, block.is_inside(to.size, from.size)
+  claim is_copied(block.moves(), from, old to, to)
 
-  block.each_move((to_at, from_at) => move(edit to, to_at, from, from_at, width))
+  copy_records<1>(block, width, edit to, from)
 }
 
 // Covers a record of up to 2 * half bytes with two moves, which may overlap.
 simd fn from_both_ends<half>(block: Block, edit to: [u8], from: [u8]) {
   require half <= block.width <= 2 * half, block.is_inside(to.size, from.size)
+  claim is_copied(block.moves(), from, old to, to)
 
-  rest = block.width - half
-  block.each_move((to_at, from_at) => {
-    move(edit to, to_at, from, from_at, half)
-    move(edit to, to_at + rest, from, from_at + rest, half)
-  })
+  copy_records<2>(block, half, edit to, from)
 }
 
 simd fn wide(block: Block, edit to: [u8], from: [u8]) {
   require block.is_inside(to.size, from.size)
+  claim is_copied(block.moves(), from, old to, to)
 
-  block.each_move((to_at, from_at) => move(edit to, to_at, from, from_at, block.width))
+  copy_records<1>(block, block.width, edit to, from)
+}
+
+// Copies each record in turn, by one or two moves of `piece` bytes.
+inline fn copy_records<pieces>(block: Block, piece: Size, edit to: [u8], from: [u8]) {
+  require pieces <= 2, piece <= block.width <= pieces * piece, block.is_inside(to.size, from.size)
+  claim is_copied(block.moves(), from, old to, to)
+
+  spec (start, rows, columns) = (block.start(), sweep_of(block.rows), sweep_of(block.columns))
+  spec record = bytes_of(block.width)
+  proof moves.grid_ends(start, rows, columns, record)
+  rest = block.width - piece
+  for row in 0..block.rows.length {
+    invariant is_copied(along(grid_before(start, rows, columns, row, 0), record), from, old to, to)
+
+    for column in 0..block.columns.length {
+      spec done = grid_before(start, rows, columns, row, column)
+
+      invariant is_copied(along(done, record), from, old to, to)
+
+      spec before = to
+      (to_at, from_at) = (block.to_at(row, column), block.from_at(row, column))
+      move(edit to, to_at, from, from_at, piece)
+      if pieces == 2 { move(edit to, to_at + rest, from, from_at + rest, piece) }
+      proof moves.one_more_run(
+        done,
+        Move { to: to_at, from: from_at },
+        block.width,
+        from,
+        old to,
+        before,
+        to,
+      )
+      proof moves.next_column(start, rows, columns, row, column)
+    }
+
+    proof moves.next_row(start, rows, columns, row)
+  }
 }
 
 pub inline fn move(edit to: [u8], to_at: Int, from: [u8], from_at: Int, width: Int) {

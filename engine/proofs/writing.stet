@@ -1,0 +1,105 @@
+// What a buffer holds once some moves have been made.
+
+part of moves
+
+pub proof fn copied_in_turn(
+  a: [Move],
+  b: [Move],
+  source: [u8],
+  before: [u8],
+  between: [u8],
+  after: [u8],
+) {
+  require is_copied(a, source, before, between), is_copied(b, source, between, after)
+  claim is_copied(a + b, source, before, after)
+
+  prove every byte in 0..after.size { after[byte] == byte_after(a + b, source, before, byte) } by {
+    source_in_joined(a, b, byte)
+  }
+}
+
+// Whether one run of bytes has been copied, and nothing else has changed.
+pub spec fn is_run_copied(at: Move, width: Int, source: [u8], before: [u8], after: [u8]) -> Bool {
+  after.size == before.size and every byte in 0..after.size {
+    after[byte]
+      == if at.to <= byte < at.to + width {
+        source.get(at.from + byte - at.to)
+      } else {
+        before.get(byte)
+      }
+  }
+}
+
+pub proof fn run_is_copied(at: Move, width: Int, source: [u8], before: [u8], after: [u8]) {
+  require is_run_copied(at, width, source, before, after)
+
+  spec run = line(at, bytes_of(width))
+  claim is_copied(run, source, before, after)
+
+  prove every byte in 0..after.size { after[byte] == byte_after(run, source, before, byte) } by {
+    if at.to <= byte < at.to + width { prove run[byte - at.to].to == byte }
+  }
+}
+
+pub proof fn one_more_run(
+  done: [Move],
+  at: Move,
+  width: Int,
+  source: [u8],
+  before: [u8],
+  between: [u8],
+  after: [u8],
+) {
+  require is_copied(along(done, bytes_of(width)), source, before, between)
+  require is_run_copied(at, width, source, between, after)
+  claim is_copied(along(done + [at], bytes_of(width)), source, before, after)
+
+  run_is_copied(at, width, source, between, after)
+  copied_in_turn(
+    along(done, bytes_of(width)),
+    line(at, bytes_of(width)),
+    source,
+    before,
+    between,
+    after,
+  )
+}
+
+// The positions of two loops that come before a row and a column.
+pub spec fn grid_before(start: Move, rows: Sweep, columns: Sweep, row: Int, column: Int) -> [Move] {
+  opaque
+
+  along(line(start, Sweep { ..rows, length: row }), columns)
+    + line(stepped(start, rows, row), Sweep { ..columns, length: column })
+}
+
+pub proof fn grid_ends(start: Move, rows: Sweep, columns: Sweep, inner: Sweep) {
+  spec all = grid_before(start, rows, columns, rows.length, 0)
+  claim grid_before(start, rows, columns, 0, 0).is_empty()
+  claim all == spread([start], [rows, columns])
+  claim along(all, inner) == spread([start], [rows, columns, inner])
+
+  prove along([start], rows) == line(start, rows)
+  prove all == along(line(start, rows), columns)
+  spread_twice([start], [rows, columns], [inner])
+}
+
+pub proof fn next_column(start: Move, rows: Sweep, columns: Sweep, row: Int, column: Int) {
+  require column >= 0
+
+  spec first = stepped(start, rows, row)
+  claim grid_before(start, rows, columns, row, column + 1)
+    == grid_before(start, rows, columns, row, column) + [stepped(first, columns, column)]
+
+  prove line(first, Sweep { ..columns, length: column + 1 })
+    == line(first, Sweep { ..columns, length: column }) + [stepped(first, columns, column)]
+}
+
+pub proof fn next_row(start: Move, rows: Sweep, columns: Sweep, row: Int) {
+  require row >= 0
+  claim grid_before(start, rows, columns, row + 1, 0)
+    == grid_before(start, rows, columns, row, columns.length)
+
+  prove line(start, Sweep { ..rows, length: row + 1 })
+    == line(start, Sweep { ..rows, length: row }) + [stepped(start, rows, row)]
+}
