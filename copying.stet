@@ -22,6 +22,7 @@ pub inline fn View.copy_from(self, edit buffer: [u8], from: View, from_buffer: [
 }
 
 fn View.copy_any(self, edit buffer: [u8], from: View, from_buffer: [u8]) fails Problem {
+  proved require buffer.size >= @buffer_size, from_buffer.size >= from.buffer_size
   claim if fails { buffer == old buffer }
 
   @check_source(from)

@@ -79,3 +79,14 @@ pub proof fn row_major_reach(record_size: Int, axes: [Axis]) {
     row_major_reach(record_size, axes[1..])
   }
 }
+
+// An axis of a view has no numbers that could overflow, apart from a length that takes no steps.
+pub proof fn axis_is_small(axes: [Axis], at: Int) {
+  require 0 <= at < axes.size, max(axes.sum(back), axes.sum(ahead)) <= Size.largest()
+
+  spec axis = axes[at]
+  claim axis.stride.abs() <= Size.largest()
+    and (axis.length * axis.stride).abs() <= 2 * Size.largest()
+
+  prove back(axis) <= Size.largest() and ahead(axis) <= Size.largest()
+}

@@ -15,6 +15,17 @@ pub spec fn Block.sweeps(self) -> [Sweep] {
 
 pub spec fn Block.moves(self) -> [Move] { spread([@start()], @sweeps()) }
 
+pub proof fn inside_if_extent_fits(block: Block, to_size: Size, from_size: Size) {
+  require block.width >= 1, moves.extent_of(block.start(), block.sweeps()).fits(to_size, from_size)
+
+  spec (rows, columns) = (sweep_of(block.rows), sweep_of(block.columns))
+  claim moves.to_back(rows) + moves.to_back(columns) <= block.to_start
+  claim block.to_start + moves.to_ahead(rows) + moves.to_ahead(columns) + block.width <= to_size
+  claim moves.from_back(rows) + moves.from_back(columns) <= block.from_start
+  claim block.from_start + moves.from_ahead(rows) + moves.from_ahead(columns) + block.width
+    <= from_size
+}
+
 // Whether all four corners are inside each buffer. A function that requires this is checked once,
 // and then needs no check for each move.
 pub inline fn Block.is_inside(self, to_size: Size, from_size: Size) -> Bool {

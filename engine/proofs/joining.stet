@@ -105,3 +105,24 @@ pub proof fn joining_changes_nothing(start: Move, sweeps: [Sweep], at: Int) {
   joining_keeps_nesting(sweeps, at)
   joining_keeps_extent(start, sweeps, at)
 }
+
+// Whether two lists of loops make the same moves in the same order, and so have one extent.
+pub spec fn same_loops(start: Move, a: [Sweep], b: [Sweep]) -> Bool {
+  spread([start], a) == spread([start], b) and extent_of(start, a) == extent_of(start, b)
+}
+
+proof fn along_single(starts: [Move], single: Sweep) {
+  require single.length == 1
+  claim along(starts, single) == starts
+
+  if starts.size > 0 { along_single(starts[..starts.size - 1], single) }
+}
+
+pub proof fn single_can_go(start: Move, outer: [Sweep], single: Sweep, inner: [Sweep]) {
+  require single.length == 1
+  claim same_loops(start, outer + ([single] + inner), outer + inner)
+
+  spread_twice([start], outer, [single] + inner)
+  spread_twice([start], outer, inner)
+  along_single(spread([start], outer), single)
+}

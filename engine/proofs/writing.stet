@@ -103,3 +103,41 @@ pub proof fn next_row(start: Move, rows: Sweep, columns: Sweep, row: Int) {
   prove line(start, Sweep { ..rows, length: row + 1 })
     == line(start, Sweep { ..rows, length: row }) + [stepped(start, rows, row)]
 }
+
+proof fn source_in_shifted(all: [Move], base: Move, byte: Int) {
+  claim if source_of(all, byte - base.to) is some(from) {
+    source_of(shifted(all, base), byte) == from + base.from
+  } else {
+    source_of(shifted(all, base), byte) is none
+  }
+
+  if all.size > 0 { source_in_shifted(all[..all.size - 1], base, byte) }
+}
+
+// A copy between the ends of two buffers is one between the whole buffers.
+pub proof fn copied_in_slices(
+  start: Move,
+  sweeps: [Sweep],
+  source: [u8],
+  before: [u8],
+  after: [u8],
+) {
+  spec zero = Move { to: 0, from: 0 }
+  spec all = spread([zero], sweeps)
+
+  require 0 <= start.to <= before.size, after.size == before.size, 0 <= start.from <= source.size
+  require is_copied(all, source[start.from..], before[start.to..], after[start.to..])
+  require after[..start.to] == before[..start.to], sweeps.sum(to_back) == 0
+
+  claim is_copied(spread([start], sweeps), source, before, after)
+
+  moves_are_in_extent(zero, sweeps)
+  prove shifted([zero], start) == [start]
+  spread_shifted([zero], sweeps, start)
+  prove every byte in 0..after.size {
+    after[byte] == byte_after(shifted(all, start), source, before, byte)
+  } by {
+    source_in_shifted(all, start, byte)
+    if byte >= start.to { prove after[start.to..][byte - start.to] == after[byte] }
+  }
+}
