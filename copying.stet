@@ -9,7 +9,9 @@ const small_temporary = 512
 // buffers. They must have the same shape and record size. If this view's own records overlap, the
 // later ones in row-major order win.
 pub inline fn View.copy_from(self, edit buffer: [u8], from: View, from_buffer: [u8]) fails Problem {
+  claim succeeds == @can_copy(buffer, from, from_buffer)
   claim if fails { buffer == old buffer }
+  claim if succeeds and @is_small() { @holds_copy(old buffer, buffer, from, from_buffer) }
 
   @check_buffer(buffer)
   from.check_buffer(from_buffer)
@@ -23,7 +25,9 @@ pub inline fn View.copy_from(self, edit buffer: [u8], from: View, from_buffer: [
 
 fn View.copy_any(self, edit buffer: [u8], from: View, from_buffer: [u8]) fails Problem {
   proved require buffer.size >= @buffer_size, from_buffer.size >= from.buffer_size
+  claim succeeds == @matches(from)
   claim if fails { buffer == old buffer }
+  claim if succeeds and @is_small() { @holds_copy(old buffer, buffer, from, from_buffer) }
 
   @check_source(from)
   if small.try_copy(@record_size, @layout(), edit buffer, from.layout(), from_buffer) { return }
@@ -33,7 +37,11 @@ fn View.copy_any(self, edit buffer: [u8], from: View, from_buffer: [u8]) fails P
 // Like copy_from, for two views of one buffer. They may overlap in any way, and the result is as if
 // all of `from` had been read before anything was written.
 pub fn View.copy_within(self, edit buffer: [u8], from: View) fails Problem {
+  claim succeeds == @can_copy(buffer, from, buffer)
   claim if fails { buffer == old buffer }
+  claim if succeeds and @is_small() and @byte_count() <= 512 {
+    @holds_copy(old buffer, buffer, from, old buffer)
+  }
 
   @check_buffer(buffer)
   from.check_buffer(buffer)
@@ -42,8 +50,15 @@ pub fn View.copy_within(self, edit buffer: [u8], from: View) fails Problem {
   packed = from.side_by_side()
   if packed is some(temporary) and temporary.buffer_size <= small_temporary {
     var records = [u8(0); small_temporary]
+    spec blank = records
     temporary.copy_from(edit records, from, buffer)
     @copy_from(edit buffer, temporary, records)
+    proof shapes.count_of_same_shape(@axes(), temporary.axes())
+    proof if @is_small() {
+      copy_packs(temporary, blank, records, from, old buffer)
+      copy_unpacks(self, old buffer, buffer, temporary, records, from)
+    }
+
     return
   }
 
@@ -63,10 +78,17 @@ pub fn View.copy_within(self, edit buffer: [u8], from: View) fails Problem {
 
 // Copies the records into a new buffer, one after another in row-major order.
 pub inline fn View.pack(self, buffer: [u8]) -> List<u8> fails Problem {
+  claim succeeds == (buffer.size >= @buffer_size and @byte_count() <= Size.max_items())
+  claim if succeeds { result.size == @byte_count() }
+  claim if succeeds and @is_small() { @is_packed_in(result, buffer) }
+
   @check_buffer(buffer)
   packed = @side_by_side() else fail :too_large
   var records = List.filled(packed.buffer_size, u8(0))
+  spec blank = records
   packed.copy_from(edit records, self, buffer)
+  proof shapes.count_of_same_shape(@axes(), packed.axes())
+  proof if @is_small() { copy_packs(packed, blank, records, self, buffer) }
   records
 }
 
@@ -75,6 +97,26 @@ pub type Reshaped = shared(View) | copied(View, List<u8>)
 
 // Reshapes the view, and copies its records only if no strides can give that shape.
 pub fn View.reshape_or_copy(self, buffer: [u8], shape: [Int]) -> Reshaped fails Problem {
+  claim if buffer.size >= @buffer_size
+      and every length in shape { length >= 0 }
+      and product(shape) == count(@axes())
+      and @byte_count() <= Size.max_items() {
+    succeeds
+  }
+
+  claim if succeeds and result is :shared(view) {
+    view.has_same_buffer(self) and view.has_shape(shape) and view.has_records_of(self)
+  }
+
+  claim if succeeds and result is :copied(view, records) {
+    view.has_shape(shape)
+      and view.record_size == @record_size
+      and view.is_packed()
+      and records.size == @byte_count()
+      and (not @is_small() or @is_packed_in(records, buffer))
+      and every other: View { not (other.has_shape(shape) and other.has_records_of(self)) }
+  }
+
   @check_buffer(buffer)
   view = @reshape(shape) catch :needs_copy {
     records = @pack(buffer)
@@ -86,13 +128,12 @@ pub fn View.reshape_or_copy(self, buffer: [u8], shape: [Int]) -> Reshaped fails 
 
 // The same shape in row-major order, in a buffer that it fills, or none if no list is that long.
 inline fn View.side_by_side(self) -> View? {
-  claim (result is none) == (@record_size * count(@axes()) > Size.max_items())
+  claim (result is none) == (@byte_count() > Size.max_items())
   claim if result is some(packed) {
     packed.record_size == @record_size
       and same_shape(packed.axes(), @axes())
-      and packed.offset == 0
-      and packed.buffer_size == @record_size * count(@axes())
-      and (@is_empty() or is_row_major(@record_size, packed.axes()))
+      and packed.is_packed()
+      and packed.buffer_size == @byte_count()
   }
 
   (axis_list, buffer_size) = try @axis_list.packed(@record_size)
@@ -133,4 +174,31 @@ spec fn View.matches(self, from: View) -> Bool {
 // Each byte of this view in row-major order, with the byte of `from` that belongs there.
 spec fn View.moves_from(self, from: View) -> [Move] {
   plain_moves(@record_size, Move { to: @offset, from: from.offset }, @axes(), from.axes())
+}
+
+spec fn View.can_copy(self, buffer: [u8], from: View, from_buffer: [u8]) -> Bool {
+  buffer.size >= @buffer_size and from_buffer.size >= from.buffer_size and @matches(from)
+}
+
+// Whether the buffer has changed just as if each record of `from` had been copied in turn.
+spec fn View.holds_copy(self, before: [u8], after: [u8], from: View, source: [u8]) -> Bool {
+  is_copied(@moves_from(from), source, before, after)
+}
+
+// Whether `records` begins with the view's records, in row-major order.
+spec fn View.is_packed_in(self, records: [u8], buffer: [u8]) -> Bool {
+  records.size >= @byte_count() and every n in 0..@byte_count() {
+    records[n] == buffer.get(@offset + nth_byte(@axes(), @record_size, n))
+  }
+}
+
+spec fn View.is_packed(self) -> Bool {
+  @offset == 0 and (@is_empty() or is_row_major(@record_size, @axes()))
+}
+
+spec fn View.byte_count(self) -> Int { count(@axes()) * @record_size }
+
+// A copy of such a view needs no plan.
+spec fn View.is_small(self) -> Bool {
+  @axes().size <= 2 and count(@axes()) <= 128 and @byte_count() <= 4096
 }

@@ -46,6 +46,13 @@ pub proof fn count_is_product(axes: [Axis], shape: [Int]) {
   }
 }
 
+pub proof fn count_of_same_shape(a: [Axis], b: [Axis]) {
+  require same_shape(a, b)
+  claim count(a) == count(b)
+
+  if a.size > 0 { count_of_same_shape(a[..a.size - 1], b[..b.size - 1]) }
+}
+
 pub proof fn product_of_halves(shape: [Int], at: Int) {
   require 0 <= at <= shape.size
   claim product(shape) == product(shape[..at]) * product(shape[at..])

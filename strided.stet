@@ -5,17 +5,17 @@
 
 pub module
 
-part copying, rearranging
+part copying, rearranging, proofs/packing
 
 import ./axes { Axis, Length, ahead, back, count, distance, fits, is_index }
 import ./axes { has_records, distance_with, distance_without }
 import ./axis_list { AxisList }
 import ./engine/engine
 import ./engine/in_place
-import ./engine/moves { Move, plain_moves, same_effect }
+import ./engine/moves { Move, is_copied, plain_moves, same_effect }
 import ./engine/plan { Plan }
 import ./engine/small { Layout }
-import ./order { merged, nth_index, regrouped }
+import ./order { merged, nth_byte, nth_index, regrouped }
 import ./shapes { has_lengths, is_row_major, product, same_shape }
 
 pub type Problem =

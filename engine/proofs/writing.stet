@@ -141,3 +141,42 @@ pub proof fn copied_in_slices(
     if byte >= start.to { prove after[start.to..][byte - start.to] == after[byte] }
   }
 }
+
+// Whether two lists of moves write the same values to the same bytes.
+spec fn bring_same_values(a: [Move], a_source: [u8], b: [Move], b_source: [u8]) -> Bool {
+  a.size == b.size and every n in 0..a.size {
+    a[n].to == b[n].to and a_source.get(a[n].from) == b_source.get(b[n].from)
+  }
+}
+
+proof fn same_byte_after(
+  a: [Move],
+  a_source: [u8],
+  b: [Move],
+  b_source: [u8],
+  before: [u8],
+  byte: Int,
+) {
+  require bring_same_values(a, a_source, b, b_source)
+  claim byte_after(a, a_source, before, byte) == byte_after(b, b_source, before, byte)
+
+  if a.size > 0 {
+    same_byte_after(a[..a.size - 1], a_source, b[..b.size - 1], b_source, before, byte)
+  }
+}
+
+pub proof fn copied_from_elsewhere(
+  a: [Move],
+  a_source: [u8],
+  b: [Move],
+  b_source: [u8],
+  before: [u8],
+  after: [u8],
+) {
+  require bring_same_values(a, a_source, b, b_source), is_copied(a, a_source, before, after)
+  claim is_copied(b, b_source, before, after)
+
+  prove every byte in 0..after.size { after[byte] == byte_after(b, b_source, before, byte) } by {
+    same_byte_after(a, a_source, b, b_source, before, byte)
+  }
+}
