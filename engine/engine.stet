@@ -25,14 +25,14 @@ pub fn run(take plan: Plan, edit to: [u8], from: [u8], grain: Size = default_gra
     turns.loops.push(plan.loops.remove(0))
   }
 
-  turns.each_position((to_start, from_start) => {
-    turn = Plan { ..plan, to_start, from_start, is_large: true }
+  for (to_start, from_start) in turns.positions() {
+    turn = Plan { ..copy plan, to_start, from_start, is_large: true }
     if splits_records(turn) {
       run_by_planes(turn, edit to, from, grain)
     } else {
       run_in_parts(turn, edit to, from, grain)
     }
-  })
+  }
 }
 
 // Copies within one buffer if the source is all on one side of the destination. Otherwise returns

@@ -35,15 +35,15 @@ pub fn try_run(take plan: Plan, edit buffer: [u8], grain: Size = default_grain) 
 
   // A turn only reads its own slab, so at worst that's all that has to be saved.
   var scratch = List<u8>()
-  turns.each_position((to_start, from_start) => {
-    turn = Plan { ..plan, to_start, from_start }
+  for (to_start, from_start) in turns.positions() {
+    turn = Plan { ..copy plan, to_start, from_start }
     if not try_turn(turn, edit buffer, grain) {
       (save, restore) = turn.through_temporary()
       scratch.grow_to(turn.size(), 0)
       engine.run(save, edit scratch, buffer, grain)
       engine.run(restore, edit buffer, scratch, grain)
     }
-  })
+  }
 
   true
 }

@@ -25,7 +25,7 @@ pub fn try_run(plan: Plan, edit to: [u8], from: [u8]) -> Bool {
 
   var moves = List<(Int, Int)>()
   inner = Plan { ..plan, to_start: 0, from_start: 0, loops: plan.loops[split..] }
-  inner.each_position((to_at, from_at) => moves.push((to_at, from_at)))
+  for (to_at, from_at) in inner.positions() { moves.push((to_at, from_at)) }
   outer = Plan { ..plan, loops: plan.loops[..split] }
   match plan.width {
     1 => run_list(outer, moves, 1, edit to, from)
@@ -40,11 +40,11 @@ pub fn try_run(plan: Plan, edit to: [u8], from: [u8]) -> Bool {
 
 // It's inlined so that a literal width becomes a plain load and store.
 inline fn run_list(outer: Plan, moves: [(Int, Int)], width: Int, edit to: [u8], from: [u8]) {
-  outer.each_position((to_start, from_start) => {
+  for (to_start, from_start) in outer.positions() {
     for (to_at, from_at) in moves {
       move(edit to, to_start + to_at, from, from_start + from_at, width)
     }
-  })
+  }
 }
 
 fn count_moves(loops: [Loop]) -> Int { bytes_moved(loops, 1) }

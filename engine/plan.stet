@@ -5,6 +5,7 @@ import ../axis_list { AxisList }
 import ../shapes { same_shape }
 import ./moves { Move, Sweep, bytes_of, can_nest, is_nested, is_rising, same_moves, spread }
 import ./moves { Extent, extent_of, paired, plain_extent, plain_moves, same_effect }
+import ./positions { Positions, stops }
 
 pub const cache_line = 64
 
@@ -20,9 +21,11 @@ const most_parts = 32
 // No step is longer than a buffer. Saying so keeps tests for overflow out of the inner loops.
 pub type Step = Int where -(1 << 56) <= it <= 1 << 56
 
+pub type Count = Int where 1 <= it <= 1 << 56
+
 // One axis of a copy, with its step in bytes in each buffer. A loop over tiles advances `hop`
 // positions at a time, and takes a shorter hop if it needs one to end on its last position.
-pub data Loop { length: Size, to_step: Step, from_step: Step, hop: Size = 1 }
+pub data Loop { length: Count, to_step: Step, from_step: Step, hop: Count = 1 }
 
 pub const once = Loop { length: 1, to_step: 0, from_step: 0 }
 
@@ -406,24 +409,11 @@ pub fn Plan.is_shift(self) -> Bool {
   @is_disjoint and @loops.all(pass => pass.to_step == pass.from_step)
 }
 
-// Calls visit with the offset in each buffer of every position of the loops, in order.
-pub inline fn Plan.each_position(self, visit: fn(Int, Int)) {
-  var positions = List.filled(@loops.size, 0), to_at = @to_start, from_at = @from_start
-  loop {
-    visit(to_at, from_at)
-    var level = @loops.size - 1
-    while level >= 0 and positions[level] == @loops[level].length - 1 {
-      to_at -= positions[level] * @loops[level].to_step
-      from_at -= positions[level] * @loops[level].from_step
-      positions[level] = 0
-      level -= 1
-    }
+// The offset in each buffer of every position of the loops, in order.
+pub inline fn Plan.positions(self) -> Positions {
+  claim result.left() == @stops()
 
-    if level < 0 { return }
-    pass = @loops[level]
-    hop = min(pass.hop, pass.length - 1 - positions[level])
-    positions[level] += hop
-    to_at += hop * pass.to_step
-    from_at += hop * pass.from_step
-  }
+  Positions(@to_start, @from_start, @loops)
 }
+
+pub spec fn Plan.stops(self) -> [Move] { stops(@start(), @loops) }

@@ -27,13 +27,13 @@ pub fn run(take plan: Plan, edit to: [u8], from: [u8]) {
 
   block = take_block(edit plan)
   should_prefetch = plan.is_large and is_scattered(block)
-  plan.each_position((to_start, from_start) => {
+  for (to_start, from_start) in plan.positions() {
     here = Block { ..block, to_start, from_start }
     if should_prefetch { here.prefetch(to, from) }
     is_done = plan.is_disjoint
       and (squares.try_copy(here, edit to, from) or rows.try_copy(here, edit to, from))
     if not is_done { scalar.copy_block(here, edit to, from) }
-  })
+  }
 }
 
 // Copies within one buffer, with no temporary one. As memmove does, it starts at the end that the
@@ -47,9 +47,9 @@ pub fn shift(take plan: Plan, edit buffer: [u8]) {
   }
 
   block = take_block(edit plan)
-  plan.each_position((to_start, from_start) => {
+  for (to_start, from_start) in plan.positions() {
     scalar.shift_block(Block { ..block, to_start, from_start }, edit buffer)
-  })
+  }
 }
 
 // Removes the innermost two loops, which run together as a block.

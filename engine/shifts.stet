@@ -22,9 +22,9 @@ pub fn run(take plan: Plan, edit buffer: [u8], grain: Size) {
     for i in 0..turns.loops.size { turns.reverse_loop(i) }
   }
 
-  turns.each_position((to_start, from_start) => {
-    share(Plan { ..plan, to_start, from_start, is_large: true }, edit buffer, grain)
-  })
+  for (to_start, from_start) in turns.positions() {
+    share(Plan { ..copy plan, to_start, from_start, is_large: true }, edit buffer, grain)
+  }
 }
 
 fn share(plan: Plan, edit buffer: [u8], grain: Size) {

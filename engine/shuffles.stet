@@ -59,13 +59,13 @@ pub fn try_run(plan: Plan, edit to: [u8], from: [u8]) -> Bool {
     streams.split(edit outer, count, 1)
   }
 
-  outer.each_position((to_start, from_start) => {
+  for (to_start, from_start) in outer.positions() {
     table.copy_lines(
       Block { to_start, from_start, width: plan.width, rows: across, columns: line.outer_loop() },
       edit to,
       from,
     )
-  })
+  }
 
   true
 }
@@ -85,9 +85,9 @@ fn period_of(pass: Loop) -> Size {
 fn Table.new(moves: Plan, period: Size) -> Table? {
   (from_low, from_high) = moves.from_range()
   var table = Table { period, stores: [], from_low, from_high }, fits = true
-  moves.each_position((to_at, from_at) => {
+  for (to_at, from_at) in moves.positions() {
     for byte in 0..moves.width { fits = fits and table.add(to_at + byte, from_at + byte) }
-  })
+  }
 
   if fits { table } else { none }
 }

@@ -39,9 +39,9 @@ pub fn try_run(plan: Plan, edit to: [u8], from: [u8]) -> Bool {
   if plan.width < narrowest_move { return false }
   var stretch = plan
   streams = split(edit stretch, most_streams, if plan.loops.is_empty() { cache_line } else { 1 })
-  stretch.each_position((to_start, from_start) => {
+  for (to_start, from_start) in stretch.positions() {
     copy_pieces(edit to, to_start, from, from_start, stretch.width, streams)
-  })
+  }
 
   true
 }

@@ -1,6 +1,6 @@
 fn moves(plan: Plan) -> List<(Int, Int)> {
   var all = List<(Int, Int)>()
-  plan.each_position((to, from) => all.push((to, from)))
+  for (to, from) in plan.positions() { all.push((to, from)) }
   all
 }
 

@@ -34,7 +34,7 @@ pub fn try_run(plan: Plan, edit to: [u8], from: [u8], tile_size: Size = default_
   records = tile_size / width
   cut(edit outer, edit rows, max(records.isqrt() * 3 / 2, records / columns.length), side)
   cut(edit outer, edit across, records / rows.length, side)
-  outer.each_position((to_start, from_start) => {
+  for (to_start, from_start) in outer.positions() {
     tile = Block { to_start, from_start, width, rows, columns: across }
     if plan.is_large { prefetch_source(tile, from) }
     match width {
@@ -43,7 +43,7 @@ pub fn try_run(plan: Plan, edit to: [u8], from: [u8], tile_size: Size = default_
       8 => transpose<8, 8>(tile, edit to, from)
       else => transpose<16, 4>(tile, edit to, from)
     }
-  })
+  }
 
   true
 }
