@@ -15,8 +15,10 @@ fn is_one_piece(plan: Plan, grain: Size) -> Bool {
   plan.footprint() <= 2 * grain or plan.outer_loop().length < 2
 }
 
-// allow(may-not-terminate): each call has part of the plan.
+// allow(deep-input): each call has about half of the bytes.
 fn flip(plan: Plan, edit buffer: [u8], grain: Size) {
+  decreases (plan.loops.size, plan.outer_loop().length)
+
   if plan.is_shift() { return }
   if is_one_piece(plan, grain) {
     var scratch = List<u8>()
@@ -42,8 +44,10 @@ fn flip(plan: Plan, edit buffer: [u8], grain: Size) {
 }
 
 // Exchanges the bytes that part of a flip writes in `low` with those that it reads in `high`.
-// allow(may-not-terminate): each call has part of the plan.
+// allow(deep-input): each call has about half of the bytes.
 fn swap_pieces(plan: Plan, edit low: [u8], edit high: [u8], grain: Size) {
+  decreases (plan.loops.size, plan.outer_loop().length)
+
   if is_one_piece(plan, grain) {
     distance = plan.from_range().0 - plan.to_start
     var scratch = List<u8>()

@@ -8,7 +8,7 @@ part flips
 
 import parallel
 import ./engine
-import ./plan { Loop, Plan, default_grain, few_positions }
+import ./plan { Count, Loop, Plan, default_grain, few_positions }
 import ./serial
 import ./shifts
 
@@ -122,7 +122,6 @@ fn from_both_ends(plan: Plan, edit slabs: [u8], grain: Size) {
 }
 
 // Exchanges slabs first..stop, which begin `low`, with their opposites, which begin `high`.
-// allow(may-not-terminate): each call halves `parts`.
 fn swap_ends(
   plan: Plan,
   first: Int,
@@ -132,6 +131,8 @@ fn swap_ends(
   parts: Int,
   grain: Size,
 ) {
+  decreases max(parts, 0)
+
   Loop { length, to_step: step, .. } = plan.outer_loop()
   if parts > 1 and stop - first > 1 {
     middle = (first + stop) / 2
@@ -167,11 +168,13 @@ fn is_own_transpose(plan: Plan) -> Bool {
 }
 
 // Some rows of a square matrix, or the columns that have the same numbers.
-data Band { start: Size, stop: Size }
+data Band { start: Size, stop: Size } where start < stop
+
+fn Band.size(self) -> Count { @stop - @start }
 
 // Where it can, it cuts at a multiple of the records that are transposed at a time.
 fn Band.halves(self) -> (Band, Band) {
-  half = (@stop - @start) / 2
+  half = @size() / 2
   middle = @start + if half >= 32 { half.round_up(16) } else { half }
   (Band { start: @start, stop: middle }, Band { start: middle, stop: @stop })
 }
@@ -181,8 +184,8 @@ fn crossing(plan: Plan, rows: Band, columns: Band) -> Plan {
   var tile = copy plan
   tile.to_start = columns.start * plan.loops[1].to_step
   tile.from_start = rows.start * plan.loops[1].to_step
-  tile.loops[0].length = rows.stop - rows.start
-  tile.loops[1].length = columns.stop - columns.start
+  tile.loops[0].length = rows.size()
+  tile.loops[1].length = columns.size()
   tile
 }
 
@@ -191,8 +194,9 @@ fn is_small(tile: Plan, grain: Size) -> Bool {
 }
 
 // Transposes the square where a band, whose rows begin `rows`, crosses itself.
-// allow(may-not-terminate): each call halves the band.
 fn transpose_band(plan: Plan, band: Band, edit rows: [u8], grain: Size) {
+  decreases band.size()
+
   square = crossing(plan, band, band)
   if is_small(square, grain) {
     var scratch = List<u8>()
@@ -201,7 +205,7 @@ fn transpose_band(plan: Plan, band: Band, edit rows: [u8], grain: Size) {
   }
 
   (a, b) = band.halves()
-  rows.edit_split((a.stop - a.start) * plan.loops[0].to_step, (edit a_rows, edit b_rows) => {
+  rows.edit_split(a.size() * plan.loops[0].to_step, (edit a_rows, edit b_rows) => {
     _ = parallel.both_complete(
       () => transpose_band(plan, a, edit a_rows, grain),
       () => transpose_band(plan, b, edit b_rows, grain),
@@ -212,7 +216,6 @@ fn transpose_band(plan: Plan, band: Band, edit rows: [u8], grain: Size) {
 
 // Exchanges the two tiles where different bands cross. Halving both gives four pairs of smaller
 // bands, and two pairs that have no rows in common can be done at once.
-// allow(may-not-terminate): each call halves the bands.
 fn swap_bands(
   plan: Plan,
   top: Band,
@@ -221,6 +224,8 @@ fn swap_bands(
   edit bottom_rows: [u8],
   grain: Size,
 ) {
+  decreases top.size()
+
   to_top = crossing(plan, top, bottom)
   if is_small(to_top, grain) {
     var scratch = List<u8>()
@@ -230,8 +235,8 @@ fn swap_bands(
 
   ((a, b), (c, d)) = (top.halves(), bottom.halves())
   step = plan.loops[0].to_step
-  top_rows.edit_split((a.stop - a.start) * step, (edit a_rows, edit b_rows) => {
-    bottom_rows.edit_split((c.stop - c.start) * step, (edit c_rows, edit d_rows) => {
+  top_rows.edit_split(a.size() * step, (edit a_rows, edit b_rows) => {
+    bottom_rows.edit_split(c.size() * step, (edit c_rows, edit d_rows) => {
       _ = parallel.both_complete(
         () => swap_bands(plan, a, edit a_rows, c, edit c_rows, grain),
         () => swap_bands(plan, b, edit b_rows, d, edit d_rows, grain),

@@ -25,7 +25,12 @@ pub fn try_run(plan: Plan, edit to: [u8], from: [u8]) -> Bool {
 
   var moves = List<(Int, Int)>()
   inner = Plan { ..plan, to_start: 0, from_start: 0, loops: plan.loops[split..] }
-  for (to_at, from_at) in inner.positions() { moves.push((to_at, from_at)) }
+  for (to_at, from_at) in inner.positions() {
+    decreases _rest.left().size
+
+    moves.push((to_at, from_at))
+  }
+
   outer = Plan { ..plan, loops: plan.loops[..split] }
   match plan.width {
     1 => run_list(outer, moves, 1, edit to, from)
@@ -41,6 +46,8 @@ pub fn try_run(plan: Plan, edit to: [u8], from: [u8]) -> Bool {
 // It's inlined so that a literal width becomes a plain load and store.
 inline fn run_list(outer: Plan, moves: [(Int, Int)], width: Int, edit to: [u8], from: [u8]) {
   for (to_start, from_start) in outer.positions() {
+    decreases _rest.left().size
+
     for (to_at, from_at) in moves {
       move(edit to, to_start + to_at, from, from_start + from_at, width)
     }

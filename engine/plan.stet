@@ -284,6 +284,8 @@ pub fn Plan.outer_loop(self) -> Loop {
 // The moves at positions start..stop of the outer loop.
 pub fn Plan.part(self, start: Int, stop: Int) -> Plan {
   require 0 <= start < stop <= @outer_loop().length
+  claim result.loops.size < @loops.size
+    or (result.loops.size == @loops.size and result.outer_loop().length == stop - start)
 
   outer = @outer_loop()
   var part = copy self

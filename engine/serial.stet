@@ -13,6 +13,8 @@ import ./transposes
 
 // Copies from one buffer to another.
 pub fn run(take plan: Plan, edit to: [u8], from: [u8]) {
+  claim terminates
+
   if plan.is_disjoint {
     // The first three are for large copies. Within the cache, the loops below start sooner and run
     // as fast, except that they have no vectors for transposing 3-byte records.
@@ -28,6 +30,8 @@ pub fn run(take plan: Plan, edit to: [u8], from: [u8]) {
   block = take_block(edit plan)
   should_prefetch = plan.is_large and is_scattered(block)
   for (to_start, from_start) in plan.positions() {
+    decreases _rest.left().size
+
     here = Block { ..block, to_start, from_start }
     if should_prefetch { here.prefetch(to, from) }
     is_done = plan.is_disjoint
@@ -40,6 +44,7 @@ pub fn run(take plan: Plan, edit to: [u8], from: [u8]) {
 // bytes move toward, so that each has been read before it's overwritten.
 pub fn shift(take plan: Plan, edit buffer: [u8]) {
   require plan.is_shift()
+  claim terminates
 
   if plan.to_start == plan.from_start { return }
   if plan.to_start > plan.from_start {
@@ -48,6 +53,8 @@ pub fn shift(take plan: Plan, edit buffer: [u8]) {
 
   block = take_block(edit plan)
   for (to_start, from_start) in plan.positions() {
+    decreases _rest.left().size
+
     scalar.shift_block(Block { ..block, to_start, from_start }, edit buffer)
   }
 }

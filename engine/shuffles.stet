@@ -60,6 +60,8 @@ pub fn try_run(plan: Plan, edit to: [u8], from: [u8]) -> Bool {
   }
 
   for (to_start, from_start) in outer.positions() {
+    decreases _rest.left().size
+
     table.copy_lines(
       Block { to_start, from_start, width: plan.width, rows: across, columns: line.outer_loop() },
       edit to,
@@ -86,6 +88,8 @@ fn Table.new(moves: Plan, period: Size) -> Table? {
   (from_low, from_high) = moves.from_range()
   var table = Table { period, stores: [], from_low, from_high }, fits = true
   for (to_at, from_at) in moves.positions() {
+    decreases _rest.left().size
+
     for byte in 0..moves.width { fits = fits and table.add(to_at + byte, from_at + byte) }
   }
 

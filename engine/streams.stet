@@ -40,6 +40,8 @@ pub fn try_run(plan: Plan, edit to: [u8], from: [u8]) -> Bool {
   var stretch = plan
   streams = split(edit stretch, most_streams, if plan.loops.is_empty() { cache_line } else { 1 })
   for (to_start, from_start) in stretch.positions() {
+    decreases _rest.left().size
+
     copy_pieces(edit to, to_start, from, from_start, stretch.width, streams)
   }
 

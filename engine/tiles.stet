@@ -74,6 +74,8 @@ fn shrink(edit sides: [Loop], width: Int, tile_size: Int) {
   require width <= tile_size
 
   while bytes_moved(sides, width) > tile_size {
+    decreases sides.sum(side => side.length)
+
     widest = sides.find_max_by(side => (side.length - 1) * min(side.to_step, source_distance(side)))
       else panic("no loops")
     sides[widest].length = 1 << ((sides[widest].length - 1).bit_width() - 1)

@@ -35,6 +35,8 @@ pub fn try_run(plan: Plan, edit to: [u8], from: [u8], tile_size: Size = default_
   cut(edit outer, edit rows, max(records.isqrt() * 3 / 2, records / columns.length), side)
   cut(edit outer, edit across, records / rows.length, side)
   for (to_start, from_start) in outer.positions() {
+    decreases _rest.left().size
+
     tile = Block { to_start, from_start, width, rows, columns: across }
     if plan.is_large { prefetch_source(tile, from) }
     match width {
