@@ -1,10 +1,12 @@
 // The innermost two loops of a copy, which run together.
 
-import ./moves { Move, Sweep, bytes_of, spread }
-import ./plan { Loop, cache_line, sweep_of }
+part proofs/blocks
+
+import ./moves { Move, Sweep, bytes_of, is_gathered, is_written, spread, stepped, stretch }
+import ./plan { Count, Loop, cache_line, sweep_of }
 
 // Moves `width` bytes at each position of the two loops.
-pub data Block { to_start: Size, from_start: Size, width: Size, rows: Loop, columns: Loop }
+pub data Block { to_start: Size, from_start: Size, width: Count, rows: Loop, columns: Loop }
   where rows.hop == 1 and columns.hop == 1
 
 pub spec fn Block.start(self) -> Move { Move { to: @to_start, from: @from_start } }
@@ -63,6 +65,11 @@ pub fn Block.with_rows_reversed(self) -> Block {
   last = @rows.length - 1
   rows = Loop { ..@rows, to_step: -@rows.to_step, from_step: -@rows.from_step }
   Block { ..self, to_start: @to_at(last, 0), from_start: @from_at(last, 0), rows }
+}
+
+// Whether each row is unbroken in the destination, and has this step in the source.
+pub spec fn Block.is_gather(self, width: Int, step: Int) -> Bool {
+  @width == width and @columns.to_step == width and @columns.from_step == step
 }
 
 // Whether each row is unbroken in the destination, and each column in the source.

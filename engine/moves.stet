@@ -1,12 +1,8 @@
 // What the claims mean by a copy: a list of the bytes that it moves, in order. None of this is
 // built.
 
-part proofs/effects
-part proofs/extents
-part proofs/joining
-part proofs/nesting
-part proofs/reordering
-part proofs/writing
+part proofs/covering, proofs/effects, proofs/extents, proofs/joining
+part proofs/nesting, proofs/reordering, proofs/writing
 
 import ../axes { Axis, ahead, back, count, has_records }
 import ../order { nth_byte, nth_distance }
@@ -37,7 +33,7 @@ pub spec fn source_of(all: [Move], byte: Int) -> Int? {
   if last.to == byte { last.from } else { source_of(all[..all.size - 1], byte) }
 }
 
-spec fn byte_after(all: [Move], source: [u8], before: [u8], byte: Int) -> u8? {
+pub spec fn byte_after(all: [Move], source: [u8], before: [u8], byte: Int) -> u8? {
   if source_of(all, byte) is some(from) { source.get(from) } else { before.get(byte) }
 }
 
@@ -45,6 +41,16 @@ spec fn byte_after(all: [Move], source: [u8], before: [u8], byte: Int) -> u8? {
 pub spec fn is_copied(all: [Move], source: [u8], before: [u8], after: [u8]) -> Bool {
   after.size == before.size
     and every byte in 0..after.size { after[byte] == byte_after(all, source, before, byte) }
+}
+
+// The same for moves that are made in any order, and perhaps more than once.
+pub spec fn is_written(all: [Move], source: [u8], before: [u8], after: [u8]) -> Bool {
+  opaque
+
+  after.size == before.size and every byte in 0..after.size {
+    all.any(move => move.to == byte and after[byte] == source.get(move.from))
+      or (after[byte] == before[byte] and all.all(move => move.to != byte))
+  }
 }
 
 // Whether two lists of moves leave the same bytes in any destination.

@@ -1,7 +1,8 @@
 // Vector loops for rows that are unbroken in the destination, and follow a common pattern in the
 // source. Each is plain code whose steps are constants, which lets the compiler use shuffles.
 
-import ./block { Block }
+import ./block { Block, all_rows, interleaved_is_written, no_rows, one_more_row }
+import ./moves { is_written }
 
 // Rows that are shorter than this gain less from vectors than it costs to start.
 const shortest_row = 32
@@ -9,6 +10,8 @@ const shortest_row = 32
 // Copies a block that mirrors, thins out, repeats or interleaves its records, in no particular
 // order. Returns false, having done nothing, for any other.
 pub fn try_copy(block: Block, edit to: [u8], from: [u8]) -> Bool {
+  claim if result { is_written(block.moves(), from, old to, to) } else { to == old to }
+
   if block.columns.length < shortest_row { return false }
   if block.columns.to_step == block.width and block.columns.from_step == 0 {
     fill(block, edit to, from)
@@ -24,6 +27,9 @@ pub fn try_copy(block: Block, edit to: [u8], from: [u8]) -> Bool {
 }
 
 fn try_width<width>(block: Block, edit to: [u8], from: [u8]) -> Bool {
+  proved require block.width == width
+  claim if result { is_written(block.moves(), from, old to, to) } else { to == old to }
+
   (rows, columns) = (block.rows, block.columns)
   if columns.to_step == width and columns.from_step % width == 0 {
     match columns.from_step / width {
@@ -54,47 +60,103 @@ fn try_width<width>(block: Block, edit to: [u8], from: [u8]) -> Bool {
 // Writes one record of each row, and then keeps doubling what's written. It stops doubling at a
 // size that stays in the cache.
 fn fill(block: Block, edit to: [u8], from: [u8]) {
+  proved require block.is_gather(block.width, 0)
+  claim is_written(block.moves(), from, old to, to)
+
   width = block.width
+  proof no_rows(block, from, to)
   for row in 0..block.rows.length {
-    edit line = to[block.to_at(row, 0)..][..block.columns.length * width]
-    line[..width].copy_from(from[block.from_at(row, 0)..][..width])
-    var done = width, pattern = width
-    while done < line.size {
-      size = min(pattern, line.size - done)
-      line.copy_items(0, done, size)
-      done += size
-      if pattern < 4096 { pattern = done }
-    }
+    invariant block.has_rows(row, from, old to, to)
+
+    spec before = to
+    fill_row(
+      edit to[block.to_at(row, 0)..][..block.columns.length * width],
+      from[block.from_at(row, 0)..][..width],
+    )
+    proof one_more_row(block, row, from, old to, before, to)
+  }
+
+  proof all_rows(block, from, old to, to)
+}
+
+inline fn fill_row(edit line: [u8], record: [u8]) {
+  proved require record.size >= 1
+  claim every i, byte in line { byte == record[i % record.size] }
+
+  line[..record.size].copy_from(record)
+  var done: Int = record.size, pattern: Int = record.size
+  while done < line.size {
+    invariant 1 <= pattern <= done <= line.size
+    invariant done == line.size or (done % record.size == 0 and pattern % record.size == 0)
+    invariant every i in 0..done { line[i] == record[i % record.size] }
+
+    size = min(pattern, line.size - done)
+    prove every i in done..=done + size { i % record.size == (i - done) % record.size }
+    line.copy_items(0, done, size)
+    done += size
+    if pattern < 4096 { pattern = done }
   }
 }
 
 simd fn mirror<width>(block: Block, edit to: [u8], from: [u8]) {
+  proved require block.is_gather(width, -width)
+  claim is_written(block.moves(), from, old to, to)
+
   count = block.columns.length
+  proof no_rows(block, from, to)
   for row in 0..block.rows.length {
+    invariant block.has_rows(row, from, old to, to)
+
+    spec before = to
     edit line = to[block.to_at(row, 0)..][..count * width]
     source = from[block.from_at(row, count - 1)..][..count * width]
     for i in 0..count {
+      invariant every at in 0..i * width {
+        line[at] == source[(count - 1 - at / width) * width + at % width]
+      }
+
       for byte in 0..width {
         line[i * width + byte] = source[(count - 1 - i) * width + byte]
       }
     }
+
+    proof one_more_row(block, row, from, old to, before, to)
   }
+
+  proof all_rows(block, from, old to, to)
 }
 
 // Takes every nth record, as in separating one color from an image's pixels.
 simd fn thin_out<width, n>(block: Block, edit to: [u8], from: [u8]) {
+  proved require block.is_gather(width, n * width)
+  claim is_written(block.moves(), from, old to, to)
+
   count = block.columns.length
+  proof no_rows(block, from, to)
   for row in 0..block.rows.length {
+    invariant block.has_rows(row, from, old to, to)
+
+    spec before = to
     edit line = to[block.to_at(row, 0)..][..count * width]
     source = from[block.from_at(row, 0)..][..((count - 1) * n + 1) * width]
     for i in 0..count {
+      invariant every at in 0..i * width { line[at] == source[at / width * n * width + at % width] }
+
       for byte in 0..width { line[i * width + byte] = source[i * n * width + byte] }
     }
+
+    proof one_more_row(block, row, from, old to, before, to)
   }
+
+  proof all_rows(block, from, old to, to)
 }
 
 // Takes a record from each of n rows in turn, as in joining an image's colors into pixels.
 simd fn interleave<width, n>(block: Block, edit to: [u8], from: [u8]) {
+  proved require block.width == width, block.rows.length == n, block.rows.to_step == width
+  proved require block.columns.to_step == n * width, block.columns.from_step == width
+  claim is_written(block.moves(), from, old to, to)
+
   count = block.columns.length
   edit line = to[block.to_start..][..count * n * width]
   first = from[block.from_at(0, 0)..][..count * width]
@@ -102,6 +164,10 @@ simd fn interleave<width, n>(block: Block, edit to: [u8], from: [u8]) {
   third = from[block.from_at(min(2, n - 1), 0)..][..count * width]
   fourth = from[block.from_at(min(3, n - 1), 0)..][..count * width]
   for i in 0..count {
+    invariant every at in 0..i * n * width {
+      line[at] == from.get(block.interleaved_from(at, width, n))
+    }
+
     for byte in 0..width {
       (to_at, from_at) = (i * n * width + byte, i * width + byte)
       line[to_at] = first[from_at]
@@ -110,4 +176,6 @@ simd fn interleave<width, n>(block: Block, edit to: [u8], from: [u8]) {
       if n > 3 { line[to_at + 3 * width] = fourth[from_at] }
     }
   }
+
+  proof interleaved_is_written(block, width, n, from, old to, to)
 }

@@ -92,14 +92,14 @@ pub spec fn paired(to: [Axis], from: [Axis]) -> [Sweep] {
     .map(i => Sweep { length: to[i].length, to_step: to[i].stride, from_step: from[i].stride })
 }
 
-proof fn along_size(starts: [Move], sweep: Sweep) {
+pub proof fn along_size(starts: [Move], sweep: Sweep) {
   require sweep.length >= 0
   claim along(starts, sweep).size == starts.size * sweep.length
 
   if starts.size > 0 { along_size(starts[..starts.size - 1], sweep) }
 }
 
-proof fn nth_along(starts: [Move], sweep: Sweep, n: Int) {
+pub proof fn nth_along(starts: [Move], sweep: Sweep, n: Int) {
   require sweep.length >= 1, 0 <= n < along(starts, sweep).size
   claim n / sweep.length < starts.size
     and along(starts, sweep)[n] == stepped(starts[n / sweep.length], sweep, n % sweep.length)

@@ -172,3 +172,9 @@ pub proof fn reversing_keeps_moves(start: Move, sweeps: [Sweep], at: Int) {
   prove turned.with_item_at(at, reversed(turned[at])) == sweeps
   prove stepped(end, turned[at], turned[at].length - 1) == start
 }
+
+pub proof fn swapping_keeps_moves(start: Move, a: Sweep, b: Sweep, inner: Sweep) {
+  claim same_moves(spread([start], [a, b, inner]), spread([start], [b, a, inner]))
+
+  sorting_keeps_moves([start], [a, b, inner], [b, a, inner])
+}
