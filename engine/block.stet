@@ -2,7 +2,9 @@
 
 part proofs/blocks
 
-import ./moves { Move, Sweep, bytes_of, is_gathered, is_written, spread, stepped, stretch }
+import ./moves {
+  Move, Sweep, bytes_of, is_gathered, is_written, same_moves, spread, stepped, stretch,
+}
 import ./plan { Count, Loop, cache_line, sweep_of }
 
 // Moves `width` bytes at each position of the two loops.
@@ -62,9 +64,13 @@ pub inline fn Block.each_move(self, visit: fn(Int, Int)) {
 
 // The same moves, starting from the last row.
 pub fn Block.with_rows_reversed(self) -> Block {
+  claim same_moves(result.moves(), @moves())
+
   last = @rows.length - 1
   rows = Loop { ..@rows, to_step: -@rows.to_step, from_step: -@rows.from_step }
-  Block { ..self, to_start: @to_at(last, 0), from_start: @from_at(last, 0), rows }
+  reversed = Block { ..self, to_start: @to_at(last, 0), from_start: @from_at(last, 0), rows }
+  proof reversed_rows_agree(self, reversed)
+  reversed
 }
 
 // Whether each row is unbroken in the destination, and has this step in the source.
