@@ -419,3 +419,6 @@ pub inline fn Plan.positions(self) -> Positions {
 }
 
 pub spec fn Plan.stops(self) -> [Move] { stops(@start(), @loops) }
+
+// The bytes that the plan moves, in order, even if it has been cut into tiles.
+pub spec fn Plan.tiled_moves(self) -> [Move] { spread(@stops(), [bytes_of(@width)]) }

@@ -1,9 +1,13 @@
 // Steps through the positions of a plan's loops, as an odometer does.
 
-import ./moves { Move, stepped }
+part proofs/hopping, proofs/tiling
+
+import ./moves { Move, Sweep, along, line, same_moves, spread, stepped }
 import ./plan { Loop, sweep_of }
 
-part proofs/hopping
+pub spec fn has_no_hops(loops: [Loop]) -> Bool {
+  every pass in loops { pass.hop == 1 }
+}
 
 // The positions that some loops stop at, in order.
 pub spec fn stops(start: Move, loops: [Loop]) -> [Move] {

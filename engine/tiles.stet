@@ -4,7 +4,9 @@
 // only a few bytes of each cache line of the other before that line is evicted. A tile is small
 // enough that all its lines stay until they've been used up.
 
-import ./plan { Loop, Plan, bytes_moved, once }
+import ./moves { Move, bytes_of, same_moves, spread }
+import ./plan { Loop, Plan, bytes_moved, once, sweep_of }
+import ./positions { has_no_hops, stops }
 
 // The bytes that a tile moves. Both its source and its destination fit in a first-level cache.
 const cache_budget = 16 << 10
@@ -21,23 +23,73 @@ const vector_bytes = 16
 // Replaces the loops with ones from tile to tile, followed by the ones within a tile.
 pub fn cut(edit plan: Plan, tile_size: Int = cache_budget) {
   require plan.is_disjoint
+  claim plan == Plan { ..old plan, loops: plan.loops }
+  claim if has_no_hops(old plan.loops) { same_moves(plan.tiled_moves(), (old plan).moves()) }
 
+  spec bytes = [bytes_of(plan.width)]
+  proof if has_no_hops(plan.loops) { positions.split_stops(plan.start(), plan.loops, 0, bytes) }
   if not is_worth_cutting(plan, tile_size) { return }
   var within = copy plan.loops, between = List<Loop>()
   shrink(edit within, plan.width, tile_size)
-  for i, edit side in within {
+  spec var sweeps = plan.sweeps()
+  for i in 0..within.size {
+    invariant has_same_steps(within, plan.loops)
+    invariant sweeps == (within[..i] + plan.loops[i..]).map(sweep_of) + bytes
+    invariant same_moves(spread(stops(plan.start(), between), sweeps), plan.moves())
+
     whole = plan.loops[i]
-    if side.length == whole.length { continue }
-    side.length = even_side(whole.length, side.length)
-    between.push(Loop { ..whole, length: whole.length - side.length + 1, hop: side.length })
+    if within[i].length == whole.length { continue }
+    side = even_side(whole.length, within[i].length)
+    within[i].length = side
+    hops = Loop { ..whole, length: whole.length - side + 1, hop: side }
+    proof positions.cutting_keeps_moves(plan.start(), between, hops, sweeps, i)
+    spec sweeps = sweeps.with_item_at(i, sweep_of(within[i]))
+    between.push(hops)
   }
 
-  within.retain(side => side.length > 1)
-  order_within_tile(edit within)
+  prove sweeps == within.map(sweep_of) + bytes
+  arrange(edit within, proof_only(stops(plan.start(), between)), proof_only(plan.width))
+  spec loops = between + within
+  prove loops[..between.size] == between and loops[between.size..] == within
+  proof if has_no_hops(within) {
+    positions.split_stops(plan.start(), loops, between.size, bytes)
+  }
+
+  plan.loops = between + within
+}
+
+// Turns the sides of a tile into the loops within it.
+fn arrange(edit sides: List<Loop>, tiles: ProofOnly<List<Move>>, width: ProofOnly<Int>) {
+  spec bytes = [bytes_of(width)]
+  spec all = spread(tiles, (old sides).map(sweep_of) + bytes)
+  claim same_moves(spread(tiles, sides.map(sweep_of) + bytes), all)
+  claim if has_no_hops(old sides) { has_no_hops(sides) }
+
+  proof positions.singles_can_go(tiles, sides, bytes)
+  sides.retain(side => side.length > 1)
+  spec unsorted = sides
+  order_within_tile(edit sides)
+  proof permutation_map(sides, unsorted, sweep_of)
+  proof moves.sorting_keeps_moves(
+    tiles,
+    sides.map(sweep_of) + bytes,
+    unsorted.map(sweep_of) + bytes,
+  )
 
   // The last two loops become a block, which can't hop, so both must be within the tile.
-  while within.size < 2 { within.insert(0, once) }
-  plan.loops = between + within
+  while sides.size < 2 {
+    invariant same_moves(spread(tiles, sides.map(sweep_of) + bytes), all)
+    invariant if has_no_hops(old sides) { has_no_hops(sides) }
+
+    spec before = sides.map(sweep_of) + bytes
+    sides.insert(0, once)
+    prove (sides.map(sweep_of) + bytes)[1..] == before
+    proof moves.along_single(tiles, sweep_of(once))
+  }
+}
+
+spec fn has_same_steps(a: [Loop], b: [Loop]) -> Bool {
+  a.size == b.size and every i, pass in a { pass == Loop { ..b[i], length: pass.length } }
 }
 
 fn is_worth_cutting(plan: Plan, tile_size: Int) -> Bool {
@@ -54,6 +106,8 @@ fn is_worth_cutting(plan: Plan, tile_size: Int) -> Bool {
 // A whole tile is in the cache, so its order only has to suit the loops that move it. They do best
 // with the destination's fastest loop innermost and the source's next, unless that's too short.
 fn order_within_tile(edit sides: [Loop]) {
+  claim is_permutation(sides, old sides)
+
   last = sides.size - 1
   if last < 1 { return }
   if sides[last].length < short_loop {
@@ -72,8 +126,10 @@ fn source_distance(pass: Loop) -> Int {
 // where it's narrower, which leaves long unbroken runs in both.
 fn shrink(edit sides: [Loop], width: Int, tile_size: Int) {
   require width <= tile_size
+  claim has_same_steps(sides, old sides)
 
   while bytes_moved(sides, width) > tile_size {
+    invariant has_same_steps(sides, old sides)
     decreases sides.sum(side => side.length)
 
     widest = sides.find_max_by(side => (side.length - 1) * min(side.to_step, source_distance(side)))

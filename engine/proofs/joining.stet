@@ -111,7 +111,7 @@ pub spec fn same_loops(start: Move, a: [Sweep], b: [Sweep]) -> Bool {
   spread([start], a) == spread([start], b) and extent_of(start, a) == extent_of(start, b)
 }
 
-proof fn along_single(starts: [Move], single: Sweep) {
+pub proof fn along_single(starts: [Move], single: Sweep) {
   require single.length == 1
   claim along(starts, single) == starts
 

@@ -55,7 +55,7 @@ spec fn origin(starts: [Move], sweep: Sweep, move: Move) -> (Move, Int) {
   (last, steps)
 }
 
-proof fn spread_among(a: [Move], b: [Move], sweeps: [Sweep]) {
+pub proof fn spread_among(a: [Move], b: [Move], sweeps: [Sweep]) {
   require is_among(a, b)
   claim is_among(spread(a, sweeps), spread(b, sweeps))
   decreases sweeps.size
@@ -90,7 +90,7 @@ proof fn pair_commutes(starts: [Move], a: Sweep, b: Sweep, inner: [Sweep]) {
   spread_among(a_first, b_first, inner)
 }
 
-proof fn any_can_be_outermost(starts: [Move], sweeps: [Sweep], at: Int) {
+pub proof fn any_can_be_outermost(starts: [Move], sweeps: [Sweep], at: Int) {
   require 0 <= at < sweeps.size
   claim same_moves(spread(starts, sweeps), spread(along(starts, sweeps[at]), sweeps.without(at)))
   decreases at
