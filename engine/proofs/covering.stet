@@ -162,3 +162,20 @@ pub proof fn unbroken_is_written(all: [Move], start: Int, source: [u8], before: 
 
   claim is_written(all, source, before, after)
 }
+
+pub proof fn one_more_stop(
+  done: [Move],
+  at: Move,
+  inner: [Sweep],
+  source: [u8],
+  before: [u8],
+  between: [u8],
+  after: [u8],
+) {
+  require is_written(spread(done, inner), source, before, between)
+  require is_written(spread([at], inner), source, between, after)
+  claim is_written(spread(done + [at], inner), source, before, after)
+
+  spread_joined(done, [at], inner)
+  written_in_turn(spread(done, inner), spread([at], inner), source, before, between, after)
+}
