@@ -5,7 +5,7 @@ import ../axis_list { AxisList }
 import ../shapes { same_shape }
 import ./moves { Move, Sweep, bytes_of, can_nest, is_nested, is_rising, same_moves, spread }
 import ./moves { Extent, extent_of, paired, plain_extent, plain_moves, same_effect }
-import ./positions { Positions, stops }
+import ./positions { Positions, has_no_hops, stops }
 
 pub const cache_line = 64
 
@@ -60,6 +60,13 @@ pub spec fn Plan.extent(self) -> Extent { extent_of(@start(), @sweeps()) }
 // Whether every loop takes a step in the destination, and some buffers could hold all the moves.
 pub spec fn Plan.is_sound(self) -> Bool {
   @width >= 1 and every pass in @loops { takes_steps(pass) } and @extent().could_fit()
+}
+
+// Whether it hasn't been cut up, and is only marked as disjoint if it writes no byte twice.
+pub spec fn Plan.is_as_planned(self) -> Bool {
+  not @is_large
+    and has_no_hops(@loops)
+    and (not @is_disjoint or (is_rising(@moves()) and is_nested(@sweeps())))
 }
 
 spec fn takes_steps(pass: Loop) -> Bool { pass.length >= 2 and pass.to_step != 0 and pass.hop == 1 }

@@ -2,7 +2,9 @@
 
 import ./block { Block }
 import ./listed
-import ./plan { Plan, cache_line, once }
+import ./moves { Move, is_copied, is_rising, is_written, spread }
+import ./plan { Plan, cache_line, once, sweep_of }
+import ./positions { has_no_hops }
 import ./rows
 import ./scalar
 import ./shuffles
@@ -13,30 +15,81 @@ import ./transposes
 
 // Copies from one buffer to another.
 pub fn run(take plan: Plan, edit to: [u8], from: [u8]) {
+  spec all = (old plan).moves()
+  spec is_covered = (old plan).is_as_planned()
   claim terminates
+  claim if is_covered { is_copied(all, from, old to, to) }
 
-  if plan.is_disjoint {
-    // The first three are for large copies. Within the cache, the loops below start sooner and run
-    // as fast, except that they have no vectors for transposing 3-byte records.
-    if plan.is_large and streams.try_run(plan, edit to, from) { return }
+  if not plan.is_disjoint {
+    proof if is_covered {
+      positions.split_stops(plan.start(), plan.loops, 0, [moves.bytes_of(plan.width)])
+    }
 
-    // allow(slow-guard): it only looks at a few loops.
-    if (plan.is_large or plan.width == 3) and transposes.try_run(plan, edit to, from) { return }
-    if plan.is_large and shuffles.try_run(plan, edit to, from) { return }
-    tiles.cut(edit plan)
-    if listed.try_run(plan, edit to, from) { return }
+    run_blocks(plan, edit to, from)
+    return
   }
+
+  run_in_any_order(plan, edit to, from)
+  proof if is_covered { moves.written_is_copied(all, from, old to, to) }
+}
+
+inline fn run_in_any_order(take plan: Plan, edit to: [u8], from: [u8]) {
+  spec all = (old plan).moves()
+  spec is_covered = (old plan).is_as_planned()
+  require plan.is_disjoint
+  claim if is_covered { is_written(all, from, old to, to) }
+
+  // The first three are for large copies. Within the cache, the loops below start sooner and run
+  // as fast, except that they have no vectors for transposing 3-byte records.
+  if plan.is_large and streams.try_run(plan, edit to, from) { return }
+
+  // allow(slow-guard): it only looks at a few loops.
+  if (plan.is_large or plan.width == 3) and transposes.try_run(plan, edit to, from) { return }
+  if plan.is_large and shuffles.try_run(plan, edit to, from) { return }
+  tiles.cut(edit plan)
+  spec tiled = plan.tiled_moves()
+  if listed.try_run(plan, edit to, from) {
+    proof if is_covered { moves.copied_is_written(tiled, from, old to, to) }
+  } else {
+    run_blocks(plan, edit to, from)
+  }
+
+  proof if is_covered { moves.written_in_any_order(tiled, all, from, old to, to) }
+}
+
+// Runs the innermost two loops as a block, at each position of the others.
+fn run_blocks(take plan: Plan, edit to: [u8], from: [u8]) {
+  spec all = (old plan).tiled_moves()
+  claim is_written(all, from, old to, to)
+    and (old plan.is_disjoint or is_copied(all, from, old to, to))
 
   block = take_block(edit plan)
   should_prefetch = plan.is_large and is_scattered(block)
+  spec inner = block.sweeps()
+  spec var done: [Move] = []
+  proof moves.nothing_is_written(inner, from, to)
   for (to_start, from_start) in plan.positions() {
+    invariant done + _rest.left() == plan.stops()
+      and is_written(spread(done, inner), from, old to, to)
+    invariant plan.is_disjoint or is_copied(spread(done, inner), from, old to, to)
     decreases _rest.left().size
 
+    spec before = to
     here = Block { ..block, to_start, from_start }
     if should_prefetch { here.prefetch(to, from) }
     is_done = plan.is_disjoint
       and (squares.try_copy(here, edit to, from) or rows.try_copy(here, edit to, from))
     if not is_done { scalar.copy_block(here, edit to, from) }
+    proof {
+      if not is_done { moves.copied_is_written(here.moves(), from, before, to) }
+      moves.one_more_stop(done, here.start(), inner, from, old to, before, to)
+      moves.spread_joined(done, [here.start()], inner)
+      if not plan.is_disjoint {
+        moves.copied_in_turn(spread(done, inner), here.moves(), from, old to, before, to)
+      }
+    }
+
+    spec done = done + [here.start()]
   }
 }
 
@@ -61,15 +114,29 @@ pub fn shift(take plan: Plan, edit buffer: [u8]) {
 
 // Removes the innermost two loops, which run together as a block.
 fn take_block(edit plan: Plan) -> Block {
+  claim plan == Plan { ..old plan, loops: plan.loops } and result.width == plan.width
+  claim spread(plan.stops(), result.sweeps()) == (old plan).tiled_moves()
+  claim spread(plan.stops(), result.sweeps()[..2]) == (old plan).stops()
+
   inner = plan.loops.pop() else once
   outer = plan.loops.pop() else once
-  Block {
+  block = Block {
     to_start: plan.to_start,
     from_start: plan.from_start,
     width: plan.width,
     rows: outer,
     columns: inner,
   }
+
+  proof {
+    pair = [sweep_of(outer), sweep_of(inner)]
+    positions.split_stops(plan.start(), old plan.loops, plan.loops.size, [])
+    moves.along_single(plan.stops(), sweep_of(once))
+    prove spread(plan.stops(), pair) == (old plan).stops()
+    moves.spread_twice(plan.stops(), pair, [moves.bytes_of(plan.width)])
+  }
+
+  block
 }
 
 fn is_scattered(block: Block) -> Bool {

@@ -178,3 +178,23 @@ pub proof fn swapping_keeps_moves(start: Move, a: Sweep, b: Sweep, inner: Sweep)
 
   sorting_keeps_moves([start], [a, b, inner], [b, a, inner])
 }
+
+// The same moves from each of several starts in turn.
+pub spec fn from_each(starts: [Move], all: [Move]) -> [Move] {
+  last = starts.last() else return []
+  from_each(starts[..starts.size - 1], all) + shifted(all, last)
+}
+
+pub proof fn spread_from_each(starts: [Move], sweeps: [Sweep]) {
+  spec zero = Move { to: 0, from: 0 }
+  claim from_each(starts, spread([zero], sweeps)) == spread(starts, sweeps)
+
+  spread_joined([], [], sweeps)
+  if starts.last() is some(last) {
+    earlier = starts[..starts.size - 1]
+    spread_from_each(earlier, sweeps)
+    prove starts == earlier + [last] and shifted([zero], last) == [last]
+    spread_joined(earlier, [last], sweeps)
+    spread_shifted([zero], sweeps, last)
+  }
+}
