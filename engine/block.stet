@@ -17,6 +17,10 @@ pub spec fn Block.sweeps(self) -> [Sweep] {
   [sweep_of(@rows), sweep_of(@columns), bytes_of(@width)]
 }
 
+pub spec fn Block.records(self) -> [Move] {
+  spread([@start()], [sweep_of(@rows), sweep_of(@columns)])
+}
+
 pub spec fn Block.moves(self) -> [Move] { spread([@start()], @sweeps()) }
 
 pub proof fn inside_if_extent_fits(block: Block, to_size: Size, from_size: Size) {
@@ -53,13 +57,6 @@ pub inline fn Block.to_at(self, row: Int, column: Int) -> Int {
 
 pub inline fn Block.from_at(self, row: Int, column: Int) -> Int {
   @from_start + row * @rows.from_step + column * @columns.from_step
-}
-
-// Calls visit with the offset in each buffer of every move, in order.
-pub inline fn Block.each_move(self, visit: fn(Int, Int)) {
-  for row in 0..@rows.length {
-    for column in 0..@columns.length { visit(@to_at(row, column), @from_at(row, column)) }
-  }
 }
 
 // The same moves, starting from the last row.

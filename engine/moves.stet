@@ -2,7 +2,7 @@
 // built.
 
 part proofs/covering, proofs/effects, proofs/extents, proofs/joining
-part proofs/nesting, proofs/reordering, proofs/writing
+part proofs/nesting, proofs/reordering, proofs/shifting, proofs/writing
 
 import ../axes { Axis, ahead, back, count, has_records }
 import ../order { nth_byte, nth_distance }

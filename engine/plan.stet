@@ -187,6 +187,26 @@ fn Plan.follow_destination(edit self) {
   proof moves.any_order_will_do(@moves(), (old self).moves())
 }
 
+// Makes the same moves, from the last to the first.
+pub fn Plan.reverse_loops(edit self) {
+  spec sweeps = (old @loops).map(sweep_of)
+  claim same_moves(@moves(), (old self).moves())
+    and @loops.map(sweep_of) == sweeps.map(moves.reversed)
+  claim @width == old @width and has_no_hops(@loops) == has_no_hops(old @loops)
+  claim if (old self).is_shift() { @to_start - @from_start == old @to_start - old @from_start }
+
+  for i in 0..@loops.size {
+    invariant same_moves(@moves(), (old self).moves())
+    invariant @loops.map(sweep_of) == sweeps[..i].map(moves.reversed) + sweeps[i..]
+    invariant has_no_hops(@loops) == has_no_hops(old @loops)
+    invariant if (old self).is_shift() {
+      @to_start - @from_start == old @to_start - old @from_start
+    }
+
+    @reverse_loop(i)
+  }
+}
+
 // Makes one loop visit the same positions from the other end.
 pub fn Plan.reverse_loop(edit self, at: Int) {
   claim same_moves(@moves(), (old self).moves()) and @extent() == (old self).extent()

@@ -1,7 +1,7 @@
 // Copies a block with any steps, in order and a record at a time.
 
 import ./block { Block }
-import ./moves { Move, along, bytes_of, grid_before, is_copied }
+import ./moves { Move, along, bytes_of, grid_before, is_copied, is_moved }
 import ./plan { sweep_of }
 
 // A call of memmove for each record would cost several times as much as the move itself, so a small
@@ -26,13 +26,48 @@ pub fn copy_block(block: Block, edit to: [u8], from: [u8]) {
 // The same within one buffer, where a record may overlap the place that it moves to.
 pub simd fn shift_block(block: Block, edit buffer: [u8]) {
   require block.is_inside(buffer.size, buffer.size)
+  claim is_moved(block.records(), block.width, old buffer, buffer)
 
   match block.width {
-    1 => block.each_move((to, from) => { buffer[to] = buffer[from] })
-    2 => block.each_move((to, from) => buffer.store_le16(to, buffer.load_le16(from)))
-    4 => block.each_move((to, from) => buffer.store_le32(to, buffer.load_le32(from)))
-    8 => block.each_move((to, from) => buffer.store_le64(to, buffer.load_le64(from)))
-    else => block.each_move((to, from) => buffer.copy_items(from, to, block.width))
+    1 => shift_records<1>(block, edit buffer)
+    2 => shift_records<2>(block, edit buffer)
+    4 => shift_records<4>(block, edit buffer)
+    8 => shift_records<8>(block, edit buffer)
+    else => shift_records<any_width>(block, edit buffer)
+  }
+}
+
+const any_width = 0
+
+inline fn shift_records<width>(block: Block, edit buffer: [u8]) {
+  require width == any_width or width == block.width, block.is_inside(buffer.size, buffer.size)
+  claim is_moved(block.records(), block.width, old buffer, buffer)
+
+  spec (start, rows, columns) = (block.start(), sweep_of(block.rows), sweep_of(block.columns))
+  proof moves.grid_ends(start, rows, columns, bytes_of(block.width))
+  for row in 0..block.rows.length {
+    invariant is_moved(grid_before(start, rows, columns, row, 0), block.width, old buffer, buffer)
+
+    for column in 0..block.columns.length {
+      spec done = grid_before(start, rows, columns, row, column)
+
+      invariant is_moved(done, block.width, old buffer, buffer)
+
+      spec before = buffer
+      (to, from) = (block.to_at(row, column), block.from_at(row, column))
+      match width {
+        1 => buffer[to] = buffer[from]
+        2 => buffer.store_le16(to, buffer.load_le16(from))
+        4 => buffer.store_le32(to, buffer.load_le32(from))
+        8 => buffer.store_le64(to, buffer.load_le64(from))
+        else => buffer.copy_items(from, to, block.width)
+      }
+
+      proof moves.one_more_moved(done, Move { to, from }, block.width, old buffer, before, buffer)
+      proof moves.next_column(start, rows, columns, row, column)
+    }
+
+    proof moves.next_row(start, rows, columns, row)
   }
 }
 

@@ -2,7 +2,7 @@
 
 import ./block { Block }
 import ./listed
-import ./moves { Move, is_copied, is_rising, is_written, spread }
+import ./moves { Move, is_copied, is_moved, is_rising, is_written, spread }
 import ./plan { Plan, cache_line, once, sweep_of }
 import ./positions { has_no_hops }
 import ./rows
@@ -96,19 +96,54 @@ fn run_blocks(take plan: Plan, edit to: [u8], from: [u8]) {
 // Copies within one buffer, with no temporary one. As memmove does, it starts at the end that the
 // bytes move toward, so that each has been read before it's overwritten.
 pub fn shift(take plan: Plan, edit buffer: [u8]) {
+  spec all = (old plan).moves()
+  spec is_covered = (old plan).is_as_planned() and old plan.width >= 1
   require plan.is_shift()
   claim terminates
+  claim if is_covered { is_copied(all, old buffer, old buffer, buffer) }
 
+  proof moves.all_go_as_far([plan.start()], plan.sweeps(), plan.to_start - plan.from_start)
   if plan.to_start == plan.from_start { return }
-  if plan.to_start > plan.from_start {
-    for i in 0..plan.loops.size { plan.reverse_loop(i) }
+  spec nested = plan.loops.map(sweep_of)
+  if plan.to_start > plan.from_start { plan.reverse_loops() }
+  spec turned = plan
+  shift_blocks(plan, edit buffer)
+  proof if is_covered {
+    moves.shift_reads_first(turned.start(), turned.loops.map(sweep_of), nested, turned.width)
+    positions.split_stops(turned.start(), turned.loops, 0, [])
+    positions.split_stops(turned.start(), turned.loops, 0, [moves.bytes_of(turned.width)])
+    prove is_copied(turned.moves(), old buffer, old buffer, buffer)
+    moves.copied_is_written(turned.moves(), old buffer, old buffer, buffer)
+    moves.written_in_any_order(turned.moves(), all, old buffer, old buffer, buffer)
+    moves.written_is_copied(all, old buffer, old buffer, buffer)
   }
+}
+
+fn shift_blocks(take plan: Plan, edit buffer: [u8]) {
+  claim is_moved((old plan).stops(), old plan.width, old buffer, buffer)
 
   block = take_block(edit plan)
+  spec inner = [sweep_of(block.rows), sweep_of(block.columns)]
+  spec var done: [Move] = []
+  proof moves.spread_joined([], [], inner)
   for (to_start, from_start) in plan.positions() {
+    invariant done + _rest.left() == plan.stops()
+    invariant is_moved(spread(done, inner), plan.width, old buffer, buffer)
     decreases _rest.left().size
 
-    scalar.shift_block(Block { ..block, to_start, from_start }, edit buffer)
+    spec before = buffer
+    here = Block { ..block, to_start, from_start }
+    scalar.shift_block(here, edit buffer)
+    proof moves.moved_in_turn(
+      spread(done, inner),
+      here.records(),
+      plan.width,
+      old buffer,
+      before,
+      buffer,
+    )
+    proof moves.spread_joined(done, [here.start()], inner)
+    spec done = done + [here.start()]
   }
 }
 
@@ -116,7 +151,8 @@ pub fn shift(take plan: Plan, edit buffer: [u8]) {
 fn take_block(edit plan: Plan) -> Block {
   claim plan == Plan { ..old plan, loops: plan.loops } and result.width == plan.width
   claim spread(plan.stops(), result.sweeps()) == (old plan).tiled_moves()
-  claim spread(plan.stops(), result.sweeps()[..2]) == (old plan).stops()
+  claim spread(plan.stops(), [sweep_of(result.rows), sweep_of(result.columns)])
+    == (old plan).stops()
 
   inner = plan.loops.pop() else once
   outer = plan.loops.pop() else once

@@ -18,9 +18,7 @@ pub fn run(take plan: Plan, edit buffer: [u8], grain: Size) {
   // source.
   var turns = Plan { ..plan, loops: [] }
   while plan.is_better_in_turns(grain) { turns.loops.push(plan.loops.remove(0)) }
-  if plan.to_start > plan.from_start {
-    for i in 0..turns.loops.size { turns.reverse_loop(i) }
-  }
+  if plan.to_start > plan.from_start { turns.reverse_loops() }
 
   for (to_start, from_start) in turns.positions() {
     share(Plan { ..copy plan, to_start, from_start, is_large: true }, edit buffer, grain)
