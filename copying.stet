@@ -11,7 +11,9 @@ const small_temporary = 512
 pub inline fn View.copy_from(self, edit buffer: [u8], from: View, from_buffer: [u8]) fails Problem {
   claim succeeds == @can_copy(buffer, from, from_buffer)
   claim if fails { buffer == old buffer }
-  claim if succeeds and @is_small() { @holds_copy(old buffer, buffer, from, from_buffer) }
+  claim if succeeds and @is_under_a_megabyte() {
+    @holds_copy(old buffer, buffer, from, from_buffer)
+  }
 
   @check_buffer(buffer)
   from.check_buffer(from_buffer)
@@ -27,7 +29,9 @@ fn View.copy_any(self, edit buffer: [u8], from: View, from_buffer: [u8]) fails P
   proved require buffer.size >= @buffer_size, from_buffer.size >= from.buffer_size
   claim succeeds == @matches(from)
   claim if fails { buffer == old buffer }
-  claim if succeeds and @is_small() { @holds_copy(old buffer, buffer, from, from_buffer) }
+  claim if succeeds and @is_under_a_megabyte() {
+    @holds_copy(old buffer, buffer, from, from_buffer)
+  }
 
   @check_source(from)
   if small.try_copy(@record_size, @layout(), edit buffer, from.layout(), from_buffer) { return }
@@ -39,26 +43,20 @@ fn View.copy_any(self, edit buffer: [u8], from: View, from_buffer: [u8]) fails P
 pub fn View.copy_within(self, edit buffer: [u8], from: View) fails Problem {
   claim succeeds == @can_copy(buffer, from, buffer)
   claim if fails { buffer == old buffer }
-  claim if succeeds and @is_small() and @byte_count() <= 512 {
-    @holds_copy(old buffer, buffer, from, old buffer)
-  }
+  claim if succeeds and @is_under_a_megabyte() { @holds_copy(old buffer, buffer, from, old buffer) }
 
   @check_buffer(buffer)
   from.check_buffer(buffer)
   @check_source(from)
   if @is_empty() { return }
   packed = from.side_by_side()
+  proof if packed is some(temporary) { shapes.count_of_same_shape(@axes(), temporary.axes()) }
   if packed is some(temporary) and temporary.buffer_size <= small_temporary {
     var records = [u8(0); small_temporary]
     spec blank = records
     temporary.copy_from(edit records, from, buffer)
     @copy_from(edit buffer, temporary, records)
-    proof shapes.count_of_same_shape(@axes(), temporary.axes())
-    proof if @is_small() {
-      copy_packs(temporary, blank, records, from, old buffer)
-      copy_unpacks(self, old buffer, buffer, temporary, records, from)
-    }
-
+    proof copied_through(self, old buffer, buffer, temporary, blank, records, from)
     return
   }
 
@@ -68,11 +66,19 @@ pub fn View.copy_within(self, edit buffer: [u8], from: View) fails Problem {
   if packed is some(temporary) and temporary.buffer_size < from_end - from_start {
     // The temporary buffer holds the records or the range that they lie in, whichever is smaller.
     var records = List.filled(temporary.buffer_size, u8(0))
+    spec blank = records
     engine.run(temporary.plan_from(from), edit records, buffer)
     engine.run(@plan_from(temporary), edit buffer, records)
+    proof copied_through(self, old buffer, buffer, temporary, blank, records, from)
   } else {
     saved = copy buffer[from_start..from_end]
-    engine.run(plan.within(0, from_start), edit buffer, saved)
+    from_saved = plan.within(0, from_start)
+    spec part = from_saved
+    engine.run(from_saved, edit buffer, saved)
+    proof if @is_under_a_megabyte() {
+      parts = moves.Extent { to_start: 0, to_end: buffer.size, from_start, from_end }
+      ran_in_parts(plan, part, parts, old buffer, old buffer, buffer)
+    }
   }
 }
 
@@ -80,7 +86,7 @@ pub fn View.copy_within(self, edit buffer: [u8], from: View) fails Problem {
 pub inline fn View.pack(self, buffer: [u8]) -> List<u8> fails Problem {
   claim succeeds == (buffer.size >= @buffer_size and @byte_count() <= Size.max_items())
   claim if succeeds { result.size == @byte_count() }
-  claim if succeeds and @is_small() { @is_packed_in(result, buffer) }
+  claim if succeeds and @is_under_a_megabyte() { @is_packed_in(result, buffer) }
 
   @check_buffer(buffer)
   packed = @side_by_side() else fail :too_large
@@ -88,7 +94,7 @@ pub inline fn View.pack(self, buffer: [u8]) -> List<u8> fails Problem {
   spec blank = records
   packed.copy_from(edit records, self, buffer)
   proof shapes.count_of_same_shape(@axes(), packed.axes())
-  proof if @is_small() { copy_packs(packed, blank, records, self, buffer) }
+  proof if @is_under_a_megabyte() { copy_packs(packed, blank, records, self, buffer) }
   records
 }
 
@@ -113,7 +119,7 @@ pub fn View.reshape_or_copy(self, buffer: [u8], shape: [Int]) -> Reshaped fails 
       and view.record_size == @record_size
       and view.is_packed()
       and records.size == @byte_count()
-      and (not @is_small() or @is_packed_in(records, buffer))
+      and (not @is_under_a_megabyte() or @is_packed_in(records, buffer))
       and every other: View { not (other.has_shape(shape) and other.has_records_of(self)) }
   }
 
@@ -162,6 +168,7 @@ fn View.plan_from(self, from: View) -> Plan {
   proved require @matches(from), has_records(@axes())
   claim never panics
   claim same_effect(result.moves(), @moves_from(from))
+  claim if @is_under_a_megabyte() { result.is_for_one_core(default_grain) }
   claim result.is_sound() and result.extent().fits(@buffer_size, from.buffer_size)
 
   Plan(@record_size, @offset, @axis_list, from.offset, from.axis_list)
@@ -198,7 +205,5 @@ spec fn View.is_packed(self) -> Bool {
 
 spec fn View.byte_count(self) -> Int { count(@axes()) * @record_size }
 
-// A copy of such a view needs no plan.
-spec fn View.is_small(self) -> Bool {
-  @axes().size <= 2 and count(@axes()) <= 128 and @byte_count() <= 4096
-}
+// A copy of such a view runs on one core. The bytes of larger ones are only tested.
+spec fn View.is_under_a_megabyte(self) -> Bool { count(@axes()) * max(@record_size, 64) < 1 << 20 }

@@ -13,7 +13,7 @@ import ./axis_list { AxisList }
 import ./engine/engine
 import ./engine/in_place
 import ./engine/moves { Move, is_copied, plain_moves, same_effect }
-import ./engine/plan { Plan }
+import ./engine/plan { Plan, default_grain, ran_in_parts }
 import ./engine/small { Layout }
 import ./order { merged, nth_byte, nth_index, regrouped }
 import ./shapes { has_lengths, is_row_major, product, same_shape }

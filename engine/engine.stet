@@ -1,7 +1,8 @@
 // Carries out a planned copy between two buffers, on several cores if it's large.
 
 import parallel
-import ./plan { Loop, Plan, cache_line, default_grain, few_positions }
+import ./moves { is_copied }
+import ./plan { Loop, Plan, cache_line, default_grain, few_positions, ran_in_parts }
 import ./serial
 
 // A source that runs across the parts is read fastest in runs of at least this many bytes.
@@ -13,6 +14,7 @@ const most_planes = 8
 // `grain` is the least work that's worth giving to another core. Only tests change it.
 pub fn run(take plan: Plan, edit to: [u8], from: [u8], grain: Size = default_grain) {
   require plan.is_inside(to.size, from.size)
+  claim if (old plan).is_for_one_core(grain) { is_copied((old plan).moves(), from, old to, to) }
 
   if not plan.is_worth_sharing(grain) {
     serial.run(plan, edit to, from)
@@ -38,14 +40,25 @@ pub fn run(take plan: Plan, edit to: [u8], from: [u8], grain: Size = default_gra
 // Copies within one buffer if the source is all on one side of the destination. Otherwise returns
 // false, having done nothing.
 pub fn try_apart(plan: Plan, edit buffer: [u8], grain: Size = default_grain) -> Bool {
+  claim if result and plan.is_for_one_core(grain) {
+    is_copied(plan.moves(), old buffer, old buffer, buffer)
+  }
+
+  claim result or buffer == old buffer
+
   (to_start, to_end) = plan.to_range()
   (from_start, from_end) = plan.from_range()
+  if from_start < to_end and to_start < from_end { return false }
+  part = plan.within(to_start, from_start)
+  spec moved = part
   if to_end <= from_start {
-    run(plan.within(0, from_start), edit buffer[..from_start], buffer[from_start..], grain)
-  } else if from_end <= to_start {
-    run(plan.within(to_start, 0), edit buffer[to_start..], buffer[..to_start], grain)
+    run(part, edit buffer[..from_start][to_start..to_end], buffer[from_start..from_end], grain)
   } else {
-    return false
+    run(part, edit buffer[to_start..to_end], buffer[..to_start][from_start..from_end], grain)
+  }
+
+  proof if plan.is_for_one_core(grain) {
+    ran_in_parts(plan, moved, plan.extent(), old buffer, old buffer, buffer)
   }
 
   true

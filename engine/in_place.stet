@@ -8,12 +8,21 @@ part flips
 
 import parallel
 import ./engine
+import ./moves { is_copied }
 import ./plan { Count, Loop, Plan, default_grain, few_positions }
 import ./serial
 import ./shifts
 
 // Carries out the plan, or returns false, having done nothing, if it needs that temporary copy.
 pub fn try_run(take plan: Plan, edit buffer: [u8], grain: Size = default_grain) -> Bool {
+  claim if (old plan).is_for_one_core(grain) {
+    if result {
+      is_copied((old plan).moves(), old buffer, old buffer, buffer)
+    } else {
+      buffer == old buffer
+    }
+  }
+
   if plan.is_shift() {
     shifts.run(plan, edit buffer, grain)
     return true

@@ -1,6 +1,8 @@
 // Turns a copy between two views into as few loops as it can, in the order that suits memory.
 
-import ../axes { has_records }
+part proofs/plans
+
+import ../axes { count, has_records }
 import ../axis_list { AxisList }
 import ../shapes { same_shape }
 import ./moves { Move, Sweep, bytes_of, can_nest, is_nested, is_rising, same_moves, spread }
@@ -69,6 +71,14 @@ pub spec fn Plan.is_as_planned(self) -> Bool {
     and (not @is_disjoint or (is_rising(@moves()) and is_nested(@sweeps())))
 }
 
+// Its footprint is at most this.
+pub spec fn Plan.most_work(self) -> Int { count_positions(@loops) * max(@width, cache_line) }
+
+// Whether it's a new plan that isn't shared between cores. The engine's claims cover just these.
+pub spec fn Plan.is_for_one_core(self, grain: Int) -> Bool {
+  @width >= 1 and @is_as_planned() and (not @is_disjoint or @most_work() < 4 * grain)
+}
+
 spec fn takes_steps(pass: Loop) -> Bool { pass.length >= 2 and pass.to_step != 0 and pass.hop == 1 }
 
 // Plans a copy between two views that have the same shape and at least one record.
@@ -88,6 +98,10 @@ pub fn Plan.new(
 
   // It leaves the same bytes as copying each record in turn.
   claim same_effect(result.moves(), plain_moves(record_size, start, to.items(), from.items()))
+
+  claim if result.is_disjoint {
+    result.most_work() <= count(to.items()) * max(record_size, cache_line)
+  }
 
   // A plan that's marked as disjoint writes no byte twice.
   claim if result.is_disjoint { is_rising(result.moves()) and is_nested(result.sweeps()) }
@@ -125,6 +139,10 @@ pub fn Plan.new(
   plan.is_disjoint = writes_nest(plan.loops, record_size)
   if plan.is_disjoint { plan.follow_destination() }
   plan.merge_loops()
+  proof if plan.is_disjoint {
+    no_more_work(plan, spread([start], sweeps), count(to.items()), record_size)
+  }
+
   plan
 }
 
@@ -226,7 +244,10 @@ pub fn Plan.reverse_loop(edit self, at: Int) {
 // gaps in either, it becomes a single wide move.
 fn Plan.merge_loops(edit self) {
   claim @moves() == (old self).moves()
-  claim if (old self).is_sound() { @is_sound() and @extent() == (old self).extent() }
+  claim if (old self).is_sound() {
+    @width >= old @width and @is_sound() and @extent() == (old self).extent()
+  }
+
   claim if is_nested((old self).sweeps()) { is_nested(@sweeps()) }
 
   for i in reverse 1..@loops.size {
@@ -269,13 +290,22 @@ fn Plan.merge_loops(edit self) {
 
 // For loops whose writes are disjoint, which makes this at most the size of the destination.
 pub fn bytes_moved(loops: [Loop], width: Int) -> Int {
+  claim result == count_positions(loops) * width
+
   var total = width
-  for pass in loops { total *= pass.length }
+  for i, pass in loops {
+    invariant total == count_positions(loops[..i]) * width
+
+    total *= pass.length
+  }
+
   total
 }
 
 // About how many bytes pass through the cache. That's more than are moved, if the moves have gaps.
 pub fn Plan.footprint(self) -> Int {
+  claim result <= @most_work()
+
   var to_step = cache_line, from_step = cache_line
   for pass in @loops {
     to_step = min(to_step, pass.to_step.abs())
@@ -363,7 +393,13 @@ pub fn Plan.slab_start(self, reader: Int) -> Int? {
 
 // The same moves, in slices of the buffers that begin at the given offsets.
 pub fn Plan.within(self, to_base: Int, from_base: Int) -> Plan {
-  Plan { ..self, to_start: @to_start - to_base, from_start: @from_start - from_base }
+  claim if @is_as_planned() { result.is_as_planned() }
+
+  spec distance = Move { to: -to_base, from: -from_base }
+  moved = Plan { ..self, to_start: @to_start - to_base, from_start: @from_start - from_base }
+  prove moves.shifted([@start()], distance) == [moved.start()]
+  proof moves.spread_shifted([@start()], @sweeps(), distance)
+  moved
 }
 
 // Returns the copy as two: one into a packed buffer of `size()` bytes, and one out of it.

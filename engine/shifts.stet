@@ -2,14 +2,17 @@
 
 import parallel
 import ./engine
+import ./moves { is_copied }
 import ./plan { Plan }
 import ./serial
 
 pub fn run(take plan: Plan, edit buffer: [u8], grain: Size) {
   require plan.is_shift()
+  claim if (old plan).is_for_one_core(grain) {
+    is_copied((old plan).moves(), old buffer, old buffer, buffer)
+  }
 
-  if plan.to_start == plan.from_start { return }
-  if not plan.is_worth_sharing(grain) {
+  if plan.to_start == plan.from_start or not plan.is_worth_sharing(grain) {
     serial.shift(plan, edit buffer)
     return
   }

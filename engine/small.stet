@@ -3,7 +3,7 @@
 // Such a copy mostly waits for memory. The fewer instructions it takes, the sooner the processor
 // reaches the caller's next one, and can wait for both at once.
 
-import ../axes { Axis, ahead, back, count, fits, has_records }
+import ../axes { Axis, ahead, back, fits, has_records }
 import ../axis_list { AxisList }
 import ../shapes { same_shape }
 import ./block { Block, inside_if_extent_fits }
@@ -61,7 +61,7 @@ pub fn try_copy(
   claim if result {
     is_copied(moves_between(record_size, to, from), from_buffer, old to_buffer, to_buffer)
   } else {
-    to_buffer == old to_buffer and not is_small(record_size, axes)
+    to_buffer == old to_buffer
   }
 
   block = block_of(record_size, to, from) else return false
@@ -70,11 +70,6 @@ pub fn try_copy(
   proof inside_if_extent_fits(block, to_buffer.size, from_buffer.size)
   scalar.copy_block(block, edit to_buffer, from_buffer)
   true
-}
-
-// Some of the views that try_copy always takes.
-spec fn is_small(record_size: Int, axes: [Axis]) -> Bool {
-  axes.size <= 2 and 1 <= count(axes) <= most_moves and count(axes) * record_size <= widest_move
 }
 
 inline fn block_of(record_size: Size, to: Layout, from: Layout) -> Block? {
@@ -89,8 +84,6 @@ inline fn block_of(record_size: Size, to: Layout, from: Layout) -> Block? {
       and block.start() == start
       and block.width >= 1
       and same_loops(start, block.sweeps(), sweeps)
-  } else {
-    not is_small(record_size, axes)
   }
 
   var width = Int(record_size), rows = once, columns = once
@@ -98,15 +91,12 @@ inline fn block_of(record_size: Size, to: Layout, from: Layout) -> Block? {
     invariant same_loops(start, sweeps[..i] + sweeps_of(rows, columns, width), sweeps)
     invariant has_records(axes[i..]) and rows.hop == 1 and columns.hop == 1
     invariant width >= record_size and rows.length >= 1 and columns.length >= min(rows.length, 2)
-    invariant rows.length * columns.length * width == count(axes[i..]) * record_size
-    invariant rows.length == 1 or i <= axes.size - 2
 
     spec inner = sweeps_of(rows, columns, width)
     spec all = sweeps[..i] + ([sweeps[i]] + inner)
     prove sweeps[..i + 1] + inner == all
     proof shapes.axis_is_small(axes, i)
     proof shapes.axis_is_small(from.axes.items(), i)
-    proof shapes.count_from_first(axes[i..])
     (axis, from_step) = (to.axes.at(i), from.axes.at(i).stride)
     proof if axis.length == 1 { moves.single_can_go(start, sweeps[..i], sweeps[i], inner) }
     if axis.length == 1 { continue }
@@ -117,7 +107,6 @@ inline fn block_of(record_size: Size, to: Layout, from: Layout) -> Block? {
       continue
     }
 
-    prove if is_small(record_size, axes) { 1 <= axis.length <= count(axes) }
     if rows.length > 1 or not (2 <= axis.length <= most_moves) { return none }
     pass = Loop { length: axis.length, to_step: axis.stride, from_step }
     if columns.length == 1 { columns = pass } else { rows = pass }

@@ -73,3 +73,28 @@ proof fn copy_unpacks(
     after,
   )
 }
+
+proof fn copied_through(
+  to: View,
+  before: [u8],
+  after: [u8],
+  packed: View,
+  blank: [u8],
+  records: [u8],
+  from: View,
+) {
+  spec are_both_right = packed.holds_copy(blank, records, from, before)
+    and to.holds_copy(before, after, packed, records)
+
+  require packed.is_packed(),
+    to.matches(packed),
+    to.matches(from),
+    records.size >= from.byte_count()
+
+  claim if are_both_right { to.holds_copy(before, after, from, before) }
+
+  if are_both_right {
+    copy_packs(packed, blank, records, from, before)
+    copy_unpacks(to, before, after, packed, records, from)
+  }
+}

@@ -114,7 +114,35 @@ proof fn source_in_shifted(all: [Move], base: Move, byte: Int) {
   if all.size > 0 { source_in_shifted(all[..all.size - 1], base, byte) }
 }
 
-// A copy between the ends of two buffers is one between the whole buffers.
+// A copy between parts of two buffers is one between the whole buffers.
+pub proof fn copied_in_parts(all: [Move], parts: Extent, source: [u8], before: [u8], after: [u8]) {
+  spec base = Move { to: parts.to_start, from: parts.from_start }
+
+  require after.size == before.size, parts.fits(before.size, source.size)
+  require base.to <= parts.to_end,
+    base.from <= parts.from_end,
+    every move in all { parts.has(plus(move, base)) }
+  require is_copied(
+    all,
+    source[base.from..parts.from_end],
+    before[base.to..parts.to_end],
+    after[base.to..parts.to_end],
+  )
+  require after[..base.to] == before[..base.to], after[parts.to_end..] == before[parts.to_end..]
+
+  claim is_copied(shifted(all, base), source, before, after)
+
+  prove every byte in 0..after.size {
+    after[byte] == byte_after(shifted(all, base), source, before, byte)
+  } by {
+    source_in_shifted(all, base, byte)
+    if base.to <= byte < parts.to_end {
+      prove after[base.to..parts.to_end][byte - base.to] == after[byte]
+    }
+  }
+}
+
+// The same for parts that begin with the first move.
 pub proof fn copied_in_slices(
   start: Move,
   sweeps: [Sweep],
@@ -127,19 +155,26 @@ pub proof fn copied_in_slices(
 
   require 0 <= start.to <= before.size, after.size == before.size, 0 <= start.from <= source.size
   require is_copied(all, source[start.from..], before[start.to..], after[start.to..])
-  require after[..start.to] == before[..start.to], sweeps.sum(to_back) == 0
+  require after[..start.to] == before[..start.to],
+    extent_of(zero, sweeps).fits(before.size - start.to, source.size - start.from)
 
   claim is_copied(spread([start], sweeps), source, before, after)
 
   moves_are_in_extent(zero, sweeps)
   prove shifted([zero], start) == [start]
   spread_shifted([zero], sweeps, start)
-  prove every byte in 0..after.size {
-    after[byte] == byte_after(shifted(all, start), source, before, byte)
-  } by {
-    source_in_shifted(all, start, byte)
-    if byte >= start.to { prove after[start.to..][byte - start.to] == after[byte] }
-  }
+  copied_in_parts(
+    all,
+    Extent {
+      to_start: start.to,
+      to_end: before.size,
+      from_start: start.from,
+      from_end: source.size,
+    },
+    source,
+    before,
+    after,
+  )
 }
 
 // Whether two lists of moves write the same values to the same bytes.
