@@ -14,6 +14,13 @@ pub spec fn nth_index(axes: [Axis], n: Int) -> [Int] {
   nth_index(axes[..axes.size - 1], n / length) + [n % length]
 }
 
+// How many records come before the one at an index.
+pub spec fn place_of(axes: [Axis], index: [Int]) -> Int {
+  last = axes.last() else return 0
+  position = index.last() else return 0
+  place_of(axes[..axes.size - 1], index[..index.size - 1]) * last.length + position
+}
+
 pub spec fn nth_distance(axes: [Axis], n: Int) -> Int { distance(axes, nth_index(axes, n)) }
 
 // The distance to the nth byte, counting through each record in turn.

@@ -5,7 +5,7 @@
 
 pub module
 
-part copying, rearranging, proofs/packing
+part copying, rearranging, proofs/indexes, proofs/packing
 
 import ./axes { Axis, Length, ahead, back, count, distance, fits, is_index }
 import ./axes { has_records, distance_with, distance_without }
@@ -15,7 +15,7 @@ import ./engine/in_place
 import ./engine/moves { Move, is_copied, plain_moves, same_effect }
 import ./engine/plan { Plan, default_grain, ran_in_parts }
 import ./engine/small { Layout }
-import ./order { merged, nth_byte, nth_index, regrouped }
+import ./order { merged, nth_byte, nth_index, place_of, regrouped }
 import ./shapes { has_lengths, is_row_major, product, same_shape }
 
 pub type Problem =

@@ -160,3 +160,10 @@ pub proof fn loops_make_plain_moves(record_size: Int, start: Move, to: [Axis], f
     nth_along(records, bytes_of(record_size), n)
   }
 }
+
+pub proof fn last_move_wins(all: [Move], at: Int) {
+  require 0 <= at < all.size, every n in at + 1..all.size { all[n].to != all[at].to }
+  claim source_of(all, all[at].to) == all[at].from
+
+  if at < all.size - 1 { last_move_wins(all[..all.size - 1], at) }
+}
