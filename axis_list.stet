@@ -74,7 +74,7 @@ pub inline fn AxisList.with_axis(self, i: Int, axis: Axis) -> AxisList {
   require 0 <= i < @size
   claim result.items() == @items().with_item_at(i, axis)
 
-  var rest = @rest
+  var rest = copy @rest
   if i >= fields and edit rest is some(axes) { axes.value[i - fields] = axis }
   AxisList {
     size: @size,
