@@ -59,6 +59,7 @@ pub fn AxisList.list(self) -> List<Axis> {
 
 pub inline fn AxisList.at(self, i: Int) -> Axis {
   require 0 <= i < @size
+  claim never panics
   claim result == @items()[i]
 
   match i {

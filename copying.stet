@@ -134,6 +134,7 @@ pub fn View.reshape_or_copy(self, buffer: [u8], shape: [Int]) -> Reshaped fails 
 
 // The same shape in row-major order, in a buffer that it fills, or none if no list is that long.
 inline fn View.side_by_side(self) -> View? {
+  claim never panics
   claim (result is none) == (@byte_count() > Size.max_items())
   claim if result is some(packed) {
     packed.record_size == @record_size

@@ -132,6 +132,8 @@ fn shrink(edit sides: [Loop], width: Int, tile_size: Int) {
     invariant has_same_steps(sides, old sides)
     decreases sides.sum(side => side.length)
 
+    // A single move fits in a tile, so this never reaches its `panic`.
+    prove sides.size > 0
     widest = sides.find_max_by(side => (side.length - 1) * min(side.to_step, source_distance(side)))
       else panic("no loops")
     sides[widest].length = 1 << ((sides[widest].length - 1).bit_width() - 1)
