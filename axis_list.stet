@@ -189,7 +189,6 @@ fn each_outermost(axes: [Axis], edit size: Size) -> List<Axis>? {
     prove old size * count(axes[i..]) <= old size * count(axes)
     laid[i] = try outermost(axes[i].length, edit size)
     proof shapes.row_major_with_outer(old size, laid[i], inner)
-    prove laid[i..] == [laid[i]] + inner
   }
 
   laid
@@ -257,17 +256,12 @@ proof fn bytes_by_fields(list: AxisList, record_size: Int) {
   claim record_size * count(list.after_fields()) <= fourth <= third <= second <= whole
 
   shapes.count_of_joined([list.first, list.second, list.third, list.fourth], list.after_fields())
-  prove count(list.items())
-    == count(list.after_fields()) * list.fourth.length * list.third.length * list.second.length
-      * list.first.length
   if record_size > 0 {
     prove list.first.length >= 1
       and list.second.length >= 1
       and list.third.length >= 1
       and list.fourth.length >= 1
     prove 0 <= record_size * count(list.after_fields()) <= fourth
-    prove fourth <= third
-    prove third <= second
   }
 }
 

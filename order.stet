@@ -148,7 +148,6 @@ proof fn same_with_axis(a: [Axis], b: [Axis], last: Axis) {
     n < 0 or nth_distance(a + [last], n) == nth_distance(b + [last], n)
   } by {
     last_moves_fastest(a, last, n)
-    last_moves_fastest(b, last, n)
   }
 }
 

@@ -304,7 +304,6 @@ proof fn other_view_divides_runs(view: View, runs: [Axis], other: View, shape: [
   shapes.count_is_product(other.axes(), shape)
   order.first_has_no_distance(view.axes())
   order.first_has_no_distance(other.axes())
-  prove other.offset == view.offset
   order.only_cuts_keep_order(runs, other.axes(), shape)
 }
 

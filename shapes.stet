@@ -94,6 +94,4 @@ pub proof fn axis_is_small(axes: [Axis], at: Int) {
   spec axis = axes[at]
   claim axis.stride.abs() <= Size.largest()
     and (axis.length * axis.stride).abs() <= 2 * Size.largest()
-
-  prove back(axis) <= Size.largest() and ahead(axis) <= Size.largest()
 }

@@ -32,9 +32,6 @@ pub inline fn transpose<size, width, n>(edit lines: [[u8; size]; n]) {
       }
     } by {
       ways_double<size, width, n>(ways, i, k)
-      (line, byte) = origin<width, n>(2, i, k)
-      prove mixed[i][k] == lines[line][byte]
-      prove lines[line][byte] == mixed_byte<size, width, n>(old lines, ways, line, byte)
     }
 
     spec ways *= 2
@@ -100,8 +97,6 @@ proof fn ways_double<size, width, n>(ways: Int, i: Int, k: Int) {
 
   lane = n * width
   record_ways_double<n>(ways, i, k % lane / width)
-  prove last.1 / lane == k / lane and last.1 % width == k % width
-  prove last.1 % lane / width == record_origin(n, 2, i, k % lane / width).1
 }
 
 proof fn record_ways_double<n>(ways: Int, line: Int, record: Int) {
@@ -110,7 +105,6 @@ proof fn record_ways_double<n>(ways: Int, line: Int, record: Int) {
   spec last = record_origin(n, 2, line, record)
   claim 0 <= last.0 < n and 0 <= last.1 < n
   claim record_origin(n, ways, last.0, last.1) == record_origin(n, 2 * ways, line, record) by {
-    cases ways
     cases record
   }
 }

@@ -71,20 +71,18 @@ inline fn run_list(outer: Plan, offsets: [(Int, Int)], width: Int, edit to: [u8]
   spec var starts: [Move] = []
   for (to_start, from_start) in outer.positions() {
     invariant starts + _rest.left() == outer.stops()
-    invariant is_copied(along(from_each(starts, inner), bytes_of(width)), from, old to, to)
     decreases _rest.left().size
 
     spec start = Move { to: to_start, from: from_start }
     for i, (to_at, from_at) in offsets {
       spec done = from_each(starts, inner) + shifted(inner, start)[..i]
 
+      // The whole list has been run at each earlier start, and its first i moves at this one.
       invariant is_copied(along(done, bytes_of(width)), from, old to, to)
 
       spec before = to
       move(edit to, to_start + to_at, from, from_start + from_at, width)
       proof moves.one_more_run(done, shifted(inner, start)[i], width, from, old to, before, to)
-      prove done + [shifted(inner, start)[i]]
-        == from_each(starts, inner) + shifted(inner, start)[..i + 1]
     }
 
     spec starts = starts + [start]

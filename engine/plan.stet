@@ -214,9 +214,7 @@ pub fn Plan.reverse_loops(edit self) {
   claim if (old self).is_shift() { @to_start - @from_start == old @to_start - old @from_start }
 
   for i in 0..@loops.size {
-    invariant same_moves(@moves(), (old self).moves())
     invariant @loops.map(sweep_of) == sweeps[..i].map(moves.reversed) + sweeps[i..]
-    invariant has_no_hops(@loops) == has_no_hops(old @loops)
     invariant if (old self).is_shift() {
       @to_start - @from_start == old @to_start - old @from_start
     }
@@ -293,11 +291,7 @@ pub fn bytes_moved(loops: [Loop], width: Int) -> Int {
   claim result == count_positions(loops) * width
 
   var total = width
-  for i, pass in loops {
-    invariant total == count_positions(loops[..i]) * width
-
-    total *= pass.length
-  }
+  for pass in loops { total *= pass.length }
 
   total
 }
@@ -397,7 +391,6 @@ pub fn Plan.within(self, to_base: Int, from_base: Int) -> Plan {
 
   spec distance = Move { to: -to_base, from: -from_base }
   moved = Plan { ..self, to_start: @to_start - to_base, from_start: @from_start - from_base }
-  prove moves.shifted([@start()], distance) == [moved.start()]
   proof moves.spread_shifted([@start()], @sweeps(), distance)
   moved
 }

@@ -90,7 +90,6 @@ inline fn advance(loops: [Loop], edit steps: [Size], edit to_at: Int, edit from_
   }
 
   for level, pass in reverse loops {
-    invariant is_wound_back(loops, old steps, steps, level)
     invariant Move { to: to_at, from: from_at } == wound_back(was, loops, old steps, level)
 
     if steps[level] < pass.length - 1 {

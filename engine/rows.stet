@@ -64,10 +64,7 @@ fn fill(block: Block, edit to: [u8], from: [u8]) {
   claim is_written(block.moves(), from, old to, to)
 
   width = block.width
-  proof no_rows(block, from, to)
   for row in 0..block.rows.length {
-    invariant block.has_rows(row, from, old to, to)
-
     spec before = to
     fill_row(
       edit to[block.to_at(row, 0)..][..block.columns.length * width],
@@ -75,8 +72,6 @@ fn fill(block: Block, edit to: [u8], from: [u8]) {
     )
     proof one_more_row(block, row, from, old to, before, to)
   }
-
-  proof all_rows(block, from, old to, to)
 }
 
 inline fn fill_row(edit line: [u8], record: [u8]) {
@@ -87,11 +82,12 @@ inline fn fill_row(edit line: [u8], record: [u8]) {
   var done: Int = record.size, pattern: Int = record.size
   while done < line.size {
     invariant 1 <= pattern <= done <= line.size
-    invariant done == line.size or (done % record.size == 0 and pattern % record.size == 0)
+
+    // Each copy starts on a whole record, so it continues the pattern.
     invariant every i in 0..done { line[i] == record[i % record.size] }
+    invariant done == line.size or (done % record.size == 0 and pattern % record.size == 0)
 
     size = min(pattern, line.size - done)
-    prove every i in done..=done + size { i % record.size == (i - done) % record.size }
     line.copy_items(0, done, size)
     done += size
     if pattern < 4096 { pattern = done }
@@ -103,18 +99,11 @@ simd fn mirror<width>(block: Block, edit to: [u8], from: [u8]) {
   claim is_written(block.moves(), from, old to, to)
 
   count = block.columns.length
-  proof no_rows(block, from, to)
   for row in 0..block.rows.length {
-    invariant block.has_rows(row, from, old to, to)
-
     spec before = to
     edit line = to[block.to_at(row, 0)..][..count * width]
     source = from[block.from_at(row, count - 1)..][..count * width]
     for i in 0..count {
-      invariant every at in 0..i * width {
-        line[at] == source[(count - 1 - at / width) * width + at % width]
-      }
-
       for byte in 0..width {
         line[i * width + byte] = source[(count - 1 - i) * width + byte]
       }
@@ -122,8 +111,6 @@ simd fn mirror<width>(block: Block, edit to: [u8], from: [u8]) {
 
     proof one_more_row(block, row, from, old to, before, to)
   }
-
-  proof all_rows(block, from, old to, to)
 }
 
 // Takes every nth record, as in separating one color from an image's pixels.
@@ -132,23 +119,16 @@ simd fn thin_out<width, n>(block: Block, edit to: [u8], from: [u8]) {
   claim is_written(block.moves(), from, old to, to)
 
   count = block.columns.length
-  proof no_rows(block, from, to)
   for row in 0..block.rows.length {
-    invariant block.has_rows(row, from, old to, to)
-
     spec before = to
     edit line = to[block.to_at(row, 0)..][..count * width]
     source = from[block.from_at(row, 0)..][..((count - 1) * n + 1) * width]
     for i in 0..count {
-      invariant every at in 0..i * width { line[at] == source[at / width * n * width + at % width] }
-
       for byte in 0..width { line[i * width + byte] = source[i * n * width + byte] }
     }
 
     proof one_more_row(block, row, from, old to, before, to)
   }
-
-  proof all_rows(block, from, old to, to)
 }
 
 // Takes a record from each of n rows in turn, as in joining an image's colors into pixels.
@@ -164,10 +144,6 @@ simd fn interleave<width, n>(block: Block, edit to: [u8], from: [u8]) {
   third = from[block.from_at(min(2, n - 1), 0)..][..count * width]
   fourth = from[block.from_at(min(3, n - 1), 0)..][..count * width]
   for i in 0..count {
-    invariant every at in 0..i * n * width {
-      line[at] == from.get(block.interleaved_from(at, width, n))
-    }
-
     for byte in 0..width {
       (to_at, from_at) = (i * n * width + byte, i * width + byte)
       line[to_at] = first[from_at]

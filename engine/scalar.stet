@@ -46,8 +46,6 @@ inline fn shift_records<width>(block: Block, edit buffer: [u8]) {
   spec (start, rows, columns) = (block.start(), sweep_of(block.rows), sweep_of(block.columns))
   proof moves.grid_ends(start, rows, columns, bytes_of(block.width))
   for row in 0..block.rows.length {
-    invariant is_moved(grid_before(start, rows, columns, row, 0), block.width, old buffer, buffer)
-
     for column in 0..block.columns.length {
       spec done = grid_before(start, rows, columns, row, column)
 
@@ -104,8 +102,6 @@ inline fn copy_records<pieces>(block: Block, piece: Size, edit to: [u8], from: [
   proof moves.grid_ends(start, rows, columns, record)
   rest = block.width - piece
   for row in 0..block.rows.length {
-    invariant is_copied(along(grid_before(start, rows, columns, row, 0), record), from, old to, to)
-
     for column in 0..block.columns.length {
       spec done = grid_before(start, rows, columns, row, column)
 

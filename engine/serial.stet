@@ -30,7 +30,6 @@ pub fn run(take plan: Plan, edit to: [u8], from: [u8]) {
   }
 
   run_in_any_order(plan, edit to, from)
-  proof if is_covered { moves.written_is_copied(all, from, old to, to) }
 }
 
 inline fn run_in_any_order(take plan: Plan, edit to: [u8], from: [u8]) {
@@ -48,11 +47,7 @@ inline fn run_in_any_order(take plan: Plan, edit to: [u8], from: [u8]) {
   if plan.is_large and shuffles.try_run(plan, edit to, from) { return }
   tiles.cut(edit plan)
   spec tiled = plan.tiled_moves()
-  if listed.try_run(plan, edit to, from) {
-    proof if is_covered { moves.copied_is_written(tiled, from, old to, to) }
-  } else {
-    run_blocks(plan, edit to, from)
-  }
+  if not listed.try_run(plan, edit to, from) { run_blocks(plan, edit to, from) }
 
   proof if is_covered { moves.written_in_any_order(tiled, all, from, old to, to) }
 }
@@ -82,7 +77,6 @@ fn run_blocks(take plan: Plan, edit to: [u8], from: [u8]) {
     if not is_done { scalar.copy_block(here, edit to, from) }
     proof {
       if not is_done { moves.copied_is_written(here.moves(), from, before, to) }
-      moves.one_more_stop(done, here.start(), inner, from, old to, before, to)
       moves.spread_joined(done, [here.start()], inner)
       if not plan.is_disjoint {
         moves.copied_in_turn(spread(done, inner), here.moves(), from, old to, before, to)
@@ -113,7 +107,6 @@ pub fn shift(take plan: Plan, edit buffer: [u8]) {
     positions.split_stops(turned.start(), turned.loops, 0, [])
     positions.split_stops(turned.start(), turned.loops, 0, [moves.bytes_of(turned.width)])
     prove is_copied(turned.moves(), old buffer, old buffer, buffer)
-    moves.copied_is_written(turned.moves(), old buffer, old buffer, buffer)
     moves.written_in_any_order(turned.moves(), all, old buffer, old buffer, buffer)
     moves.written_is_copied(all, old buffer, old buffer, buffer)
   }
@@ -127,8 +120,9 @@ fn shift_blocks(take plan: Plan, edit buffer: [u8]) {
   spec var done: [Move] = []
   proof moves.spread_joined([], [], inner)
   for (to_start, from_start) in plan.positions() {
-    invariant done + _rest.left() == plan.stops()
+    // The blocks so far have been moved as one copy, if their order is safe.
     invariant is_moved(spread(done, inner), plan.width, old buffer, buffer)
+    invariant done + _rest.left() == plan.stops()
     decreases _rest.left().size
 
     spec before = buffer
@@ -142,7 +136,6 @@ fn shift_blocks(take plan: Plan, edit buffer: [u8]) {
       before,
       buffer,
     )
-    proof moves.spread_joined(done, [here.start()], inner)
     spec done = done + [here.start()]
   }
 }
@@ -169,7 +162,6 @@ fn take_block(edit plan: Plan) -> Block {
     positions.split_stops(plan.start(), old plan.loops, plan.loops.size, [])
     moves.along_single(plan.stops(), sweep_of(once))
     prove spread(plan.stops(), pair) == (old plan).stops()
-    moves.spread_twice(plan.stops(), pair, [moves.bytes_of(plan.width)])
   }
 
   block

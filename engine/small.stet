@@ -240,10 +240,7 @@ proof fn sides_make_plain_moves(
   moves.extent_of_views(record_size, start, to, from)
   moves.joining_changes_nothing(start, axes + [bytes_of(record_size)], to.size)
   prove moves.joined_at(axes + [bytes_of(record_size)], to.size) == sides[3 - to.size..]
-  if to.size == 2 {
-    prove sides == [sides[0]] + sides[1..]
-    moves.single_can_go(start, [], sides[0], sides[1..])
-  }
+  if to.size == 2 { moves.single_can_go(start, [], sides[0], sides[1..]) }
 }
 
 inline fn side(to: Layout, from: Layout, i: Int) -> Side? {
@@ -270,13 +267,6 @@ inline fn copy_rows<half>(width: Size, planes: Side, rows: Side, edit to: [u8], 
 
   proof moves.grid_ends(start, outer, inner, bytes_of(width))
   for plane in 0..planes.length {
-    invariant is_copied(
-      along(grid_before(start, outer, inner, plane, 0), bytes_of(width)),
-      from,
-      old to,
-      to,
-    )
-
     proof moves.next_row(start, outer, inner, plane)
     for row in 0..rows.length {
       spec done = grid_before(start, outer, inner, plane, row)

@@ -21,7 +21,6 @@ pub fn try_copy(block: Block, edit to: [u8], from: [u8]) -> Bool {
     else => return false
   }
 
-  proof moves.written_in_any_order(forward.moves(), block.moves(), from, old to, to)
   true
 }
 
@@ -33,7 +32,6 @@ simd fn transpose<width, n>(block: Block, edit to: [u8], from: [u8]) {
   require block.rows.length >= n, block.columns.length >= 2 * n
   claim is_written(block.moves(), from, old to, to)
 
-  proof blocks.no_rows(block, from, to)
   spec var rows_done = 0
   for next_row in 0..block.rows.length by n {
     invariant rows_done == min(next_row, block.rows.length)
@@ -44,6 +42,7 @@ simd fn transpose<width, n>(block: Block, edit to: [u8], from: [u8]) {
     spec var columns_done = 0
     proof blocks.strip_begins(strip, from, to)
     for next_column in 0..block.columns.length by 2 * n {
+      // A square that's moved back only rewrites columns that were done already.
       invariant columns_done == min(next_column, block.columns.length)
         and strip.has_columns(columns_done, from, before_strip, to)
 
@@ -66,8 +65,6 @@ simd fn transpose<width, n>(block: Block, edit to: [u8], from: [u8]) {
     proof blocks.one_more_strip(block, rows_done, row, n, from, old to, before_strip, to)
     spec rows_done = row + n
   }
-
-  proof blocks.all_rows(block, from, old to, to)
 }
 
 inline fn copy_squares<width, n>(block: Block, row: Size, column: Size, edit to: [u8], from: [u8]) {

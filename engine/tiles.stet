@@ -33,7 +33,6 @@ pub fn cut(edit plan: Plan, tile_size: Int = cache_budget) {
   shrink(edit within, plan.width, tile_size)
   spec var sweeps = plan.sweeps()
   for i in 0..within.size {
-    invariant has_same_steps(within, plan.loops)
     invariant sweeps == (within[..i] + plan.loops[i..]).map(sweep_of) + bytes
     invariant same_moves(spread(stops(plan.start(), between), sweeps), plan.moves())
 
@@ -50,7 +49,6 @@ pub fn cut(edit plan: Plan, tile_size: Int = cache_budget) {
   prove sweeps == within.map(sweep_of) + bytes
   arrange(edit within, proof_only(stops(plan.start(), between)), proof_only(plan.width))
   spec loops = between + within
-  prove loops[..between.size] == between and loops[between.size..] == within
   proof if has_no_hops(within) {
     positions.split_stops(plan.start(), loops, between.size, bytes)
   }
@@ -79,7 +77,6 @@ fn arrange(edit sides: List<Loop>, tiles: ProofOnly<List<Move>>, width: ProofOnl
   // The last two loops become a block, which can't hop, so both must be within the tile.
   while sides.size < 2 {
     invariant same_moves(spread(tiles, sides.map(sweep_of) + bytes), all)
-    invariant if has_no_hops(old sides) { has_no_hops(sides) }
 
     spec before = sides.map(sweep_of) + bytes
     sides.insert(0, once)
@@ -129,7 +126,6 @@ fn shrink(edit sides: [Loop], width: Int, tile_size: Int) {
   claim has_same_steps(sides, old sides)
 
   while bytes_moved(sides, width) > tile_size {
-    invariant has_same_steps(sides, old sides)
     decreases sides.sum(side => side.length)
 
     // A single move fits in a tile, so this never reaches its `panic`.

@@ -76,7 +76,6 @@ proof fn two_can_be_innermost(plan: Plan, outer: Plan, rows: Loop, columns: Loop
 
   inner = [sweep_of(rows), sweep_of(columns), bytes_of(outer.width)]
   positions.split_stops(plan.start(), outer.loops, 0, inner)
-  permutation_map(outer.loops + [rows, columns], plan.loops, sweep_of)
   prove outer.loops.map(sweep_of) + inner
     == (outer.loops + [rows, columns]).map(sweep_of) + [bytes_of(plan.width)]
   moves.sorting_keeps_moves([plan.start()], outer.loops.map(sweep_of) + inner, plan.sweeps())
@@ -96,8 +95,6 @@ fn cut(edit outer: Plan, edit pass: Loop, beside: ProofOnly<Loop>, longest: Int,
   proof positions.cutting_keeps_moves(outer.start(), outer.loops, hops, [other, whole, bytes], 1)
   outer.loops.push(hops)
   pass.length = side
-  prove [whole, other, bytes].with_item_at(0, sweep_of(pass)) == [sweep_of(pass), other, bytes]
-  prove [other, whole, bytes].with_item_at(1, sweep_of(pass)) == [other, sweep_of(pass), bytes]
 }
 
 fn copy_tiles(outer: Plan, rows: Loop, columns: Loop, edit to: [u8], from: [u8]) {
@@ -105,7 +102,6 @@ fn copy_tiles(outer: Plan, rows: Loop, columns: Loop, edit to: [u8], from: [u8])
 
   spec inner = [sweep_of(rows), sweep_of(columns), bytes_of(outer.width)]
   spec var done: [Move] = []
-  proof moves.nothing_is_written(inner, from, to)
   for (to_start, from_start) in outer.positions() {
     invariant done + _rest.left() == outer.stops()
       and is_written(spread(done, inner), from, old to, to)
@@ -148,7 +144,6 @@ simd fn transpose<width, n>(tile: Block, edit to: [u8], from: [u8]) {
   require tile.rows.length >= n, tile.columns.length >= n
   claim is_written(tile.moves(), from, old to, to)
 
-  proof blocks.no_rows(tile, from, to)
   spec var rows_done = 0
   for next_row in 0..tile.rows.length by n {
     invariant rows_done == min(next_row, tile.rows.length)
@@ -159,6 +154,7 @@ simd fn transpose<width, n>(tile: Block, edit to: [u8], from: [u8]) {
     spec var columns_done = 0
     proof blocks.strip_begins(strip, from, to)
     for next_column in 0..tile.columns.length by n {
+      // A square that's moved back only rewrites columns that were done already.
       invariant columns_done == min(next_column, tile.columns.length)
         and strip.has_columns(columns_done, from, before_strip, to)
 
@@ -172,8 +168,6 @@ simd fn transpose<width, n>(tile: Block, edit to: [u8], from: [u8]) {
     proof blocks.one_more_strip(tile, rows_done, row, n, from, old to, before_strip, to)
     spec rows_done = row + n
   }
-
-  proof blocks.all_rows(tile, from, old to, to)
 }
 
 inline fn copy_square<width, n>(tile: Block, row: Size, column: Size, edit to: [u8], from: [u8]) {
@@ -211,7 +205,6 @@ inline fn copy_square<width, n>(tile: Block, row: Size, column: Size, edit to: [
     tile.to_at(row + n, soon - tile.columns.length)
   }
 
-  proof blocks.strip_begins(square, from, to)
   for i in 0..n {
     invariant square.has_rows(i, from, old to, to)
 

@@ -37,17 +37,11 @@ proof fn run_ends_at_cut(runs: [Axis], axes: [Axis], shape: [Int], i: Int) {
   decreases axes.size
 
   shapes.count_is_product(axes, shape)
-  if i == runs.size {
-    prove product(shape[..shape.size]) == count(runs[..i])
-  } else {
-    prove count(runs) >= 2
+  if i < runs.size {
     (outer, last) = (axes[..axes.size - 1], axes[axes.size - 1])
-    prove axes == outer + [last]
     left = without_inner(runs, last.length)
     outer_axes_agree(runs, outer, last)
     run_ends_at_cut(left, outer, shape[..shape.size - 1], i)
-    prove left[..i] == runs[..i]
-    cut_of_longer(shape, count(runs[..i]))
   }
 }
 
@@ -102,24 +96,16 @@ proof fn last_axis_divides_run(before: [Axis], run: Axis, outer: [Axis], last: A
     last.length >= 2
   claim last.stride == run.stride and run.length % last.length == 0
 
-  prove run.length >= 2 and has_records(before)
   prove count(before + [run]) >= 2
 
   second_is_one_step(before, run)
   second_is_one_step(outer, last)
   prove last.stride == run.stride
-  if before.size == 0 {
-    prove run.length == count(outer) * last.length
-  } else {
+  if before.size > 0 {
     next = before[before.size - 1]
     prove next.length >= 2 and next.stride != run.length * run.stride
-    prove before == before[..before.size - 1] + [next]
     second_is_one_step(before[..before.size - 1], next)
-    prove count(before) >= 2
-    prove run.length < count(before + [run])
-    prove nth_distance(before + [run], run.length) == next.stride by {
-      last_moves_fastest(before, run, run.length)
-    }
+    prove nth_distance(before + [run], run.length) == next.stride
 
     prove nth_distance(before + [run], run.length - 1) == (run.length - 1) * run.stride by {
       last_moves_fastest(before, run, run.length - 1)
@@ -134,18 +120,12 @@ proof fn second_is_one_step(outer: [Axis], last: Axis) {
   require last.length >= 2
   claim nth_distance(outer + [last], 1) == last.stride
 
-  last_moves_fastest(outer, last, 1)
   first_has_no_distance(outer)
 }
 
 proof fn one_step_on(outer: [Axis], last: Axis, n: Int) {
   require last.length >= 1, n >= 1, n % last.length != 0
   claim nth_distance(outer + [last], n) == nth_distance(outer + [last], n - 1) + last.stride
-
-  prove (n - 1) / last.length == n / last.length and (n - 1) % last.length == n % last.length - 1
-
-  last_moves_fastest(outer, last, n)
-  last_moves_fastest(outer, last, n - 1)
 }
 
 proof fn same_without_last(a: [Axis], b: [Axis], last: Axis) {
@@ -153,52 +133,21 @@ proof fn same_without_last(a: [Axis], b: [Axis], last: Axis) {
   claim same_distances(a, b)
 
   prove every n in 0..count(a) { nth_distance(a, n) == nth_distance(b, n) } by {
-    prove 0 <= n * last.length < count(a + [last])
-    prove n * last.length / last.length == n and n * last.length % last.length == 0
     last_moves_fastest(a, last, n * last.length)
-    last_moves_fastest(b, last, n * last.length)
   }
-}
-
-proof fn cut_of_longer(shape: [Int], positions: Int) {
-  require shape.size > 0, has_cut(shape[..shape.size - 1], positions)
-  claim has_cut(shape, positions)
-
-  prove every i in 0..shape.size { shape[..shape.size - 1][..i] == shape[..i] }
 }
 
 proof fn more_to_come(shape: [Int], i: Int) {
   require every length in shape { length >= 1 }, 0 <= i < shape.size, shape[i] > 1
   claim product(shape[..i]) < product(shape)
 
-  shapes.product_of_halves(shape, i)
   shapes.product_of_part(shape, i + 1)
-  shapes.product_of_part(shape[..i], 0)
-  prove product(shape[i..]) == shape[i] * product(shape[i + 1..])
-  prove product(shape[i..]) > 1
 }
 
 proof fn next_length_divides(shape: [Int], i: Int, rest: Int) {
   require every length in shape { length >= 1 }, 0 <= i < shape.size, rest >= 2
   require has_cut(shape, product(shape[..i]) * rest)
   claim rest % shape[i] == 0
-
-  prove every cut in 0..=shape.size {
-    if product(shape[..cut]) == product(shape[..i]) * rest { rest % shape[i] == 0 }
-  } by {
-    shapes.product_of_part(shape[..i], 0)
-    if cut <= i {
-      shapes.product_of_halves(shape[..i], cut)
-      shapes.product_of_part(shape[..i], cut)
-      prove shape[..i][..cut] == shape[..cut]
-      prove product(shape[..cut]) <= product(shape[..i])
-    } else {
-      shapes.product_of_halves(shape[..cut], i)
-      prove shape[..cut][..i] == shape[..i]
-      prove rest == product(shape[..cut][i..])
-      prove rest == shape[i] * product(shape[..cut][i..][1..])
-    }
-  }
 }
 
 proof fn nothing_is_left(runs: [Axis], taken: Int, rest: Int) {
@@ -206,10 +155,5 @@ proof fn nothing_is_left(runs: [Axis], taken: Int, rest: Int) {
   claim rest == 1 and taken == runs.size
 
   shapes.count_of_joined(runs[..taken], runs[taken..])
-  prove runs[..taken] + runs[taken..] == runs
-  prove count(runs) > 0 and count(runs[..taken]) > 0
-  if taken < runs.size {
-    shapes.count_from_first(runs[taken..])
-    prove count(runs[taken..]) >= 2
-  }
+  if taken < runs.size { prove count(runs[taken..]) >= 2 }
 }

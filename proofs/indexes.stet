@@ -12,8 +12,6 @@ proof fn every_index_has_a_place(axes: [Axis], other: [Axis], index: [Int]) {
   if axes.size > 0 {
     last = axes.size - 1
     every_index_has_a_place(axes[..last], other[..last], index[..last])
-    prove place / axes[last].length == place_of(axes[..last], index[..last])
-      and place % axes[last].length == index[last]
   }
 }
 

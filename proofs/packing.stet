@@ -10,15 +10,8 @@ proof fn row_major_distance(record_size: Int, axes: [Axis], n: Int) {
 
   if axes.last() is some(last) {
     outer = axes[..axes.size - 1]
-    prove axes == outer + [last] and last.length >= 1
-    prove every i, axis in outer {
-      axis.length < 2 or axis.stride == record_size * last.length * count(outer[i + 1..])
-    } by {
-      prove count(axes[i + 1..]) == count(outer[i + 1..]) * last.length
-    }
 
     row_major_distance(record_size * last.length, outer, n / last.length)
-    order.last_moves_fastest(outer, last, n)
     prove n % last.length * last.stride == n % last.length * record_size
   }
 }

@@ -13,15 +13,11 @@ pub spec fn Block.has_rows(self, rows: Int, source: [u8], before: [u8], after: [
 
 pub proof fn no_rows(block: Block, source: [u8], before: [u8]) {
   claim block.has_rows(0, source, before, before)
-
-  moves.stretch_ends(block.start(), sweep_of(block.rows), block.row(), source, before)
 }
 
 pub proof fn all_rows(block: Block, source: [u8], before: [u8], after: [u8]) {
   require block.has_rows(block.rows.length, source, before, after)
   claim is_written(block.moves(), source, before, after)
-
-  moves.stretch_ends(block.start(), sweep_of(block.rows), block.row(), source, before)
 }
 
 pub proof fn one_more_row(
@@ -70,7 +66,6 @@ proof fn row_is_added(
   claim is_written(stretch(start, rows, 0, row + 1, inner), source, before, after)
 
   moves.gathered_is_written(at, columns, source, between, after)
-  prove moves.line(at, Sweep { ..rows, length: 1 }) == [at]
   moves.written_further(start, rows, inner, row, row, row + 1, source, before, between, after)
 }
 
@@ -110,7 +105,6 @@ pub proof fn interleaved_is_written(
   records = moves.along(tops, down)
   all = moves.along(records, bytes_of(width))
   moves.along_size(tops, down)
-  moves.along_size(records, bytes_of(width))
   prove every n, move in all {
     move.to == start + n and move.from == block.interleaved_from(n, width, rows)
   } by {
@@ -119,9 +113,6 @@ pub proof fn interleaved_is_written(
     prove n / width / rows * (rows * width) + n / width % rows * width == n / width * width
   }
 
-  moves.unbroken_is_written(all, start, source, before, after)
-  prove moves.along([block.start()], across) == tops
-  prove all == spread([block.start()], [across, down, bytes_of(width)])
   moves.swapping_keeps_moves(block.start(), across, down, bytes_of(width))
   moves.written_in_any_order(all, block.moves(), source, before, after)
 }
@@ -157,9 +148,6 @@ pub spec fn Strip.has_columns(self, columns: Int, source: [u8], before: [u8], af
 
 pub proof fn strip_begins(strip: Strip, source: [u8], before: [u8]) {
   claim strip.has_rows(0, source, before, before) and strip.has_columns(0, source, before, before)
-
-  moves.stretch_ends(strip.start, strip.rows, [strip.columns, strip.record()], source, before)
-  moves.stretch_ends(strip.start, strip.columns, [strip.rows, strip.record()], source, before)
 }
 
 pub proof fn one_more_line(
@@ -203,10 +191,8 @@ pub proof fn one_more_square(
   inner = [strip.rows, strip.record()]
   by_rows = spread([square.start], [strip.rows, square.columns, strip.record()])
   by_columns = spread([square.start], [square.columns, strip.rows, strip.record()])
-  moves.stretch_ends(square.start, strip.rows, [square.columns, strip.record()], source, before)
   moves.swapping_keeps_moves(square.start, strip.rows, square.columns, strip.record())
   moves.written_in_any_order(by_rows, by_columns, source, between, after)
-  moves.stretch_is_loop(strip.start, strip.columns, column, column + length, inner)
   moves.written_further(
     strip.start,
     strip.columns,
@@ -242,10 +228,8 @@ pub proof fn one_more_strip(
   rows = sweep_of(block.rows)
   by_rows = spread([strip.start], [strip.rows, strip.columns, strip.record()])
   by_columns = spread([strip.start], [strip.columns, strip.rows, strip.record()])
-  moves.stretch_ends(strip.start, strip.columns, [strip.rows, strip.record()], source, before)
   moves.swapping_keeps_moves(strip.start, strip.columns, strip.rows, strip.record())
   moves.written_in_any_order(by_columns, by_rows, source, between, after)
-  moves.stretch_is_loop(block.start(), rows, row, row + height, block.row())
   moves.written_further(
     block.start(),
     rows,

@@ -13,18 +13,6 @@ pub proof fn written_is_copied(all: [Move], source: [u8], before: [u8], after: [
   claim is_copied(all, source, before, after)
 }
 
-pub proof fn written_in_turn(
-  a: [Move],
-  b: [Move],
-  source: [u8],
-  before: [u8],
-  between: [u8],
-  after: [u8],
-) {
-  require is_written(a, source, before, between), is_written(b, source, between, after)
-  claim is_written(a + b, source, before, after)
-}
-
 pub proof fn written_in_any_order(a: [Move], b: [Move], source: [u8], before: [u8], after: [u8]) {
   require is_written(a, source, before, after), same_moves(a, b)
   claim is_written(b, source, before, after)
@@ -35,28 +23,8 @@ pub spec fn stretch(start: Move, sweep: Sweep, first: Int, stop: Int, inner: [Sw
   spread(line(stepped(start, sweep, first), Sweep { ..sweep, length: stop - first }), inner)
 }
 
-pub proof fn stretch_is_loop(start: Move, sweep: Sweep, first: Int, stop: Int, inner: [Sweep]) {
-  spec shorter = Sweep { ..sweep, length: stop - first }
-  claim stretch(start, sweep, first, stop, inner)
-    == spread([stepped(start, sweep, first)], [shorter] + inner)
-
-  prove along([stepped(start, sweep, first)], shorter)
-    == line(stepped(start, sweep, first), shorter)
-  prove ([shorter] + inner)[1..] == inner
-}
-
 pub proof fn nothing_is_written(inner: [Sweep], source: [u8], before: [u8]) {
   claim is_written(spread([], inner), source, before, before) and spread([], inner).is_empty()
-
-  spread_joined([], [], inner)
-}
-
-pub proof fn stretch_ends(start: Move, sweep: Sweep, inner: [Sweep], source: [u8], before: [u8]) {
-  claim is_written(stretch(start, sweep, 0, 0, inner), source, before, before)
-  claim stretch(start, sweep, 0, sweep.length, inner) == spread([start], [sweep] + inner)
-
-  nothing_is_written(inner, source, before)
-  stretch_is_loop(start, sweep, 0, sweep.length, inner)
 }
 
 proof fn stretch_in_two(start: Move, sweep: Sweep, at: Int, stop: Int, inner: [Sweep]) {
@@ -96,10 +64,6 @@ pub proof fn written_further(
   prove is_among(stretch(start, sweep, 0, first, inner), a) by {
     stretch_in_two(start, sweep, first, done, inner)
   }
-
-  prove same_moves(a + b, all) by { stretch_in_two(start, sweep, first, stop, inner) }
-  written_in_turn(a, b, source, before, between, after)
-  written_in_any_order(a + b, all, source, before, after)
 }
 
 // Whether records that are `step` apart have been put side by side, and nothing else has changed.
@@ -137,8 +101,6 @@ pub proof fn gathered_is_written(
 
   claim is_written(all, source, before, after)
 
-  prove along([at], columns) == line(at, columns)
-  prove all == along(line(at, columns), bytes_of(width))
   along_size(line(at, columns), bytes_of(width))
   prove every n, move in all {
     move.to == at.to + n and move.from == at.from + n / width * columns.from_step + n % width
@@ -177,5 +139,4 @@ pub proof fn one_more_stop(
   claim is_written(spread(done + [at], inner), source, before, after)
 
   spread_joined(done, [at], inner)
-  written_in_turn(spread(done, inner), spread([at], inner), source, before, between, after)
 }

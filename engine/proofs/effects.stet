@@ -18,10 +18,7 @@ proof fn joined_effects(a: [Move], b: [Move], c: [Move], d: [Move]) {
   require same_effect(a, c), same_effect(b, d)
   claim same_effect(a + b, c + d)
 
-  prove every byte: Int { source_of(a + b, byte) == source_of(c + d, byte) } by {
-    source_in_joined(a, b, byte)
-    source_in_joined(c, d, byte)
-  }
+  prove every byte: Int { source_of(a + b, byte) == source_of(c + d, byte) }
 }
 
 // A loop that stays in one place in the destination overwrites all but its last pass.
@@ -39,7 +36,6 @@ proof fn last_pass_wins(start: Move, sweep: Sweep, inner: [Sweep]) {
     before = stepped(start, shorter, shorter.length - 1)
     last_pass_wins(start, shorter, inner)
     spread_joined(line(start, shorter), [end], inner)
-    prove shifted([before], Move { to: 0, from: sweep.from_step }) == [end]
     spread_shifted([before], inner, Move { to: 0, from: sweep.from_step })
     prove every byte: Int {
       source_of(spread(line(start, sweep), inner), byte) == source_of(spread([end], inner), byte)
@@ -79,10 +75,8 @@ pub proof fn repeats_can_go(start: Move, outer: [Sweep], sweep: Sweep, inner: [S
   claim same_effect(spread([start], outer + ([sweep] + inner)), spread([end], outer + inner))
 
   distance = Move { to: 0, from: (sweep.length - 1) * sweep.from_step }
-  prove shifted([start], distance) == [end]
   spread_shifted([start], outer, distance)
   spread_twice([start], outer, [sweep] + inner)
-  spread_twice([end], outer, inner)
   last_passes_win(spread([start], outer), sweep, inner)
 }
 
@@ -106,11 +100,7 @@ pub proof fn nth_along(starts: [Move], sweep: Sweep, n: Int) {
 
   earlier = starts[..starts.size - 1]
   along_size(earlier, sweep)
-  if n < earlier.size * sweep.length {
-    nth_along(earlier, sweep, n)
-  } else {
-    prove n / sweep.length == earlier.size and n % sweep.length == n - earlier.size * sweep.length
-  }
+  if n < earlier.size * sweep.length { nth_along(earlier, sweep, n) }
 }
 
 proof fn loops_visit_records(start: Move, to: [Axis], from: [Axis]) {
@@ -131,13 +121,11 @@ proof fn loops_visit_records(start: Move, to: [Axis], from: [Axis]) {
     spread_twice([start], outer, [sweep])
     prove records == along(spread([start], outer), sweep)
     along_size(spread([start], outer), sweep)
-    prove to == to[..last] + [to[last]] and from == from[..last] + [from[last]]
     prove every n, record in records {
       record.to == start.to + nth_distance(to, n)
         and record.from == start.from + nth_distance(from, n)
     } by {
       nth_along(spread([start], outer), sweep, n)
-      order.last_moves_fastest(to[..last], to[last], n)
       order.last_moves_fastest(from[..last], from[last], n)
     }
   }
@@ -155,7 +143,6 @@ pub proof fn loops_make_plain_moves(record_size: Int, start: Move, to: [Axis], f
   spread_twice([start], paired(to, from), [bytes_of(record_size)])
   prove all == along(records, bytes_of(record_size))
   along_size(records, bytes_of(record_size))
-  prove all.size == plain.size
   prove every n in 0..all.size { all[n] == plain[n] } by {
     nth_along(records, bytes_of(record_size), n)
   }

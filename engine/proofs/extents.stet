@@ -86,7 +86,6 @@ pub proof fn sweep_is_small(start: Move, sweeps: [Sweep], at: Int) {
       and (sweep.to_step == 0 or sweep.length <= Size.largest())
   }
 
-  prove to_back(sweep) <= sweeps.sum(to_back) and to_ahead(sweep) <= sweeps.sum(to_ahead)
   prove from_back(sweep) <= sweeps.sum(from_back) and from_ahead(sweep) <= sweeps.sum(from_ahead)
 }
 
@@ -100,8 +99,5 @@ spec fn is_small(start: Int, length: Int, step: Int) -> Bool {
 pub proof fn span_is_extent(sweeps: [Sweep]) {
   claim sweeps.sum(span) <= sweeps.sum(to_back) + sweeps.sum(to_ahead)
 
-  if sweeps.first() is some(outer) {
-    prove span(outer) <= to_back(outer) + to_ahead(outer)
-    span_is_extent(sweeps[1..])
-  }
+  if sweeps.first() is some(outer) { span_is_extent(sweeps[1..]) }
 }

@@ -19,13 +19,6 @@ spec fn comes_next(loops: [Loop], was: Move, before: [Size], now: Move, steps: [
   stops_after(was, loops, before) == [now] + stops_after(now, loops, steps)
 }
 
-// Whether the loops from `level` inward were at their ends, and are now at their starts.
-spec fn is_wound_back(loops: [Loop], before: [Size], steps: [Size], level: Int) -> Bool {
-  before.size == loops.size and steps.size == loops.size and every i, pass in loops {
-    if i < level { steps[i] == before[i] } else { before[i] == pass.length - 1 and steps[i] == 0 }
-  }
-}
-
 spec fn wound_back(here: Move, loops: [Loop], steps: [Size], level: Int) -> Move {
   inner = loops.last() else return here
   taken = steps.last() else return here
@@ -109,9 +102,7 @@ proof fn hop_comes_next(
   start = stepped(was, sweep_of(loops[last]), -before[last])
   if level < last {
     hop_comes_next(loops[..last], start, before[..last], now, steps[..last], level)
-    prove stepped(now, sweep_of(loops[last]), -steps[last]) == now
   } else {
-    prove stepped(now, sweep_of(pass), -steps[last]) == start
     prove stepped(start, sweep_of(pass), steps[last]) == now
   }
 }

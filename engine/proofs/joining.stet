@@ -51,9 +51,6 @@ proof fn lines_join(start: Move, outer: Sweep, inner: Sweep) {
   if outer.length > 0 {
     shorter = Sweep { ..outer, length: outer.length - 1 }
     lines_join(start, shorter, inner)
-    prove line(start, outer) == line(start, shorter) + [stepped(start, outer, shorter.length)]
-    prove stepped(start, outer, shorter.length)
-      == stepped(start, inner, shorter.length * inner.length)
     if inner.length >= 0 {
       line_in_two(start, joined(outer, inner), shorter.length * inner.length)
     }
@@ -86,7 +83,6 @@ proof fn joining_keeps_moves(starts: [Move], sweeps: [Sweep], at: Int) {
   if at == 1 {
     pair_joins(starts, sweeps[0], sweeps[1])
   } else {
-    prove joined_at(sweeps, at)[1..] == joined_at(sweeps[1..], at - 1)
     joining_keeps_moves(along(starts, sweeps[0]), sweeps[1..], at - 1)
   }
 }

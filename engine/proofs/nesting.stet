@@ -16,13 +16,6 @@ proof fn along_is_spaced(starts: [Move], sweep: Sweep, gap: Int) {
   if starts.last() is some(last) {
     earlier = starts[..starts.size - 1]
     along_is_spaced(earlier, sweep, gap)
-    prove every move in along(earlier, sweep) { move.to + gap <= last.to } by {
-      (start, steps) = origin(earlier, sweep, move)
-      prove start.to + gap + span(sweep) <= last.to and steps * sweep.to_step <= span(sweep)
-    }
-
-    prove every move in line(last, sweep) { last.to <= move.to }
-    prove is_spaced(line(last, sweep), gap)
   }
 }
 
@@ -73,20 +66,11 @@ pub proof fn reversed_can_nest(sweeps: [Sweep], width: Int, at: Int) {
 
   spec turned = sweeps.with_item_at(at, reversed(sweeps[at]))
   claim can_nest(turned, width)
-
-  prove span(turned[at]) == span(sweeps[at])
-  prove every sweep in turned {
-    span_up_to(turned, sweep.to_step.abs()) == span_up_to(sweeps, sweep.to_step.abs())
-  }
 }
 
 pub proof fn sorted_can_nest(sorted: [Sweep], sweeps: [Sweep], width: Int) {
   require is_permutation(sorted, sweeps), can_nest(sweeps, width)
   claim can_nest(sorted, width)
-
-  prove every sweep in sorted {
-    span_up_to(sorted, sweep.to_step.abs()) == span_up_to(sweeps, sweep.to_step.abs())
-  }
 }
 
 pub proof fn sorted_is_nested(sweeps: [Sweep], width: Int, at: Int) {
@@ -103,6 +87,5 @@ pub proof fn sorted_is_nested(sweeps: [Sweep], width: Int, at: Int) {
     sorted_is_nested(sweeps, width, at + 1)
     prove span_up_to(sweeps[at..], step) == sweeps[at..].sum(span)
     prove span_up_to(sweeps[at..], step) <= span_up_to(sweeps, step)
-    prove (sweeps[at..] + [bytes_of(width)])[1..] == sweeps[at + 1..] + [bytes_of(width)]
   }
 }

@@ -16,7 +16,6 @@ proof fn positions_are_counted(start: Move, loops: [Loop]) {
   if loops.last() is some(inner) {
     outer = loops[..loops.size - 1].map(sweep_of)
     positions_are_counted(start, loops[..loops.size - 1])
-    prove loops.map(sweep_of) == outer + [sweep_of(inner)]
     moves.spread_twice([start], outer, [sweep_of(inner)])
     moves.along_size(spread([start], outer), sweep_of(inner))
   }
@@ -32,7 +31,6 @@ proof fn no_more_work(plan: Plan, all: [Move], records: Int, record_size: Int) {
   moves.moves_are_in_extent(plan.start(), plan.sweeps())
   prove every move in plan.moves() { all.has(move) } by {
     prove moves.source_of(plan.moves(), move.to) == move.from
-    prove moves.source_of(all, move.to) == move.from
   }
 
   pigeonhole(plan.moves(), move => move, all)
@@ -40,7 +38,6 @@ proof fn no_more_work(plan: Plan, all: [Move], records: Int, record_size: Int) {
   moves.spread_twice([plan.start()], plan.loops.map(sweep_of), [bytes_of(plan.width)])
   moves.along_size(starts, bytes_of(plan.width))
   prove starts.size * plan.width <= records * record_size
-  prove starts.size <= records
 }
 
 pub proof fn ran_in_parts(
@@ -67,7 +64,6 @@ pub proof fn ran_in_parts(
 
   claim moves.is_copied(plan.moves(), source, before, after)
 
-  prove moves.shifted([part.start()], base) == [plan.start()]
   moves.spread_shifted([part.start()], plan.sweeps(), base)
   moves.moves_are_in_extent(part.start(), plan.sweeps())
   moves.copied_in_parts(part.moves(), parts, source, before, after)

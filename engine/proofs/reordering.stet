@@ -70,11 +70,6 @@ pub proof fn spread_among(a: [Move], b: [Move], sweeps: [Sweep]) {
   }
 }
 
-proof fn among_twice(a: [Move], b: [Move], c: [Move]) {
-  require is_among(a, b), is_among(b, c)
-  claim is_among(a, c)
-}
-
 proof fn pair_commutes(starts: [Move], a: Sweep, b: Sweep, inner: [Sweep]) {
   spec a_first = along(along(starts, a), b)
   spec b_first = along(along(starts, b), a)
@@ -83,7 +78,6 @@ proof fn pair_commutes(starts: [Move], a: Sweep, b: Sweep, inner: [Sweep]) {
   prove every move in a_first { b_first.has(move) } by {
     (middle, b_steps) = origin(along(starts, a), b, move)
     (start, a_steps) = origin(starts, a, middle)
-    along_has(starts, b, start, b_steps)
     along_has(along(starts, b), a, stepped(start, b, b_steps), a_steps)
   }
 
@@ -100,12 +94,6 @@ pub proof fn any_can_be_outermost(starts: [Move], sweeps: [Sweep], at: Int) {
     any_can_be_outermost(along(starts, a), sweeps[1..], at - 1)
     pair_commutes(starts, a, b, inner)
     pair_commutes(starts, b, a, inner)
-    prove sweeps.without(at)[1..] == inner
-    a_first = spread(along(along(starts, a), b), inner)
-    b_first = spread(along(along(starts, b), a), inner)
-    prove spread(along(starts, b), sweeps.without(at)) == b_first
-    among_twice(spread(starts, sweeps), a_first, b_first)
-    among_twice(b_first, a_first, spread(starts, sweeps))
   }
 }
 
@@ -115,12 +103,9 @@ proof fn sorting_adds_no_moves(starts: [Move], a: [Sweep], b: [Sweep]) {
   decreases a.size
 
   if a.first() is some(outer) {
-    prove b.has(outer)
     at = b.find(outer) else 0
-    prove is_permutation(a[1..], b.without(at))
     sorting_adds_no_moves(along(starts, outer), a[1..], b.without(at))
     any_can_be_outermost(starts, b, at)
-    among_twice(spread(starts, a), spread(along(starts, outer), b.without(at)), spread(starts, b))
   }
 }
 
@@ -129,7 +114,6 @@ pub proof fn sorting_keeps_moves(starts: [Move], a: [Sweep], b: [Sweep]) {
   claim same_moves(spread(starts, a), spread(starts, b))
 
   sorting_adds_no_moves(starts, a, b)
-  sorting_adds_no_moves(starts, b, a)
 }
 
 proof fn reversing_loses_no_moves(start: Move, sweeps: [Sweep], at: Int) {
@@ -146,7 +130,6 @@ proof fn reversing_loses_no_moves(start: Move, sweeps: [Sweep], at: Int) {
   distance = stepped(Move { to: 0, from: 0 }, sweep, sweep.length - 1)
   end = stepped(start, sweep, sweep.length - 1)
   (starts, ends) = (spread([start], outer), spread([end], outer))
-  prove shifted([start], distance) == [end]
   spread_shifted([start], outer, distance)
   prove every move in along(starts, sweep) { along(ends, reversed(sweep)).has(move) } by {
     (first, steps) = origin(starts, sweep, move)
@@ -154,9 +137,7 @@ proof fn reversing_loses_no_moves(start: Move, sweeps: [Sweep], at: Int) {
   }
 
   spread_among(along(starts, sweep), along(ends, reversed(sweep)), inner)
-  prove sweeps == outer + ([sweep] + inner)
   spread_twice([start], outer, [sweep] + inner)
-  prove sweeps.with_item_at(at, reversed(sweep)) == outer + ([reversed(sweep)] + inner)
   spread_twice([end], outer, [reversed(sweep)] + inner)
 }
 
@@ -169,8 +150,6 @@ pub proof fn reversing_keeps_moves(start: Move, sweeps: [Sweep], at: Int) {
 
   reversing_loses_no_moves(start, sweeps, at)
   reversing_loses_no_moves(end, turned, at)
-  prove turned.with_item_at(at, reversed(turned[at])) == sweeps
-  prove stepped(end, turned[at], turned[at].length - 1) == start
 }
 
 pub proof fn swapping_keeps_moves(start: Move, a: Sweep, b: Sweep, inner: Sweep) {
@@ -193,7 +172,6 @@ pub proof fn spread_from_each(starts: [Move], sweeps: [Sweep]) {
   if starts.last() is some(last) {
     earlier = starts[..starts.size - 1]
     spread_from_each(earlier, sweeps)
-    prove starts == earlier + [last] and shifted([zero], last) == [last]
     spread_joined(earlier, [last], sweeps)
     spread_shifted([zero], sweeps, last)
   }

@@ -31,20 +31,10 @@ pub proof fn moved_in_turn(
 
   if reads_first(a + b, width) {
     (first, second) = (along(a, bytes_of(width)), along(b, bytes_of(width)))
-    prove reads_first(a, width) and reads_first(b, width)
     prove every load in second {
       every store in first { store.to != load.from }
-    } by {
-      (earlier, _) = origin(a, bytes_of(width), store)
-      (later, _) = origin(b, bytes_of(width), load)
-      prove (earlier.to - later.from).abs() >= width
     }
 
-    prove every load in second { between.get(load.from) == before.get(load.from) } by {
-      prove source_of(first, load.from) is none
-    }
-
-    copied_from_elsewhere(second, between, second, before, between, after)
     copied_in_turn(first, second, before, before, between, after)
     along_joined(a, b, bytes_of(width))
   }
@@ -62,7 +52,6 @@ pub proof fn one_more_moved(
   claim is_moved(done + [at], width, before, after)
 
   run_is_copied(at, width, between, between, after)
-  prove along([at], bytes_of(width)) == line(at, bytes_of(width))
   moved_in_turn(done, [at], width, before, between, after)
 }
 
@@ -72,14 +61,7 @@ pub proof fn all_go_as_far(starts: [Move], sweeps: [Sweep], distance: Int) {
   claim every move in spread(starts, sweeps) { move.to - move.from == distance }
   decreases sweeps.size
 
-  if sweeps.first() is some(outer) {
-    prove every move in along(starts, outer) { move.to - move.from == distance } by {
-      (start, steps) = origin(starts, outer, move)
-      prove move == stepped(start, outer, steps)
-    }
-
-    all_go_as_far(along(starts, outer), sweeps[1..], distance)
-  }
+  if sweeps.first() is some(outer) { all_go_as_far(along(starts, outer), sweeps[1..], distance) }
 }
 
 proof fn records_are_spaced(starts: [Move], sweeps: [Sweep], width: Int) {
@@ -90,7 +72,6 @@ proof fn records_are_spaced(starts: [Move], sweeps: [Sweep], width: Int) {
   decreases sweeps.size
 
   if sweeps.first() is some(outer) {
-    prove (sweeps + [bytes_of(width)])[1..] == sweeps[1..] + [bytes_of(width)]
     along_is_spaced(starts, outer, width + sweeps[1..].sum(span))
     records_are_spaced(along(starts, outer), sweeps[1..], width)
   }
@@ -101,11 +82,7 @@ spec fn negated(all: [Move]) -> [Move] { all.map(move => Move { to: -move.to, fr
 proof fn along_negated(starts: [Move], sweep: Sweep) {
   claim along(negated(starts), reversed(sweep)) == negated(along(starts, sweep))
 
-  if starts.last() is some(last) {
-    along_negated(starts[..starts.size - 1], sweep)
-    prove line(Move { to: -last.to, from: -last.from }, reversed(sweep))
-      == negated(line(last, sweep))
-  }
+  if starts.last() is some(last) { along_negated(starts[..starts.size - 1], sweep) }
 }
 
 proof fn spread_negated(starts: [Move], sweeps: [Sweep]) {
@@ -130,9 +107,5 @@ pub proof fn shift_reads_first(start: Move, sweeps: [Sweep], nested: [Sweep], wi
   first = if start.to > start.from { Move { to: -start.to, from: -start.from } } else { start }
   records_are_spaced([first], nested, width)
   all_go_as_far([first], nested, first.to - first.from)
-  prove reads_first(spread([first], nested), width)
-  if start.to > start.from {
-    prove negated([first]) == [start]
-    spread_negated([first], nested)
-  }
+  if start.to > start.from { spread_negated([first], nested) }
 }

@@ -17,8 +17,6 @@ proof fn every_step_is_taken(starts: [Move], pass: Loop) {
   if starts.first() is some(first) {
     every_step_is_taken(starts[1..], pass)
     hops_of_one(first, pass, 0)
-    prove [first] + hops_after(first, pass, 0) == along([first], sweep_of(pass))
-    prove starts == [first] + starts[1..]
     moves.along_joined([first], starts[1..], sweep_of(pass))
   }
 }
@@ -35,7 +33,6 @@ pub proof fn split_stops(start: Move, loops: [Loop], at: Int, last: [Sweep]) {
     every_step_is_taken(stops(start, outer), inner)
     split_stops(start, outer, at, [sweep_of(inner)] + last)
     prove outer[..at] == loops[..at] and ([sweep_of(inner)] + last)[1..] == last
-    prove outer[at..].map(sweep_of) + ([sweep_of(inner)] + last) == loops[at..].map(sweep_of) + last
   }
 }
 
@@ -79,7 +76,6 @@ proof fn tiles_cover_lines(starts: [Move], whole: Sweep, between: Loop) {
     tiles_cover_lines(starts[1..], whole, between)
     tiles_cover_line(first, whole, between, 0)
     prove same_moves(along([first] + hops_after(first, between, 0), side), along([first], whole))
-    prove starts == [first] + starts[1..]
     moves.along_joined([first], starts[1..], whole)
     moves.along_joined(
       [first] + hops_after(first, between, 0),
@@ -103,7 +99,6 @@ pub proof fn cutting_keeps_moves(
   claim same_moves(cut, spread(stops(start, outer), inner))
 
   (starts, tiles) = (stops(start, outer), stops(start, outer + [between]))
-  prove tiles == hops_along(starts, between)
   tiles_cover_lines(starts, inner[at], between)
   moves.spread_among(along(tiles, side), along(starts, inner[at]), inner.without(at))
   moves.spread_among(along(starts, inner[at]), along(tiles, side), inner.without(at))
@@ -124,9 +119,7 @@ pub proof fn singles_can_go(starts: [Move], loops: [Loop], last: [Sweep]) {
     prove (loops.map(sweep_of) + last)[1..] == loops[1..].map(sweep_of) + last
     if outer.length == 1 {
       moves.along_single(starts, sweep_of(outer))
-      prove kept == rest
     } else {
-      prove kept == [outer] + rest
       prove (kept.map(sweep_of) + last)[1..] == rest.map(sweep_of) + last
     }
   }

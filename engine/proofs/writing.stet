@@ -12,10 +12,6 @@ pub proof fn copied_in_turn(
 ) {
   require is_copied(a, source, before, between), is_copied(b, source, between, after)
   claim is_copied(a + b, source, before, after)
-
-  prove every byte in 0..after.size { after[byte] == byte_after(a + b, source, before, byte) } by {
-    source_in_joined(a, b, byte)
-  }
 }
 
 // Whether one run of bytes has been copied, and nothing else has changed.
@@ -78,10 +74,6 @@ pub proof fn grid_ends(start: Move, rows: Sweep, columns: Sweep, inner: Sweep) {
   claim grid_before(start, rows, columns, 0, 0).is_empty()
   claim all == spread([start], [rows, columns])
   claim along(all, inner) == spread([start], [rows, columns, inner])
-
-  prove along([start], rows) == line(start, rows)
-  prove all == along(line(start, rows), columns)
-  spread_twice([start], [rows, columns], [inner])
 }
 
 pub proof fn next_column(start: Move, rows: Sweep, columns: Sweep, row: Int, column: Int) {
@@ -90,18 +82,12 @@ pub proof fn next_column(start: Move, rows: Sweep, columns: Sweep, row: Int, col
   spec first = stepped(start, rows, row)
   claim grid_before(start, rows, columns, row, column + 1)
     == grid_before(start, rows, columns, row, column) + [stepped(first, columns, column)]
-
-  prove line(first, Sweep { ..columns, length: column + 1 })
-    == line(first, Sweep { ..columns, length: column }) + [stepped(first, columns, column)]
 }
 
 pub proof fn next_row(start: Move, rows: Sweep, columns: Sweep, row: Int) {
   require row >= 0
   claim grid_before(start, rows, columns, row + 1, 0)
     == grid_before(start, rows, columns, row, columns.length)
-
-  prove line(start, Sweep { ..rows, length: row + 1 })
-    == line(start, Sweep { ..rows, length: row }) + [stepped(start, rows, row)]
 }
 
 proof fn source_in_shifted(all: [Move], base: Move, byte: Int) {
@@ -136,9 +122,6 @@ pub proof fn copied_in_parts(all: [Move], parts: Extent, source: [u8], before: [
     after[byte] == byte_after(shifted(all, base), source, before, byte)
   } by {
     source_in_shifted(all, base, byte)
-    if base.to <= byte < parts.to_end {
-      prove after[base.to..parts.to_end][byte - base.to] == after[byte]
-    }
   }
 }
 
@@ -161,7 +144,6 @@ pub proof fn copied_in_slices(
   claim is_copied(spread([start], sweeps), source, before, after)
 
   moves_are_in_extent(zero, sweeps)
-  prove shifted([zero], start) == [start]
   spread_shifted([zero], sweeps, start)
   copied_in_parts(
     all,
