@@ -121,3 +121,17 @@ test "a transpose that also moves or flips the matrix is left to a temporary cop
   from = each(moved(matrix, 2), matrix.flip(0), matrix.flip(1)).transpose()
   expect not expect_as_through_temporary(edit rng, matrix, from, 16)
 }
+
+test "a few rows that each shift into the next one's slab are moved in order" {
+  var rng = random.new(1)
+  rows = packed(1, [8, 40]).slice(1, 0, 39)
+  expect expect_as_through_temporary(edit rng, rows, moved(rows, 5), 32)
+  expect expect_as_through_temporary(edit rng, moved(rows, 5), rows, 32)
+}
+
+test "the last part of a shift may be no longer than its edge" {
+  var rng = random.new(1)
+  row = packed(1, [1045])  // That's 29 parts of 36 bytes, and one of a single byte.
+  expect expect_as_through_temporary(edit rng, row, moved(row, 1), 32)
+  expect expect_as_through_temporary(edit rng, moved(row, 1), row, 32)
+}
