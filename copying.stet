@@ -118,6 +118,7 @@ pub fn View.reshape_or_copy(self, buffer: [u8], shape: [Int]) -> Reshaped fails 
     view.has_shape(shape)
       and view.record_size == @record_size
       and view.is_packed()
+      and view.buffer_size == records.size
       and records.size == @byte_count()
       and (not @is_under_a_megabyte() or @is_packed_in(records, buffer))
       and every other: View { not (other.has_shape(shape) and other.has_records_of(self)) }
