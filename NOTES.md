@@ -19,5 +19,5 @@
 - `reshape` needs every length. There's no -1 for one to be worked out.
 - A copy never broadcasts by itself. Call `broadcast` on its source.
 - A buffer may be longer than its view's `buffer_size`. A shorter one fails with `:outside_buffer`, even if the view's records would fit.
-- The temporary buffers that `copy_within` allocates never add up to more than the range of bytes that its source lies in.
+- The temporary buffers that `copy_within` allocates never add up to more than the range of bytes that its source lies in. Its lists of loops and its tables take a little more.
 - A large copy shares its work between cores, unless its destination's own records overlap. A program that uses the package therefore has threads.

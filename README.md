@@ -51,7 +51,9 @@ A view knows only its buffer's size, so nothing stops you from passing another b
 A copy sorts its loops to follow the destination, merges those that adjoin, and moves each unbroken stretch at once. Transposes go by tiles, and common patterns use vector instructions.
 - **Small copies** aren't planned, and a view of up to four axes is sliced without allocating. `slice`, `pick`, `flip`, `get`, `set`, `pack` and `copy_from` are inlined, so an 8 × 8 block that's in the cache is sliced and copied in about 10 ns. One at a random place in a large frame takes about 80 ns, mostly waiting for memory.
 - **Copies of about a megabyte or more run on several cores,** with the same result. Set `STET_CORES=1` to keep a program on one. Those that shuffle small records are fastest with AVX-512, and take up to five times as long with AVX2.
-- **`copy_within` needs no temporary copy of its source** if the views lie in separate ranges, or if one is the other shifted and its records don't overlap. Nor does it for a large flip, a mirror or other change within each row, or the transpose of a square matrix. Those use about half a megabyte on each core, or one row if that's more. A shift on several cores saves the edges of their parts, which is at most about a quarter of it.
+- **`copy_within` needs no temporary copy of its source** if the views lie in separate ranges. Nor does it for these copies, if both views could have been cut from packed arrays and neither repeats its records. Any other may save the source's records or the range that they lie in, whichever is smaller.
+  - One view is the other shifted. On several cores it saves the edges of their parts, which is at most about a quarter of it.
+  - It's a megabyte or more, and flips any axes, transposes a square matrix, or rearranges the records within each row. Those use about half a megabyte on each core, or except for a flip, one row if that's more. A row here is one position of the axis with the longest stride.
 
 These are GB/s on a shared Xeon with four cores and AVX-512, where runs can differ by 2x. To repeat them, build bench/main.stet as the demo is built, and pass it the side. bench/load.stet times a whole program's mix of jobs.
 
@@ -69,15 +71,26 @@ These are GB/s on a shared Xeon with four cores and AVX-512, where runs can diff
 | As many 4-byte records, reversing 16 or 24 axes of length 2 | 3.2 | 0.4 |
 
 ## What's proved
+**Views**
 - No view reaches outside its buffer, however it was made. `get` and `set` read and write exactly the record at their index.
-- If a view has any records, `View(…)` accepts it exactly when it fits, and keeps the offset and every stride that's ever taken.
-- `slice`, `pick`, `flip`, `transpose`, `swap_axes`, `permute`, `repeat`, `field` and `split_records` accept every valid request, and give exactly the records that were asked for. So does `broadcast` when it succeeds.
-- A reshape that succeeds has the shape that you asked for, and the same records in the same order.
+- If a view has any records, `View(…)` accepts it exactly when it fits, and keeps the offset and every stride that's ever taken. `View.packed` accepts it exactly when it fits too, and gives it row-major strides.
+- `slice`, `pick`, `flip`, `transpose`, `swap_axes`, `permute`, `repeat`, `broadcast`, `field` and `split_records` accept just the valid requests, and give exactly the records that were asked for.
+- `reshape` has an answer for just the shapes with the right number of records, if an Int can count them. It either gives that shape with the same records in the same order, or asks for a copy, and it only asks if no view at all would do.
 - None of those calls panics, whatever numbers it's given, as long as `buffer_size` is a `Size`.
-- A copy that's refused changes nothing.
+- `shape()` and `strides()` report the view's own lengths and strides.
+
+**Copies.** These are about calls that return, since a copy isn't proved never to panic.
+- `copy_from`, `copy_within`, `pack` and `reshape_or_copy` never refuse a valid request. A copy that's refused changes nothing, and `reshape_or_copy` copies only if no view would do.
+- **A copy of under a megabyte gives the right bytes.** A record of under 64 bytes counts as 64 here, so that's at most 16,383 records. Each record arrives at its own index, the later one wins where the destination's records overlap, and no other byte changes. `copy_within` gives the same bytes as going through a temporary buffer, however the views overlap, and `pack` and `reshape_or_copy` give the records in row-major order.
+- At any size, a copy's *plan*, which is its loops once they're sorted, reversed and merged, describes the same result as a plain copy and stays inside both buffers. A plan that's marked `is_disjoint` writes no byte twice.
+- Making a plan never panics, and nor do the small copies that need none. The loops that a core runs over its part of a plan always end, and so do the recursions that divide a plan.
+
+The claims are in strided.stet, rearranging.stet and copying.stet. engine/moves.stet says what they mean by a copy, and the two proofs/ folders have the lemmas.
 
 ## What's only tested
-These are compared with a plain model that lists every record (tests/model.tests). The tests in engine/ put small copies through the code for large ones, and test/large.stet checks copies of up to 72 MB on real threads.
-- A copy moves the right bytes and changes no others, and one between overlapping views gives the same bytes as going through a temporary buffer. That its loops stay inside the buffers is checked at run time.
-- A reshape asks for a copy only when no strides would do.
-- `pack` and `reshape_or_copy` give the right bytes, `View.packed` chooses row-major strides, and `broadcast` accepts just the shapes that it should.
+- **The bytes of a larger copy.** The proofs stop where a plan is shared between cores, and leave out the code that only runs then: engine/streams.stet, shuffles.stet and flips.stet, and most of engine.stet, shifts.stet and in_place.stet. The tests in engine/ put small copies through that code, and compare them with plain ones. On real threads, test/large.stet checks copies of up to 72 MB, and test/generated.stet checks 600 random ones.
+- **That a planned copy never panics.** Its indexes and arithmetic are checked at run time, as is the rule that each wave of a long shift lies apart from its source. So a bug there would panic, and couldn't reach outside a buffer.
+- **That a copy on several cores ends as a whole.**
+- **The limits on the memory of `copy_within`.** tests/memory.tests counts the bytes that it allocates, and test/memory.stet checks the peak of large copies, allowing 8 MB for four cores and their threads.
+
+The tests in tests/ also compare the calls with a plain model that lists every record.
