@@ -1,5 +1,6 @@
 // Checks how far large copies within a buffer raise the process's peak memory.
 import cores
+import exec
 import strided { View }
 import unix { Process }
 
@@ -29,7 +30,6 @@ fn flips(view: View) -> List<Job> {
   all
 }
 
-// The peak never falls, so these are in the order of their limits.
 fn jobs() -> List<Job> {
   var all = List<Job>()
   for view in [
@@ -67,13 +67,25 @@ fn peak() -> Int {
   bytes
 }
 
-fn main() -> u8 {
+fn growth_from(job: Job) -> Int {
   cores.at_most(most_cores)
   var buffer = List.filled(buffer_size, u8(1))
   before = peak()
-  for job in jobs() {
-    job.to.copy_within(edit buffer, job.from)
-    growth = peak() - before
+  job.to.copy_within(edit buffer, job.from)
+  peak() - before
+}
+
+// Each job gets a process of its own, or it would be charged for what the allocator has kept from
+// earlier ones.
+fn main() -> u8 {
+  if Env.args().first()?.to_int() is some(number) {
+    Console.print("{growth_from(jobs()[number])}")
+    return 0
+  }
+
+  for number, job in jobs() {
+    growth =
+      exec.output("/proc/self/exe {number}").trim().to_int() else panic("a job printed no number")
     if growth > job.limit {
       Log.line(
         "{job.name} of shape {job.to.shape()}, from strides {job.from.strides()}, took {growth} bytes"
