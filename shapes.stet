@@ -53,13 +53,6 @@ pub proof fn count_of_same_shape(a: [Axis], b: [Axis]) {
   if a.size > 0 { count_of_same_shape(a[..a.size - 1], b[..b.size - 1]) }
 }
 
-pub proof fn product_of_halves(shape: [Int], at: Int) {
-  require 0 <= at <= shape.size
-  claim product(shape) == product(shape[..at]) * product(shape[at..])
-
-  if at > 0 { product_of_halves(shape[1..], at - 1) }
-}
-
 pub proof fn product_of_part(shape: [Int], start: Int) {
   require 0 <= start <= shape.size, every length in shape { length >= 1 }
   claim 1 <= product(shape[start..]) <= product(shape)

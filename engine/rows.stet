@@ -1,7 +1,7 @@
 // Vector loops for rows that are unbroken in the destination, and follow a common pattern in the
 // source. Each is plain code whose steps are constants, which lets the compiler use shuffles.
 
-import ./block { Block, all_rows, interleaved_is_written, no_rows, one_more_row }
+import ./block { Block, interleaved_is_written, one_more_row }
 import ./moves { is_written }
 
 // Rows that are shorter than this gain less from vectors than it costs to start.

@@ -11,15 +11,6 @@ pub spec fn Block.has_rows(self, rows: Int, source: [u8], before: [u8], after: [
   is_written(stretch(@start(), sweep_of(@rows), 0, rows, @row()), source, before, after)
 }
 
-pub proof fn no_rows(block: Block, source: [u8], before: [u8]) {
-  claim block.has_rows(0, source, before, before)
-}
-
-pub proof fn all_rows(block: Block, source: [u8], before: [u8], after: [u8]) {
-  require block.has_rows(block.rows.length, source, before, after)
-  claim is_written(block.moves(), source, before, after)
-}
-
 pub proof fn one_more_row(
   block: Block,
   row: Int,
