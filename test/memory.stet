@@ -45,11 +45,14 @@ fn jobs() -> List<Job> {
 
   (frame, matrix) = (array(4, [5000, 5000]), array(8, [3000, 3000]))
   (rows, blocks) = (array(4, [15, 500, 500]), array(400_000, [15, 15]))
+  (bottom_up, mirrored) = (matrix.flip(0), matrix.flip(1))
   all.extend([
     Job { name: "a copy apart", to: frame.slice(0, 0, 2500), from: frame.slice(0, 2500, 5000) },
     Job { name: "a scroll right", to: frame.slice(1, 9, 5000), from: frame.slice(1, 0, 4991) },
     Job { name: "a long scroll", to: frame.slice(0, 0, 4000), from: frame.slice(0, 1000, 5000) },
     Job { name: "a transpose", to: matrix, from: matrix.transpose() },
+    Job { name: "a transpose of a bottom-up matrix", to: bottom_up, from: bottom_up.transpose() },
+    Job { name: "a transpose of a mirrored matrix", to: mirrored, from: mirrored.transpose() },
     Job { name: "a transpose of large records", to: blocks, from: blocks.transpose() },
     Job { name: "a few rows, each transposed", to: rows, from: rows.swap_axes(1, 2) },
   ])
