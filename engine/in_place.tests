@@ -22,6 +22,11 @@ fn moved(view: View, distance: Int) -> View {
   )
 }
 
+// A grain at which a copy of the view counts as large, if it has at least four bytes.
+fn any_grain_for(edit rng: Rng, view: View) -> Size {
+  1 + rng.below(max(view.count() * view.record_size / 4, 1))
+}
+
 test "a view that's shifted any distance agrees with a plain copy" (seed: u64) {
   var rng = random.new(seed)
   (size, shape) = (any_record_size(edit rng), medium_shape(edit rng))
@@ -58,7 +63,7 @@ test "any large flip is done in place" (seed: u64) {
     if rng.below(2) == 0 { flipped = flipped.flip(axis) }
   }
 
-  grain = 1 + rng.below(max(view.count() * size / 4, 1))
+  grain = any_grain_for(edit rng, view)
   expect expect_as_through_temporary(edit rng, view, flipped, grain)
 }
 
@@ -73,6 +78,27 @@ test "a few rows that each only read themselves are copied in place" {
   var rng = random.new(1)
   from = packed(2, [3, 7, 20]).swap_axes(1, 2)
   expect expect_as_through_temporary(edit rng, packed(2, [3, 20, 7]), from, each(16, 200))
+}
+
+// Repeats a view in each of several rows, which are `step` bytes apart.
+fn in_rows(row: View, count: Int, step: Int) -> View {
+  View(count * step, row.record_size, row.offset, [count] + row.shape(), [step] + row.strides())
+}
+
+test "any large rearrangement within each row is done in place" (seed: u64) {
+  var rng = random.new(seed)
+  (size, count) = (any_record_size(edit rng), 4 + rng.below(30))
+  shape = List.filled_by(1 + rng.below(3), _ => 1 + rng.below(7))
+  (one, other) = (cut_view(edit rng, size, shape), cut_view(edit rng, size, shape))
+  step = max(one.buffer_size, other.buffer_size)
+  var to = in_rows(one, count, step), from = in_rows(other, count, step)
+  if rng.below(2) == 0 {
+    to = to.flip(0)
+    from = from.flip(0)
+  }
+
+  grain = any_grain_for(edit rng, to)
+  expect expect_as_through_temporary(edit rng, to, from, grain)
 }
 
 test "a view and any flip of it agree with a plain copy, in place or not" (seed: u64) {
@@ -106,6 +132,14 @@ test "square matrices are transposed in place" {
   matrices =
     packed(size, [each(1, 2), side + 1, side + 3]).slice(1, 1, side + 1).slice(2, 2, side + 2)
   expect expect_as_through_temporary(edit rng, matrices, matrices.swap_axes(1, 2), grain)
+}
+
+test "any large square matrix is transposed in place, however it was cut" (seed: u64) {
+  var rng = random.new(seed)
+  (size, side) = (any_record_size(edit rng), 2 + rng.below(80))
+  matrix = cut_view(edit rng, size, [side, side])
+  grain = any_grain_for(edit rng, matrix)
+  expect expect_as_through_temporary(edit rng, matrix, matrix.transpose(), grain)
 }
 
 test "a square matrix of a few large records is transposed in place" {
