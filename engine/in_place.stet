@@ -80,10 +80,10 @@ fn try_turn(plan: Plan, edit buffer: [u8], grain: Size) -> Bool {
       and outer.from_step == -outer.to_step
       and plan.slab_start(outer.length - 1) is some(start) {
     from_both_ends(plan.within(start, start), edit buffer[start..], grain)
-  } else if is_own_transpose(plan) {
+  } else if as_own_transpose(plan) is some(square) {
     start = plan.to_start
     transpose_band(
-      plan.within(start, start),
+      square.within(start, start),
       Band { start: 0, stop: outer.length },
       edit buffer[start..],
       grain,
@@ -168,6 +168,13 @@ fn swap_ends(
   }
 }
 
+// If the plan transposes a square matrix, returns it with its loops along that matrix's rows and
+// columns. The columns run backward if just one of the matrix's axes is flipped.
+fn as_own_transpose(take plan: Plan) -> Plan? {
+  if plan.loops.size == 2 and plan.loops[1].from_step < 0 { plan.reverse_loop(1) }
+  if is_own_transpose(plan) { plan } else { none }
+}
+
 fn is_own_transpose(plan: Plan) -> Bool {
   [rows, columns] = plan.loops else return false
   plan.to_start == plan.from_start
@@ -191,10 +198,13 @@ fn Band.halves(self) -> (Band, Band) {
 // The part of a transpose that writes where two bands cross. Each buffer begins with a band's rows.
 fn crossing(plan: Plan, rows: Band, columns: Band) -> Plan {
   var tile = copy plan
-  tile.to_start = columns.start * plan.loops[1].to_step
-  tile.from_start = rows.start * plan.loops[1].to_step
+  tile.to_start += columns.start * plan.loops[1].to_step
+  tile.from_start += rows.start * plan.loops[1].to_step
   tile.loops[0].length = rows.size()
   tile.loops[1].length = columns.size()
+
+  // The code that runs a plan expects it to go forward through the destination.
+  if tile.loops[1].to_step < 0 { tile.reverse_loop(1) }
   tile
 }
 
