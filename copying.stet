@@ -103,11 +103,15 @@ pub type Reshaped = shared(View) | copied(View, List<u8>)
 
 // Reshapes the view, and copies its records only if no strides can give that shape.
 pub fn View.reshape_or_copy(self, buffer: [u8], shape: [Int]) -> Reshaped fails Problem {
-  claim if buffer.size >= @buffer_size
-      and every length in shape { length >= 0 }
-      and product(shape) == count(@axes())
-      and @byte_count() <= Size.max_items() {
-    succeeds
+  spec is_valid = buffer.size >= @buffer_size
+    and every length in shape { length >= 0 }
+    and product(shape) == count(@axes()) <= Int.max_value()
+
+  // It accepts just the valid requests, except for one that needs a copy which no list could hold.
+  claim if succeeds { is_valid }
+  claim if fails and is_valid {
+    @byte_count() > Size.max_items()
+      and every other: View { not (other.has_shape(shape) and other.has_records_of(self)) }
   }
 
   claim if succeeds and result is :shared(view) {

@@ -245,6 +245,7 @@ pub fn View.split_records(self, size: Int) -> View fails Problem {
     result.buffer_size == @buffer_size
       and result.record_size == size
       and result.offset == @offset
+      and result.has_shape(@shape() + [@record_size / size])
       and (@is_empty() or result.axes() == @axes() + [Axis(@record_size / size, size)])
   }
 

@@ -84,6 +84,7 @@ pub fn View.new(
     result.buffer_size == buffer_size
       and result.record_size == record_size
       and result.has_shape(shape)
+      and strides.size == shape.size
   }
 
   claim if succeeds and not shape.has(0) {
