@@ -37,17 +37,24 @@ pub fn plain_pack(view: View, buffer: [u8]) -> List<u8> {
   records
 }
 
+// Returns the buffer as it is once the records have been written to it, one byte at a time.
+fn plainly_written(view: View, take buffer: List<u8>, records: [u8]) -> List<u8> {
+  for i, start in starts(view) {
+    for byte in 0..view.record_size { buffer[start + byte] = records[i * view.record_size + byte] }
+  }
+
+  buffer
+}
+
 // Copies from another buffer and then from the same one, where the views may overlap.
 pub fn is_pair_copied_right(to: View, from: View) -> Bool {
   source = noise(max(to.buffer_size, from.buffer_size))
   records = plain_pack(from, source)
-  var expected = copy source
-  for i, start in starts(to) {
-    for byte in 0..to.record_size { expected[start + byte] = records[i * to.record_size + byte] }
-  }
 
-  var apart = copy source, within = copy source
+  // Every byte of the other buffer differs, or a record that keeps its offset could be skipped.
+  var apart = source.map(byte => ~byte), within = copy source
+  expected_apart = plainly_written(to, apart, records)
   to.copy_from(edit apart, from, source)
   to.copy_within(edit within, from)
-  apart == expected and within == expected
+  apart == expected_apart and within == plainly_written(to, source, records)
 }
