@@ -50,10 +50,10 @@ A view knows only its buffer's size, so nothing stops you from passing another b
 ## Speed
 A copy sorts its loops to follow the destination, merges those that adjoin, and moves each unbroken stretch at once. Transposes go by tiles, and common patterns use vector instructions.
 - **Small copies** aren't planned, and a view of up to four axes is sliced without allocating. `slice`, `pick`, `flip`, `get`, `set`, `pack` and `copy_from` are inlined, so an 8 × 8 block that's in the cache is sliced and copied in about 10 ns. One at a random place in a large frame takes about 80 ns, mostly waiting for memory.
-- **Copies of about a megabyte or more run on several cores,** with the same result. Set `STET_CORES=1` to keep a program on one. Those that shuffle small records are fastest with AVX-512, and take up to five times as long with AVX2.
+- **Most copies of about a megabyte or more run on several cores,** with the same result. Set `STET_CORES=1` to keep a program on one. Those that shuffle small records are fastest with AVX-512, and take up to five times as long with AVX2.
 - **`copy_within` needs no temporary copy of its source** if the views lie in separate ranges. Nor does it for these copies, if both views could have been cut from packed arrays and neither repeats its records. Any other may save the source's records or the range that they lie in, whichever is smaller.
   - One view is the other shifted. On several cores it saves the edges of their parts, which is at most about a quarter of it.
-  - It's a megabyte or more, and flips any axes, transposes a square matrix, or rearranges the records within each row. Those use about half a megabyte on each core, or except for a flip, one row if that's more. A row here is one position of the axis with the longest stride.
+  - It's a megabyte or more, and flips any axes, transposes a square matrix, or rearranges the records within each row. Those use about half a megabyte on each core, or except for a flip, one row if that's more. A row here is one position of the axis with the longest stride. A quarter turn isn't one of these, but you can transpose and then flip.
 
 These are GB/s on a shared Xeon with four cores and AVX-512, where runs can differ by 2x. To repeat them, build bench/main.stet as the demo is built, and pass it the side. bench/load.stet times a whole program's mix of jobs.
 
@@ -80,7 +80,7 @@ These are GB/s on a shared Xeon with four cores and AVX-512, where runs can diff
 - `shape()` and `strides()` report the view's own lengths and strides.
 
 **Copies.** These are about calls that return, since a copy isn't proved never to panic.
-- `copy_from`, `copy_within`, `pack` and `reshape_or_copy` never refuse a valid request. A copy that's refused changes nothing, and `reshape_or_copy` copies only if no view would do.
+- `copy_from`, `copy_within`, `pack` and `reshape_or_copy` accept just the valid requests, except that the last two refuse a new buffer that no list could hold, and `reshape_or_copy` refuses more records than an Int can count. A copy that's refused changes nothing, and `reshape_or_copy` copies only if no view would do.
 - **A copy of under a megabyte gives the right bytes.** A record of under 64 bytes counts as 64 here, so that's at most 16,383 records. Each record arrives at its own index, the later one wins where the destination's records overlap, and no other byte changes. `copy_within` gives the same bytes as going through a temporary buffer, however the views overlap, and `pack` and `reshape_or_copy` give the records in row-major order.
 - At any size, a copy's *plan*, which is its loops once they're sorted, reversed and merged, describes the same result as a plain copy and stays inside both buffers. A plan that's marked `is_disjoint` writes no byte twice.
 - Making a plan never panics, and nor do the small copies that need none. The loops that a core runs over its part of a plan always end, and so do the recursions that divide a plan.
