@@ -5,7 +5,8 @@
 
 pub module
 
-part copying, rearranging, proofs/indexes, proofs/packing
+part computing, copying, rearranging, proofs/indexes, proofs/packing
+part compute/tiling
 
 import ./axes { Axis, Length, ahead, back, count, distance, fits, is_index }
 import ./axes { has_records, distance_with, distance_without }
@@ -14,6 +15,7 @@ import ./engine/engine
 import ./engine/in_place
 import ./engine/moves { Move, is_copied, plain_moves, same_effect }
 import ./engine/plan { Plan, default_grain, ran_in_parts }
+import ./engine/serial
 import ./engine/small { Layout }
 import ./order { merged, nth_byte, nth_index, place_of, regrouped }
 import ./shapes { has_lengths, is_row_major, product, same_shape }
