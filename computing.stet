@@ -34,3 +34,52 @@ fn View.walk_tiles<E>(self, buffer: [u8], grain: Size, visit: fn([u8]) -> Next f
     if not next_corner(edit corner, shape, sides) { return :finished }
   }
 }
+
+// A view to read, either of another buffer or of the destination's own.
+pub type Source = from(View, [u8]) | within(View)
+
+// Has `operation` edit each of this view's records, starting from its bytes before the call. It has
+// to treat each record alone, since batches may run in any order and on several cores. If this
+// view's own records overlap, the later ones in row-major order win.
+pub fn View.transform(self, edit buffer: [u8], operation: pure fn(edit [u8])) fails Problem {
+  @transform_any(edit buffer, [], (edit batch, _, _) => operation(edit batch))
+}
+
+// Like transform, and `operation` also gets the source's records for the same indexes, as they were
+// before the call. The source must have this view's shape, and may have any record size.
+pub fn View.transform_with(
+  self,
+  edit buffer: [u8],
+  source: Source,
+  operation: pure fn(edit [u8], [u8]),
+) fails Problem {
+  @transform_any(edit buffer, [source], (edit batch, from, _) => operation(edit batch, from))
+}
+
+// The same with two sources.
+pub fn View.transform_with_both(
+  self,
+  edit buffer: [u8],
+  first: Source,
+  second: Source,
+  operation: pure fn(edit [u8], [u8], [u8]),
+) fails Problem {
+  @transform_any(edit buffer, [first, second], operation)
+}
+
+fn View.transform_any(
+  self,
+  edit buffer: [u8],
+  sources: [Source],
+  operation: pure fn(edit [u8], [u8], [u8]),
+) fails Problem {
+  @check_buffer(buffer)
+  for source in sources { source.view().check_buffer(source.bytes(buffer)) }
+  for source in sources {
+    if source.view().shape() != @shape() { fail :wrong_shape(source.view().shape(), @shape()) }
+  }
+
+  if not @is_empty() {
+    compute(self, edit buffer, sources, default_grain, operation)
+  }
+}

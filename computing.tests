@@ -1,8 +1,9 @@
 // These pass a small grain, so that small views take the paths that large ones do.
 
-import random
+import random { Rng }
 import ./engine/plans { any_record_size, medium_shape }
-import ./tests/samples { any_view, noise }
+import ./test/plain { mix, plain_pack, plainly_transformed }
+import ./tests/samples { any_view, noise, small_shape }
 
 test "a walk's batches join to the packed records, whatever their size" (seed: u64) {
   var rng = random.new(seed)
@@ -18,5 +19,57 @@ test "a walk's batches join to the packed records, whatever their size" (seed: u
     :go_on
   })
 
-  expect walked == :finished and joined == view.pack(buffer)
+  expect walked == :finished and joined == plain_pack(view, buffer)
+}
+
+fn any_shape(edit rng: Rng) -> List<Int> {
+  if rng.below(4) == 0 { medium_shape(edit rng) } else { small_shape(edit rng).map(n => max(n, 1)) }
+}
+
+fn moved(view: View, distance: Int) -> View {
+  offset = view.offset + distance
+  View(view.buffer_size + distance, view.record_size, offset, view.shape(), view.strides())
+}
+
+fn any_field(edit rng: Rng, view: View) -> View {
+  offset = rng.below(view.record_size)
+  view.field(Field { offset, size: 1 + rng.below(view.record_size - offset) })
+}
+
+// A view of the same shape, which may be the same, nearly the same, or unrelated.
+fn relative(edit rng: Rng, view: View) -> View {
+  size = any_record_size(edit rng)
+  match rng.below(8) {
+    0 | 1 => any_field(edit rng, view)
+    2 => moved(any_field(edit rng, view), rng.below(2 * view.record_size))
+    3 if view.rank() > 0 => view.flip(rng.below(view.rank()))
+    4 => any_view(edit rng, size, view.shape())
+    5 => moved(any_view(edit rng, size, view.shape()), view.buffer_size - rng.below(2))
+    else => view
+  }
+}
+
+fn any_source(edit rng: Rng, view: View, other: [u8]) -> Source {
+  if rng.below(3) == 0 { :from(view, other) } else { :within(view) }
+}
+
+test "a transform gives what packing first would, however its views overlap" (seed: u64) {
+  var rng = random.new(seed)
+  for _ in 0..8 {
+    (shape, size) = (any_shape(edit rng), any_record_size(edit rng))
+    base = any_view(edit rng, size, shape)
+    to = relative(edit rng, base)
+    views = List.filled_by(rng.below(3), _ => relative(edit rng, base))
+    buffer_size = max(to.buffer_size, views.map(view => view.buffer_size).max() else 0)
+    var buffer = noise(edit rng, buffer_size)
+    other = buffer.map(byte => ~byte)
+    sources = views.map(view => any_source(edit rng, view, other))
+    expected = plainly_transformed(to, buffer, sources)
+    compute(to, edit buffer, sources, 1 << rng.below(12), (edit batch, first, second) => {
+      mix(edit batch, to.record_size, first)
+      mix(edit batch, to.record_size, second)
+    })
+
+    expect buffer == expected
+  }
 }

@@ -6,7 +6,7 @@
 pub module
 
 part computing, copying, rearranging, proofs/indexes, proofs/packing
-part compute/tiling
+part compute/jobs, compute/sources, compute/tiling
 
 import ./axes { Axis, Length, ahead, back, count, distance, fits, is_index }
 import ./axes { has_records, distance_with, distance_without }

@@ -64,3 +64,9 @@ fn View.gather(self, buffer: [u8], edit batch: List<u8>, is_large: Bool) {
   batch.grow_to(packed.buffer_size, 0)
   serial.run(Plan { ..packed.plan_from(self), is_large }, edit batch, buffer)
 }
+
+// Writes a batch back to its tile.
+fn View.scatter(self, edit buffer: [u8], batch: [u8], is_large: Bool) {
+  packed = @side_by_side() else panic("a tile is too large to pack")
+  serial.run(Plan { ..@plan_from(packed), is_large }, edit buffer, batch)
+}

@@ -1,5 +1,5 @@
-// Plain copies for the scripts to compare with.
-import strided { View }
+// Plain versions of the calls, for the scripts and tests to compare with.
+import strided { Source, View }
 
 pub fn array(record_size: Int, shape: [Int]) -> View {
   var size = record_size
@@ -57,4 +57,36 @@ pub fn is_pair_copied_right(to: View, from: View) -> Bool {
   to.copy_from(edit apart, from, source)
   to.copy_within(edit within, from)
   apart == expected_apart and within == plainly_written(to, source, records)
+}
+
+// An operation whose result for a record depends on each of its bytes and its source's, and on how
+// often and in what order it's applied. `from` may be empty.
+pub fn mix(edit batch: [u8], record_size: Int, from: [u8]) {
+  require batch.size > 0, batch.size % record_size == 0, from.size % (batch.size / record_size) == 0
+
+  from_size = from.size / (batch.size / record_size)
+  for i in 0..batch.size / record_size {
+    var hash: u8 = 1
+    for byte in from[i * from_size..][..from_size] { hash = hash *% 31 +% byte }
+    for edit byte in batch[i * record_size..][..record_size] { byte = byte *% 5 +% hash }
+  }
+}
+
+fn opened(source: Source, own: [u8]) -> (View, [u8]) {
+  match source {
+    :from(view, bytes) => (view, bytes)
+    :within(view) => (view, own)
+  }
+}
+
+// Packs every view, mixes in two sources, of which any missing are empty, and writes the outcome.
+pub fn plainly_transformed(to: View, buffer: [u8], sources: [Source]) -> List<u8> {
+  var records = plain_pack(to, buffer)
+  for source in sources {
+    (view, bytes) = opened(source, buffer)
+    mix(edit records, to.record_size, plain_pack(view, bytes))
+  }
+
+  for _ in sources.size..2 { mix(edit records, to.record_size, []) }
+  plainly_written(to, buffer, records)
 }

@@ -1,0 +1,62 @@
+// Where an operation's records are read from, and when they have to be saved first.
+
+part of strided
+
+fn Source.view(self) -> View {
+  match self {
+    :from(view, _) | :within(view) => view
+  }
+}
+
+// The buffer that the view is of, where `own` is the destination's.
+fn Source.bytes(self, own: [u8]) -> [u8] {
+  match self {
+    :from(_, bytes) => bytes
+    :within(_) => own
+  }
+}
+
+fn Source.with_view(self, view: View) -> Source {
+  match self {
+    :from(_, bytes) => :from(view, bytes)
+    :within(_) => :within(view)
+  }
+}
+
+// The first byte of the lowest record, and the one after the highest.
+fn View.range(self) -> (Int, Int) {
+  (before, after) = @axis_list.reach() else panic("a view reaches outside its buffer")
+  (@offset - before, @offset + after + @record_size)
+}
+
+// Whether writing a record of this view can't change the record of `from` at any other index.
+fn View.spares(self, from: View) -> Bool {
+  ((to_start, to_end), (from_start, from_end)) = (@range(), from.range())
+  to_end <= from_start or from_end <= to_start
+}
+
+// A view's records as they once were, in a buffer of their own.
+data Saved { view: View, bytes: List<u8> }
+
+// Saves the records or the range that they lie in, whichever is smaller. Along an axis that only
+// repeats them, they're saved once.
+fn View.save(self, buffer: [u8]) -> Saved fails Problem {
+  (start, end) = @range()
+  distinct = @last_of_repeats(self)
+  if distinct.side_by_side() is some(packed) and packed.buffer_size < end - start {
+    return Saved { view: packed.broadcast(@shape()), bytes: distinct.pack(buffer) }
+  }
+
+  Saved { view: @within(start, end), bytes: buffer[start..end] }
+}
+
+// The same records, in a slice of the buffer.
+fn View.within(self, start: Int, end: Int) -> View {
+  View { ..self, buffer_size: end - start, offset: @offset - start }
+}
+
+// Keeps only the last position of each axis along which `other` doesn't move.
+fn View.last_of_repeats(self, other: View) -> View {
+  (shape, strides) = (@shape(), other.strides())
+  @tile(List.filled_by(shape.size, i => if strides[i] == 0 { shape[i] - 1 } else { 0 }), shape)
+}
