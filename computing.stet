@@ -79,7 +79,38 @@ fn View.transform_any(
     if source.view().shape() != @shape() { fail :wrong_shape(source.view().shape(), @shape()) }
   }
 
-  if not @is_empty() {
-    compute(self, edit buffer, sources, default_grain, operation)
-  }
+  if @is_empty() { return }
+  one_pass = sources.map(source => source.with_view(source.view().repeat(0, 1)))
+  compute(self, edit buffer, one_pass, default_grain, operation)
+}
+
+// Folds one axis of a source into this view, which must have the shape of the other axes, and whose
+// records are the starting values. `operation` gets a batch of running values to edit, and one
+// source record for each. Every value meets its records once each, from position 0 upward. In all
+// else it's like transform_with.
+pub fn View.fold(
+  self,
+  edit buffer: [u8],
+  source: Source,
+  axis: Int,
+  operation: pure fn(edit [u8], [u8]),
+) fails Problem {
+  from = source.view()
+  @check_buffer(buffer)
+  from.check_buffer(source.bytes(buffer))
+  passes = from.with_axis_first(axis)
+  if passes.shape()[1..] != @shape() { fail :wrong_shape(from.shape(), @shape()) }
+  if from.is_empty() { return }
+  compute(
+    self,
+    edit buffer,
+    [source.with_view(passes)],
+    default_grain,
+    (edit values, records, _) => { operation(edit values, records) },
+  )
+}
+
+fn View.with_axis_first(self, axis: Int) -> View fails Problem {
+  first = @axis(axis)
+  View { ..self, axis_list: @axis_list.without(axis).inserted(0, first) }
 }

@@ -2,7 +2,7 @@
 
 import random { Rng }
 import ./engine/plans { any_record_size, medium_shape }
-import ./test/plain { mix, plain_pack, plainly_transformed }
+import ./test/plain { mix, plain_pack, plainly_folded, plainly_transformed }
 import ./tests/samples { any_view, noise, small_shape }
 
 test "a walk's batches join to the packed records, whatever their size" (seed: u64) {
@@ -65,11 +65,35 @@ test "a transform gives what packing first would, however its views overlap" (se
     other = buffer.map(byte => ~byte)
     sources = views.map(view => any_source(edit rng, view, other))
     expected = plainly_transformed(to, buffer, sources)
-    compute(to, edit buffer, sources, 1 << rng.below(12), (edit batch, first, second) => {
+    one_pass = sources.map(source => source.with_view(source.view().repeat(0, 1)))
+    compute(to, edit buffer, one_pass, 1 << rng.below(12), (edit batch, first, second) => {
       mix(edit batch, to.record_size, first)
       mix(edit batch, to.record_size, second)
     })
 
     expect buffer == expected
+  }
+}
+
+test "a fold gives what packing first would, however its views overlap" (seed: u64) {
+  var rng = random.new(seed)
+  for _ in 0..8 {
+    (shape, size) = (any_shape(edit rng), any_record_size(edit rng))
+    if shape.is_empty() { continue }
+    base = any_view(edit rng, size, shape)
+    axis = rng.below(shape.size)
+    position = rng.below(shape[axis])
+    (to, from) = (relative(edit rng, base.pick(axis, position)), relative(edit rng, base))
+    var buffer = noise(edit rng, max(to.buffer_size, from.buffer_size)), tiled = copy buffer
+    other = buffer.map(byte => ~byte)
+    source = any_source(edit rng, from, other)
+    expected = plainly_folded(to, buffer, source, axis)
+    to.fold(edit buffer, source, axis, (edit batch, more) => mix(edit batch, to.record_size, more))
+    passes = source.with_view(from.with_axis_first(axis))
+    compute(to, edit tiled, [passes], 1 << rng.below(12), (edit batch, more, _) => {
+      mix(edit batch, to.record_size, more)
+    })
+
+    expect buffer == expected and tiled == expected
   }
 }

@@ -42,7 +42,8 @@ data Saved { view: View, bytes: List<u8> }
 // repeats them, they're saved once.
 fn View.save(self, buffer: [u8]) -> Saved fails Problem {
   (start, end) = @range()
-  distinct = @last_of_repeats(self)
+  sides = @axis_list.list().map(axis => if axis.stride == 0 { 1 } else { Int(axis.length) })
+  distinct = @tile(List.filled(@rank(), 0), sides)
   if distinct.side_by_side() is some(packed) and packed.buffer_size < end - start {
     return Saved { view: packed.broadcast(@shape()), bytes: distinct.pack(buffer) }
   }
@@ -53,10 +54,4 @@ fn View.save(self, buffer: [u8]) -> Saved fails Problem {
 // The same records, in a slice of the buffer.
 fn View.within(self, start: Int, end: Int) -> View {
   View { ..self, buffer_size: end - start, offset: @offset - start }
-}
-
-// Keeps only the last position of each axis along which `other` doesn't move.
-fn View.last_of_repeats(self, other: View) -> View {
-  (shape, strides) = (@shape(), other.strides())
-  @tile(List.filled_by(shape.size, i => if strides[i] == 0 { shape[i] - 1 } else { 0 }), shape)
 }

@@ -90,3 +90,14 @@ pub fn plainly_transformed(to: View, buffer: [u8], sources: [Source]) -> List<u8
   for _ in sources.size..2 { mix(edit records, to.record_size, []) }
   plainly_written(to, buffer, records)
 }
+
+// Packs the destination, mixes in each position of the axis in turn, and writes the outcome.
+pub fn plainly_folded(to: View, buffer: [u8], source: Source, axis: Int) -> List<u8> {
+  (view, bytes) = opened(source, buffer)
+  var records = plain_pack(to, buffer)
+  for position in 0..view.shape()[axis] {
+    mix(edit records, to.record_size, plain_pack(view.pick(axis, position), bytes))
+  }
+
+  plainly_written(to, buffer, records)
+}

@@ -1,9 +1,5 @@
 import strided { View }
-import ./model { product }
-
-fn array(record_size: Int, shape: [Int]) -> View {
-  View.packed(product(shape) * record_size, record_size, shape)
-}
+import ../test/plain { array }
 
 fn add(edit totals: [u8], more: [u8]) {
   for i, byte in more { totals[i] += byte }

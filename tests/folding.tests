@@ -1,0 +1,59 @@
+import strided { View }
+import ../test/plain { array }
+
+// Folds one-byte digits into two-byte numbers, so the result shows the order that they came in.
+fn as_numbers(digits: View, axis: Int) -> List<u16> {
+  to = array(2, digits.pick(axis, 0).shape())
+  var buffer = List.filled(to.buffer_size, u8(0))
+  to.fold(edit buffer, :from(digits, [1, 2, 3, 4, 5, 6]), axis, (edit numbers, next) => {
+    for i, digit in next {
+      numbers.store_le16(2 * i, numbers.load_le16(2 * i) * 10 + digit)
+    }
+  })
+
+  buffer.load_le16s(n => n)
+}
+
+fn must_not_run(edit _values: [u8], _records: [u8]) { panic("the operation ran") }
+
+test "each running value meets its records from position 0 upward" {
+  grid = array(1, [2, 3])
+  expect as_numbers(grid, 1) == [123, 456]
+  expect as_numbers(grid, 0) == [14, 25, 36]
+  expect as_numbers(grid.flip(1), 1) == [321, 654]
+  expect as_numbers(grid.pick(0, 1), 0) == [456]
+  expect as_numbers(grid.pick(1, 0).repeat(1, 3), 1) == [111, 444]
+}
+
+test "with no records, a fold changes nothing and its operation never runs" {
+  var buffer: List<u8> = [7, 8]
+  array(1, [2]).fold(edit buffer, :from(array(1, [2, 0]), []), 1, must_not_run)
+  array(1, [0]).fold(edit buffer, :from(array(1, [2, 0]), []), 0, must_not_run)
+  expect buffer == [7, 8]
+}
+
+test "a matrix can be folded into its own last row" {
+  var buffer: List<u8> = [1, 2, 3, 4, 5, 6, 7, 8, 9]
+  matrix = array(1, [3, 3])
+  matrix.pick(0, 2).fold(edit buffer, :within(matrix), 0, (edit totals, more) => {
+    for i, byte in more { totals[i] += byte }
+  })
+
+  expect buffer == [1, 2, 3, 4, 5, 6, 19, 23, 27]
+}
+
+test "a bad axis, a wrong shape or a short buffer is refused before anything runs or changes" {
+  var buffer: List<u8> = [7, 8]
+  (to, grid) = (array(1, [2]), array(1, [2, 3]))
+  axis = each(2, -1, Int.max_value(), Int.min_value())
+  expect to.fold(edit buffer, :from(grid, "123456"), axis, must_not_run) fails :bad_axis(_)
+  expect to.fold(edit buffer, :from(grid, "123456"), 0, must_not_run) fails :wrong_shape(
+    [2, 3],
+    [2],
+  )
+  expect to.fold(edit buffer, :from(grid, "12345"), 1, must_not_run) fails :outside_buffer
+  expect to.fold(edit buffer, :within(grid), 1, must_not_run) fails :outside_buffer
+  expect array(1, [3])
+    .fold(edit buffer, :from(grid, "123456"), 0, must_not_run) fails :outside_buffer
+  expect buffer == [7, 8]
+}
