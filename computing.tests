@@ -3,7 +3,8 @@
 import random { Rng }
 import ./engine/plans { any_record_size, medium_shape }
 import ./test/plain { mix, plain_pack, plainly_folded, plainly_transformed }
-import ./tests/samples { any_view, noise, small_shape }
+import ./tests/model { listed }
+import ./tests/samples { any_view, cut_view, noise, small_shape }
 
 test "a walk's batches join to the packed records, whatever their size" (seed: u64) {
   var rng = random.new(seed)
@@ -95,5 +96,46 @@ test "a fold gives what packing first would, however its views overlap" (seed: u
     })
 
     expect buffer == expected and tiled == expected
+  }
+}
+
+// The bytes that are saved of the destination, and of a source in its buffer whose axis 0 is
+// folded.
+fn saved_sizes(to: View, passes: View) -> List<Int> {
+  buffer = List.filled(max(to.buffer_size, passes.buffer_size), u8(0))
+  sources = [Source.within(passes)]
+  job = Job(to, sources)
+  job.inputs.map(input => Int(job.save_if_needed(input, buffer)?.bytes.size else 0))
+}
+
+test "nothing is saved for a cut view and itself, any of its fields, or a separate range" (
+  seed: u64,
+) {
+  var rng = random.new(seed)
+  shape = any_shape(edit rng)
+  whole = cut_view(edit rng, 24, shape)
+  (to, other) = (any_field(edit rng, whole), any_field(edit rng, whole))
+  for from in [to, other, whole] { expect saved_sizes(to, from.repeat(0, 1)) == [0, 0] }
+
+  // Two fields that are arrays, as in adding a velocity to a position.
+  position = whole.field(Field { offset: 0, size: 12 }).split_records(4)
+  velocity = whole.field(Field { offset: 12, size: 6 }).split_records(2)
+  expect saved_sizes(position, velocity.repeat(0, 1)) == [0, 0]
+
+  length = 1 + rng.below(3)
+  passes = any_view(edit rng, 3, [length] + shape)
+  expect saved_sizes(to, moved(passes, to.buffer_size)) == [0, 0]
+  expect saved_sizes(moved(to, passes.buffer_size), passes) == [0, 0]
+}
+
+test "what's saved of a view is at most its records or its range, whichever is smaller" (
+  seed: u64,
+) {
+  var rng = random.new(seed)
+  shape = [1 + rng.below(3)] + small_shape(edit rng).map(n => max(n, 1))
+  views = [any_view(edit rng, 3, shape[1..]), any_view(edit rng, 2, shape)]
+  for i, saved in saved_sizes(views[0], views[1]) {
+    (starts, size) = (listed(views[i]).starts.sorted(), views[i].record_size)
+    expect saved <= min(starts.size * size, starts[starts.size - 1] + size - starts[0])
   }
 }

@@ -11,6 +11,8 @@ data Job {
   to: View,
   // The destination's records from before the call, and then the caller's sources.
   inputs: List<Source>,
+  // The destination runs forward and no two of its records overlap, so tiles can go in any order.
+  is_disjoint: Bool = false,
 }
 
 // `grain` sets the size of a tile. Only tests change it. The operation gets an empty batch for each
@@ -22,9 +24,7 @@ fn compute(
   grain: Size,
   operation: pure fn(edit [u8], [u8], [u8]),
 ) fails Problem {
-  once = to.repeat(0, 1)
-  whole = Job { to: once, inputs: [Source.within(once)] + sources }
-  job = whole.map(view => view.without_repeats_of(once))
+  job = Job(to, sources)
   saved = job.inputs.map(input => job.save_if_needed(input, buffer))
   var inputs = copy job.inputs
   for i in 0..inputs.size {
@@ -32,6 +32,12 @@ fn compute(
   }
 
   Job { ..job, inputs }.run(edit buffer, grain, operation)
+}
+
+fn Job.new(to: View, sources: [Source]) -> Job fails Problem {
+  once = to.repeat(0, 1)
+  whole = Job { to: once, inputs: [Source.within(once)] + sources }
+  whole.map(view => view.without_repeats_of(once)).in_best_order()
 }
 
 // Where a destination repeats, each result would be overwritten by the next. So this keeps only the
@@ -49,12 +55,27 @@ fn View.without_repeats_of(self, to: View) -> View {
   View { ..self, offset, axis_list: AxisList.of(kept) }
 }
 
+// Reorders the axes to write from the lowest address to the highest, unless the destination's
+// records may overlap, since then the order decides what's left there.
+fn Job.in_best_order(self) -> Job fails Problem {
+  strides = @to.strides()
+  var sorted = copy self, order = List.filled_by(strides.size, axis => Int(axis))
+  for axis, stride in strides {
+    if stride < 0 { sorted = sorted.map(view => view.flip(axis)) }
+  }
+
+  order[1..].sort_by(axis => -strides[axis].abs())
+  sorted = sorted.map(view => view.permute(order))
+  if sorted.to.spares(sorted.to) { Job { ..sorted, is_disjoint: true } } else { self }
+}
+
 // The number of passes, and then the destination's shape.
 fn Job.shape(self) -> List<Int> { @inputs[@inputs.size - 1].view().shape() }
 
 // Rearranges every view in the same way, which keeps their records matched.
 fn Job.map<E>(self, change: fn(View) -> View fails E) -> Job fails E {
-  Job { to: change(@to), inputs: @inputs.map(input => input.with_view(change(input.view()))) }
+  inputs = @inputs.map(input => input.with_view(change(input.view())))
+  Job { ..self, to: change(@to), inputs }
 }
 
 fn Job.save_if_needed(self, input: Source, buffer: [u8]) -> Saved? fails Problem {

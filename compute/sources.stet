@@ -30,9 +30,26 @@ fn View.range(self) -> (Int, Int) {
 }
 
 // Whether writing a record of this view can't change the record of `from` at any other index.
+// That's so if they lie apart, or if they take the same steps and each step clears all that's
+// inside it, as two fields of one array do. It only sees that if the strides run from the longest
+// to the shortest.
 fn View.spares(self, from: View) -> Bool {
-  ((to_start, to_end), (from_start, from_end)) = (@range(), from.range())
-  to_end <= from_start or from_end <= to_start
+  var (to_start, to_end) = @range()
+  var (from_start, from_end) = from.range()
+  for i in 0..@rank() {
+    if to_end <= from_start or from_end <= to_start { return true }
+    axis = @axis_list.at(i)
+    if axis != from.axis_list.at(i) or axis.stride < 0 { return false }
+
+    // Narrow both ranges to the first position of this axis.
+    to_end -= (axis.length - 1) * axis.stride
+    from_end -= (axis.length - 1) * axis.stride
+    if axis.length > 1 and max(to_end, from_end) - min(to_start, from_start) > axis.stride {
+      return false
+    }
+  }
+
+  true
 }
 
 // A view's records as they once were, in a buffer of their own.
