@@ -82,30 +82,73 @@ fn Job.save_if_needed(self, input: Source, buffer: [u8]) -> Saved? fails Problem
   if input is :within(view) and not @to.spares(view) { view.save(buffer) } else { none }
 }
 
+fn Job.tiling(self, grain: Size) -> Tiling {
+  views = @inputs.map(Source.view)
+  most_records = tile_records(views.sum(view => Int(view.record_size)), grain)
+  sides = if @is_disjoint {
+    compact_sides(@shape(), views, most_records)
+  } else {
+    row_major_sides(@shape(), most_records)
+  }
+
+  Tiling {
+    sides,
+    batch_axis: if @shape()[0] > 1 { 0 } else { axis_of_long_rows(sides) else 0 },
+    is_large: views.any(view => view.is_large(grain)),
+  }
+}
+
 fn Job.run(self, edit buffer: [u8], grain: Size, operation: pure fn(edit [u8], [u8], [u8])) {
-  (shape, is_large) = (@shape(), @inputs.any(input => input.view().is_large(grain)))
-  sides =
-    row_major_sides(shape, tile_records(@inputs.sum(input => Int(input.view().record_size)), grain))
-  (before, sources) = (@inputs[0], @inputs[1..])
-  var corner = List.filled(shape.size, 0), values = List<u8>(), tiles = List.filled(2, List<u8>())
+  (shape, tiling, before) = (@shape(), @tiling(grain), @inputs[0])
+  var corner = List.filled(shape.size, 0)
+  var values = List<u8>(), first_scratch = List<u8>(), second_scratch = List<u8>()
   loop {
-    before.view().tile(corner, sides).gather(before.bytes(buffer), edit values, is_large)
+    tile = @to.tile(corner, tiling.sides)
+    in_buffer = if @is_disjoint { tile.batches(tiling.batch_axis) } else { none }
+    batches = in_buffer else tiling.gather(before.view(), corner, before.bytes(buffer), edit values)
     while corner[0] < shape[0] {
-      for i, source in sources {
-        source.view().tile(corner, sides).gather(source.bytes(buffer), edit tiles[i], is_large)
+      first = @load(1, tiling, corner, buffer, edit first_scratch)
+      second = @load(2, tiling, corner, buffer, edit second_scratch)
+      first_bytes = @holder(1, first, first_scratch)
+      second_bytes = @holder(2, second, second_scratch)
+      edit bytes = if batches.is_copy { values[..] } else { buffer[..] }
+      for i in 0..tiling.side(shape, corner, tiling.batch_axis) {
+        operation(
+          edit bytes[batches.start(i)..][..batches.size],
+          first_bytes[first.start(i)..][..first.size],
+          second_bytes[second.start(i)..][..second.size],
+        )
       }
 
-      passes = min(sides[0], shape[0] - corner[0])
-      (first_size, second_size) = (tiles[0].size / passes, tiles[1].size / passes)
-      for pass in 0..passes {
-        operation(edit values, tiles[0].chunk(pass, first_size), tiles[1].chunk(pass, second_size))
-      }
-
-      corner[0] += passes
+      corner[0] += tiling.side(shape, corner, 0)
     }
 
     corner[0] = 0
-    @to.tile(corner, sides).scatter(edit buffer, values, is_large)
-    if not next_corner(edit corner[1..], shape[1..], sides[1..]) { return }
+    if batches.is_copy { tile.scatter(edit buffer, values, tiling.is_large) }
+    if not next_corner(edit corner[1..], shape[1..], tiling.sides[1..]) { return }
   }
+}
+
+// Finds the batches of an input's tile, packing it into `scratch` unless they're already side by
+// side in another buffer. In the destination's own, the operation may be about to edit them.
+fn Job.load(
+  self,
+  input: Int,
+  tiling: Tiling,
+  corner: [Int],
+  own: [u8],
+  edit scratch: List<u8>,
+) -> Batches {
+  source = @inputs.get(input) else return Batches { first: 0, step: 0, size: 0, is_copy: true }
+  if source is :from(view, _)
+      and view.tile(corner, tiling.sides).batches(tiling.batch_axis) is some(batches) {
+    return batches
+  }
+
+  tiling.gather(source.view(), corner, source.bytes(own), edit scratch)
+}
+
+// The bytes that `load` found those batches in.
+fn Job.holder(self, input: Int, batches: Batches, scratch: [u8]) -> [u8] {
+  if not batches.is_copy and @inputs[input] is :from(_, bytes) { bytes } else { scratch }
 }

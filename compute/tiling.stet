@@ -5,6 +5,22 @@
 
 part of strided
 
+// An operation on fewer records than this spends much of its time on starting.
+const long_batch = 128
+
+// How the views of a transform or a fold are cut. Each position of a tile's `batch_axis` is a
+// batch, and the axes before that one have sides of 1.
+data Tiling { sides: List<Int>, batch_axis: Int, is_large: Bool }
+
+// Where the batches of a tile are, in its own buffer or in a packed copy, and the bytes in each.
+data Batches { first: Int, step: Int, size: Size, is_copy: Bool = false }
+
+fn Batches.start(self, position: Int) -> Int { @first + position * @step }
+
+fn Tiling.side(self, shape: [Int], corner: [Int], axis: Int) -> Int {
+  min(@sides[axis], shape[axis] - corner[axis])
+}
+
 // How many records of this many bytes a tile has room for. That fits in a second-level cache.
 fn tile_records(record_size: Int, grain: Size) -> Int { max(3 * grain / record_size, 1) }
 
@@ -23,6 +39,41 @@ fn row_major_sides(shape: [Int], most_records: Int) -> List<Int> {
   }
 
   sides
+}
+
+// The sides of tiles that have long unbroken runs in all the views. As a copy's tiles do, they come
+// from halving whichever side spans the most bytes in the view where it spans the fewest.
+fn compact_sides(shape: [Int], views: [View], most_records: Int) -> List<Int> {
+  steps = List.filled_by(shape.size, axis => shortest_step(views, axis))
+  var sides = copy shape
+  while not has_at_most(sides, most_records) {
+    var widest = 0
+    for axis, side in sides {
+      if (side - 1) * steps[axis] > (sides[widest] - 1) * steps[widest] { widest = axis }
+    }
+
+    sides[widest] = 1 << ((sides[widest] - 1).bit_width() - 1)
+  }
+
+  sides
+}
+
+// The shortest step that any view takes along an axis, or 1 if none of them moves.
+fn shortest_step(views: [View], axis: Int) -> Int {
+  views.map(view => view.axis_list.at(axis).stride.abs()).filter(step => step > 0).min() else 1
+}
+
+fn has_at_most(shape: [Int], most_records: Int) -> Bool {
+  var room = most_records
+  for length in shape { room /= length }
+  room >= 1
+}
+
+// A tile's outermost axis, if each of its positions is worth a batch. A row is often unbroken where
+// the whole tile isn't, and then needs no copy.
+fn axis_of_long_rows(sides: [Int]) -> Int? {
+  axis = try sides.find_where(side => side > 1)
+  if has_at_most(sides[axis + 1..], long_batch - 1) { none } else { axis }
 }
 
 // Moves on to the next tile, as an odometer does, or returns false if there is none.
@@ -55,6 +106,23 @@ fn View.tile(self, corner: [Int], sides: [Int]) -> View {
 fn View.unbroken_size(self) -> Size? {
   packed = try @side_by_side()
   if packed.axis_list == @axis_list { packed.buffer_size } else { none }
+}
+
+// Where each position of an axis is, if its records are already side by side.
+fn View.batches(self, axis: Int) -> Batches? {
+  first = View { ..self, axis_list: @axis_list.without(axis) }
+  Batches { first: @offset, step: @axis_list.at(axis).stride, size: try first.unbroken_size() }
+}
+
+// Packs the tile at a corner, and returns where its batches then are.
+fn Tiling.gather(self, view: View, corner: [Int], buffer: [u8], edit packed: List<u8>) -> Batches {
+  tile = view.tile(corner, @sides)
+  tile.gather(buffer, edit packed, @is_large)
+
+  // A fold's running values have one position, which is the batch of every pass.
+  positions = tile.axis_list.at(@batch_axis).length
+  size = packed.size / positions
+  Batches { first: 0, step: if positions == 1 { 0 } else { size }, size, is_copy: true }
 }
 
 // Packs a tile on this core, into a list that's used again for the next.
