@@ -104,7 +104,7 @@ test "a fold gives what packing first would, however its views overlap" (seed: u
 fn saved_sizes(to: View, passes: View) -> List<Int> {
   buffer = List.filled(max(to.buffer_size, passes.buffer_size), u8(0))
   sources = [Source.within(passes)]
-  job = Job(to, sources)
+  job = Job(to, sources, default_grain)
   job.inputs.map(input => Int(job.save_if_needed(input, buffer)?.bytes.size else 0))
 }
 

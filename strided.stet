@@ -6,15 +6,16 @@
 pub module
 
 part computing, copying, rearranging, proofs/indexes, proofs/packing
-part compute/jobs, compute/sources, compute/tiling
+part compute/jobs, compute/sharing, compute/sources, compute/tiling
 
+import parallel
 import ./axes { Axis, Length, ahead, back, count, distance, fits, is_index }
 import ./axes { has_records, distance_with, distance_without }
 import ./axis_list { AxisList }
 import ./engine/engine
 import ./engine/in_place
 import ./engine/moves { Move, is_copied, plain_moves, same_effect }
-import ./engine/plan { Plan, default_grain, ran_in_parts }
+import ./engine/plan { Plan, cache_line, default_grain, ran_in_parts }
 import ./engine/serial
 import ./engine/small { Layout }
 import ./order { merged, nth_byte, nth_index, place_of, regrouped }

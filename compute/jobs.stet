@@ -13,10 +13,12 @@ data Job {
   inputs: List<Source>,
   // The destination runs forward and no two of its records overlap, so tiles can go in any order.
   is_disjoint: Bool = false,
+  // It's all or part of a job that's unlikely to be in the cache.
+  is_large: Bool,
 }
 
-// `grain` sets the size of a tile. Only tests change it. The operation gets an empty batch for each
-// source that's left out.
+// `grain` sets the size of a tile and of a core's part. Only tests change it. The operation gets an
+// empty batch for each source that's left out.
 fn compute(
   to: View,
   edit buffer: [u8],
@@ -24,19 +26,26 @@ fn compute(
   grain: Size,
   operation: pure fn(edit [u8], [u8], [u8]),
 ) fails Problem {
-  job = Job(to, sources)
+  job = Job(to, sources, grain)
   saved = job.inputs.map(input => job.save_if_needed(input, buffer))
   var inputs = copy job.inputs
   for i in 0..inputs.size {
     if saved[i] is some(kept) { inputs[i] = :from(kept.view, kept.bytes) }
   }
 
-  Job { ..job, inputs }.run(edit buffer, grain, operation)
+  ready = Job { ..job, inputs }
+  if job.is_disjoint and job.is_large {
+    ready.run_on_cores(edit buffer, grain, operation)
+  } else {
+    ready.run(edit buffer, grain, operation)
+  }
 }
 
-fn Job.new(to: View, sources: [Source]) -> Job fails Problem {
+fn Job.new(to: View, sources: [Source], grain: Size) -> Job fails Problem {
   once = to.repeat(0, 1)
-  whole = Job { to: once, inputs: [Source.within(once)] + sources }
+  inputs = [Source.within(once)] + sources
+  is_large = inputs.any(input => input.view().is_large(grain))
+  whole = Job { to: once, inputs, is_large }
   whole.map(view => view.without_repeats_of(once)).in_best_order()
 }
 
@@ -94,7 +103,7 @@ fn Job.tiling(self, grain: Size) -> Tiling {
   Tiling {
     sides,
     batch_axis: if @shape()[0] > 1 { 0 } else { axis_of_long_rows(sides) else 0 },
-    is_large: views.any(view => view.is_large(grain)),
+    is_large: @is_large,
   }
 }
 
@@ -104,7 +113,9 @@ fn Job.run(self, edit buffer: [u8], grain: Size, operation: pure fn(edit [u8], [
   var values = List<u8>(), first_scratch = List<u8>(), second_scratch = List<u8>()
   loop {
     tile = @to.tile(corner, tiling.sides)
-    in_buffer = if @is_disjoint { tile.batches(tiling.batch_axis) } else { none }
+
+    // A fold edits a copy, or two cores might contend for one cache line on every pass.
+    in_buffer = if @is_disjoint and shape[0] == 1 { tile.batches(tiling.batch_axis) } else { none }
     batches = in_buffer else tiling.gather(before.view(), corner, before.bytes(buffer), edit values)
     while corner[0] < shape[0] {
       first = @load(1, tiling, corner, buffer, edit first_scratch)
