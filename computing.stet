@@ -10,6 +10,9 @@ pub type Walked = finished | stopped
 // Gives `visit` the view's records in row-major order, a batch at a time, until it stops or fails.
 pub fn View.walk<E>(self, buffer: [u8], visit: fn([u8]) -> Next fails E) -> Walked
     fails Problem | E {
+  claim if buffer.size < @buffer_size { fails }
+  claim View.walk_tiles called == (buffer.size >= @buffer_size and has_records(@axes()))
+
   @check_buffer(buffer)
   if @is_empty() { return :finished }
   @walk_tiles(buffer, default_grain, visit)
@@ -42,6 +45,9 @@ pub type Source = from(View, [u8]) | within(View)
 // to treat each record alone, since batches may run in any order and on several cores. If this
 // view's own records overlap, the later ones in row-major order win.
 pub fn View.transform(self, edit buffer: [u8], operation: pure fn(edit [u8])) fails Problem {
+  claim succeeds == (buffer.size >= @buffer_size)
+  claim if fails or not has_records(@axes()) { buffer == old buffer and compute never called }
+
   @transform_any(edit buffer, [], (edit batch, _, _) => operation(edit batch))
 }
 
@@ -53,6 +59,9 @@ pub fn View.transform_with(
   source: Source,
   operation: pure fn(edit [u8], [u8]),
 ) fails Problem {
+  claim succeeds == (buffer.size >= @buffer_size and @can_read(source, buffer))
+  claim if fails or not has_records(@axes()) { buffer == old buffer and compute never called }
+
   @transform_any(edit buffer, [source], (edit batch, from, _) => operation(edit batch, from))
 }
 
@@ -64,6 +73,10 @@ pub fn View.transform_with_both(
   second: Source,
   operation: pure fn(edit [u8], [u8], [u8]),
 ) fails Problem {
+  claim succeeds
+    == (buffer.size >= @buffer_size and @can_read(first, buffer) and @can_read(second, buffer))
+  claim if fails or not has_records(@axes()) { buffer == old buffer and compute never called }
+
   @transform_any(edit buffer, [first, second], operation)
 }
 
@@ -80,7 +93,7 @@ fn View.transform_any(
   }
 
   if @is_empty() { return }
-  one_pass = sources.map(source => source.with_view(source.view().repeat(0, 1)))
+  one_pass = sources.map(source => source.with_view(source.view().in_one_pass()))
   compute(self, edit buffer, one_pass, default_grain, operation)
 }
 
@@ -95,6 +108,14 @@ pub fn View.fold(
   axis: Int,
   operation: pure fn(edit [u8], [u8]),
 ) fails Problem {
+  spec from_axes = source.view().axes()
+  claim succeeds
+    == (buffer.size >= @buffer_size
+      and source.fits_buffer(buffer)
+      and 0 <= axis < from_axes.size
+      and same_shape(@axes(), from_axes.without(axis)))
+  claim if fails or not has_records(from_axes) { buffer == old buffer and compute never called }
+
   from = source.view()
   @check_buffer(buffer)
   from.check_buffer(source.bytes(buffer))
@@ -111,6 +132,19 @@ pub fn View.fold(
 }
 
 fn View.with_axis_first(self, axis: Int) -> View fails Problem {
+  claim succeeds == (0 <= axis < @rank())
+  claim if succeeds {
+    result.has_same_buffer(self)
+      and result.offset == @offset
+      and result.axes() == [@axes()[axis]] + @axes().without(axis)
+  }
+
   first = @axis(axis)
   View { ..self, axis_list: @axis_list.without(axis).inserted(0, first) }
+}
+
+spec fn Source.fits_buffer(self, own: [u8]) -> Bool { @bytes(own).size >= @view().buffer_size }
+
+spec fn View.can_read(self, source: Source, own: [u8]) -> Bool {
+  source.fits_buffer(own) and same_shape(@axes(), source.view().axes())
 }

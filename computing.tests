@@ -66,7 +66,7 @@ test "a transform gives what packing first would, however its views overlap" (se
     other = buffer.map(byte => ~byte)
     sources = views.map(view => any_source(edit rng, view, other))
     expected = plainly_transformed(to, buffer, sources)
-    one_pass = sources.map(source => source.with_view(source.view().repeat(0, 1)))
+    one_pass = sources.map(source => source.with_view(source.view().in_one_pass()))
     compute(to, edit buffer, one_pass, 1 << rng.below(12), (edit batch, first, second) => {
       mix(edit batch, to.record_size, first)
       mix(edit batch, to.record_size, second)
@@ -115,12 +115,12 @@ test "nothing is saved for a cut view and itself, any of its fields, or a separa
   shape = any_shape(edit rng)
   whole = cut_view(edit rng, 24, shape)
   (to, other) = (any_field(edit rng, whole), any_field(edit rng, whole))
-  for from in [to, other, whole] { expect saved_sizes(to, from.repeat(0, 1)) == [0, 0] }
+  for from in [to, other, whole] { expect saved_sizes(to, from.in_one_pass()) == [0, 0] }
 
   // Two fields that are arrays, as in adding a velocity to a position.
   position = whole.field(Field { offset: 0, size: 12 }).split_records(4)
   velocity = whole.field(Field { offset: 12, size: 6 }).split_records(2)
-  expect saved_sizes(position, velocity.repeat(0, 1)) == [0, 0]
+  expect saved_sizes(position, velocity.in_one_pass()) == [0, 0]
 
   length = 1 + rng.below(3)
   passes = any_view(edit rng, 3, [length] + shape)

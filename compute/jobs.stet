@@ -25,7 +25,7 @@ fn compute(
   sources: [Source],
   grain: Size,
   operation: pure fn(edit [u8], [u8], [u8]),
-) fails Problem {
+) {
   job = Job(to, sources, grain)
   saved = job.inputs.map(input => job.save_if_needed(input, buffer))
   var inputs = copy job.inputs
@@ -41,19 +41,28 @@ fn compute(
   }
 }
 
-fn Job.new(to: View, sources: [Source], grain: Size) -> Job fails Problem {
-  once = to.repeat(0, 1)
+fn Job.new(to: View, sources: [Source], grain: Size) -> Job {
+  once = to.in_one_pass()
   inputs = [Source.within(once)] + sources
   is_large = inputs.any(input => input.view().is_large(grain))
   whole = Job { to: once, inputs, is_large }
   whole.map(view => view.without_repeats_of(once)).in_best_order()
 }
 
+fn View.in_one_pass(self) -> View {
+  View { ..self, axis_list: @axis_list.inserted(0, Axis(1, 0)) }
+}
+
 // Where a destination repeats, each result would be overwritten by the next. So this keeps only the
 // last position of those axes, and drops them. The passes all stay.
 fn View.without_repeats_of(self, to: View) -> View {
+  require not @is_empty()
+
   var offset = Int(@offset), kept = List<Axis>()
   for i, axis in @axis_list.list() {
+    invariant offset - kept.sum(back) >= @offset - @axes()[..i].sum(back)
+    invariant offset + kept.sum(ahead) <= @offset + @axes()[..i].sum(ahead)
+
     if i > 0 and to.axis_list.at(i).stride == 0 {
       offset += (axis.length - 1) * axis.stride
     } else {
@@ -66,7 +75,7 @@ fn View.without_repeats_of(self, to: View) -> View {
 
 // Reorders the axes to write from the lowest address to the highest, unless the destination's
 // records may overlap, since then the order decides what's left there.
-fn Job.in_best_order(self) -> Job fails Problem {
+fn Job.in_best_order(self) -> Job {
   strides = @to.strides()
   var sorted = copy self, order = List.filled_by(strides.size, axis => Int(axis))
   for axis, stride in strides {
@@ -81,13 +90,18 @@ fn Job.in_best_order(self) -> Job fails Problem {
 // The number of passes, and then the destination's shape.
 fn Job.shape(self) -> List<Int> { @inputs[@inputs.size - 1].view().shape() }
 
-// Rearranges every view in the same way, which keeps their records matched.
-fn Job.map<E>(self, change: fn(View) -> View fails E) -> Job fails E {
-  inputs = @inputs.map(input => input.with_view(change(input.view())))
-  Job { ..self, to: change(@to), inputs }
+// Rearranges every view in the same way, which keeps their records matched. The caller's request
+// has been checked by now, so a refusal here is a bug.
+fn Job.map(self, change: fn(View) -> View fails Problem) -> Job {
+  {
+    inputs = @inputs.map(input => input.with_view(change(input.view())))
+    Job { ..self, to: change(@to), inputs }
+  } catch _ {
+    panic("a job's views don't match")
+  }
 }
 
-fn Job.save_if_needed(self, input: Source, buffer: [u8]) -> Saved? fails Problem {
+fn Job.save_if_needed(self, input: Source, buffer: [u8]) -> Saved? {
   if input is :within(view) and not @to.spares(view) { view.save(buffer) } else { none }
 }
 

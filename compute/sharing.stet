@@ -11,8 +11,12 @@ const few_parts = 4
 const long_run = 2048
 
 // Has the sources that lie apart from the destination read as other buffers, which all cores share.
-fn Job.run_on_cores(self, edit buffer: [u8], grain: Size, operation: pure fn(edit [u8], [u8], [u8]))
-    fails Problem {
+fn Job.run_on_cores(
+  self,
+  edit buffer: [u8],
+  grain: Size,
+  operation: pure fn(edit [u8], [u8], [u8]),
+) {
   (start, end) = @edited_range()
   buffer.edit_split(start, (edit below, edit rest) => {
     rest.edit_split(end - start, (edit edited, edit above) => {
@@ -67,8 +71,13 @@ fn Job.run_in_parts(
   parts: Int,
   grain: Size,
   operation: pure fn(edit [u8], [u8], [u8]),
-) fails Problem {
-  if @axis_to_halve(parts, grain) is some(axis) and @halves(axis) is some((low, cut, high)) {
+) {
+  require parts >= 1
+  decreases max(most_parts - parts, 0)
+
+  if parts < most_parts
+      and @axis_to_halve(parts, grain) is some(axis)
+      and @halves(axis) is some((low, cut, high)) {
     (first, second) = (low.within(0, cut), high.within(cut, buffer.size))
     buffer.edit_split(cut, (edit low_bytes, edit high_bytes) => {
       _ = parallel.both_complete(
@@ -84,7 +93,7 @@ fn Job.run_in_parts(
 // The destination's outermost axis, or none if the job is better left whole.
 fn Job.axis_to_halve(self, parts: Int, grain: Size) -> Int? {
   (shape, views) = (@to.shape(), @inputs.map(Source.view))
-  if parts >= most_parts or not views.any(view => view.is_large(grain)) { return none }
+  if not views.any(view => view.is_large(grain)) { return none }
 
   // With so few running values, each half of a fold would take as long as the whole.
   if has_at_most(shape, cache_line / views.sum(view => Int(view.record_size))) { return none }
@@ -94,7 +103,7 @@ fn Job.axis_to_halve(self, parts: Int, grain: Size) -> Int? {
 }
 
 // The two halves of an axis and the byte that divides them, or none if no byte does.
-fn Job.halves(self, axis: Int) -> (Job, Int, Job)? fails Problem {
+fn Job.halves(self, axis: Int) -> (Job, Int, Job)? {
   length = @shape()[axis]
   low = @map(view => view.slice(axis, 0, length / 2))
   high = @map(view => view.slice(axis, length / 2, length))

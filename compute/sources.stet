@@ -25,6 +25,9 @@ fn Source.with_view(self, view: View) -> Source {
 
 // The first byte of the lowest record, and the one after the highest.
 fn View.range(self) -> (Int, Int) {
+  claim result.0 == @offset - @axes().sum(back)
+  claim result.1 == @offset + @axes().sum(ahead) + @record_size
+
   (before, after) = @axis_list.reach() else panic("a view reaches outside its buffer")
   (@offset - before, @offset + after + @record_size)
 }
@@ -34,9 +37,28 @@ fn View.range(self) -> (Int, Int) {
 // inside it, as two fields of one array do. It only sees that if the strides run from the longest
 // to the shortest.
 fn View.spares(self, from: View) -> Bool {
+  require from.rank() == @rank()
+  claim if result {
+    every written: List<Int> {
+      every index: List<Int> {
+        if is_index(@axes(), written) and is_index(from.axes(), index) and index != written {
+          @address(written) + @record_size <= from.address(index)
+            or from.address(index) + from.record_size <= @address(written)
+        }
+      }
+    }
+  }
+
+  proof if keeps_apart(self, @axes(), from, from.axes()) { all_records_are_apart(self, from) }
   var (to_start, to_end) = @range()
   var (from_start, from_end) = from.range()
   for i in 0..@rank() {
+    invariant to_start == @low(@axes()[i..]) and to_end == @high(@axes()[i..])
+    invariant from_start == from.low(from.axes()[i..]) and from_end == from.high(from.axes()[i..])
+    invariant if keeps_apart(self, @axes()[i..], from, from.axes()[i..]) {
+      keeps_apart(self, @axes(), from, from.axes())
+    }
+
     if to_end <= from_start or from_end <= to_start { return true }
     axis = @axis_list.at(i)
     if axis != from.axis_list.at(i) or axis.stride < 0 { return false }
@@ -57,12 +79,14 @@ data Saved { view: View, bytes: List<u8> }
 
 // Saves the records or the range that they lie in, whichever is smaller. Along an axis that only
 // repeats them, they're saved once.
-fn View.save(self, buffer: [u8]) -> Saved fails Problem {
+fn View.save(self, buffer: [u8]) -> Saved {
   (start, end) = @range()
   sides = @axis_list.list().map(axis => if axis.stride == 0 { 1 } else { Int(axis.length) })
   distinct = @tile(List.filled(@rank(), 0), sides)
   if distinct.side_by_side() is some(packed) and packed.buffer_size < end - start {
-    return Saved { view: packed.broadcast(@shape()), bytes: distinct.pack(buffer) }
+    return (Saved { view: packed.broadcast(@shape()), bytes: distinct.pack(buffer) }) catch _ {
+      panic("a view that was checked can't be packed")
+    }
   }
 
   Saved { view: @within(start, end), bytes: buffer[start..end] }
@@ -70,5 +94,7 @@ fn View.save(self, buffer: [u8]) -> Saved fails Problem {
 
 // The same records, in a slice of the buffer.
 fn View.within(self, start: Int, end: Int) -> View {
+  require start <= @range().0, @range().1 <= end
+
   View { ..self, buffer_size: end - start, offset: @offset - start }
 }

@@ -91,15 +91,36 @@ fn next_corner(edit corner: [Int], shape: [Int], sides: [Int]) -> Bool {
 }
 
 // The tile at a corner, which is cut short where the view ends.
+// allow(slow-guard): it goes through the axes anyway.
 fn View.tile(self, corner: [Int], sides: [Int]) -> View {
+  require corner.size == @rank(), sides.size == @rank()
+  require every i in 0..@rank() { 0 <= corner[i] < @axis_list.at(i).length and sides[i] >= 1 }
+  claim result.has_same_buffer(self) and result.offset == @address(corner)
+  claim has_records(result.axes())
+
+  axis_list = AxisList.filled_by(@rank(), i => part_of(@axis_list.at(i), corner[i], sides[i]))
+  spec parts = axis_list.items()
+  prove every i, axis in @axes() { parts[i] == part_of(axis, corner[i], sides[i]) }
   var offset = Int(@offset)
-  for i in 0..@rank() { offset += corner[i] * @axis_list.at(i).stride }
-  axis_list = AxisList.filled_by(@rank(), i => {
-    whole = @axis_list.at(i)
-    Axis(min(sides[i], whole.length - corner[i]), whole.stride)
-  })
+  for i in 0..@rank() {
+    invariant offset == @offset + distance(@axes()[..i], corner[..i])
+    invariant offset - parts[..i].sum(back) >= @offset - @axes()[..i].sum(back)
+    invariant offset + parts[..i].sum(ahead) <= @offset + @axes()[..i].sum(ahead)
+
+    prove parts[i] == part_of(@axes()[i], corner[i], sides[i])
+    offset += corner[i] * @axis_list.at(i).stride
+  }
 
   View { ..self, offset, axis_list }
+}
+
+fn part_of(whole: Axis, start: Int, side: Int) -> Axis {
+  require 0 <= start < whole.length, side >= 1
+  claim result.length >= 1
+  claim back(result) - start * whole.stride <= back(whole)
+  claim ahead(result) + start * whole.stride <= ahead(whole)
+
+  Axis(min(side, whole.length - start), whole.stride)
 }
 
 // The bytes that the records take, if they're already side by side in row-major order.
@@ -110,6 +131,8 @@ fn View.unbroken_size(self) -> Size? {
 
 // Where each position of an axis is, if its records are already side by side.
 fn View.batches(self, axis: Int) -> Batches? {
+  require not @is_empty()
+
   first = View { ..self, axis_list: @axis_list.without(axis) }
   Batches { first: @offset, step: @axis_list.at(axis).stride, size: try first.unbroken_size() }
 }
@@ -127,6 +150,8 @@ fn Tiling.gather(self, view: View, corner: [Int], buffer: [u8], edit packed: Lis
 
 // Packs a tile on this core, into a list that's used again for the next.
 fn View.gather(self, buffer: [u8], edit batch: List<u8>, is_large: Bool) {
+  require not @is_empty()
+
   packed = @side_by_side() else panic("a tile is too large to pack")
   batch.truncate(packed.buffer_size)
   batch.grow_to(packed.buffer_size, 0)
@@ -135,6 +160,8 @@ fn View.gather(self, buffer: [u8], edit batch: List<u8>, is_large: Bool) {
 
 // Writes a batch back to its tile.
 fn View.scatter(self, edit buffer: [u8], batch: [u8], is_large: Bool) {
+  require not @is_empty()
+
   packed = @side_by_side() else panic("a tile is too large to pack")
   serial.run(Plan { ..@plan_from(packed), is_large }, edit buffer, batch)
 }
