@@ -29,6 +29,7 @@ fn View.walk_tiles<E>(self, buffer: [u8], grain: Size, visit: fn([u8]) -> Next f
     batch = if tile.unbroken_size() is some(size) {
       buffer[tile.offset..][..size]
     } else {
+      // allow(slow-guard): it only looks at the tile's axes.
       tile.gather(buffer, edit scratch, is_large)
       scratch[..]
     }

@@ -149,6 +149,8 @@ fn Job.run(self, edit buffer: [u8], grain: Size, operation: pure fn(edit [u8], [
     }
 
     corner[0] = 0
+
+    // allow(slow-guard): it only looks at the tile's axes.
     if batches.is_copy { tile.scatter(edit buffer, values, tiling.is_large) }
     if not next_corner(edit corner[1..], shape[1..], tiling.sides[1..]) { return }
   }

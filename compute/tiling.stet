@@ -91,12 +91,14 @@ fn next_corner(edit corner: [Int], shape: [Int], sides: [Int]) -> Bool {
 }
 
 // The tile at a corner, which is cut short where the view ends.
-// allow(slow-guard): it goes through the axes anyway.
 fn View.tile(self, corner: [Int], sides: [Int]) -> View {
   require corner.size == @rank(), sides.size == @rank()
   require every i in 0..@rank() { 0 <= corner[i] < @axis_list.at(i).length and sides[i] >= 1 }
   claim result.has_same_buffer(self) and result.offset == @address(corner)
-  claim has_records(result.axes())
+  claim has_records(result.axes()) and result.rank() == @rank()
+  claim every i, axis in @axes() {
+    result.axes()[i] == Axis(min(sides[i], axis.length - corner[i]), axis.stride)
+  }
 
   axis_list = AxisList.filled_by(@rank(), i => part_of(@axis_list.at(i), corner[i], sides[i]))
   spec parts = axis_list.items()
@@ -140,6 +142,8 @@ fn View.batches(self, axis: Int) -> Batches? {
 // Packs the tile at a corner, and returns where its batches then are.
 fn Tiling.gather(self, view: View, corner: [Int], buffer: [u8], edit packed: List<u8>) -> Batches {
   tile = view.tile(corner, @sides)
+
+  // allow(slow-guard): it only looks at the tile's axes.
   tile.gather(buffer, edit packed, @is_large)
 
   // A fold's running values have one position, which is the batch of every pass.
