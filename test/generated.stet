@@ -1,8 +1,9 @@
-// Checks random copies that are large enough to be shared between cores, which no proof covers.
-// To search for longer, pass the number of seeds to try.
+// Checks random copies, transforms, folds and walks that are large enough to be shared between
+// cores or cut into tiles, which no proof covers. To search for longer, pass the number of seeds.
 import random { Rng }
-import strided { View }
-import ./plain { array, is_pair_copied_right }
+import strided { Field, Source, View }
+import ./plain { array, is_pair_copied_right, mix, noise }
+import ./plain { plain_pack, plainly_folded, plainly_transformed }
 
 const default_seeds = 600
 
@@ -81,14 +82,73 @@ fn any_pair(edit rng: Rng) -> (View, View) {
   if rng.below(2) == 0 { (one, other) } else { (other, one) }
 }
 
+fn any_field(edit rng: Rng, view: View) -> View {
+  offset = one_of(edit rng, [0, rng.below(view.record_size)])
+  size = view.record_size - offset
+  view.field(Field { offset, size: one_of(edit rng, [size, 1 + rng.below(size)]) })
+}
+
+fn any_source(edit rng: Rng, whole: View, other: [u8]) -> Source {
+  view = any_field(edit rng, whole)
+  if rng.below(2) == 0 { :from(view, other) } else { :within(view) }
+}
+
+fn is_transformed_right(edit rng: Rng, to: View, from: View) -> Bool {
+  var buffer = noise(max(to.buffer_size, from.buffer_size))
+  other = buffer.map(byte => ~byte)
+  first = any_source(edit rng, from, other)
+  second = any_source(edit rng, to, other)
+  edited = any_field(edit rng, to)
+  expected = plainly_transformed(edited, buffer, [first, second])
+  edited.transform_with_both(edit buffer, first, second, (edit batch, a, b) => {
+    mix(edit batch, edited.record_size, a)
+    mix(edit batch, edited.record_size, b)
+  })
+
+  buffer == expected
+}
+
+fn is_folded_right(edit rng: Rng, to: View, from: View) -> Bool {
+  var buffer = noise(max(to.buffer_size, from.buffer_size))
+  other = buffer.map(byte => ~byte)
+  source = any_source(edit rng, from, other)
+  axis = rng.below(to.rank())
+  edited = any_field(edit rng, to).pick(axis, rng.below(to.shape()[axis]))
+  expected = plainly_folded(edited, buffer, source, axis)
+  edited.fold(edit buffer, source, axis, (edit batch, a) => mix(edit batch, edited.record_size, a))
+  buffer == expected
+}
+
+fn is_walked_right(view: View) -> Bool {
+  buffer = noise(view.buffer_size)
+  var joined = List<u8>()
+  walked = view.walk(buffer, batch => {
+    joined.extend(batch)
+    :go_on
+  })
+
+  walked == :finished and joined == plain_pack(view, buffer)
+}
+
+// Every pair is copied, and three in four then get one of the other calls.
+fn wrong_call(edit rng: Rng, to: View, from: View) -> Str? {
+  if not is_pair_copied_right(to, from) { return "copy" }
+  match rng.below(4) {
+    0 if not is_transformed_right(edit rng, to, from) => "transform"
+    1 if not is_folded_right(edit rng, to, from) => "fold"
+    2 if not is_walked_right(from) => "walk"
+    else => none
+  }
+}
+
 fn main() -> u8 {
   seeds = Env.args().first()?.to_int() else default_seeds
   for seed in 0..seeds {
     var rng = random.new(u64(seed))
     (to, from) = any_pair(edit rng)
-    if not is_pair_copied_right(to, from) {
+    if wrong_call(edit rng, to, from) is some(call) {
       Log.line(
-        "wrong bytes for seed {seed}: shape {to.shape()}, from strides {from.strides()} to {to.strides()}"
+        "wrong {call} for seed {seed}: shape {to.shape()}, from strides {from.strides()} to {to.strides()}"
       )
       return 1
     }
