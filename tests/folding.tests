@@ -57,3 +57,21 @@ test "a bad axis, a wrong shape or a short buffer is refused before anything run
     .fold(edit buffer, :from(grid, "123456"), 0, must_not_run) fails :outside_buffer
   expect buffer == [7, 8]
 }
+
+fn add_floats(edit totals: [u8], more: [u8]) {
+  for at in 0..totals.size by 4 {
+    sum = F32.from_bits(totals.load_le32(at)) + F32.from_bits(more.load_le32(at))
+    totals.store_le32(at, sum.bits())
+  }
+}
+
+test "a sum of floats doesn't depend on the layout" {
+  // Each row starts at 2^24, where adding 1 is lost to rounding. Adding the ones first keeps them.
+  (rows, columns, large) = (3, 100_000, F32(1 << 24))
+  matrix = each(array(4, [rows, columns]), array(4, [columns, rows]).transpose().flip(1))
+  var floats = List.filled(matrix.buffer_size, u8(0)), sums = List.filled(4 * rows, u8(0))
+  matrix.copy_from(edit floats, array(4, []).broadcast([rows, columns]), F32(1).bits().le_bytes())
+  for row in 0..rows { matrix.set(edit floats, [row, 0], large.bits().le_bytes()) }
+  array(4, [rows]).fold(edit sums, :from(matrix, floats), 1, add_floats)
+  for row in 0..rows { expect sums.load_le32(4 * row) == large.bits() }
+}
