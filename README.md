@@ -1,5 +1,5 @@
 # strided
-Views of many-dimensional arrays of records over one byte buffer. You can slice, flip, transpose, repeat and reshape a view, or select one field of every record, and get another view of the same bytes.
+Views of many-dimensional arrays of records over one byte buffer. You can slice, flip, transpose, repeat and reshape a view, or select one field of every record, and get another view of the same bytes. You can then copy between views, or run your own operation over them.
 
 A view is an offset, plus a length and a stride in bytes for each axis. It holds no bytes, so any number of views can describe one buffer, and you pass that buffer to the calls that read or write.
 
@@ -47,6 +47,54 @@ Axes and positions count from 0. One that's out of range fails with a `Problem`,
 
 A view knows only its buffer's size, so nothing stops you from passing another buffer that's long enough.
 
+## Computing
+These calls run your operation on *batches*, which are one or more whole records side by side, as plain bytes. The package chooses their sizes. With no records, your operation never runs.
+
+| To compute | Your operation |
+|-|-|
+| `walk(buffer, visit)` | Gets the records in row-major order, a batch at a time, and returns `:go_on` or `:stop`. The walk returns `:finished` or `:stopped`, or passes on your failure. |
+| `to.transform(edit buffer, operation)` | Edits a batch of the destination, which holds its records from before the call. |
+| `to.transform_with(edit buffer, source, operation)`, `to.transform_with_both(edit buffer, first, second, operation)` | Also gets each source's records for the same indexes. A source has the destination's shape, and any record size. |
+| `to.fold(edit buffer, source, axis, operation)` | Edits a batch of running values, and gets one source record for each. The destination has the source's shape less that axis, and holds the starting values. Each value meets its records from position 0 upward. |
+
+A source is `:from(view, other_buffer)`, or `:within(view)` if it's in the destination's buffer, where they may overlap in any way. The result is as if every view had been packed first. The operation of a transform or a fold must treat each record alone, since batches may run in any order and on several cores.
+
+```stet
+import local/strided { View }
+
+fn add(edit totals: [u8], more: [u8]) {
+  for i, byte in more { totals[i] += byte }
+}
+
+fn show(bytes: [u8]) { Console.print("{bytes.map(byte => Int(byte))}") }
+
+fn main() {
+  var buffer: List<u8> = [1, 2, 3, 4, 5, 6, 7, 8, 9]
+  matrix = View.packed(buffer.size, record_size: 1, shape: [3, 3])
+
+  // Transform: add the matrix's own transpose to it.
+  matrix.transform_with(edit buffer, :within(matrix.transpose()), add)
+  show(buffer)  // [2, 6, 10, 6, 10, 14, 10, 14, 18]
+
+  // Fold: add up each row.
+  var sums: List<u8> = [0, 0, 0]
+  View.packed(sums.size, record_size: 1, shape: [3]).fold(edit sums, :from(matrix, buffer), 1, add)
+  show(sums)  // [18, 30, 42]
+
+  // Walk: look for a 14, and stop at the batch that has one.
+  walked = matrix.walk(buffer, batch => if batch.has(14) { :stop } else { :go_on })
+  Console.print(walked.name)  // stopped
+}
+```
+
+**Memory.** A walk adds about a megabyte at most, or a few records if they're larger. So does a transform or a fold on each core, if the destination could have been cut from a packed array and repeats no records, and each source is in another buffer or a separate range. A transform's source may also be the destination itself, or another field of its records. Otherwise each view may be saved once: its records or the range that they lie in, whichever is smaller.
+
+## Limits
+- **Where a destination's own records overlap, the last in row-major order wins,** in a copy, a transform or a fold. Each record is written unless its axis has a stride of 0, so the time follows the number of records and not the buffer's size.
+- **`pack` and `reshape_or_copy` have no limit of their own.** They try to allocate any size that a list could have, and running out of memory ends the program. If your shapes come from outside, check `count()` first.
+- **`reshape` refuses more records than an Int can count,** with `:too_large`, as `count` and `pack` do. Only repeating or overlapping records can make that many, and such a view can still be sliced, read and walked.
+- **A `buffer_size` below 0 or above 2^56 is the caller's mistake,** and panics. Check one that you read from a file.
+
 ## Speed
 A copy sorts its loops to follow the destination, merges those that adjoin, and moves each unbroken stretch at once. Transposes go by tiles, and common patterns use vector instructions.
 - **Small copies** aren't planned, and a view of up to four axes is sliced without allocating. `slice`, `pick`, `flip`, `get`, `set`, `pack` and `copy_from` are inlined, so an 8 × 8 block that's in the cache is sliced and copied in about 10 ns. One at a random place in a large frame takes about 80 ns, mostly waiting for memory.
@@ -70,6 +118,18 @@ These are GB/s on a shared Xeon with four cores and AVX-512, where runs can diff
 | A 4-byte field of 24-byte records | 8 | 7 |
 | As many 4-byte records, reversing 16 or 24 axes of length 2 | 3.2 | 0.4 |
 
+A walk, a transform or a fold goes by tiles that fit in the cache, and packs a tile only where it has to. Most large transforms and folds run on several cores, but not if the destination's records overlap or its axes interleave, or if a fold has very few running values. A call takes about a microsecond to start. These are milliseconds for 4096 × 4096 floats, from bench/computing.stet.
+
+| Computation | Four cores | One core |
+|-|-:|-:|
+| Add two matrices, one transposed, by packing it first | 36 | 58 |
+| The same, by a transform | 14 | 43 |
+| Add a matrix's own transpose to it | 38 | 52 |
+| Fold along axis 0 | 5 | 10 |
+| Fold along axis 1 | 5 | 21 |
+| Fold into one value, which calls the operation for each record | 93 | 93 |
+| Walk, transposed | 22 | 24 |
+
 ## What's proved
 **Views**
 - No view reaches outside its buffer, however it was made. `get` and `set` read and write exactly the record at their index.
@@ -85,12 +145,19 @@ These are GB/s on a shared Xeon with four cores and AVX-512, where runs can diff
 - At any size, a copy's *plan*, which is its loops once they're sorted, reversed and merged, describes the same result as a plain copy and stays inside both buffers. A plan that's marked `is_disjoint` writes no byte twice.
 - Making a plan never panics, and nor do the small copies that need none. The loops that a core runs over its part of a plan always end, and so do the recursions that divide a plan.
 
-The claims are in strided.stet, rearranging.stet and copying.stet. engine/moves.stet says what they mean by a copy, and the two proofs/ folders have the lemmas.
+**Walks, transforms and folds.** These are about calls that return, too. The results themselves are only tested.
+- A transform or a fold accepts just the valid requests. One that's refused, or that has no records, changes no byte and doesn't start computing. A walk refuses a short buffer, and starts only if the buffer is long enough and there are records.
+- A tile has the lengths and strides of the part of the view that it was cut from, and starts at that part's first record. Like any view, it stays inside its buffer.
+- The test that lets a source in the destination's buffer go unsaved is never wrong to do so: writing one record of the destination can't then change the source's record at another index. Saving the other sources is only tested.
+
+The claims are in strided.stet, rearranging.stet, copying.stet, computing.stet and compute/. engine/moves.stet says what they mean by a copy, and the two proofs/ folders have the lemmas.
 
 ## What's only tested
 - **The bytes of a larger copy.** The proofs stop where a plan is shared between cores, and leave out the code that only runs then: engine/streams.stet, shuffles.stet and flips.stet, and most of engine.stet, shifts.stet and in_place.stet. The tests in engine/ put small copies through that code, and compare them with plain ones. On real threads, test/large.stet checks copies of up to 72 MB, and test/generated.stet checks 600 random ones.
 - **That a planned copy never panics.** Its indexes and arithmetic are checked at run time, as is the rule that each wave of a long shift lies apart from its source. So a bug there would panic, and couldn't reach outside a buffer.
 - **That a copy on several cores ends as a whole.**
 - **The limits on the memory of `copy_within`.** tests/memory.tests counts the bytes that it allocates, and test/memory.stet checks the peak of large copies, allowing 8 MB for four cores and their threads.
+- **What a walk, a transform or a fold gives your operation, and the bytes that it leaves.** computing.tests cuts small random views into tiles and cores' parts, and compares the outcome with packing first. On real threads, test/generated.stet checks about 450 large random calls, and test/computing.stet checks a dozen on one core and on four.
+- **That those calls end, never panic and keep to their limits on memory.** computing.tests checks what's saved, and test/computing.stet checks the peak.
 
 The tests in tests/ also compare the calls with a plain model that lists every record.
