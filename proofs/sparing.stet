@@ -52,13 +52,12 @@ proof fn records_are_apart(
 
   decreases to_axes.size
 
+  // Each record is within its view's range, which settles it if the ranges lie apart.
   distance_is_in_reach(to_axes, written)
   distance_is_in_reach(from_axes, index)
   if to.high(to_axes) > from.low(from_axes) and from.high(from_axes) > to.low(to_axes) {
     distance_from_first(to_axes, written)
-    distance_from_first(from_axes, index)
     if written[0] == index[0] {
-      prove written == [written[0]] + written[1..] and index == [index[0]] + index[1..]
       records_are_apart(to, to_axes[1..], written[1..], from, from_axes[1..], index[1..])
     } else {
       // They're at least one step apart, which clears all that the inner axes reach.
@@ -73,8 +72,6 @@ proof fn records_are_apart(
 proof fn distance_from_first(axes: [Axis], index: [Int]) {
   require index.size == axes.size, axes.size > 0
   claim distance(axes, index) == index[0] * axes[0].stride + distance(axes[1..], index[1..])
-
-  distance_without(axes, index, 0)
 }
 
 proof fn distance_is_in_reach(axes: [Axis], index: [Int]) {
