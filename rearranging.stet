@@ -254,6 +254,21 @@ pub fn View.split_records(self, size: Int) -> View fails Problem {
   View { ..self, record_size: size, axis_list: @axis_list.inserted(@rank(), pieces) }
 }
 
+// Joins the records along the last axis into one, and drops that axis, which undoes split_records.
+// It fails with :needs_copy unless they lie side by side, from position 0 upward.
+pub fn View.join_records(self) -> View fails Problem {
+  if @rank() == 0 { fail :bad_axis(0) }
+  pieces = @axis_list.at(@rank() - 1)
+
+  // A size that overflows is far too large for a record, and is reported as the largest Int.
+  size = pieces.length.saturating_mul(@record_size)
+  record_size = RecordSize.of(size) else fail :bad_record_size(size)
+
+  // With any other stride, the new record would have other bytes, perhaps outside the buffer.
+  if pieces.length >= 2 and pieces.stride != @record_size and not @is_empty() { fail :needs_copy }
+  View { ..self, record_size, axis_list: @axis_list.without(@rank() - 1) }
+}
+
 // Gives the same records another shape, in the same row-major order. It fails with :needs_copy if
 // no strides can do that.
 pub fn View.reshape(self, shape: [Int]) -> View fails Problem {

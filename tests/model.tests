@@ -117,6 +117,22 @@ pub fn Model.split_records(self, size: Int) -> Model? {
   Model { shape: @shape + [pieces], record_size: size, starts }
 }
 
+// Returns none unless each record along the last axis starts where the one before it ends.
+pub fn Model.join_records(self) -> Model? {
+  pieces = try @shape.last()
+  if pieces == 0 { return none }
+  var starts = List<Int>()
+  for row in @starts.chunks(pieces) {
+    for i in 1..pieces {
+      if row[i] != row[i - 1] + @record_size { return none }
+    }
+
+    starts.push(row[0])
+  }
+
+  Model { shape: removed(@shape, @shape.size - 1), record_size: @record_size * pieces, starts }
+}
+
 // Returns none if the shape has another number of records, or if no strides describe the result.
 // The only strides that could are the distances from the first record to its neighbors.
 pub fn Model.reshape(self, shape: [Int]) -> Model? {

@@ -94,6 +94,7 @@ type Step =
   | broadcast(Shape)
   | field(Small, Small)
   | split_records(Small)
+  | join_records
 
 fn on_view(view: View, step: Step) -> View {
   match step {
@@ -107,6 +108,7 @@ fn on_view(view: View, step: Step) -> View {
     :broadcast(sides) => view.broadcast(sides.map(side => Int(side)))
     :field(offset, size) => view.field(Field { offset, size })
     :split_records(size) => view.split_records(size)
+    :join_records => view.join_records()
   }
 }
 
@@ -122,6 +124,7 @@ fn on_model(model: Model, step: Step) -> Model? {
     :broadcast(sides) => model.broadcast(sides.map(side => Int(side)))
     :field(offset, size) => model.field(offset, size)
     :split_records(size) => model.split_records(size)
+    :join_records => model.join_records()
   }
 }
 
@@ -161,5 +164,6 @@ test "a view with many axes is rearranged as one with few is" {
   expect listed(view.pick(axis, 1)) == model.pick(axis, 1)
   expect listed(view.swap_axes(axis, 1)) == model.swap_axes(axis, 1)
   expect listed(view.transpose()) == model.transpose()
+  expect listed(view.flip(0).join_records()) == model.flip(0)?.join_records()
   expect view.repeat(axis, 3).pick(axis, 2) == view
 }
