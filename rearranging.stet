@@ -257,6 +257,29 @@ pub fn View.split_records(self, size: Int) -> View fails Problem {
 // Joins the records along the last axis into one, and drops that axis, which undoes split_records.
 // It fails with :needs_copy unless they lie side by side, from position 0 upward.
 pub fn View.join_records(self) -> View fails Problem {
+  spec last = @rank() - 1
+
+  claim never panics
+  claim (fails :bad_axis(_)) == (@rank() == 0)
+  claim (succeeds or fails :needs_copy)
+    == (@rank() > 0 and 1 <= @record_size * @axes()[last].length <= Size.largest())
+
+  claim succeeds or fails :bad_axis(_) or fails :bad_record_size(_) or fails :needs_copy
+  claim if succeeds {
+    result.buffer_size == @buffer_size
+      and result.record_size == @record_size * @axes()[last].length
+      and result.offset == @offset
+      and result.axes() == @axes()[..last]
+  }
+
+  // A new record has just the bytes of the old ones, in their order.
+  claim if succeeds { result.is_made_of(self, @axes()[last].length) }
+
+  // It only asks for a copy if no view at all would do.
+  claim if fails :needs_copy {
+    every other: View { not other.is_made_of(self, @axes()[last].length) }
+  }
+
   if @rank() == 0 { fail :bad_axis(0) }
   pieces = @axis_list.at(@rank() - 1)
 
@@ -264,9 +287,44 @@ pub fn View.join_records(self) -> View fails Problem {
   size = pieces.length.saturating_mul(@record_size)
   record_size = RecordSize.of(size) else fail :bad_record_size(size)
 
+  prove every other: View {
+    if other.is_made_of(self, pieces.length) and pieces.length >= 2 and not @is_empty() {
+      pieces.stride == @record_size
+    }
+  } by {
+    pieces_lie_side_by_side(other, self, pieces)
+  }
+
   // With any other stride, the new record would have other bytes, perhaps outside the buffer.
   if pieces.length >= 2 and pieces.stride != @record_size and not @is_empty() { fail :needs_copy }
   View { ..self, record_size, axis_list: @axis_list.without(@rank() - 1) }
+}
+
+// Whether each record of this view is just `pieces` records of the other one, in row-major order.
+spec fn View.is_made_of(self, other: View, pieces: Int) -> Bool {
+  pieces >= 1 and every n in 0..count(other.axes()) {
+    other.address(nth_index(other.axes(), n))
+      == @address(nth_index(@axes(), n / pieces)) + n % pieces * other.record_size
+  }
+}
+
+// The first two pieces of the first record are one stride apart.
+proof fn pieces_lie_side_by_side(whole: View, cut: View, pieces: Axis) {
+  require cut.axes().last() == pieces, pieces.length >= 2, has_records(cut.axes())
+  require whole.is_made_of(cut, pieces.length)
+  claim pieces.stride == cut.record_size
+
+  prove count(cut.axes()) >= 2
+  prove cut.address(nth_index(cut.axes(), 0)) == whole.address(nth_index(whole.axes(), 0))
+  prove cut.address(nth_index(cut.axes(), 1))
+    == whole.address(nth_index(whole.axes(), 0)) + cut.record_size
+}
+
+// Joining undoes cutting, for any view and any size that its records can be cut into. The claim
+// also says that neither call fails.
+pub proof fn joining_undoes_cutting(view: View, size: Int) {
+  require size >= 1, view.record_size % size == 0
+  claim view.split_records(size).join_records() == view
 }
 
 // Gives the same records another shape, in the same row-major order. It fails with :needs_copy if
