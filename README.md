@@ -157,7 +157,7 @@ The claims are in strided.stet, rearranging.stet, copying.stet, computing.stet a
 - **That a planned copy never panics.** Its indexes and arithmetic are checked at run time, as is the rule that each wave of a long shift lies apart from its source. So a bug there would panic, and couldn't reach outside a buffer.
 - **That a copy on several cores ends as a whole.**
 - **The limits on the memory of `copy_within`.** tests/memory.tests counts the bytes that it allocates, and test/memory.stet checks the peak of large copies, allowing 8 MB for four cores and their threads.
-- **What a walk, a transform or a fold gives your operation, and the bytes that it leaves.** computing.tests cuts small random views into tiles and cores' parts, and compares the outcome with packing first. On real threads, test/generated.stet checks about 450 large random calls, and test/computing.stet checks a dozen on one core and on four.
+- **What a walk, a transform or a fold gives your operation, and the bytes that it leaves.** computing.tests cuts small random views into tiles and cores' parts, and compares the outcome with packing first. On real threads, test/generated.stet checks about 450 large random calls, and test/computing.stet checks 14 on one core and on four.
 - **That those calls end, never panic and keep to their limits on memory.** computing.tests checks what's saved, and test/computing.stet checks the peak.
 
 The tests in tests/ also compare the calls with a plain model that lists every record.

@@ -38,6 +38,8 @@ fn jobs() -> List<Job> {
   (position, velocity) = (vectors.pick(1, 1), vectors.pick(1, 0))
   windows = View(1_000_007, 4, 0, [1_000_000, 4], [1, 1])
   blocks = array(3 << 20, [2, 12]).field(Field { offset: 1, size: 1 << 20 })
+  pixels = array(1, [2160, 3840, 4]).slice(2, 0, 3).join_records()
+  rows = matrix.join_records()
   [
     Job { name: "a sum", view: matrix, call: :transform(:other(matrix), :other(turned)) },
     Job { name: "a fold down", view: row, call: :fold(:other(matrix), 0) },
@@ -69,6 +71,12 @@ fn jobs() -> List<Job> {
       call: :transform(:own(blocks), :other(blocks.flip(1))),
       limit: 2 * little,
     },
+    Job {
+      name: "joined pixels",
+      view: array(1, [2160, 3840]),
+      call: :transform(:other(pixels), :other(pixels.flip(1))),
+    },
+    Job { name: "joined rows", view: rows, call: :transform(:own(rows), :other(rows.flip(0))) },
   ]
 }
 
