@@ -34,6 +34,7 @@ Axes and positions count from 0. One that's out of range fails with a `Problem`,
 | `repeat(axis, times)`, `broadcast(shape)` | Repeat the view along a new axis, or to fill a shape by NumPy's rule. |
 | `field(Field { offset, size })` | Selects part of every record. |
 | `split_records(size)` | Cuts each record into smaller ones, along a new last axis. |
+| `join_records()` | Joins the records along the last axis into one, which undoes `split_records`. Fails with `:needs_copy` unless they lie side by side, in order. |
 | `reshape(shape)` | Keeps the records in row-major order, or fails with `:needs_copy`. |
 
 | To use one | |
@@ -87,6 +88,25 @@ fn main() {
 }
 ```
 
+If your operation needs a whole pixel, vector or row, join it into one record first. Where the last axis is flipped, repeated or has gaps, `pack` the view and join a `View.packed` of the new buffer.
+
+```stet
+import local/strided { View }
+
+fn main() {
+  image: List<u8> = [10, 20, 30, 40, 50, 60]
+  pixels = View.packed(image.size, record_size: 1, shape: [1, 2, 3]).join_records()
+
+  var grey: List<u8> = [0, 0]
+  View.packed(grey.size, record_size: 1, shape: pixels.shape())
+    .transform_with(edit grey, :from(pixels, image), (edit means, colors) => {
+      for i in 0..means.size { means[i] = u8(colors[3 * i..][..3].sum(byte => Int(byte)) / 3) }
+    })
+
+  Console.print("{grey.map(byte => Int(byte))}")  // [20, 50]
+}
+```
+
 **Memory.** A walk adds about a megabyte at most, or a few records if they're larger. So does a transform or a fold on each core, if the destination could have been cut from a packed array and repeats no records, and each source is in another buffer or a separate range. A transform's source may also be the destination itself, or another field of its records. Otherwise each view may be saved once: its records or the range that they lie in, whichever is smaller.
 
 ## Limits
@@ -136,6 +156,8 @@ A walk, a transform or a fold goes by tiles that fit in the cache, and packs a t
 - If a view has any records, `View(…)` accepts it exactly when it fits, and keeps the offset and every stride that's ever taken. `View.packed` accepts it exactly when it fits too, and gives it row-major strides.
 - `slice`, `pick`, `flip`, `transpose`, `swap_axes`, `permute`, `repeat`, `broadcast`, `field` and `split_records` accept just the valid requests, and give exactly the records that were asked for.
 - `reshape` has an answer for just the shapes with the right number of records, if an Int can count them. It either gives that shape with the same records in the same order, or asks for a copy, and it only asks if no view at all would do.
+- `join_records` refuses a view with no axes as a bad axis, and a size of 0 or above 2^56 as a bad record size. Otherwise it either drops the last axis and gives records that are just the old ones in their order, or asks for a copy, and it only asks if no view at all would do.
+- Joining undoes cutting: whenever `split_records` accepts a view, `join_records` accepts the result and gives that view back.
 - None of those calls panics, whatever numbers it's given, as long as `buffer_size` is a `Size`.
 - `shape()` and `strides()` report the view's own lengths and strides.
 
