@@ -155,31 +155,34 @@ A walk, a transform or a fold goes by tiles that fit in the cache, and packs a t
 - No view reaches outside its buffer, however it was made. `get` and `set` read and write exactly the record at their index.
 - If a view has any records, `View(…)` accepts it exactly when it fits, and keeps the offset and every stride that's ever taken. `View.packed` accepts it exactly when it fits too, and gives it row-major strides.
 - `slice`, `pick`, `flip`, `transpose`, `swap_axes`, `permute`, `repeat`, `broadcast`, `field` and `split_records` accept just the valid requests, and give exactly the records that were asked for.
-- `reshape` has an answer for just the shapes with the right number of records, if an Int can count them. It either gives that shape with the same records in the same order, or asks for a copy, and it only asks if no view at all would do.
-- `join_records` refuses a view with no axes as a bad axis, and a size of 0 or above 2^56 as a bad record size. Otherwise it either drops the last axis and gives records that are just the old ones in their order, or asks for a copy, and it only asks if no view at all would do.
+- `reshape` refuses a shape with a negative length or the wrong number of records, and a view with more records than an Int can count. Otherwise it gives that shape with the same records in the same order, or asks for a copy. It only asks if no view at all would do.
+- `join_records` refuses a view with no axes as a bad axis, and a size of 0 or above 2^56 as a bad record size. Otherwise it gives a view without the last axis, whose records are the old ones joined in order, or asks for a copy. It too only asks if no view at all would do.
 - Joining undoes cutting: whenever `split_records` accepts a view, `join_records` accepts the result and gives that view back.
 - None of those calls panics, whatever numbers it's given, as long as `buffer_size` is a `Size`.
 - `shape()` and `strides()` report the view's own lengths and strides.
 
 **Copies.** These are about calls that return, since a copy isn't proved never to panic.
-- `copy_from`, `copy_within`, `pack` and `reshape_or_copy` accept just the valid requests, except that the last two refuse a new buffer that no list could hold, and `reshape_or_copy` refuses more records than an Int can count. A copy that's refused changes nothing, and `reshape_or_copy` copies only if no view would do.
-- **A copy of under a megabyte gives the right bytes.** A record of under 64 bytes counts as 64 here, so that's at most 16,383 records. Each record arrives at its own index, the later one wins where the destination's records overlap, and no other byte changes. `copy_within` gives the same bytes as going through a temporary buffer, however the views overlap, and `pack` and `reshape_or_copy` give the records in row-major order.
+- `copy_from` and `copy_within` accept just the valid requests, and change nothing when they refuse one.
+- `pack` and `reshape_or_copy` accept just the valid requests too, unless the new buffer would be too long for a list. `reshape_or_copy` also refuses more records than an Int can count, and it copies only if no view would do.
+- **A copy gives the right bytes if it has at most 16,383 records and is under a megabyte.** So a 128 × 128 image is already too large for this proof. Each record arrives at its own index, the later one wins where the destination's records overlap, and no other byte changes. `copy_within` gives the same bytes as going through a temporary buffer, however the views overlap, and `pack` and `reshape_or_copy` give the records in row-major order.
 - At any size, a copy's *plan*, which is its loops once they're sorted, reversed and merged, describes the same result as a plain copy and stays inside both buffers. A plan that's marked `is_disjoint` writes no byte twice.
-- Making a plan never panics, and nor do the small copies that need none. The loops that a core runs over its part of a plan always end, and so do the recursions that divide a plan.
+- Making a plan never panics, and nor does the shortcut that copies a few records without one. The loops that a core runs over its part of a plan always end, and so do the recursions that divide a plan.
 
 **Walks, transforms and folds.** These are about calls that return, too. The results themselves are only tested.
-- A transform or a fold accepts just the valid requests. One that's refused, or that has no records, changes no byte and doesn't start computing. A walk refuses a short buffer, and starts only if the buffer is long enough and there are records.
-- A tile has the lengths and strides of the part of the view that it was cut from, and starts at that part's first record. Like any view, it stays inside its buffer.
-- The test that lets a source in the destination's buffer go unsaved is never wrong to do so: writing one record of the destination can't then change the source's record at another index. Saving the other sources is only tested.
+- A transform or a fold accepts just the valid requests. One that's refused, or that has no records, changes no byte and doesn't start computing.
+- A walk refuses a short buffer, and starts only if the buffer is long enough and there are records.
+- These calls work on one block of a view at a time, called a *tile*. A tile has just the records of its block, and stays inside the buffer. That the tiles cover each record once is only tested.
+- A source in the destination's buffer is saved first, unless a check finds that there's no need. When it finds that, it's right: writing one record of the destination can't change the source's record at another index. Acting on the check, and saving a source, are only tested.
 
 The claims are in strided.stet, rearranging.stet, copying.stet, computing.stet and compute/. engine/moves.stet says what they mean by a copy, and the two proofs/ folders have the lemmas.
 
 ## What's only tested
-- **The bytes of a larger copy.** The proofs stop where a plan is shared between cores, and leave out the code that only runs then: engine/streams.stet, shuffles.stet and flips.stet, and most of engine.stet, shifts.stet and in_place.stet. The tests in engine/ put small copies through that code, and compare them with plain ones. On real threads, test/large.stet checks copies of up to 72 MB, and test/generated.stet checks 600 random ones.
-- **That a planned copy never panics.** Its indexes and arithmetic are checked at run time, as is the rule that each wave of a long shift lies apart from its source. So a bug there would panic, and couldn't reach outside a buffer.
+- **The bytes of a larger copy.** That's one of 16,384 records or more, or of a megabyte or more, even on one core. The proofs also leave out the code that only such copies reach: engine/streams.stet, shuffles.stet and flips.stet, and most of engine.stet, shifts.stet and in_place.stet. The tests in engine/ put small copies through that code, and compare them with plain ones. On real threads, test/large.stet checks copies of up to 72 MB, and test/generated.stet checks 600 random ones.
+- **That a copy as a whole never panics,** however small it is. Its indexes and arithmetic are checked at run time, as is the rule that each wave of a long shift lies apart from its source. So a bug there would panic, and couldn't reach outside a buffer.
 - **That a copy on several cores ends as a whole.**
+- **Which `Problem` a refusal gives, and the numbers in it.** Only `:needs_copy` and the kinds that `join_records` gives are proved.
 - **The limits on the memory of `copy_within`.** tests/memory.tests counts the bytes that it allocates, and test/memory.stet checks the peak of large copies, allowing 8 MB for four cores and their threads.
 - **What a walk, a transform or a fold gives your operation, and the bytes that it leaves.** computing.tests cuts small random views into tiles and cores' parts, and compares the outcome with packing first. On real threads, test/generated.stet checks about 450 large random calls, and test/computing.stet checks 14 on one core and on four.
-- **That those calls end, never panic and keep to their limits on memory.** computing.tests checks what's saved, and test/computing.stet checks the peak.
+- **That walks, transforms and folds end, never panic and keep to their limits on memory.** computing.tests checks what's saved, and test/computing.stet checks the peak.
 
 The tests in tests/ also compare the calls with a plain model that lists every record.
