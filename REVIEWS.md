@@ -19,3 +19,20 @@ These are as README.md or NOTES.md describes them, but could hurt a user. The fi
 - **`join_records` fails with `:needs_copy`** for a last axis that's flipped, stepped or repeated. That's still the open question in NOTES.md. I'd keep it, since the other choice gives bytes that weren't asked for.
 
 README.md doesn't mention one cost: a fold into one large record is slower for each source record. A histogram of 16 million values took 0.11 s with a running value of 16 KB, and 0.9 s with one of 512 KB or more. A walk counted them in 0.02 s.
+
+## 2027-01-07, at fc62848
+**No bug found.** This second review looked where the one above didn't.
+
+### What I tried
+All but the project's own benchmarks ran in programs that add the package as a user would.
+- **Without AVX-512.** I compared copies, packs, transforms, folds and walks with plain versions in a build for AVX2, on about 4,000 random pairs of views of a megabyte or more and 245,000 smaller pairs, with `STET_CORES` at 1, 2, 3, 64 or unset. None differed or panicked. In the benchmarks, AVX2 took at most 4.3 times as long, within README.md's five.
+- **Buffers over 4 GB.** Transposes, flips, shifts, color planes and records of 2.4 GB, in copies, transforms, folds and a walk over 4.9 GB. Every sampled byte was right. In place, only the quarter turn raised the peak memory, as README.md says.
+- **Several callers at once.** 1,250 large random pairs from four threads, from a parallel loop and from isolated tasks, and a large copy inside a transform's own operation. All were right. A task's CPU limit stops a fold of 2^50 passes on time.
+- **Slow layouts.** I timed 19,000 random calls on 4 to 12 MB of records, with steps, gaps, repeats and sliding windows. The worst took 27 ns for each record, or each 16 bytes of a longer one.
+- **Ending a walk early.** Stopping or failing at each batch of four large walks ended it there, and a stopped walk had seen the right bytes.
+- **Shipping.** `stet prove deps` and `stet release` pass in a user's project, and that release was right on 21,500 more pairs.
+
+I didn't run it on ARM, on x86 without AVX2, or as JavaScript or Wasm. It builds for Wasm.
+
+### For the owner to decide
+The list above still stands, and README.md still advises checking only `count()` before `pack`. One more cost isn't in README.md: **a large record that's broadcast as a source is copied again for every index.** Looking up 262,144 bytes in a table passed that way took 1 ms with a table of 256 bytes, and 480 ms with one of 256 KB. An operation that captures its table avoids the copies.
