@@ -5,7 +5,7 @@
 
 pub module
 
-part computing, copying, rearranging, proofs/indexes, proofs/packing, proofs/sparing
+part computing, copying, rearranging, proofs/advice, proofs/indexes, proofs/packing, proofs/sparing
 part compute/jobs, compute/sharing, compute/sources, compute/tiling
 
 import parallel
