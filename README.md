@@ -111,9 +111,18 @@ fn main() {
 
 ## Limits
 - **Where a destination's own records overlap, the last in row-major order wins,** in a copy, a transform or a fold. Each record is written unless its axis has a stride of 0, so the time follows the number of records and not the buffer's size.
-- **`pack` and `reshape_or_copy` have no limit of their own.** They try to allocate any size that a list could have, and running out of memory ends the program. If your shapes come from outside, check `count()` first.
+- **`pack` and `reshape_or_copy` have no limit of their own.** They try to allocate any size that a list could have, and running out of memory ends the program. If your shapes come from outside, make the check below first.
 - **`reshape` refuses more records than an Int can count,** with `:too_large`, as `count` and `pack` do. Only repeating or overlapping records can make that many, and such a view can still be sliced, read and walked.
 - **A `buffer_size` below 0 or above 2^56 is the caller's mistake,** and panics. Check one that you read from a file.
+
+This check accepts a view just when its packed bytes are within your limit. Make it before `pack`, or before a `reshape_or_copy`, whose copy has the same bytes. The count alone isn't enough, since records may be large and may overlap.
+
+```stet
+fn packs_within(view: View, limit: Int) -> Bool {
+  records = view.count() catch _ { return false }
+  records <= limit.floor_div(view.record_size)  // Multiplying could overflow.
+}
+```
 
 ## Speed
 A copy sorts its loops to follow the destination, merges those that adjoin, and moves each unbroken stretch at once. Transposes go by tiles, and common patterns use vector instructions.
@@ -164,6 +173,7 @@ A walk, a transform or a fold goes by tiles that fit in the cache, and packs a t
 **Copies.** These are about calls that return, since a copy isn't proved never to panic.
 - `copy_from` and `copy_within` accept just the valid requests, and change nothing when they refuse one.
 - `pack` and `reshape_or_copy` accept just the valid requests too, unless the new buffer would be too long for a list. `reshape_or_copy` also refuses more records than an Int can count, and it copies only if no view would do.
+- `packs_within`, the check above, accepts a view exactly when the buffer that `pack` or `reshape_or_copy` would make of it is within the limit. It never panics or allocates, for any view and any limit. A test checks that this page shows the code that's proved, which is in proofs/advice.stet.
 - **A copy gives the right bytes if it has at most 16,383 records and is under a megabyte.** So a 128 × 128 image is already too large for this proof. Each record arrives at its own index, the later one wins where the destination's records overlap, and no other byte changes. `copy_within` gives the same bytes as going through a temporary buffer, however the views overlap, and `pack` and `reshape_or_copy` give the records in row-major order.
 - At any size, a copy's *plan*, which is its loops once they're sorted, reversed and merged, describes the same result as a plain copy and stays inside both buffers. A plan that's marked `is_disjoint` writes no byte twice.
 - Making a plan never panics, and nor does the shortcut that copies a few records without one. The loops that a core runs over its part of a plan always end, and so do the recursions that divide a plan.

@@ -10,5 +10,5 @@ fn packs_within(view: View, limit: Int) -> Bool {
   claim result == (view.byte_count() <= limit)
 
   records = view.count() catch _ { return false }
-  records <= limit
+  records <= limit.floor_div(view.record_size)  // Multiplying could overflow.
 }

@@ -1,4 +1,14 @@
 const gigabyte = 1 << 30
+const readme: Str = embed "../README.md"
+const advice: Str = embed "advice.stet"
+
+test "README.md shows the check that's proved, without its claims" {
+  code = advice.lines().filter(line => {
+    not line.is_blank() and not ["//", "part ", "claim "].any(word => line.trim().starts_with(word))
+  })
+
+  expect readme.contains("```stet\n{code.join("\n")}\n```")
+}
 
 test "sliding windows are judged by their bytes, and not by their count" {
   million = View(2 << 20, 1, 0, [1 << 20, 1 << 20], [1, 1]).join_records()
