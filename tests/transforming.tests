@@ -37,6 +37,16 @@ test "a matrix can have its own transpose added to it" {
   expect buffer == [2, 6, 10, 6, 10, 14, 10, 14, 18]
 }
 
+test "a buffer that's its own lookup table is read as it was before the call" {
+  var buffer = List.filled_by(4096, i => u8((i + 1) % 256))
+  tables = array(4096, []).broadcast([4096])
+  array(1, [4096]).transform_with(edit buffer, :within(tables), (edit pixels, from) => {
+    for i in 0..pixels.size { pixels[i] = from[4096 * i + Int(pixels[i])] }
+  })
+
+  expect buffer == List.filled_by(4096, i => u8((i + 2) % 256))
+}
+
 test "with no source, only the destination's records change" {
   var buffer = copy "a1b2c3d4".bytes
   array(2, [4]).slice(0, 0, 4, step: 2).transform(edit buffer, (edit batch) => {
