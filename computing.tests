@@ -1,10 +1,11 @@
 // These pass a small grain, so that small views take the paths that large ones do.
 
 import random { Rng }
+import sim
 import ./engine/plans { any_record_size, medium_shape }
 import ./test/plain { mix, plain_pack, plainly_folded, plainly_transformed }
 import ./tests/model { listed }
-import ./tests/samples { any_view, cut_view, noise, small_shape }
+import ./tests/samples { any_view, cut_view, noise, repeating_view, small_shape }
 
 test "a walk's batches join to the packed records, whatever their size" (seed: u64) {
   var rng = random.new(seed)
@@ -138,4 +139,101 @@ test "what's saved of a view is at most its records or its range, whichever is s
     (starts, size) = (listed(views[i]).starts.sorted(), views[i].record_size)
     expect saved <= min(starts.size * size, starts[starts.size - 1] + size - starts[0])
   }
+}
+
+// A view with a few dozen records at most, which repeats them in some way.
+fn any_repeating(edit rng: Rng, record_size: Int) -> View {
+  var shape = List.filled_by(1 + rng.below(3), _ => 1 + rng.below(3))
+  axis = rng.below(shape.size)
+  shape[axis] = 2 + rng.below(6)
+  repeating_view(edit rng, record_size, shape, axis)
+}
+
+// A destination, and a source that repeats, which needn't be saved though they share a buffer.
+// They lie in separate ranges, or each source record lies beside the destination's that meet it.
+fn any_neighbors(edit rng: Rng, record_size: Int) -> (View, View) {
+  from = any_repeating(edit rng, record_size)
+  if rng.below(3) > 0 {
+    size = any_record_size(edit rng)
+    to = cut_view(edit rng, size, from.shape())
+    return if rng.below(2) == 0 {
+      (to, moved(from, to.buffer_size))
+    } else {
+      (moved(to, from.buffer_size), from)
+    }
+  }
+
+  width = 2 + rng.below(6)
+  rows = cut_view(edit rng, record_size + width, from.shape()[1..])
+  pixels = rows.field(Field { offset: record_size, size: width }).split_records(1)
+  (pixels, rows.field(Field { offset: 0, size: record_size }).repeat(rows.rank(), width))
+}
+
+test "large records that repeat are read where they lie, and never copied" (seed: u64) {
+  var rng = random.new(seed)
+  size = [32 << 10, 64 << 10, 100_001, 256 << 10][rng.below(4)]
+  (to, from) = any_neighbors(edit rng, size)
+  var buffer = List.filled(max(to.buffer_size, from.buffer_size), u8(0))
+  other = List.filled(from.buffer_size, u8(0))
+  (first, second) = (any_source(edit rng, from, other), any_source(edit rng, from, other))
+  axis = rng.below(from.rank())
+  values = cut_view(edit rng, 4, from.pick(axis, 0).shape())
+  var totals = List.filled(values.buffer_size, u8(0))
+  by_transform = sim.bytes_allocated(() => {
+    to.transform_with_both(edit buffer, first, second, (edit _, _, _) => {})
+  })
+
+  by_fold = sim.bytes_allocated(() => {
+    values.fold(edit totals, :from(from, other), axis, (edit _, _) => {})
+  })
+
+  by_walk = sim.bytes_allocated(() => { _ = from.walk(other, _ => :go_on) })
+
+  // A copy would need room for at least one record.
+  expect [by_transform, by_fold, by_walk].map(bytes => bytes / size) == [0, 0, 0]
+}
+
+test "large records that repeat give what packing first would" (seed: u64) {
+  var rng = random.new(seed)
+  (size, grain) = (1023 + rng.below(4), 1 << (8 + rng.below(9)))
+  (neighbor, from) = any_neighbors(edit rng, size)
+  to = if rng.below(2) == 0 { neighbor } else { relative(edit rng, neighbor) }
+  another = relative(edit rng, from)
+  before = noise(edit rng, max(to.buffer_size, max(from.buffer_size, another.buffer_size)))
+  other = before.map(byte => ~byte)
+  var sources: List<Source> = [
+    any_source(edit rng, from, other),
+    any_source(edit rng, another, other),
+  ]
+  if rng.below(2) == 0 { sources.reverse() }
+
+  var transformed = copy before
+  one_pass = sources.map(source => source.with_view(source.view().in_one_pass()))
+  compute(to, edit transformed, one_pass, grain, (edit batch, first, second) => {
+    mix(edit batch, to.record_size, first)
+    mix(edit batch, to.record_size, second)
+  })
+
+  expect transformed == plainly_transformed(to, before, sources)
+
+  var folded = copy before
+  (source, axis) = (any_source(edit rng, from, other), rng.below(from.rank()))
+  values = to.pick(axis, 0)
+  compute(
+    values,
+    edit folded,
+    [source.with_view(from.with_axis_first(axis))],
+    grain,
+    (edit batch, more, _) => { mix(edit batch, values.record_size, more) },
+  )
+
+  expect folded == plainly_folded(values, before, source, axis)
+
+  var joined = List<u8>()
+  _ = from.walk_tiles(before, grain, batch => {
+    joined.extend(batch)
+    :go_on
+  })
+
+  expect joined == plain_pack(from, before)
 }

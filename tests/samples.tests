@@ -53,6 +53,24 @@ pub fn any_view(edit rng: Rng, record_size: Int, shape: [Int]) -> View {
   }
 }
 
+// Makes a view that meets the same bytes again along one axis. That axis may repeat its records,
+// slide over them, or take the same steps as another.
+pub fn repeating_view(edit rng: Rng, record_size: Int, shape: [Int], axis: Int) -> View {
+  require shape[axis] >= 2
+
+  cut = cut_view(edit rng, record_size, List.filled_by(shape.size, i => if i == axis {
+    1
+  } else {
+    shape[i]
+  }))
+
+  var strides = cut.strides()
+  strides[axis] = [0, 0, 1, record_size - 1, strides[rng.below(shape.size)].abs()][rng.below(5)]
+  buffer_size = cut.buffer_size + (shape[axis] - 1) * strides[axis]
+  view = View(buffer_size, record_size, cut.offset, shape, strides)
+  if rng.below(4) == 0 { view.flip(axis) } else { view }
+}
+
 // Usually 0, and otherwise from 1 to `most`.
 fn rarely(edit rng: Rng, most: Int) -> Int {
   if rng.below(4) == 0 { 1 + rng.below(most) } else { 0 }
