@@ -28,7 +28,7 @@
 - A large copy usually shares its work between cores, so a program that uses the package has threads. It stays on one core if its destination's own records overlap or its axes interleave, as with strides of 3 and 2, and so may a copy of just a few rows.
 - Where a destination's own records overlap, the last in row-major order wins, in a copy, a transform or a fold.
 - A `buffer_size` below 0 or above 2^56 is the caller's mistake, and panics.
-- A batch has one or more whole records. With no records, an operation never runs.
+- A batch has one or more whole records, and may have just one if they're large. With no records, an operation never runs.
 - A walk gives its batches one at a time in row-major order, even if the records can't be counted. It counts as stopped whenever the operation asks to stop, even at the last batch. If the operation fails, the walk ends with that failure.
 - A transform or a fold never broadcasts by itself, and its views' record sizes may differ. Along an axis where the destination has a stride of 0, only the last position is computed.
 - Each running value of a fold meets its source records once each, from position 0 upward.

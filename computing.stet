@@ -22,7 +22,14 @@ pub fn View.walk<E>(self, buffer: [u8], visit: fn([u8]) -> Next fails E) -> Walk
 fn View.walk_tiles<E>(self, buffer: [u8], grain: Size, visit: fn([u8]) -> Next fails E) -> Walked
     fails E {
   (shape, is_large) = (@shape(), @is_large(grain))
-  sides = row_major_sides(shape, tile_records(@record_size, grain))
+  var sides = row_major_sides(shape, tile_records(@record_size, grain))
+
+  // To pack none of them, a tile ends wherever they aren't side by side. A walk starts a tile for
+  // each batch, so it takes larger records for that to pay.
+  if @record_size >= 2 * large_record and @repeats_large_records() {
+    for axis in 0..@first_unbroken_axis(sides) { sides[axis] = 1 }
+  }
+
   var corner = List.filled(shape.size, 0), scratch = List<u8>()
   loop {
     tile = @tile(corner, sides)

@@ -195,7 +195,7 @@ test "large records that repeat are read where they lie, and never copied" (seed
 
 test "large records that repeat give what packing first would" (seed: u64) {
   var rng = random.new(seed)
-  (size, grain) = (1023 + rng.below(4), 1 << (8 + rng.below(9)))
+  (size, grain) = ([1023, 1024, 1027, 2048, 2051][rng.below(5)], 1 << (8 + rng.below(9)))
   (neighbor, from) = any_neighbors(edit rng, size)
   to = if rng.below(2) == 0 { neighbor } else { relative(edit rng, neighbor) }
   another = relative(edit rng, from)

@@ -15,6 +15,8 @@ data Job {
   is_disjoint: Bool = false,
   // It's all or part of a job that's unlikely to be in the cache.
   is_large: Bool,
+  // It's all or part of a job that has a source whose records are large and repeat.
+  repeats_large_records: Bool,
 }
 
 // `grain` sets the size of a tile and of a core's part. Only tests change it. The operation gets an
@@ -45,7 +47,8 @@ fn Job.new(to: View, sources: [Source], grain: Size) -> Job {
   once = to.in_one_pass()
   inputs = [Source.within(once)] + sources
   is_large = inputs.any(input => input.view().is_large(grain))
-  whole = Job { to: once, inputs, is_large }
+  repeats_large_records = sources.any(source => source.view().repeats_large_records())
+  whole = Job { to: once, inputs, is_large, repeats_large_records }
   whole.map(view => view.without_repeats_of(once)).in_best_order()
 }
 
@@ -90,6 +93,8 @@ fn Job.in_best_order(self) -> Job {
 // The number of passes, and then the destination's shape.
 fn Job.shape(self) -> List<Int> { @inputs[@inputs.size - 1].view().shape() }
 
+fn Job.passes(self) -> Int { @inputs[@inputs.size - 1].view().axis_list.at(0).length }
+
 // Rearranges every view in the same way, which keeps their records matched. The caller's request
 // has been checked by now, so a refusal here is a bug.
 fn Job.map(self, change: fn(View) -> View fails Problem) -> Job {
@@ -105,44 +110,77 @@ fn Job.save_if_needed(self, input: Source, buffer: [u8]) -> Saved? {
   if input is :within(view) and not @to.spares(view) { view.save(buffer) } else { none }
 }
 
+// A fold edits a copy, or two cores might contend for one cache line on every pass.
+fn Job.can_edit_in_place(self) -> Bool { @is_disjoint and @passes() == 1 }
+
+// Whether a source is never packed, so that batches end wherever its records aren't side by side.
+fn Job.reads_in_place(self, source: Source) -> Bool {
+  size = source.view().record_size
+  if not @repeats_large_records or size < large_record { return false }
+
+  // To read the destination's buffer, the operation has to edit a copy, which goes out and back.
+  source is :from(_, _) or not @can_edit_in_place() or size > 2 * @to.record_size
+}
+
+// The room in a tile for one record of each source. One that's read in place needs none, but gets
+// a little, so that a tile is still short enough for the other views to stay in the cache.
+fn Job.source_room(self) -> Int {
+  @inputs[1..].sum(source => if @reads_in_place(source) {
+    large_record
+  } else {
+    Int(source.view().record_size)
+  })
+}
+
 fn Job.tiling(self, grain: Size) -> Tiling {
   views = @inputs.map(Source.view)
-  most_records = tile_records(views.sum(view => Int(view.record_size)), grain)
+
+  // A fold may meet the same bytes on its next pass, so the whole of its tile should fit the cache.
+  room = if @passes() > 1 {
+    views.sum(view => Int(view.record_size))
+  } else {
+    @to.record_size + @source_room()
+  }
+
+  most_records = tile_records(room, grain)
   sides = if @is_disjoint {
     compact_sides(@shape(), views, most_records)
   } else {
     row_major_sides(@shape(), most_records)
   }
 
-  Tiling {
-    sides,
-    batch_axis: if @shape()[0] > 1 { 0 } else { axis_of_long_rows(sides) else 0 },
-    is_large: @is_large,
+  var batch_axis = if @passes() > 1 { 0 } else { axis_of_long_rows(sides) else 0 }
+  for source in @inputs[1..] {
+    if @reads_in_place(source) {
+      batch_axis = max(batch_axis, source.view().first_unbroken_axis(sides) - 1)
+    }
   }
+
+  Tiling { sides, batch_axis, is_large: @is_large }
 }
 
 fn Job.run(self, edit buffer: [u8], grain: Size, operation: pure fn(edit [u8], [u8], [u8])) {
   (shape, tiling, before) = (@shape(), @tiling(grain), @inputs[0])
+  reads_buffer = @inputs[1..].any(source => source is :within(_) and @reads_in_place(source))
+  edits_buffer = @can_edit_in_place() and not reads_buffer
   var corner = List.filled(shape.size, 0)
   var values = List<u8>(), first_scratch = List<u8>(), second_scratch = List<u8>()
   loop {
     tile = @to.tile(corner, tiling.sides)
-
-    // A fold edits a copy, or two cores might contend for one cache line on every pass.
-    in_buffer = if @is_disjoint and shape[0] == 1 { tile.batches(tiling.batch_axis) } else { none }
+    in_buffer = if edits_buffer { tile.batches(tiling.batch_axis) } else { none }
     batches = in_buffer else tiling.gather(before.view(), corner, before.bytes(buffer), edit values)
     while corner[0] < shape[0] {
-      first = @load(1, tiling, corner, buffer, edit first_scratch)
-      second = @load(2, tiling, corner, buffer, edit second_scratch)
-      first_bytes = @holder(1, first, first_scratch)
-      second_bytes = @holder(2, second, second_scratch)
-      edit bytes = if batches.is_copy { values[..] } else { buffer[..] }
-      for i in 0..tiling.side(shape, corner, tiling.batch_axis) {
-        operation(
-          edit bytes[batches.start(i)..][..batches.size],
-          first_bytes[first.start(i)..][..first.size],
-          second_bytes[second.start(i)..][..second.size],
-        )
+      first = @load(1, tiling, corner, buffer, batches.is_copy, edit first_scratch)
+      second = @load(2, tiling, corner, buffer, batches.is_copy, edit second_scratch)
+      if batches.is_copy {
+        sources = [
+          @locate(1, first, buffer, first_scratch),
+          @locate(2, second, buffer, second_scratch),
+        ]
+        tiling.run_tile(shape, corner, edit values, batches, sources, operation)
+      } else {
+        sources = [@locate(1, first, [], first_scratch), @locate(2, second, [], second_scratch)]
+        tiling.run_tile(shape, corner, edit buffer, batches, sources, operation)
       }
 
       corner[0] += tiling.side(shape, corner, 0)
@@ -157,25 +195,56 @@ fn Job.run(self, edit buffer: [u8], grain: Size, operation: pure fn(edit [u8], [
 }
 
 // Finds the batches of an input's tile, packing it into `scratch` unless they're already side by
-// side in another buffer. In the destination's own, the operation may be about to edit them.
+// side in a buffer that the operation isn't about to edit.
 fn Job.load(
   self,
   input: Int,
   tiling: Tiling,
   corner: [Int],
   own: [u8],
+  edits_copy: Bool,
   edit scratch: List<u8>,
 ) -> Batches {
-  source = @inputs.get(input) else return Batches { first: 0, step: 0, size: 0, is_copy: true }
-  if source is :from(view, _)
-      and view.tile(corner, tiling.sides).batches(tiling.batch_axis) is some(batches) {
+  source = @inputs.get(input)
+    else return Batches { first: 0, lines: AxisList.of([]), step: 0, size: 0, is_copy: true }
+  if (source is :from(_, _) or edits_copy)
+      and source.view().tile(corner, tiling.sides).batches(tiling.batch_axis) is some(batches) {
     return batches
   }
 
   tiling.gather(source.view(), corner, source.bytes(own), edit scratch)
 }
 
-// The bytes that `load` found those batches in.
-fn Job.holder(self, input: Int, batches: Batches, scratch: [u8]) -> [u8] {
-  if not batches.is_copy and @inputs[input] is :from(_, bytes) { bytes } else { scratch }
+// A source's batches, with the bytes that `load` found them in.
+data Located { batches: read Batches, bytes: [u8] }
+
+fn Job.locate(self, input: Int, batches: Batches, own: [u8], scratch: [u8]) -> Located {
+  Located { batches, bytes: if batches.is_copy { scratch } else { @inputs[input].bytes(own) } }
+}
+
+// Runs the operation on each batch of a tile, in row-major order.
+fn Tiling.run_tile(
+  self,
+  shape: [Int],
+  corner: [Int],
+  edit bytes: [u8],
+  batches: Batches,
+  sources: [Located; 2],
+  operation: pure fn(edit [u8], [u8], [u8]),
+) {
+  (first, second) = (sources[0].batches, sources[1].batches)
+  var line = List.filled(@batch_axis, 0)
+  loop {
+    start = batches.line_start(line)
+    (first_start, second_start) = (first.line_start(line), second.line_start(line))
+    for i in 0..@side(shape, corner, @batch_axis) {
+      operation(
+        edit bytes[start + i * batches.step..][..batches.size],
+        sources[0].bytes[first_start + i * first.step..][..first.size],
+        sources[1].bytes[second_start + i * second.step..][..second.size],
+      )
+    }
+
+    if not @next_line(shape, corner, edit line) { return }
+  }
 }

@@ -8,17 +8,37 @@ part of strided
 // An operation on fewer records than this spends much of its time on starting.
 const long_batch = 128
 
-// How the views of a transform or a fold are cut. Each position of a tile's `batch_axis` is a
-// batch, and the axes before that one have sides of 1.
+// Packing a record of this many bytes takes about as long as giving it a batch of its own.
+const large_record = 1024
+
+// How the views of a transform or a fold are cut. A batch has the records of a tile's axes after
+// `batch_axis`, and the batches along that axis are a line. Unless large records repeat, the axes
+// before it have sides of 1, so a tile has one line.
 data Tiling { sides: List<Int>, batch_axis: Int, is_large: Bool }
 
 // Where the batches of a tile are, in its own buffer or in a packed copy, and the bytes in each.
-data Batches { first: Int, step: Int, size: Size, is_copy: Bool = false }
+// `lines` has the axes before the batch axis, and `step` is the stride along it.
+data Batches { first: Int, lines: AxisList, step: Int, size: Size, is_copy: Bool = false }
 
-fn Batches.start(self, position: Int) -> Int { @first + position * @step }
+inline fn Batches.line_start(self, line: [Int]) -> Int {
+  var start = @first
+  for i in 0..@lines.size { start += line[i] * @lines.at(i).stride }
+  start
+}
 
 fn Tiling.side(self, shape: [Int], corner: [Int], axis: Int) -> Int {
   min(@sides[axis], shape[axis] - corner[axis])
+}
+
+// Moves on to a tile's next line, or returns false if there is none.
+inline fn Tiling.next_line(self, shape: [Int], corner: [Int], edit line: [Int]) -> Bool {
+  for axis in reverse 0..line.size {
+    line[axis] += 1
+    if line[axis] < @side(shape, corner, axis) { return true }
+    line[axis] = 0
+  }
+
+  false
 }
 
 // How many records of this many bytes a tile has room for. That fits in a second-level cache.
@@ -28,6 +48,19 @@ fn tile_records(record_size: Int, grain: Size) -> Int { max(3 * grain / record_s
 fn View.is_large(self, grain: Size) -> Bool {
   packed = @side_by_side() else return true
   packed.buffer_size >= 4 * grain
+}
+
+// Whether the records are large and may share bytes, because some step doesn't clear the shorter
+// ones. Packing them could then cost far more than reading their whole buffer.
+fn View.repeats_large_records(self) -> Bool {
+  if @record_size < large_record { return false }
+  var covered = Int(@record_size)
+  for axis in @axis_list.list().sorted_by(axis => axis.stride.abs()) {
+    if axis.length > 1 and axis.stride.abs() < covered { return true }
+    covered += (axis.length - 1) * axis.stride.abs()
+  }
+
+  false
 }
 
 // The sides of tiles whose records, taken a tile at a time, are in row-major order.
@@ -131,12 +164,34 @@ fn View.unbroken_size(self) -> Size? {
   if packed.axis_list == @axis_list { packed.buffer_size } else { none }
 }
 
-// Where each position of an axis is, if its records are already side by side.
-fn View.batches(self, axis: Int) -> Batches? {
+// The first axis from which on the records are side by side, in every tile with these sides.
+fn View.first_unbroken_axis(self, sides: [Int]) -> Int {
+  var size = Int(@record_size)
+  for i in reverse 0..@rank() {
+    axis = @axis_list.at(i)
+    if sides[i] > 1 and axis.stride != size { return i + 1 }
+
+    // The last tile along this axis may be cut short, which would leave gaps.
+    if 1 < sides[i] < axis.length { return i }
+    size *= sides[i]
+  }
+
+  0
+}
+
+// Where a tile's batches are, if the records of each are already side by side.
+fn View.batches(self, batch_axis: Int) -> Batches? {
   require not @is_empty()
 
-  first = View { ..self, axis_list: @axis_list.without(axis) }
-  Batches { first: @offset, step: @axis_list.at(axis).stride, size: try first.unbroken_size() }
+  var size = Int(@record_size)
+  for i in reverse batch_axis + 1..@rank() {
+    axis = @axis_list.at(i)
+    if axis.length > 1 and axis.stride != size { return none }
+    size *= axis.length
+  }
+
+  lines = AxisList.filled_by(batch_axis, i => @axis_list.at(i))
+  Batches { first: @offset, lines, step: @axis_list.at(batch_axis).stride, size }
 }
 
 // Packs the tile at a corner, and returns where its batches then are.
@@ -146,10 +201,9 @@ fn Tiling.gather(self, view: View, corner: [Int], buffer: [u8], edit packed: Lis
   // allow(slow-guard): it only looks at the tile's axes.
   tile.gather(buffer, edit packed, @is_large)
 
-  // A fold's running values have one position, which is the batch of every pass.
-  positions = tile.axis_list.at(@batch_axis).length
-  size = packed.size / positions
-  Batches { first: 0, step: if positions == 1 { 0 } else { size }, size, is_copy: true }
+  // A fold's running values have a stride of 0 along axis 0, so every pass gets the same ones.
+  batches = tile.side_by_side()?.batches(@batch_axis) else panic("a packed tile has gaps")
+  Batches { ..batches, is_copy: true }
 }
 
 // Packs a tile on this core, into a list that's used again for the next.

@@ -40,6 +40,9 @@ fn jobs() -> List<Job> {
   blocks = array(3 << 20, [2, 12]).field(Field { offset: 1, size: 1 << 20 })
   pixels = array(1, [2160, 3840, 4]).slice(2, 0, 3).join_records()
   rows = matrix.join_records()
+  lines = array(32_772, [400])
+  tables = lines.field(Field { offset: 0, size: 32_768 }).repeat(1, 4)
+  long_windows = View(1 << 20, 4096, 0, [3, 60, 50], [2048, 4096, 7])
   [
     Job { name: "a sum", view: matrix, call: :transform(:other(matrix), :other(turned)) },
     Job { name: "a fold down", view: row, call: :fold(:other(matrix), 0) },
@@ -77,6 +80,16 @@ fn jobs() -> List<Job> {
       call: :transform(:other(pixels), :other(pixels.flip(1))),
     },
     Job { name: "joined rows", view: rows, call: :transform(:own(rows), :other(rows.flip(0))) },
+    Job {
+      name: "a table beside each row",
+      view: lines.field(Field { offset: 32_768, size: 4 }).split_records(1),
+      call: :transform(:own(tables), :other(tables.flip(0))),
+    },
+    Job {
+      name: "a fold of long windows",
+      view: array(4, [3, 50]),
+      call: :fold(:other(long_windows), 1),
+    },
   ]
 }
 
