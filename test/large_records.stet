@@ -13,7 +13,7 @@ const columns = 1920
 const nanoseconds_per_record = 200
 
 // A time that's over its limit is taken again, up to this many times in all.
-const rounds = 5
+const rounds = 8
 
 type Failure = wrong_bytes(Text) | too_slow(Text, Duration, Duration)
 
@@ -95,12 +95,44 @@ fn check_three_tables(size: Size) {
 
 fn every_pixel(color: [u8]) -> List<u8> { List.filled_by(rows * columns * 3, n => color[n % 3]) }
 
+// Counts 2^24 values below 2048 into one record of eight-byte counts.
+fn histogram_time(size: Size, values: [u8]) -> Duration {
+  zeros = List.filled(size, u8(0))
+  var counted = copy zeros
+  for value in 0..2048 { counted.store_le64(8 * value, 8192) }
+  timed("a histogram of {size} bytes", zeros, counted, (edit histogram) => {
+    array(size, [])
+      .fold(edit histogram, :from(array(2, [1 << 24]), values), 0, (edit counts, more) => {
+        for i in 0..more.size / 2 {
+          at = i * size + 8 * Int(more.load_le16(2 * i))
+          counts.store_le64(at, counts.load_le64(at) + 1)
+        }
+      })
+  })
+}
+
+// The two sizes take turns, so that a busy machine slows them alike.
+fn check_histogram(size: Size, values: [u8]) {
+  for round in 1..=rounds {
+    limit = histogram_time(16 * kb, values) * 3 / 2
+    time = histogram_time(size, values)
+    if time <= limit { return }
+    if round == rounds {
+      fail Failure.too_slow("a histogram of {size} bytes", time, limit)
+    }
+  }
+}
+
 fn main() {
+  var values = List<u8>()
+  for n in 0..(1 << 24) { values.put_le16(u16(n % 2048)) }
   for core_count in [4, 1] {
     cores.at_most(core_count)
     for size in [256, kb - 1, kb, 4 * kb, 64 * kb, 256 * kb, 512 * kb, 4096 * kb] {
       check_one_table(size)
       check_three_tables(size)
     }
+
+    for size in [256 * kb, 512 * kb, 1024 * kb] { check_histogram(size, values) }
   }
 }

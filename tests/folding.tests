@@ -25,6 +25,21 @@ test "each running value meets its records from position 0 upward" {
   expect as_numbers(grid.pick(1, 0).repeat(1, 3), 1) == [111, 444]
 }
 
+test "running values of 512 KB meet their records in the same order" {
+  (axis, numbers) = each((1, [123, 456][..]), (0, [14, 25, 36][..]))
+  size = 512 << 10
+  to = array(size, [numbers.size])
+  var buffer = List.filled(to.buffer_size, u8(0)), expected = copy buffer
+  to.fold(edit buffer, :from(array(1, [2, 3]), [1, 2, 3, 4, 5, 6]), axis, (edit values, next) => {
+    for i, digit in next {
+      values.store_le64(i * size, values.load_le64(i * size) * 10 + digit)
+    }
+  })
+
+  for i, number in numbers { expected.store_le64(i * size, u64(number)) }
+  expect buffer == expected
+}
+
 test "with no records, a fold changes nothing and its operation never runs" {
   var buffer: List<u8> = [7, 8]
   array(1, [2]).fold(edit buffer, :from(array(1, [2, 0]), []), 1, must_not_run)
