@@ -237,3 +237,28 @@ test "large records that repeat give what packing first would" (seed: u64) {
 
   expect joined == plain_pack(from, before)
 }
+
+// Starting a tile takes as long as a quick operation does for a dozen records.
+test "a fold's tiles are worth starting and add little memory, however large its values" (
+  seed: u64,
+) {
+  var rng = random.new(seed)
+  var shape = any_shape(edit rng)
+  value_size = (1 << rng.below(23)) + rng.below(3)
+  to = any_view(edit rng, value_size, shape)
+  shape.insert(0, 2 + rng.below(1 << rng.below(20)))
+  is_table = rng.below(4) == 0
+  size = if is_table { 1024 + rng.below(1 << 20) } else { 1 + rng.below(1 << rng.below(11)) }
+  from = if is_table {
+    repeating_view(edit rng, size, shape, 0)
+  } else {
+    any_view(edit rng, size, shape)
+  }
+
+  sides = Job(to, [:from(from, [])], default_grain).tiling(default_grain).sides
+  expect sides[0] == shape[0] or model.product(sides) >= 64
+
+  packed = model.product(sides[1..]) * value_size
+    + if is_table { 0 } else { model.product(sides) * size }
+  expect packed <= max(1 << 20, value_size + (256 << 10))
+}
