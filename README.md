@@ -149,6 +149,7 @@ These are GB/s on a shared Xeon with four cores and AVX-512, where runs can diff
 
 A walk, a transform or a fold goes by tiles that fit in the cache, and packs a tile only where it has to. Most large transforms and folds run on several cores, but not if the destination's records overlap or its axes interleave, or if a fold has very few running values. A call takes about a microsecond to start.
 - **A source's records aren't copied if they're a kilobyte or more and repeat or overlap,** as a broadcast lookup table or long sliding windows do. Your operation reads them where they lie, often one to a batch. A walk does the same from two kilobytes. A transform may still copy records from the destination's own buffer, if they're at most twice the size of the destination's.
+- **A fold copies each running value out and back once,** and its size adds nothing for each source record. Counting 16 million values into one histogram takes about 60 ms, whether that's 16 KB or 1 MB.
 
 These are milliseconds for 4096 × 4096 floats, from bench/computing.stet.
 
@@ -197,6 +198,6 @@ The claims are in strided.stet, rearranging.stet, copying.stet, computing.stet a
 - **The limits on the memory of `copy_within`.** tests/memory.tests counts the bytes that it allocates, and test/memory.stet checks the peak of large copies, allowing 8 MB for four cores and their threads.
 - **What a walk, a transform or a fold gives your operation, and the bytes that it leaves.** computing.tests cuts small random views into tiles and cores' parts, and compares the outcome with packing first. On real threads, test/generated.stet checks about 450 large random calls, and test/computing.stet checks 16 on one core and on four.
 - **That walks, transforms and folds end, never panic and keep to their limits on memory.** computing.tests checks what's saved, and test/computing.stet checks the peak.
-- **The speed of jobs with large records.** computing.tests checks that those which repeat aren't copied, and test/large_records.stet times lookups in tables of up to 4 MB.
+- **The speed of jobs with large records.** computing.tests checks that those which repeat aren't copied, and that a fold's tiles stay long. test/large_records.stet times lookups in tables of up to 4 MB, and histograms of up to 1 MB.
 
 The tests in tests/ also compare the calls with a plain model that lists every record.

@@ -132,24 +132,32 @@ fn Job.source_room(self) -> Int {
   })
 }
 
-fn Job.tiling(self, grain: Size) -> Tiling {
-  views = @inputs.map(Source.view)
-
-  // A fold may meet the same bytes on its next pass, so the whole of its tile should fit the cache.
-  room = if @passes() > 1 {
-    views.sum(view => Int(view.record_size))
-  } else {
-    @to.record_size + @source_room()
-  }
-
+// The sides of a tile that needs so many bytes of room for each index.
+fn Job.sides(self, room: Int, grain: Size) -> List<Int> {
   most_records = tile_records(room, grain)
-  sides = if @is_disjoint {
-    compact_sides(@shape(), views, most_records)
+  if @is_disjoint {
+    compact_sides(@shape(), @inputs.map(Source.view), most_records)
   } else {
     row_major_sides(@shape(), most_records)
   }
+}
 
-  var batch_axis = if @passes() > 1 { 0 } else { axis_of_long_rows(sides) else 0 }
+fn Job.fold_sides(self, grain: Size) -> List<Int> {
+  // The next pass may meet the same bytes, so even those that are read in place count in full.
+  var sides = @sides(@inputs.sum(input => Int(input.view().record_size)), grain)
+
+  // All passes share the running values, so however much room those took, there's enough for the
+  // passes that make the tile worth starting.
+  var passes = (grain / 4).ceil_div(@source_room())
+  for side in sides[1..] { passes = passes.ceil_div(side) }
+  sides[0] = passes.clamp(sides[0], @passes())
+  sides
+}
+
+fn Job.tiling(self, grain: Size) -> Tiling {
+  is_fold = @passes() > 1
+  sides = if is_fold { @fold_sides(grain) } else { @sides(@to.record_size + @source_room(), grain) }
+  var batch_axis = if is_fold { 0 } else { axis_of_long_rows(sides) else 0 }
   for source in @inputs[1..] {
     if @reads_in_place(source) {
       batch_axis = max(batch_axis, source.view().first_unbroken_axis(sides) - 1)
