@@ -181,14 +181,29 @@ fn Job.run(self, edit buffer: [u8], grain: Size, operation: pure fn(edit [u8], [
       first = @load(1, tiling, corner, buffer, batches.is_copy, edit first_scratch)
       second = @load(2, tiling, corner, buffer, batches.is_copy, edit second_scratch)
       if batches.is_copy {
-        sources = [
-          @locate(1, first, buffer, first_scratch),
-          @locate(2, second, buffer, second_scratch),
-        ]
-        tiling.run_tile(shape, corner, edit values, batches, sources, operation)
+        first_bytes = @holder(1, first, buffer, first_scratch)
+        second_bytes = @holder(2, second, buffer, second_scratch)
+        tiling.run_tile(
+          shape,
+          corner,
+          [batches, first, second],
+          edit values,
+          first_bytes,
+          second_bytes,
+          operation,
+        )
       } else {
-        sources = [@locate(1, first, [], first_scratch), @locate(2, second, [], second_scratch)]
-        tiling.run_tile(shape, corner, edit buffer, batches, sources, operation)
+        first_bytes = @holder(1, first, [], first_scratch)
+        second_bytes = @holder(2, second, [], second_scratch)
+        tiling.run_tile(
+          shape,
+          corner,
+          [batches, first, second],
+          edit buffer,
+          first_bytes,
+          second_bytes,
+          operation,
+        )
       }
 
       corner[0] += tiling.side(shape, corner, 0)
@@ -223,36 +238,46 @@ fn Job.load(
   tiling.gather(source.view(), corner, source.bytes(own), edit scratch)
 }
 
-// A source's batches, with the bytes that `load` found them in.
-data Located { batches: read Batches, bytes: [u8] }
-
-fn Job.locate(self, input: Int, batches: Batches, own: [u8], scratch: [u8]) -> Located {
-  Located { batches, bytes: if batches.is_copy { scratch } else { @inputs[input].bytes(own) } }
+// The bytes that `load` found those batches in.
+fn Job.holder(self, input: Int, batches: Batches, own: [u8], scratch: [u8]) -> [u8] {
+  if batches.is_copy { scratch } else { @inputs[input].bytes(own) }
 }
 
-// Runs the operation on each batch of a tile, in row-major order.
+// Runs the operation on each batch of a tile. `batches` has the destination's, then each source's.
 fn Tiling.run_tile(
   self,
   shape: [Int],
   corner: [Int],
+  batches: [read Batches; 3],
   edit bytes: [u8],
-  batches: Batches,
-  sources: [Located; 2],
+  first: [u8],
+  second: [u8],
   operation: pure fn(edit [u8], [u8], [u8]),
 ) {
-  (first, second) = (sources[0].batches, sources[1].batches)
-  var line = List.filled(@batch_axis, 0)
+  length = @side(shape, corner, @batch_axis)
+  var position = List.filled(@batch_axis, 0)
   loop {
-    start = batches.line_start(line)
-    (first_start, second_start) = (first.line_start(line), second.line_start(line))
-    for i in 0..@side(shape, corner, @batch_axis) {
-      operation(
-        edit bytes[start + i * batches.step..][..batches.size],
-        sources[0].bytes[first_start + i * first.step..][..first.size],
-        sources[1].bytes[second_start + i * second.step..][..second.size],
-      )
-    }
+    lines = [batches[0].line(position), batches[1].line(position), batches[2].line(position)]
+    run_line(length, lines, edit bytes, first, second, operation)
+    if not @next_line(shape, corner, edit position) { return }
+  }
+}
 
-    if not @next_line(shape, corner, edit line) { return }
+fn run_line(
+  length: Int,
+  lines: [Line; 3],
+  edit bytes: [u8],
+  first: [u8],
+  second: [u8],
+  operation: pure fn(edit [u8], [u8], [u8]),
+) {
+  // The operation is inlined here, and runs faster with the registers to itself.
+  hint.no_inline()
+  for i in 0..length {
+    operation(
+      edit bytes[lines[0].start(i)..][..lines[0].size],
+      first[lines[1].start(i)..][..lines[1].size],
+      second[lines[2].start(i)..][..lines[2].size],
+    )
   }
 }

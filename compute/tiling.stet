@@ -20,11 +20,15 @@ data Tiling { sides: List<Int>, batch_axis: Int, is_large: Bool }
 // `lines` has the axes before the batch axis, and `step` is the stride along it.
 data Batches { first: Int, lines: AxisList, step: Int, size: Size, is_copy: Bool = false }
 
-inline fn Batches.line_start(self, line: [Int]) -> Int {
-  var start = @first
-  for i in 0..@lines.size { start += line[i] * @lines.at(i).stride }
-  start
+data Line { first: Int, step: Int, size: Size }
+
+inline fn Batches.line(self, position: [Int]) -> Line {
+  var first = @first
+  for i in 0..@lines.size { first += position[i] * @lines.at(i).stride }
+  Line { first, step: @step, size: @size }
 }
+
+fn Line.start(self, position: Int) -> Int { @first + position * @step }
 
 fn Tiling.side(self, shape: [Int], corner: [Int], axis: Int) -> Int {
   min(@sides[axis], shape[axis] - corner[axis])
