@@ -5,7 +5,7 @@ import sim
 import ./engine/plans { any_record_size, medium_shape }
 import ./test/plain { mix, plain_pack, plainly_folded, plainly_transformed }
 import ./tests/model { listed }
-import ./tests/samples { any_view, cut_view, noise, repeating_view, small_shape }
+import ./tests/samples { any_view, cut_view, noise, repeating_view, small_shape, wild_view }
 
 test "a walk's batches join to the packed records, whatever their size" (seed: u64) {
   var rng = random.new(seed)
@@ -191,6 +191,23 @@ test "large records that repeat are read where they lie, and never copied" (seed
 
   // A copy would need room for at least one record.
   expect [by_transform, by_fold, by_walk].map(bytes => bytes / size) == [0, 0, 0]
+}
+
+// If one did, its large records would be packed, hundreds at a time.
+test "no tile has gaps from the first unbroken axis on, even if it's cut short" (seed: u64) {
+  var rng = random.new(seed)
+  for _ in 0..50 {
+    lengths = List.filled_by(1 + rng.below(3), _ => 1 + rng.below(5))
+    view = wild_view(edit rng, 1, lengths).in_one_pass()
+    shape = view.shape()
+    sides = shape.map(length => 1 + rng.below(length))
+    batch_axis = max(view.first_unbroken_axis(sides) - 1, 0)
+    var corner = List.filled(shape.size, 0)
+    loop {
+      expect view.tile(corner, sides).batches(batch_axis) is not none
+      if not next_corner(edit corner, shape, sides) { break }
+    }
+  }
 }
 
 test "large records that repeat give what packing first would" (seed: u64) {
