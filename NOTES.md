@@ -1,7 +1,7 @@
 # Notes
 
 ## Open questions
-- **What should `join_records` do when the records along the last axis don't lie side by side, in order,** as when that axis is flipped, stepped, repeated or transposed, or the records are a field of larger ones? The ticket doesn't say. Its start and size would then give a record of other bytes than those being joined, which may lie outside the buffer, against rules 1 and 2. For now it fails with `:needs_copy`, as `reshape` does, and the caller can pack the view first. The other choice would be to give those other bytes wherever they fit in the buffer.
+None.
 
 ## Rules that always hold
 1. No view ever reaches outside its buffer, whatever numbers I pass.
@@ -13,12 +13,14 @@
 7. In a walk, a transform or a fold, my operation meets just the records that I asked for, matched by index, and in the promised order, whatever the strides or the number of cores.
 8. A transform or a fold reads everything as it was before the call, however the views overlap, and changes no byte outside the destination's records. One that's refused changes nothing, and never runs my operation.
 9. Joining undoes cutting. If I cut any view's records into smaller ones and then join them, I get back the same shape, record size and records.
+10. A view that passes the README's check packs to no more bytes than my limit, and one that fails it would have needed more.
+11. However large the records are, and however they repeat, my operation meets just those that I asked for, as they were before the call, matched by index and in the promised order.
 
 ## Other rules
 - An axis of length 0 or 1 always has a stride of 0. A view that's made with no records accepts any offset and strides, and sets them to 0.
 - A record or a field has at least one byte. Records have no types, alignment or byte order.
 - There's no limit on the number of axes.
-- A join drops the last axis, and the others keep their lengths and strides. Each new record is the old ones along that axis, from position 0 upward. A view with no records, or whose last axis has a length of 1, never needs a copy to be joined.
+- A join drops the last axis, and the others keep their lengths and strides. Each new record is the old ones along that axis, from position 0 upward. Where they don't lie side by side, in order, it fails with `:needs_copy`. A view with no records, or whose last axis has a length of 1, never needs a copy to be joined.
 - A join reports `:bad_axis(0)` for a view with no axes, then `:bad_record_size` for a new size of 0 or above 2^56, even with no records, and only then `:needs_copy`. A size that an Int can't hold is reported as the largest Int.
 - Repeating can give a view more records than an Int can count. It can still be sliced, read and walked, but `count`, `reshape` and `pack` fail with `:too_large`. `pack` also fails that way if no list could hold its bytes, and otherwise tries to allocate them.
 - `reshape` needs every length. There's no -1 for one to be worked out.
