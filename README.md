@@ -148,8 +148,8 @@ These are GB/s on a shared Xeon with four cores and AVX-512, where runs can diff
 | As many 4-byte records, reversing 16 or 24 axes of length 2 | 3.2 | 0.4 |
 
 A walk, a transform or a fold goes by tiles that fit in the cache, and packs a tile only where it has to. Most large transforms and folds run on several cores, but not if the destination's records overlap or its axes interleave, or if a fold has very few running values. A call takes about a microsecond to start.
-- **A source's records aren't copied if they're a kilobyte or more and repeat or overlap,** as a broadcast lookup table or long sliding windows do. Your operation reads them where they lie, often one to a batch. A walk does the same from two kilobytes. A transform may still copy records from the destination's own buffer, if they're at most twice the size of the destination's.
-- **A fold copies each running value out and back once,** and its size adds nothing for each source record. Counting 16 million values into one histogram takes about 60 ms, whether that's 16 KB or 1 MB.
+- **Records of a kilobyte or more that repeat or overlap aren't copied for each index,** so a broadcast lookup table or long sliding windows make a cheap source. Your operation reads them where they lie, or where they were saved, often one to a batch. A walk does the same from two kilobytes. A transform may still copy them if they're in the destination's buffer, and at most twice the size of its records.
+- **A fold copies each running value out and back once,** and its size adds nothing for each source record. Counting 16 million values into one histogram takes about 50 ms, whether that's 16 KB or 1 MB.
 
 These are milliseconds for 4096 × 4096 floats, from bench/computing.stet.
 

@@ -24,8 +24,8 @@ fn View.walk_tiles<E>(self, buffer: [u8], grain: Size, visit: fn([u8]) -> Next f
   (shape, is_large) = (@shape(), @is_large(grain))
   var sides = row_major_sides(shape, tile_records(@record_size, grain))
 
-  // To pack none of them, a tile ends wherever they aren't side by side. A walk starts a tile for
-  // each batch, so it takes larger records for that to pay.
+  // Large records that repeat aren't packed, so a tile ends wherever they aren't side by side. A
+  // walk starts a tile for each batch, so that only pays for larger ones than in a transform.
   if @record_size >= 2 * large_record and @repeats_large_records() {
     for axis in 0..@first_unbroken_axis(sides) { sides[axis] = 1 }
   }

@@ -193,6 +193,7 @@ fn Job.run(self, edit buffer: [u8], grain: Size, operation: pure fn(edit [u8], [
           operation,
         )
       } else {
+        // The operation is about to edit the buffer, so `load` has left no batches there.
         first_bytes = @holder(1, first, [], first_scratch)
         second_bytes = @holder(2, second, [], second_scratch)
         tiling.run_tile(

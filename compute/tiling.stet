@@ -20,6 +20,7 @@ data Tiling { sides: List<Int>, batch_axis: Int, is_large: Bool }
 // `lines` has the axes before the batch axis, and `step` is the stride along it.
 data Batches { first: Int, lines: AxisList, step: Int, size: Size, is_copy: Bool = false }
 
+// The batches at one position of those axes.
 data Line { first: Int, step: Int, size: Size }
 
 inline fn Batches.line(self, position: [Int]) -> Line {
@@ -35,11 +36,11 @@ fn Tiling.side(self, shape: [Int], corner: [Int], axis: Int) -> Int {
 }
 
 // Moves on to a tile's next line, or returns false if there is none.
-inline fn Tiling.next_line(self, shape: [Int], corner: [Int], edit line: [Int]) -> Bool {
-  for axis in reverse 0..line.size {
-    line[axis] += 1
-    if line[axis] < @side(shape, corner, axis) { return true }
-    line[axis] = 0
+inline fn Tiling.next_line(self, shape: [Int], corner: [Int], edit position: [Int]) -> Bool {
+  for axis in reverse 0..position.size {
+    position[axis] += 1
+    if position[axis] < @side(shape, corner, axis) { return true }
+    position[axis] = 0
   }
 
   false

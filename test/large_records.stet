@@ -9,7 +9,7 @@ const kb = 1024
 const rows = 1080
 const columns = 1920
 
-// Twice what a pixel took with a table of 512 KB, back when smaller ones were copied for each.
+// That's about 100 ms for a frame on four cores. Copying a table of 8 KB would take longer.
 const nanoseconds_per_record = 200
 
 // A time that's over its limit is taken again, up to this many times in all.
