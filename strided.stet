@@ -8,7 +8,6 @@ pub module
 part computing, copying, rearranging, proofs/advice, proofs/indexes, proofs/packing, proofs/sparing
 part compute/jobs, compute/sharing, compute/sources, compute/tiling
 
-import hint
 import parallel
 import ./axes { Axis, Length, ahead, back, count, distance, fits, is_index }
 import ./axes { has_records, distance_with, distance_without }

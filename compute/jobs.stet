@@ -171,7 +171,7 @@ fn Job.run(self, edit buffer: [u8], grain: Size, operation: pure fn(edit [u8], [
   (shape, tiling, before) = (@shape(), @tiling(grain), @inputs[0])
   reads_buffer = @inputs[1..].any(source => source is :within(_) and @reads_in_place(source))
   edits_buffer = @can_edit_in_place() and not reads_buffer
-  var corner = List.filled(shape.size, 0)
+  var corner = List.filled(shape.size, 0), position = List.filled(tiling.batch_axis, 0)
   var values = List<u8>(), first_scratch = List<u8>(), second_scratch = List<u8>()
   loop {
     tile = @to.tile(corner, tiling.sides)
@@ -180,31 +180,21 @@ fn Job.run(self, edit buffer: [u8], grain: Size, operation: pure fn(edit [u8], [
     while corner[0] < shape[0] {
       first = @load(1, tiling, corner, buffer, batches.is_copy, edit first_scratch)
       second = @load(2, tiling, corner, buffer, batches.is_copy, edit second_scratch)
-      if batches.is_copy {
-        first_bytes = @holder(1, first, buffer, first_scratch)
-        second_bytes = @holder(2, second, buffer, second_scratch)
-        tiling.run_tile(
-          shape,
-          corner,
-          [batches, first, second],
-          edit values,
-          first_bytes,
-          second_bytes,
-          operation,
-        )
-      } else {
-        // The operation is about to edit the buffer, so `load` has left no batches there.
-        first_bytes = @holder(1, first, [], first_scratch)
-        second_bytes = @holder(2, second, [], second_scratch)
-        tiling.run_tile(
-          shape,
-          corner,
-          [batches, first, second],
-          edit buffer,
-          first_bytes,
-          second_bytes,
-          operation,
-        )
+      length = tiling.side(shape, corner, tiling.batch_axis)
+      loop {
+        lines = [batches.line(position), first.line(position), second.line(position)]
+        if batches.is_copy {
+          first_bytes = @holder(1, first, buffer, first_scratch)
+          second_bytes = @holder(2, second, buffer, second_scratch)
+          run_line(length, lines, edit values, first_bytes, second_bytes, operation)
+        } else {
+          // The operation is about to edit the buffer, so `load` has left no batches there.
+          first_bytes = @holder(1, first, [], first_scratch)
+          second_bytes = @holder(2, second, [], second_scratch)
+          run_line(length, lines, edit buffer, first_bytes, second_bytes, operation)
+        }
+
+        if not tiling.next_line(shape, corner, edit position) { break }
       }
 
       corner[0] += tiling.side(shape, corner, 0)
@@ -244,26 +234,7 @@ fn Job.holder(self, input: Int, batches: Batches, own: [u8], scratch: [u8]) -> [
   if batches.is_copy { scratch } else { @inputs[input].bytes(own) }
 }
 
-// Runs the operation on each batch of a tile. `batches` has the destination's, then each source's.
-fn Tiling.run_tile(
-  self,
-  shape: [Int],
-  corner: [Int],
-  batches: [read Batches; 3],
-  edit bytes: [u8],
-  first: [u8],
-  second: [u8],
-  operation: pure fn(edit [u8], [u8], [u8]),
-) {
-  length = @side(shape, corner, @batch_axis)
-  var position = List.filled(@batch_axis, 0)
-  loop {
-    lines = [batches[0].line(position), batches[1].line(position), batches[2].line(position)]
-    run_line(length, lines, edit bytes, first, second, operation)
-    if not @next_line(shape, corner, edit position) { return }
-  }
-}
-
+// Runs the operation on each batch of a line. `lines` has the destination's, then each source's.
 fn run_line(
   length: Int,
   lines: [Line; 3],
@@ -272,8 +243,6 @@ fn run_line(
   second: [u8],
   operation: pure fn(edit [u8], [u8], [u8]),
 ) {
-  // The operation is inlined here, and runs faster with the registers to itself.
-  hint.no_inline()
   for i in 0..length {
     operation(
       edit bytes[lines[0].start(i)..][..lines[0].size],

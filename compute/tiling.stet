@@ -35,7 +35,7 @@ fn Tiling.side(self, shape: [Int], corner: [Int], axis: Int) -> Int {
   min(@sides[axis], shape[axis] - corner[axis])
 }
 
-// Moves on to a tile's next line, or returns false if there is none.
+// Moves on to a tile's next line, or goes back to the first and returns false if there is none.
 inline fn Tiling.next_line(self, shape: [Int], corner: [Int], edit position: [Int]) -> Bool {
   for axis in reverse 0..position.size {
     position[axis] += 1
