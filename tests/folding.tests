@@ -1,5 +1,5 @@
 import strided { View }
-import ../test/plain { array }
+import ../test/plain { add, array }
 
 // Folds one-byte digits into two-byte numbers, so the result shows the order that they came in.
 fn as_numbers(digits: View, axis: Int) -> List<u16> {
@@ -50,11 +50,14 @@ test "with no records, a fold changes nothing and its operation never runs" {
 test "a matrix can be folded into its own last row" {
   var buffer: List<u8> = [1, 2, 3, 4, 5, 6, 7, 8, 9]
   matrix = array(1, [3, 3])
-  matrix.pick(0, 2).fold(edit buffer, :within(matrix), 0, (edit totals, more) => {
-    for i, byte in more { totals[i] += byte }
-  })
-
+  matrix.pick(0, 2).fold(edit buffer, :within(matrix), 0, add)
   expect buffer == [1, 2, 3, 4, 5, 6, 19, 23, 27]
+}
+
+test "where the destination repeats, each value starts from the old bytes and the last wins" {
+  var buffer: List<u8> = [100]
+  array(1, []).repeat(0, 2).fold(edit buffer, :from(array(1, [2, 3]), [1, 2, 3, 4, 5, 6]), 1, add)
+  expect buffer == [115]
 }
 
 test "a bad axis, a wrong shape or a short buffer is refused before anything runs or changes" {
@@ -71,6 +74,22 @@ test "a bad axis, a wrong shape or a short buffer is refused before anything run
   expect array(1, [3])
     .fold(edit buffer, :from(grid, "123456"), 0, must_not_run) fails :outside_buffer
   expect buffer == [7, 8]
+}
+
+test "a refusal names a short buffer first, then a bad axis, and then a wrong shape" {
+  (source, axis, expected) = each(
+    ("12345", 2, "the view would reach outside its buffer"),
+    ("123456", 2, "the view has no axis 2"),
+    ("123456", 1, "a view of shape [2, 3] doesn't suit the shape [4]"),
+  )
+
+  var buffer: List<u8> = [7, 8, 9, 10], message = ""
+  array(1, [4])
+      .fold(edit buffer, :from(array(1, [2, 3]), source), axis, must_not_run) catch problem {
+    message = "{problem}"
+  }
+
+  expect message == expected and buffer == [7, 8, 9, 10]
 }
 
 fn add_floats(edit totals: [u8], more: [u8]) {

@@ -26,6 +26,11 @@ test "fields may overlap within each record" {
   expect after_copy("abcdefgh", low, high) == "bcddfghh"
 }
 
+test "views with different strides may overlap, in a buffer that's longer than they were made for" {
+  (to, from) = (View(9, 1, 0, [3], [4]), View(9, 1, 2, [3], [2]))
+  expect after_copy("abcdefghiXY", to, from) == "cbcdefghgXY"
+}
+
 test "a source that repeats needs no more room than it has in the buffer" {
   view = View.packed(3, 1, [3]).broadcast([1 << 60, 1 << 60, 3])
   expect after_copy("abc", view, view.flip(2)) == "cba"

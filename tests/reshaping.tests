@@ -69,3 +69,10 @@ test "reshape_or_copy copies only when it has to" {
   expect view.transpose().reshape_or_copy("abcdef", [5]) fails :wrong_shape([3, 2], [5])
   expect view.reshape_or_copy("abcde", [6]) fails :outside_buffer
 }
+
+test "a repeated view is shared if its repeats keep their own axis, and is otherwise copied" {
+  view = View.packed(2, 1, [2]).repeat(0, 3)
+  expect view.reshape_or_copy("ab", [3, 1, 2]) == :shared(View(2, 1, 0, [3, 1, 2], [0, 0, 1]))
+  expect view.reshape_or_copy("ab", [2, 3])
+    == :copied(View(6, 1, 0, [2, 3], [3, 1]), copy "ababab".bytes)
+}

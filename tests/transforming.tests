@@ -1,9 +1,5 @@
 import strided { View }
-import ../test/plain { array }
-
-fn add(edit totals: [u8], more: [u8]) {
-  for i, byte in more { totals[i] += byte }
-}
+import ../test/plain { add, array }
 
 test "two sources are matched by index, whatever their layouts and record sizes" {
   var buffer = List.filled(12, u8(0))
@@ -37,6 +33,17 @@ test "a matrix can have its own transpose added to it" {
   expect buffer == [2, 6, 10, 6, 10, 14, 10, 14, 18]
 }
 
+test "two sources in the destination's buffer are both read as they were before the call" {
+  var buffer: List<u8> = [1, 2, 3, 4]
+  all = array(1, [4])
+  (flipped, first) = (all.flip(0), all.pick(0, 0).repeat(0, 4))
+  all.transform_with_both(edit buffer, :within(flipped), :within(first), (edit to, tens, ones) => {
+    for i in 0..to.size { to[i] = 10 * tens[i] + ones[i] }
+  })
+
+  expect buffer == [41, 31, 21, 11]
+}
+
 test "a buffer that's its own lookup table is read as it was before the call" {
   var buffer = List.filled_by(4096, i => u8((i + 1) % 256))
   tables = array(4096, []).broadcast([4096])
@@ -60,6 +67,20 @@ test "where the destination repeats, each record starts from the old bytes and t
   var buffer: List<u8> = [100]
   array(1, []).repeat(0, 3).transform_with(edit buffer, :from(array(1, [3]), [1, 2, 3]), add)
   expect buffer == [103]
+}
+
+test "where the destination's records overlap, each starts from the old bytes and the last wins" {
+  windows = View(3, 2, 0, [2], [1])
+  (to, expected) = each((windows, [11, 12, 23][..]), (windows.flip(0), [11, 22, 23][..]))
+  var buffer: List<u8> = [1, 2, 3]
+  to.transform(edit buffer, (edit batch) => {
+    for at in 0..batch.size by 2 {
+      batch[at] += 10
+      batch[at + 1] += 20
+    }
+  })
+
+  expect buffer.map(byte => Int(byte)) == expected
 }
 
 test "a destination may repeat more records than can be counted" {

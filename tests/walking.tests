@@ -18,6 +18,14 @@ test "a walk gives a transposed view in row-major order" {
   expect batches(View.packed(6, 1, [2, 3]).transpose(), "abcdef").flatten() == "adbecf".bytes
 }
 
+test "a walk gives large records that overlap, from the last to the first" {
+  buffer = List.filled_by(2050, i => u8(i % 251))
+  joined = batches(View(2050, 2048, 0, [3], [1]).flip(0), buffer).flatten()
+  expect joined.size == 6144
+  expect [joined[0], joined[2048], joined[4096]] == [2, 1, 0]
+  expect [joined[2047], joined[4095], joined[6143]] == [41, 40, 39]
+}
+
 test "a view with no records gives no batch" {
   expect batches(View.packed(6, 1, [0, 3]), "abcdef").is_empty()
 }
