@@ -106,7 +106,9 @@ fn saved_sizes(to: View, passes: View) -> List<Int> {
   buffer = List.filled(max(to.buffer_size, passes.buffer_size), u8(0))
   sources = [Source.within(passes)]
   job = Job(to, sources, default_grain)
-  job.inputs.map(input => Int(job.save_if_needed(input, buffer)?.bytes.size else 0))
+  ([job.before] + job.sources).map(
+    source => Int(job.save_if_needed(source, buffer)?.bytes.size else 0)
+  )
 }
 
 test "nothing is saved for a cut view and itself, any of its fields, or a separate range" (

@@ -5,12 +5,15 @@
 
 part of strided
 
-// The views have at least one record, and the same shape, except that the destination's axis 0
-// always has a length of 1.
+// The views have at least one record, and the same shape after axis 0. Along that axis, a source
+// has a position for each pass, and the destination has just one.
 data Job {
   to: View,
-  // The destination's records from before the call, and then the caller's sources.
-  inputs: List<Source>,
+  // The destination's records from before the call, which are where they were unless they're saved.
+  before: Source,
+  // There are at most two.
+  sources: List<Source>,
+  passes: Int,
   // The destination runs forward and no two of its records overlap, so tiles can go in any order.
   is_disjoint: Bool = false,
   // It's all or part of a job that's unlikely to be in the cache.
@@ -29,13 +32,14 @@ fn compute(
   operation: pure fn(edit [u8], [u8], [u8]),
 ) {
   job = Job(to, sources, grain)
-  saved = job.inputs.map(input => job.save_if_needed(input, buffer))
-  var inputs = copy job.inputs
-  for i in 0..inputs.size {
-    if saved[i] is some(kept) { inputs[i] = :from(kept.view, kept.bytes) }
+  saved_before = job.save_if_needed(job.before, buffer)
+  saved_sources = job.sources.map(source => job.save_if_needed(source, buffer))
+  ready = Job {
+    ..job,
+    before: job.before.or_saved(saved_before),
+    sources: List.filled_by(sources.size, i => job.sources[i].or_saved(saved_sources[i])),
   }
 
-  ready = Job { ..job, inputs }
   if job.is_disjoint and job.is_large {
     ready.run_on_cores(edit buffer, grain, operation)
   } else {
@@ -45,10 +49,15 @@ fn compute(
 
 fn Job.new(to: View, sources: [Source], grain: Size) -> Job {
   once = to.in_one_pass()
-  inputs = [Source.within(once)] + sources
-  is_large = inputs.any(input => input.view().is_large(grain))
-  repeats_large_records = sources.any(source => source.view().repeats_large_records())
-  whole = Job { to: once, inputs, is_large, repeats_large_records }
+  whole = Job {
+    to: once,
+    before: :within(once),
+    sources,
+    passes: sources.first()?.view().axis_list.at(0).length else 1,
+    is_large: once.is_large(grain) or sources.any(source => source.view().is_large(grain)),
+    repeats_large_records: sources.any(source => source.view().repeats_large_records()),
+  }
+
   whole.map(view => view.without_repeats_of(once)).in_best_order()
 }
 
@@ -91,27 +100,41 @@ fn Job.in_best_order(self) -> Job {
 }
 
 // The number of passes, and then the destination's shape.
-fn Job.shape(self) -> List<Int> { @inputs[@inputs.size - 1].view().shape() }
+fn Job.shape(self) -> List<Int> {
+  var shape = @to.shape()
+  shape[0] = @passes
+  shape
+}
 
-fn Job.passes(self) -> Int { @inputs[@inputs.size - 1].view().axis_list.at(0).length }
+// The views of all the records that the job reads.
+fn Job.read_views(self) -> List<View> {
+  var views = List<View>()
+  views.push(@before.view())
+  for source in @sources { views.push(source.view()) }
+  views
+}
 
 // Rearranges every view in the same way, which keeps their records matched. The caller's request
 // has been checked by now, so a refusal here is a bug.
 fn Job.map(self, change: fn(View) -> View fails Problem) -> Job {
   {
-    inputs = @inputs.map(input => input.with_view(change(input.view())))
-    Job { ..self, to: change(@to), inputs }
+    Job {
+      ..self,
+      to: change(@to),
+      before: @before.with_view(change(@before.view())),
+      sources: @sources.map(source => source.with_view(change(source.view()))),
+    }
   } catch _ {
     panic("a job's views don't match")
   }
 }
 
-fn Job.save_if_needed(self, input: Source, buffer: [u8]) -> Saved? {
-  if input is :within(view) and not @to.spares(view) { view.save(buffer) } else { none }
+fn Job.save_if_needed(self, source: Source, buffer: [u8]) -> Saved? {
+  if source is :within(view) and not @to.spares(view) { view.save(buffer) } else { none }
 }
 
 // A fold edits a copy, or two cores might contend for one cache line on every pass.
-fn Job.can_edit_in_place(self) -> Bool { @is_disjoint and @passes() == 1 }
+fn Job.can_edit_in_place(self) -> Bool { @is_disjoint and @passes == 1 }
 
 // Whether a source is never packed, so that batches end wherever its records aren't side by side.
 fn Job.reads_in_place(self, source: Source) -> Bool {
@@ -125,7 +148,7 @@ fn Job.reads_in_place(self, source: Source) -> Bool {
 // The room in a tile for one record of each source. One that's read in place needs none, but gets
 // a little, so that a tile is still short enough for the other views to stay in the cache.
 fn Job.source_room(self) -> Int {
-  @inputs[1..].sum(source => if @reads_in_place(source) {
+  @sources.sum(source => if @reads_in_place(source) {
     large_record
   } else {
     Int(source.view().record_size)
@@ -136,7 +159,7 @@ fn Job.source_room(self) -> Int {
 fn Job.sides(self, room: Int, grain: Size) -> List<Int> {
   most_records = tile_records(room, grain)
   if @is_disjoint {
-    compact_sides(@shape(), @inputs.map(Source.view), most_records)
+    compact_sides(@shape(), @read_views(), most_records)
   } else {
     row_major_sides(@shape(), most_records)
   }
@@ -144,21 +167,21 @@ fn Job.sides(self, room: Int, grain: Size) -> List<Int> {
 
 fn Job.fold_sides(self, grain: Size) -> List<Int> {
   // The next pass may meet the same bytes, so even those that are read in place count in full.
-  var sides = @sides(@inputs.sum(input => Int(input.view().record_size)), grain)
+  var sides = @sides(@read_views().sum(view => Int(view.record_size)), grain)
 
   // All passes share the running values, so however much room those took, there's enough for the
   // passes that make the tile worth starting.
   var passes = (grain / 4).ceil_div(@source_room())
   for side in sides[1..] { passes = passes.ceil_div(side) }
-  sides[0] = passes.clamp(sides[0], @passes())
+  sides[0] = passes.clamp(sides[0], @passes)
   sides
 }
 
 fn Job.tiling(self, grain: Size) -> Tiling {
-  is_fold = @passes() > 1
+  is_fold = @passes > 1
   sides = if is_fold { @fold_sides(grain) } else { @sides(@to.record_size + @source_room(), grain) }
   var batch_axis = if is_fold { 0 } else { axis_of_long_rows(sides) else 0 }
-  for source in @inputs[1..] {
+  for source in @sources {
     if @reads_in_place(source) {
       batch_axis = max(batch_axis, source.view().first_unbroken_axis(sides) - 1)
     }
@@ -168,29 +191,30 @@ fn Job.tiling(self, grain: Size) -> Tiling {
 }
 
 fn Job.run(self, edit buffer: [u8], grain: Size, operation: pure fn(edit [u8], [u8], [u8])) {
-  (shape, tiling, before) = (@shape(), @tiling(grain), @inputs[0])
-  reads_buffer = @inputs[1..].any(source => source is :within(_) and @reads_in_place(source))
+  (shape, tiling) = (@shape(), @tiling(grain))
+  reads_buffer = @sources.any(source => source is :within(_) and @reads_in_place(source))
   edits_buffer = @can_edit_in_place() and not reads_buffer
   var corner = List.filled(shape.size, 0), position = List.filled(tiling.batch_axis, 0)
   var values = List<u8>(), first_scratch = List<u8>(), second_scratch = List<u8>()
   loop {
     tile = @to.tile(corner, tiling.sides)
     in_buffer = if edits_buffer { tile.batches(tiling.batch_axis) } else { none }
-    batches = in_buffer else tiling.gather(before.view(), corner, before.bytes(buffer), edit values)
+    batches =
+      in_buffer else tiling.gather(@before.view(), corner, @before.bytes(buffer), edit values)
     while corner[0] < shape[0] {
-      first = @load(1, tiling, corner, buffer, batches.is_copy, edit first_scratch)
-      second = @load(2, tiling, corner, buffer, batches.is_copy, edit second_scratch)
+      first = @load(0, tiling, corner, buffer, batches.is_copy, edit first_scratch)
+      second = @load(1, tiling, corner, buffer, batches.is_copy, edit second_scratch)
       length = tiling.side(shape, corner, tiling.batch_axis)
       loop {
         lines = [batches.line(position), first.line(position), second.line(position)]
         if batches.is_copy {
-          first_bytes = @holder(1, first, buffer, first_scratch)
-          second_bytes = @holder(2, second, buffer, second_scratch)
+          first_bytes = @holder(0, first, buffer, first_scratch)
+          second_bytes = @holder(1, second, buffer, second_scratch)
           run_line(length, lines, edit values, first_bytes, second_bytes, operation)
         } else {
           // The operation is about to edit the buffer, so `load` has left no batches there.
-          first_bytes = @holder(1, first, [], first_scratch)
-          second_bytes = @holder(2, second, [], second_scratch)
+          first_bytes = @holder(0, first, [], first_scratch)
+          second_bytes = @holder(1, second, [], second_scratch)
           run_line(length, lines, edit buffer, first_bytes, second_bytes, operation)
         }
 
@@ -219,7 +243,7 @@ fn Job.load(
   edits_copy: Bool,
   edit scratch: List<u8>,
 ) -> Batches {
-  source = @inputs.get(input)
+  source = @sources.get(input)
     else return Batches { first: 0, lines: AxisList.of([]), step: 0, size: 0, is_copy: true }
   if (source is :from(_, _) or edits_copy)
       and source.view().tile(corner, tiling.sides).batches(tiling.batch_axis) is some(batches) {
@@ -231,7 +255,7 @@ fn Job.load(
 
 // The bytes that `load` found those batches in.
 fn Job.holder(self, input: Int, batches: Batches, own: [u8], scratch: [u8]) -> [u8] {
-  if batches.is_copy { scratch } else { @inputs[input].bytes(own) }
+  if batches.is_copy { scratch } else { @sources[input].bytes(own) }
 }
 
 // Runs the operation on each batch of a line. `lines` has the destination's, then each source's.

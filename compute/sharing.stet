@@ -20,13 +20,14 @@ fn Job.run_on_cores(
   (start, end) = @edited_range()
   buffer.edit_split(start, (edit below, edit rest) => {
     rest.edit_split(end - start, (edit edited, edit above) => {
-      inputs = @inputs.map(input => input.between(below, edited.size, above))
-      Job { ..self, to: @to.within(start, end), inputs }.run_in_parts(
-        edit edited,
-        1,
-        grain,
-        operation,
-      )
+      job = Job {
+        ..self,
+        to: @to.within(start, end),
+        before: @before.between(below, edited.size, above),
+        sources: @sources.map(source => source.between(below, edited.size, above)),
+      }
+
+      job.run_in_parts(edit edited, 1, grain, operation)
     })
   })
 }
@@ -34,7 +35,7 @@ fn Job.run_on_cores(
 // The destination's range, widened until no source is partly inside it.
 fn Job.edited_range(self) -> (Int, Int) {
   var (start, end) = @to.range()
-  for _ in @inputs {
+  for _ in @sources {
     for (from_start, from_end) in @own_ranges() {
       if from_start < end and start < from_end {
         (start, end) = (min(start, from_start), max(end, from_end))
@@ -48,7 +49,7 @@ fn Job.edited_range(self) -> (Int, Int) {
 // The ranges of the views that are of the destination's buffer.
 fn Job.own_ranges(self) -> List<(Int, Int)> {
   [@to.range()]
-    + @inputs.filter_map(input => if input is :within(view) { view.range() } else { none })
+    + @sources.filter_map(source => if source is :within(view) { view.range() } else { none })
 }
 
 // The same records, once the destination's buffer is cut down to `size` bytes between two others.
@@ -92,7 +93,7 @@ fn Job.run_in_parts(
 
 // The destination's outermost axis, or none if the job is better left whole.
 fn Job.axis_to_halve(self, parts: Int, grain: Size) -> Int? {
-  (shape, views) = (@to.shape(), @inputs.map(Source.view))
+  (shape, views) = (@to.shape(), @read_views())
   if not views.any(view => view.is_large(grain)) { return none }
 
   // With so few running values, each half of a fold would take as long as the whole.
@@ -113,11 +114,14 @@ fn Job.halves(self, axis: Int) -> (Job, Int, Job)? {
 
 // The same job, in a slice of the destination's buffer.
 fn Job.within(self, start: Int, end: Int) -> Job {
-  inputs = @inputs.map(input => if input is :within(view) {
-    Source.within(view.within(start, end))
-  } else {
-    input
-  })
+  Job {
+    ..self,
+    to: @to.within(start, end),
+    before: @before.rebased(start, end),
+    sources: @sources.map(source => source.rebased(start, end)),
+  }
+}
 
-  Job { ..self, to: @to.within(start, end), inputs }
+fn Source.rebased(self, start: Int, end: Int) -> Source {
+  if self is :within(view) { :within(view.within(start, end)) } else { self }
 }

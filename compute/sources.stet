@@ -77,6 +77,10 @@ fn View.spares(self, from: View) -> Bool {
 // A view's records as they once were, in a buffer of their own.
 data Saved { view: View, bytes: List<u8> }
 
+fn Source.or_saved(self, saved: Saved?) -> Source {
+  if saved is some(kept) { :from(kept.view, kept.bytes) } else { self }
+}
+
 // Saves the records or the range that they lie in, whichever is smaller. Along an axis that only
 // repeats them, they're saved once.
 fn View.save(self, buffer: [u8]) -> Saved {
