@@ -27,14 +27,14 @@ fn View.walk_tiles<E>(self, buffer: [u8], grain: Size, visit: fn([u8]) -> Next f
   // Large records that repeat aren't packed, so a tile ends wherever they aren't side by side. A
   // walk starts a tile for each batch, so that only pays for larger ones than in a transform.
   if @record_size >= 2 * large_record and @repeats_large_records() {
-    for axis in 0..@first_unbroken_axis(sides) { sides[axis] = 1 }
+    for axis in 0..@first_unbroken_axis_of_tiles(sides) { sides[axis] = 1 }
   }
 
   var corner = List.filled(shape.size, 0), scratch = List<u8>()
   loop {
     tile = @tile(corner, sides)
-    batch = if tile.unbroken_size() is some(size) {
-      buffer[tile.offset..][..size]
+    batch = if tile.first_unbroken_axis() == 0 {
+      buffer[tile.offset..][..tile.size_from(0)]
     } else {
       // allow(slow-guard): it only looks at the tile's axes.
       tile.gather(buffer, edit scratch, is_large)

@@ -203,7 +203,7 @@ test "no tile has gaps from the first unbroken axis on, even if it's cut short" 
     view = wild_view(edit rng, 1, lengths).in_one_pass()
     shape = view.shape()
     sides = shape.map(length => 1 + rng.below(length))
-    batch_axis = max(view.first_unbroken_axis(sides) - 1, 0)
+    batch_axis = max(view.first_unbroken_axis_of_tiles(sides) - 1, 0)
     var corner = List.filled(shape.size, 0)
     loop {
       expect view.tile(corner, sides).batches(batch_axis) is not none

@@ -183,7 +183,7 @@ fn Job.tiling(self, grain: Size) -> Tiling {
   var batch_axis = if is_fold { 0 } else { axis_of_long_rows(sides) else 0 }
   for source in @sources {
     if @reads_in_place(source) {
-      batch_axis = max(batch_axis, source.view().first_unbroken_axis(sides) - 1)
+      batch_axis = max(batch_axis, source.view().first_unbroken_axis_of_tiles(sides) - 1)
     }
   }
 

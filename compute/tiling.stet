@@ -163,40 +163,47 @@ fn part_of(whole: Axis, start: Int, side: Int) -> Axis {
   Axis(min(side, whole.length - start), whole.stride)
 }
 
-// The bytes that the records take, if they're already side by side in row-major order.
-fn View.unbroken_size(self) -> Size? {
-  packed = try @side_by_side()
-  if packed.axis_list == @axis_list { packed.buffer_size } else { none }
-}
+// The first axis from which on the records lie side by side, in row-major order.
+fn View.first_unbroken_axis(self) -> Int {
+  require not @is_empty()
 
-// The first axis from which on the records are side by side, in every tile with these sides.
-fn View.first_unbroken_axis(self, sides: [Int]) -> Int {
   var size = Int(@record_size)
   for i in reverse 0..@rank() {
     axis = @axis_list.at(i)
-    if sides[i] > 1 and axis.stride != size { return i + 1 }
-
-    // The last tile along this axis may be cut short, which would leave gaps.
-    if 1 < sides[i] < axis.length { return i }
-    size *= sides[i]
+    if axis.length > 1 and axis.stride != size { return i + 1 }
+    size *= axis.length
   }
 
   0
 }
 
-// Where a tile's batches are, if the records of each are already side by side.
-fn View.batches(self, batch_axis: Int) -> Batches? {
-  require not @is_empty()
-
-  var size = Int(@record_size)
-  for i in reverse batch_axis + 1..@rank() {
-    axis = @axis_list.at(i)
-    if axis.length > 1 and axis.stride != size { return none }
-    size *= axis.length
+// The same for every tile with these sides. That can differ from the first tile's answer, since the
+// last tile along an axis may be cut short, which leaves gaps along the axes before it.
+fn View.first_unbroken_axis_of_tiles(self, sides: [Int]) -> Int {
+  for_first = @tile(List.filled(@rank(), 0), sides).first_unbroken_axis()
+  for i in reverse for_first..@rank() {
+    if 1 < sides[i] < @axis_list.at(i).length { return i }
   }
 
-  lines = AxisList.filled_by(batch_axis, i => @axis_list.at(i))
-  Batches { first: @offset, lines, step: @axis_list.at(batch_axis).stride, size }
+  for_first
+}
+
+// The bytes of the records along this axis and the later ones.
+fn View.size_from(self, first_axis: Int) -> Size {
+  var size = Int(@record_size)
+  for i in first_axis..@rank() { size *= @axis_list.at(i).length }
+  size
+}
+
+// Where a tile's batches are, if the records of each are already side by side.
+fn View.batches(self, batch_axis: Int) -> Batches? {
+  if @first_unbroken_axis() > batch_axis + 1 { return none }
+  Batches {
+    first: @offset,
+    lines: AxisList.filled_by(batch_axis, i => @axis_list.at(i)),
+    step: @axis_list.at(batch_axis).stride,
+    size: @size_from(batch_axis + 1),
+  }
 }
 
 // Packs the tile at a corner, and returns where its batches then are.
