@@ -143,6 +143,21 @@ test "what's saved of a view is at most its records or its range, whichever is s
   }
 }
 
+test "records that share a byte are seen to overlap, and those of a cut view never are" (
+  seed: u64,
+) {
+  var rng = random.new(seed)
+  for _ in 0..20 {
+    (shape, size) = (small_shape(edit rng).map(n => max(n, 1)), any_record_size(edit rng))
+    expect not cut_view(edit rng, size, shape).may_overlap_itself()
+    view = wild_view(edit rng, size, shape)
+    starts = listed(view).starts.sorted()
+    for i in 1..starts.size {
+      if starts[i] - starts[i - 1] < size { expect view.may_overlap_itself() }
+    }
+  }
+}
+
 // A view with a few dozen records at most, which repeats them in some way.
 fn any_repeating(edit rng: Rng, record_size: Int) -> View {
   var shape = List.filled_by(1 + rng.below(3), _ => 1 + rng.below(3))

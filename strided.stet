@@ -15,7 +15,7 @@ import ./axis_list { AxisList }
 import ./engine/engine
 import ./engine/in_place
 import ./engine/moves { Move, is_copied, plain_moves, same_effect }
-import ./engine/plan { Plan, cache_line, default_grain, ran_in_parts }
+import ./engine/plan { Loop, Plan, cache_line, default_grain, ran_in_parts, sweep_of, writes_nest }
 import ./engine/serial
 import ./engine/small { Layout }
 import ./order { merged, nth_byte, nth_index, place_of, regrouped }

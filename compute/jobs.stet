@@ -87,16 +87,17 @@ fn View.without_repeats_of(self, to: View) -> View {
 
 // Reorders the axes to write from the lowest address to the highest, unless the destination's
 // records may overlap, since then the order decides what's left there.
-fn Job.in_best_order(self) -> Job {
+fn Job.in_best_order(take self) -> Job {
+  if @to.may_overlap_itself() { return self }
   strides = @to.strides()
-  var sorted = copy self, order = List.filled_by(strides.size, axis => Int(axis))
+  var sorted = Job { ..self, is_disjoint: true }
+  var order = List.filled_by(strides.size, axis => Int(axis))
   for axis, stride in strides {
     if stride < 0 { sorted = sorted.map(view => view.flip(axis)) }
   }
 
   order[1..].sort_by(axis => -strides[axis].abs())
-  sorted = sorted.map(view => view.permute(order))
-  if sorted.to.spares(sorted.to) { Job { ..sorted, is_disjoint: true } } else { self }
+  sorted.map(view => view.permute(order))
 }
 
 // The number of passes, and then the destination's shape.

@@ -32,10 +32,32 @@ fn View.range(self) -> (Int, Int) {
   (@offset - before, @offset + after + @record_size)
 }
 
+// Whether two of the view's own records may share a byte, by the test that a copy makes of its
+// destination. A copy and a job first drop the axes along which their destination only repeats, but
+// a source's are still there, and count as overlapping.
+fn View.may_overlap_itself(self) -> Bool {
+  require not @is_empty()
+
+  var loops = List<Loop>()
+  for i in 0..@rank() {
+    invariant every pass in loops { pass.length >= 2 }
+    invariant loops.map(sweep_of).sum(moves.span)
+      == @axes()[..i].sum(back) + @axes()[..i].sum(ahead)
+
+    Axis { length, stride } = @axis_list.at(i)
+    if length == 1 { continue }
+    if stride == 0 { return true }
+    loops.push(Loop { length, to_step: stride, from_step: 0 })
+  }
+
+  not writes_nest(loops, @record_size)
+}
+
 // Whether writing a record of this view can't change the record of `from` at any other index.
 // That's so if they lie apart, or if they take the same steps and each step clears all that's
 // inside it, as two fields of one array do. It only sees that if the strides run from the longest
-// to the shortest.
+// to the shortest. Unlike may_overlap_itself, it's about two views, whose records may differ in
+// offset and size.
 fn View.spares(self, from: View) -> Bool {
   require from.rank() == @rank()
   claim if result {

@@ -55,17 +55,10 @@ fn View.is_large(self, grain: Size) -> Bool {
   packed.buffer_size >= 4 * grain
 }
 
-// Whether the records are large and may share bytes, because some step doesn't clear the shorter
-// ones. Packing them could then cost far more than reading their whole buffer.
+// Whether the records are large and may share bytes. Packing them could then cost far more than
+// reading their whole buffer.
 fn View.repeats_large_records(self) -> Bool {
-  if @record_size < large_record { return false }
-  var covered = Int(@record_size)
-  for axis in @axis_list.list().sorted_by(axis => axis.stride.abs()) {
-    if axis.length > 1 and axis.stride.abs() < covered { return true }
-    covered += (axis.length - 1) * axis.stride.abs()
-  }
-
-  false
+  @record_size >= large_record and @may_overlap_itself()
 }
 
 // The sides of tiles whose records, taken a tile at a time, are in row-major order.

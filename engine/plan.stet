@@ -149,7 +149,7 @@ pub fn Plan.new(
 // Whether each loop steps clear of all that the loops with smaller steps write. That holds for any
 // view that was cut from a packed one. It can say no to interleaved records that never touch, which
 // only costs speed.
-fn writes_nest(loops: [Loop], width: Int) -> Bool {
+pub fn writes_nest(loops: [Loop], width: Int) -> Bool {
   spec sweeps = loops.map(sweep_of)
   proved require every pass in loops { pass.length >= 2 }
   proved require 1 <= width <= Size.largest() - sweeps.sum(moves.span)
