@@ -22,14 +22,7 @@ pub fn View.walk<E>(self, buffer: [u8], visit: fn([u8]) -> Next fails E) -> Walk
 fn View.walk_tiles<E>(self, buffer: [u8], grain: Size, visit: fn([u8]) -> Next fails E) -> Walked
     fails E {
   (shape, is_large) = (@shape(), @is_large(grain))
-  var sides = row_major_sides(shape, tile_records(@record_size, grain))
-
-  // Large records that repeat aren't packed, so a tile ends wherever they aren't side by side. A
-  // walk starts a tile for each batch, so that only pays for larger ones than in a transform.
-  if @record_size >= 2 * large_record and @repeats_large_records() {
-    for axis in 0..@first_unbroken_axis_of_tiles(sides) { sides[axis] = 1 }
-  }
-
+  sides = @walk_sides(shape, grain)
   var corner = List.filled(shape.size, 0), scratch = List<u8>()
   loop {
     tile = @tile(corner, sides)

@@ -289,7 +289,8 @@ test "a fold's tiles are worth starting and add little memory, however large its
     any_view(edit rng, size, shape)
   }
 
-  sides = Job(to, [:from(from, [])], default_grain).tiling(default_grain).sides
+  job = Job(to, [:from(from, [])], default_grain)
+  sides = job.tiling(job.access(), default_grain).sides
   expect sides[0] == shape[0] or model.product(sides) >= 64
 
   packed = model.product(sides[1..]) * value_size

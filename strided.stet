@@ -6,7 +6,7 @@
 pub module
 
 part computing, copying, rearranging, proofs/advice, proofs/indexes, proofs/packing, proofs/sparing
-part compute/jobs, compute/sharing, compute/sources, compute/tiling
+part compute/access, compute/jobs, compute/sharing, compute/sources, compute/tiling
 
 import parallel
 import ./axes { Axis, Length, ahead, back, count, distance, fits, is_index }

@@ -134,26 +134,15 @@ fn Job.save_if_needed(self, source: Source, buffer: [u8]) -> Saved? {
   if source is :within(view) and not @to.spares(view) { view.save(buffer) } else { none }
 }
 
-// A fold edits a copy, or two cores might contend for one cache line on every pass.
-fn Job.can_edit_in_place(self) -> Bool { @is_disjoint and @passes == 1 }
-
-// Whether a source is never packed, so that batches end wherever its records aren't side by side.
-fn Job.reads_in_place(self, source: Source) -> Bool {
-  size = source.view().record_size
-  if not @repeats_large_records or size < large_record { return false }
-
-  // To read the destination's buffer, the operation has to edit a copy, which goes out and back.
-  source is :from(_, _) or not @can_edit_in_place() or size > 2 * @to.record_size
-}
-
 // The room in a tile for one record of each source. One that's read in place needs none, but gets
 // a little, so that a tile is still short enough for the other views to stay in the cache.
-fn Job.source_room(self) -> Int {
-  @sources.sum(source => if @reads_in_place(source) {
-    large_record
-  } else {
-    Int(source.view().record_size)
-  })
+fn Job.source_room(self, access: JobAccess) -> Int {
+  var room = 0
+  for i, source in @sources {
+    room += if access.sources[i] is :in_place { large_record } else { source.view().record_size }
+  }
+
+  room
 }
 
 // The sides of a tile that needs so many bytes of room for each index.
@@ -166,24 +155,24 @@ fn Job.sides(self, room: Int, grain: Size) -> List<Int> {
   }
 }
 
-fn Job.fold_sides(self, grain: Size) -> List<Int> {
+fn Job.fold_sides(self, source_room: Int, grain: Size) -> List<Int> {
   // The next pass may meet the same bytes, so even those that are read in place count in full.
   var sides = @sides(@read_views().sum(view => Int(view.record_size)), grain)
 
   // All passes share the running values, so however much room those took, there's enough for the
   // passes that make the tile worth starting.
-  var passes = (grain / 4).ceil_div(@source_room())
+  var passes = (grain / 4).ceil_div(source_room)
   for side in sides[1..] { passes = passes.ceil_div(side) }
   sides[0] = passes.clamp(sides[0], @passes)
   sides
 }
 
-fn Job.tiling(self, grain: Size) -> Tiling {
-  is_fold = @passes > 1
-  sides = if is_fold { @fold_sides(grain) } else { @sides(@to.record_size + @source_room(), grain) }
+fn Job.tiling(self, access: JobAccess, grain: Size) -> Tiling {
+  (is_fold, room) = (@passes > 1, @source_room(access))
+  sides = if is_fold { @fold_sides(room, grain) } else { @sides(@to.record_size + room, grain) }
   var batch_axis = if is_fold { 0 } else { axis_of_long_rows(sides) else 0 }
-  for source in @sources {
-    if @reads_in_place(source) {
+  for i, source in @sources {
+    if access.sources[i] is :in_place {
       batch_axis = max(batch_axis, source.view().first_unbroken_axis_of_tiles(sides) - 1)
     }
   }
@@ -192,14 +181,13 @@ fn Job.tiling(self, grain: Size) -> Tiling {
 }
 
 fn Job.run(self, edit buffer: [u8], grain: Size, operation: pure fn(edit [u8], [u8], [u8])) {
-  (shape, tiling) = (@shape(), @tiling(grain))
-  reads_buffer = @sources.any(source => source is :within(_) and @reads_in_place(source))
-  edits_buffer = @can_edit_in_place() and not reads_buffer
+  access = @access()
+  (shape, tiling) = (@shape(), @tiling(access, grain))
   var corner = List.filled(shape.size, 0), position = List.filled(tiling.batch_axis, 0)
   var values = List<u8>(), first_scratch = List<u8>(), second_scratch = List<u8>()
   loop {
     tile = @to.tile(corner, tiling.sides)
-    in_buffer = if edits_buffer { tile.batches(tiling.batch_axis) } else { none }
+    in_buffer = if access.to is :either { tile.batches(tiling.batch_axis) } else { none }
     batches =
       in_buffer else tiling.gather(@before.view(), corner, @before.bytes(buffer), edit values)
     while corner[0] < shape[0] {

@@ -8,9 +8,6 @@ part of strided
 // An operation on fewer records than this spends much of its time on starting.
 const long_batch = 128
 
-// Packing a record of this many bytes takes about as long as giving it a batch of its own.
-const large_record = 1024
-
 // How the views of a transform or a fold are cut. A batch has the records of a tile's axes after
 // `batch_axis`, and the batches along that axis are a line. Unless large records repeat, the axes
 // before it have sides of 1, so a tile has one line.
@@ -55,10 +52,14 @@ fn View.is_large(self, grain: Size) -> Bool {
   packed.buffer_size >= 4 * grain
 }
 
-// Whether the records are large and may share bytes. Packing them could then cost far more than
-// reading their whole buffer.
-fn View.repeats_large_records(self) -> Bool {
-  @record_size >= large_record and @may_overlap_itself()
+// A walk's tiles are its batches, so one that's read in place ends wherever there's a gap.
+fn View.walk_sides(self, shape: [Int], grain: Size) -> List<Int> {
+  var sides = row_major_sides(shape, tile_records(@record_size, grain))
+  if @walk_access() is :in_place {
+    for axis in 0..@first_unbroken_axis_of_tiles(sides) { sides[axis] = 1 }
+  }
+
+  sides
 }
 
 // The sides of tiles whose records, taken a tile at a time, are in row-major order.
