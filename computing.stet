@@ -30,7 +30,7 @@ fn View.walk_tiles<E>(self, buffer: [u8], grain: Size, visit: fn([u8]) -> Next f
       buffer[tile.offset..][..tile.size_from(0)]
     } else {
       // allow(slow-guard): it only looks at the tile's axes.
-      tile.gather(buffer, edit scratch, is_large)
+      tile.pack_into(buffer, edit scratch, is_large)
       scratch[..]
     }
 

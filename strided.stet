@@ -6,7 +6,8 @@
 pub module
 
 part computing, copying, rearranging, proofs/advice, proofs/indexes, proofs/packing, proofs/sparing
-part compute/access, compute/jobs, compute/sharing, compute/sources, compute/tiling
+part compute/access, compute/batches, compute/cursor, compute/jobs, compute/running
+part compute/sharing, compute/sources, compute/tiling
 
 import parallel
 import ./axes { Axis, Length, ahead, back, count, distance, fits, is_index }

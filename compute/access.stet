@@ -37,8 +37,7 @@ fn Job.access(self) -> JobAccess {
   access
 }
 
-// A walk starts a tile for each batch, so its records have to be larger than a job's to be worth
-// it.
+// A walk starts a tile for each batch, so reading in place only pays for larger records.
 fn View.walk_access(self) -> Access {
   if @record_size >= 2 * large_record and @repeats_large_records() { :in_place } else { :either }
 }
@@ -47,4 +46,44 @@ fn View.walk_access(self) -> Access {
 // reading their whole buffer.
 fn View.repeats_large_records(self) -> Bool {
   @record_size >= large_record and @may_overlap_itself()
+}
+
+// Where a source's tile was found.
+type Loaded = left_out | in_place(SourceTile) | packed(Batches)
+
+// A tile of a source, with the bytes that it's in.
+data SourceTile { batches: Batches, bytes: [u8] }
+
+// Finds a source's tile where it lies, which may be in the destination's `own` buffer, or packs it.
+fn Cursor.load(self, source: Source?, own: [u8], edit scratch: List<u8>) -> Loaded {
+  from source, own
+
+  given = source else return :left_out
+  @find_or_pack(given.view(), given.bytes(own), edit scratch)
+}
+
+// The same for an operation that's about to edit that buffer, so no tile can be left there.
+fn Cursor.load_apart(self, source: Source?, own: [u8], edit scratch: List<u8>) -> Loaded {
+  from source
+
+  given = source else return :left_out
+  match given {
+    :from(view, bytes) => @find_or_pack(view, bytes, edit scratch)
+    :within(view) => :packed(@pack(view, own, edit scratch))
+  }
+}
+
+fn Cursor.find_or_pack(self, view: View, bytes: [u8], edit scratch: List<u8>) -> Loaded {
+  from bytes
+
+  if @batches(view) is some(batches) { return :in_place(SourceTile { batches, bytes }) }
+  :packed(@pack(view, bytes, edit scratch))
+}
+
+inline fn Loaded.tile(take self, scratch: [u8]) -> SourceTile? {
+  match take self {
+    :left_out => none
+    :in_place(tile) => tile
+    :packed(batches) => SourceTile { batches, bytes: scratch }
+  }
 }

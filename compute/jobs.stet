@@ -1,4 +1,4 @@
-// Carries out a transform or a fold, a tile at a time. Each tile is read before it's written.
+// Prepares a transform or a fold: orders its axes, saves what it needs to, and chooses its tiles.
 //
 // Both make passes over the destination, and axis 0 of a source has its records for each pass. A
 // transform makes one pass, and a fold makes one for each position of the folded axis.
@@ -178,89 +178,4 @@ fn Job.tiling(self, access: JobAccess, grain: Size) -> Tiling {
   }
 
   Tiling { sides, batch_axis, is_large: @is_large }
-}
-
-fn Job.run(self, edit buffer: [u8], grain: Size, operation: pure fn(edit [u8], [u8], [u8])) {
-  access = @access()
-  (shape, tiling) = (@shape(), @tiling(access, grain))
-  var corner = List.filled(shape.size, 0), position = List.filled(tiling.batch_axis, 0)
-  var values = List<u8>(), first_scratch = List<u8>(), second_scratch = List<u8>()
-  loop {
-    tile = @to.tile(corner, tiling.sides)
-    in_buffer = if access.to is :either { tile.batches(tiling.batch_axis) } else { none }
-    batches =
-      in_buffer else tiling.gather(@before.view(), corner, @before.bytes(buffer), edit values)
-    while corner[0] < shape[0] {
-      first = @load(0, tiling, corner, buffer, batches.is_copy, edit first_scratch)
-      second = @load(1, tiling, corner, buffer, batches.is_copy, edit second_scratch)
-      length = tiling.side(shape, corner, tiling.batch_axis)
-      loop {
-        lines = [batches.line(position), first.line(position), second.line(position)]
-        if batches.is_copy {
-          first_bytes = @holder(0, first, buffer, first_scratch)
-          second_bytes = @holder(1, second, buffer, second_scratch)
-          run_line(length, lines, edit values, first_bytes, second_bytes, operation)
-        } else {
-          // The operation is about to edit the buffer, so `load` has left no batches there.
-          first_bytes = @holder(0, first, [], first_scratch)
-          second_bytes = @holder(1, second, [], second_scratch)
-          run_line(length, lines, edit buffer, first_bytes, second_bytes, operation)
-        }
-
-        if not tiling.next_line(shape, corner, edit position) { break }
-      }
-
-      corner[0] += tiling.side(shape, corner, 0)
-    }
-
-    corner[0] = 0
-
-    // allow(slow-guard): it only looks at the tile's axes.
-    if batches.is_copy { tile.scatter(edit buffer, values, tiling.is_large) }
-    if not next_corner(edit corner[1..], shape[1..], tiling.sides[1..]) { return }
-  }
-}
-
-// Finds the batches of an input's tile, packing it into `scratch` unless they're already side by
-// side in a buffer that the operation isn't about to edit.
-fn Job.load(
-  self,
-  input: Int,
-  tiling: Tiling,
-  corner: [Int],
-  own: [u8],
-  edits_copy: Bool,
-  edit scratch: List<u8>,
-) -> Batches {
-  source = @sources.get(input)
-    else return Batches { first: 0, lines: AxisList.of([]), step: 0, size: 0, is_copy: true }
-  if (source is :from(_, _) or edits_copy)
-      and source.view().tile(corner, tiling.sides).batches(tiling.batch_axis) is some(batches) {
-    return batches
-  }
-
-  tiling.gather(source.view(), corner, source.bytes(own), edit scratch)
-}
-
-// The bytes that `load` found those batches in.
-fn Job.holder(self, input: Int, batches: Batches, own: [u8], scratch: [u8]) -> [u8] {
-  if batches.is_copy { scratch } else { @sources[input].bytes(own) }
-}
-
-// Runs the operation on each batch of a line. `lines` has the destination's, then each source's.
-fn run_line(
-  length: Int,
-  lines: [Line; 3],
-  edit bytes: [u8],
-  first: [u8],
-  second: [u8],
-  operation: pure fn(edit [u8], [u8], [u8]),
-) {
-  for i in 0..length {
-    operation(
-      edit bytes[lines[0].start(i)..][..lines[0].size],
-      first[lines[1].start(i)..][..lines[1].size],
-      second[lines[2].start(i)..][..lines[2].size],
-    )
-  }
 }

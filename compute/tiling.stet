@@ -1,4 +1,4 @@
-// Cuts a view into tiles, and turns a tile into a batch.
+// Cuts a view into tiles.
 //
 // A tile has a side for each axis, and its corner is the index of its first record. Unlike a copy's
 // tiles, these never overlap, since an operation must meet each record just once.
@@ -12,36 +12,6 @@ const long_batch = 128
 // `batch_axis`, and the batches along that axis are a line. Unless large records repeat, the axes
 // before it have sides of 1, so a tile has one line.
 data Tiling { sides: List<Int>, batch_axis: Int, is_large: Bool }
-
-// Where the batches of a tile are, in its own buffer or in a packed copy, and the bytes in each.
-// `lines` has the axes before the batch axis, and `step` is the stride along it.
-data Batches { first: Int, lines: AxisList, step: Int, size: Size, is_copy: Bool = false }
-
-// The batches at one position of those axes.
-data Line { first: Int, step: Int, size: Size }
-
-inline fn Batches.line(self, position: [Int]) -> Line {
-  var first = @first
-  for i in 0..@lines.size { first += position[i] * @lines.at(i).stride }
-  Line { first, step: @step, size: @size }
-}
-
-fn Line.start(self, position: Int) -> Int { @first + position * @step }
-
-fn Tiling.side(self, shape: [Int], corner: [Int], axis: Int) -> Int {
-  min(@sides[axis], shape[axis] - corner[axis])
-}
-
-// Moves on to a tile's next line, or goes back to the first and returns false if there is none.
-inline fn Tiling.next_line(self, shape: [Int], corner: [Int], edit position: [Int]) -> Bool {
-  for axis in reverse 0..position.size {
-    position[axis] += 1
-    if position[axis] < @side(shape, corner, axis) { return true }
-    position[axis] = 0
-  }
-
-  false
-}
 
 // How many records of this many bytes a tile has room for. That fits in a second-level cache.
 fn tile_records(record_size: Int, grain: Size) -> Int { max(3 * grain / record_size, 1) }
@@ -155,77 +125,4 @@ fn part_of(whole: Axis, start: Int, side: Int) -> Axis {
   claim ahead(result) + start * whole.stride <= ahead(whole)
 
   Axis(min(side, whole.length - start), whole.stride)
-}
-
-// The first axis from which on the records lie side by side, in row-major order.
-fn View.first_unbroken_axis(self) -> Int {
-  require not @is_empty()
-
-  var size = Int(@record_size)
-  for i in reverse 0..@rank() {
-    axis = @axis_list.at(i)
-    if axis.length > 1 and axis.stride != size { return i + 1 }
-    size *= axis.length
-  }
-
-  0
-}
-
-// The same for every tile with these sides. That can differ from the first tile's answer, since the
-// last tile along an axis may be cut short, which leaves gaps along the axes before it.
-fn View.first_unbroken_axis_of_tiles(self, sides: [Int]) -> Int {
-  for_first = @tile(List.filled(@rank(), 0), sides).first_unbroken_axis()
-  for i in reverse for_first..@rank() {
-    if 1 < sides[i] < @axis_list.at(i).length { return i }
-  }
-
-  for_first
-}
-
-// The bytes of the records along this axis and the later ones.
-fn View.size_from(self, first_axis: Int) -> Size {
-  var size = Int(@record_size)
-  for i in first_axis..@rank() { size *= @axis_list.at(i).length }
-  size
-}
-
-// Where a tile's batches are, if the records of each are already side by side.
-fn View.batches(self, batch_axis: Int) -> Batches? {
-  if @first_unbroken_axis() > batch_axis + 1 { return none }
-  Batches {
-    first: @offset,
-    lines: AxisList.filled_by(batch_axis, i => @axis_list.at(i)),
-    step: @axis_list.at(batch_axis).stride,
-    size: @size_from(batch_axis + 1),
-  }
-}
-
-// Packs the tile at a corner, and returns where its batches then are.
-fn Tiling.gather(self, view: View, corner: [Int], buffer: [u8], edit packed: List<u8>) -> Batches {
-  tile = view.tile(corner, @sides)
-
-  // allow(slow-guard): it only looks at the tile's axes.
-  tile.gather(buffer, edit packed, @is_large)
-
-  // A fold's running values have a stride of 0 along axis 0, so every pass gets the same ones.
-  batches = tile.side_by_side()?.batches(@batch_axis) else panic("a packed tile has gaps")
-  Batches { ..batches, is_copy: true }
-}
-
-// Packs a tile on this core, into a list that's used again for the next.
-fn View.gather(self, buffer: [u8], edit batch: List<u8>, is_large: Bool) {
-  require not @is_empty()
-
-  packed = @side_by_side() else panic("a tile is too large to pack")
-  batch.truncate(packed.buffer_size)
-  batch.grow_to(packed.buffer_size, 0)
-  serial.run(Plan { ..packed.plan_from(self), is_large }, edit batch, buffer)
-}
-
-// Writes a batch back to its tile.
-fn View.scatter(self, edit buffer: [u8], batch: [u8], is_large: Bool) {
-  require not @is_empty()
-
-  packed = @side_by_side() else panic("a tile is too large to pack")
-  serial.run(Plan { ..@plan_from(packed), is_large }, edit buffer, batch)
 }
