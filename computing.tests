@@ -2,10 +2,10 @@
 
 import random { Rng }
 import sim
-import ./engine/plans { any_record_size, medium_shape }
 import ./test/plain { mix, plain_pack, plainly_folded, plainly_transformed }
 import ./tests/model { listed }
-import ./tests/samples { any_view, cut_view, noise, repeating_view, small_shape, wild_view }
+import ./tests/samples { any_record_size, any_view, cut_view, medium_shape, moved, noise }
+import ./tests/samples { repeating_view, small_shape, wild_view }
 
 test "a walk's batches join to the packed records, whatever their size" (seed: u64) {
   var rng = random.new(seed)
@@ -26,11 +26,6 @@ test "a walk's batches join to the packed records, whatever their size" (seed: u
 
 fn any_shape(edit rng: Rng) -> List<Int> {
   if rng.below(4) == 0 { medium_shape(edit rng) } else { small_shape(edit rng).map(n => max(n, 1)) }
-}
-
-fn moved(view: View, distance: Int) -> View {
-  offset = view.offset + distance
-  View(view.buffer_size + distance, view.record_size, offset, view.shape(), view.strides())
 }
 
 fn any_field(edit rng: Rng, view: View) -> View {

@@ -1,7 +1,8 @@
 import random { Rng }
 import ../strided { View }
-import ../tests/samples { cut_view, noise }
-import ./plans { any_record_size, medium_shape, packed, plainly_copied, planned }
+import ../test/plain { array, plainly_copied }
+import ../tests/samples { any_record_size, cut_view, medium_shape, moved, noise }
+import ./helpers { planned }
 
 // Says whether the copy could be made in place.
 fn expect_as_through_temporary(edit rng: Rng, to: View, from: View, grain: Size) -> Bool {
@@ -10,16 +11,6 @@ fn expect_as_through_temporary(edit rng: Rng, to: View, from: View, grain: Size)
   is_done = try_run(planned(to, from), edit buffer, grain)
   expect buffer == if is_done { expected } else { before }
   is_done
-}
-
-fn moved(view: View, distance: Int) -> View {
-  View(
-    view.buffer_size + distance,
-    view.record_size,
-    view.offset + distance,
-    view.shape(),
-    view.strides(),
-  )
 }
 
 // A grain at which a copy of the view counts as large, if it has at least four bytes.
@@ -39,7 +30,7 @@ test "a view that's shifted any distance agrees with a plain copy" (seed: u64) {
 
 test "frames are scrolled in each direction" {
   var rng = random.new(1)
-  frames = packed(3, [each(1, 2), 140, 9])
+  frames = array(3, [each(1, 2), 140, 9])
   (down, right) = (each(0, 1, 3, 50), each(0, 2))
   one = frames.slice(1, down, 140).slice(2, right, 9)
   other = frames.slice(1, 0, 140 - down).slice(2, 0, 9 - right)
@@ -49,7 +40,7 @@ test "frames are scrolled in each direction" {
 
 test "frames are flipped and mirrored in place" {
   var rng = random.new(1)
-  frames = packed(each(1, 3), [each(1, 2), each(16, 37), 75]).slice(2, 1, each(74, 75))
+  frames = array(each(1, 3), [each(1, 2), each(16, 37), 75]).slice(2, 1, each(74, 75))
   from = each(frames.flip(1), frames.flip(2), frames.flip(1).flip(2))
   expect expect_as_through_temporary(edit rng, frames, from, each(16, 256))
 }
@@ -69,15 +60,15 @@ test "any large flip is done in place" (seed: u64) {
 
 test "a few large frames are flipped in place" {
   var rng = random.new(1)
-  frames = packed(2, [each(2, 3, 17), 5, 9])
+  frames = array(2, [each(2, 3, 17), 5, 9])
   from = each(frames.flip(0), frames.flip(1), frames.flip(0).flip(2))
   expect expect_as_through_temporary(edit rng, frames, from, 8)
 }
 
 test "a few rows that each only read themselves are copied in place" {
   var rng = random.new(1)
-  from = packed(2, [3, 7, 20]).swap_axes(1, 2)
-  expect expect_as_through_temporary(edit rng, packed(2, [3, 20, 7]), from, each(16, 200))
+  from = array(2, [3, 7, 20]).swap_axes(1, 2)
+  expect expect_as_through_temporary(edit rng, array(2, [3, 20, 7]), from, each(16, 200))
 }
 
 // Repeats a view in each of several rows, which are `step` bytes apart.
@@ -117,7 +108,7 @@ test "a view and any flip of it agree with a plain copy, in place or not" (seed:
 
 test "a source that repeats is left to be saved whole" {
   var rng = random.new(1)
-  grid = packed(1, [40, 40])
+  grid = array(1, [40, 40])
   expect not expect_as_through_temporary(
     edit rng,
     grid,
@@ -130,7 +121,7 @@ test "square matrices are transposed in place" {
   var rng = random.new(1)
   (size, side, grain) = each((1, 17, 1), (3, 70, 1000), (8, 45, 300), (4, 33, 64))
   matrices =
-    packed(size, [each(1, 2), side + 1, side + 3]).slice(1, 1, side + 1).slice(2, 2, side + 2)
+    array(size, [each(1, 2), side + 1, side + 3]).slice(1, 1, side + 1).slice(2, 2, side + 2)
   expect expect_as_through_temporary(edit rng, matrices, matrices.swap_axes(1, 2), grain)
 }
 
@@ -145,27 +136,27 @@ test "any large square matrix is transposed in place, however it was cut" (seed:
 test "a square matrix of a few large records is transposed in place" {
   var rng = random.new(1)
   side = each(2, 3, 7, 15)
-  matrix = packed(100, [side, side])
+  matrix = array(100, [side, side])
   expect expect_as_through_temporary(edit rng, matrix, matrix.transpose(), each(10, 100))
 }
 
 test "a transpose that also moves or flips the matrix is left to a temporary copy" {
   var rng = random.new(1)
-  matrix = packed(2, [20, 20])
+  matrix = array(2, [20, 20])
   from = each(moved(matrix, 2), matrix.flip(0), matrix.flip(1)).transpose()
   expect not expect_as_through_temporary(edit rng, matrix, from, 16)
 }
 
 test "a few rows that each shift into the next one's slab are moved in order" {
   var rng = random.new(1)
-  rows = packed(1, [8, 40]).slice(1, 0, 39)
+  rows = array(1, [8, 40]).slice(1, 0, 39)
   expect expect_as_through_temporary(edit rng, rows, moved(rows, 5), 32)
   expect expect_as_through_temporary(edit rng, moved(rows, 5), rows, 32)
 }
 
 test "the last part of a shift may be no longer than its edge" {
   var rng = random.new(1)
-  row = packed(1, [1045])  // That's 29 parts of 36 bytes, and one of a single byte.
+  row = array(1, [1045])  // That's 29 parts of 36 bytes, and one of a single byte.
   expect expect_as_through_temporary(edit rng, row, moved(row, 1), 32)
   expect expect_as_through_temporary(edit rng, moved(row, 1), row, 32)
 }

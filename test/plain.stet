@@ -46,6 +46,16 @@ fn plainly_written(view: View, take buffer: List<u8>, records: [u8]) -> List<u8>
   buffer
 }
 
+// Returns the buffer as it is once each record has been copied in turn.
+pub fn plainly_copied(to: View, take buffer: List<u8>, from: View, source: [u8]) -> List<u8> {
+  (size, from_starts) = (to.record_size, starts(from))
+  for i, start in starts(to) {
+    buffer[start..][..size].copy_from(source[from_starts[i]..][..size])
+  }
+
+  buffer
+}
+
 // Copies from another buffer and then from the same one, where the views may overlap.
 pub fn is_pair_copied_right(to: View, from: View) -> Bool {
   source = noise(max(to.buffer_size, from.buffer_size))

@@ -1,6 +1,7 @@
 import random { Rng }
 import strided { Field, View }
-import ./model { changed, listed, product }
+import ../test/plain { array }
+import ./model { changed, listed }
 import ./samples { any_view, cut_view, noise, small_shape }
 
 test "a copy fills one field, and leaves the bytes between alone" {
@@ -87,22 +88,20 @@ test "a copy of several tiles agrees with the model" {
   expect_plain_copy(edit rng, to, from)
 }
 
-fn packed(size: Int, shape: [Int]) -> View { View.packed(product(shape) * size, size, shape) }
-
 test "transposes around the size of a vector agree with the model" {
   size = each(1, 2, 4, 8)
   side = 16 / size
   shape = [each(side - 1, side, 2 * side + 1), each(2 * side - 1, 2 * side, 3 * side + 1)]
   var rng = random.new(1)
-  from = packed(size, shape.reversed()).transpose()
+  from = array(size, shape.reversed()).transpose()
   for turned in [from, from.flip(0), from.flip(1)] {
-    expect_plain_copy(edit rng, packed(size, shape), turned)
+    expect_plain_copy(edit rng, array(size, shape), turned)
   }
 }
 
 test "a transpose into overlapping rows keeps their order" {
   var rng = random.new(1)
-  expect_plain_copy(edit rng, View(200, 4, 0, [9, 17], [12, 4]), packed(4, [17, 9]).transpose())
+  expect_plain_copy(edit rng, View(200, 4, 0, [9, 17], [12, 4]), array(4, [17, 9]).transpose())
 }
 
 test "rows that are mirrored, repeated or thinned out agree with the model" {
@@ -113,7 +112,7 @@ test "rows that are mirrored, repeated or thinned out agree with the model" {
     // The source has no bytes to spare at either end, so reading past a row would be caught.
     span = (shape[1] - 1) * step
     from = View(span.abs() + 7 + size, size, max(-span, 0), shape, [7, step])
-    expect_plain_copy(edit rng, packed(size, shape), from)
+    expect_plain_copy(edit rng, array(size, shape), from)
   }
 }
 
@@ -121,22 +120,22 @@ test "planes that are interleaved agree with the model" {
   size = each(1, 2, 4)
   planes = each(2..=5)
   var rng = random.new(1)
-  from = packed(size, [planes, 141]).transpose()
+  from = array(size, [planes, 141]).transpose()
   for source in [from, from.flip(1), from.slice(1, 0, 1).broadcast(from.shape())] {
-    expect_plain_copy(edit rng, packed(size, from.shape()), source)
+    expect_plain_copy(edit rng, array(size, from.shape()), source)
   }
 }
 
 test "a long fill keeps to whole records" {
   var rng = random.new(1)
-  expect_plain_copy(edit rng, packed(27, [700]), packed(27, []).repeat(0, 700))
+  expect_plain_copy(edit rng, array(27, [700]), array(27, []).repeat(0, 700))
 }
 
 test "a copy of many short axes agrees with the model" {
   size = each(1, 2, 3, 4, 8, 20)
   var rng = random.new(1)
-  from = packed(size, [2, 3, 2, 2, 5, 2, 3, 2]).flip(3).transpose()
-  expect_plain_copy(edit rng, packed(size, from.shape()), from)
+  from = array(size, [2, 3, 2, 2, 5, 2, 3, 2]).flip(3).transpose()
+  expect_plain_copy(edit rng, array(size, from.shape()), from)
 }
 
 test "small blocks agree with the model, on both sides of each limit" {
@@ -145,9 +144,9 @@ test "small blocks agree with the model, on both sides of each limit" {
   shape = each([1].list(), [8].list(), [129].list(), [3, 3].list(), [2, 65].list()) + [columns]
   var rng = random.new(1)
   block =
-    packed(size, changed(shape, shape.size - 1, columns + 2)).slice(shape.size - 1, 1, columns + 1)
+    array(size, changed(shape, shape.size - 1, columns + 2)).slice(shape.size - 1, 1, columns + 1)
   for (to, from) in [
-    (packed(size, shape), block),
+    (array(size, shape), block),
     (block, block),
     (block.flip(0), block),
     (block, block.flip(0)),
@@ -161,14 +160,14 @@ test "the last row wins where a small block's rows overlap" {
   expect_plain_copy(
     edit rng,
     View(200, 4, 0, [3, 2, 6], [each(0, 20), each(0, 8), 4]),
-    packed(4, [3, 2, 6]),
+    array(4, [3, 2, 6]),
   )
 }
 
 test "a small block of another shape is refused" {
   var buffer = List.filled(999, u8(0))
   shape = each([3, 8].list(), [2, 3, 7].list(), [2, 4, 8].list(), [3, 3, 8].list())
-  expect packed(4, [2, 3, 8]).copy_from(edit buffer, packed(4, shape), [1; 999]) fails :wrong_shape(
+  expect array(4, [2, 3, 8]).copy_from(edit buffer, array(4, shape), [1; 999]) fails :wrong_shape(
     _, _,
   )
   expect not buffer.has(1)

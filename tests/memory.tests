@@ -3,7 +3,7 @@ import random
 import sim
 import strided { View }
 import ./model { listed, product }
-import ./samples { any_view, cut_view, small_shape }
+import ./samples { any_view, cut_view, moved, small_shape }
 
 // A copy's plans are a few short lists, which this leaves room for.
 const plans = 4096
@@ -11,11 +11,6 @@ const plans = 4096
 fn allocated(to: View, from: View) -> Int {
   var buffer = List.filled(max(to.buffer_size, from.buffer_size), u8(0))
   sim.bytes_allocated(() => to.copy_within(edit buffer, from))
-}
-
-fn moved(view: View, distance: Int) -> View {
-  offset = view.offset + distance
-  View(view.buffer_size + distance, view.record_size, offset, view.shape(), view.strides())
 }
 
 test "a copy never allocates more than its source's records, or the range that they lie in" (

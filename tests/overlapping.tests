@@ -1,7 +1,7 @@
 import random { Rng }
 import strided { Field, View }
 import ./model { listed, product }
-import ./samples { any_view, noise, small_shape }
+import ./samples { any_view, moved, noise, small_shape }
 
 fn after_copy(text: Str, to: View, from: View) -> Text {
   var buffer = copy text.bytes
@@ -41,16 +41,6 @@ test "a copy within a buffer is refused as one between two is" {
   expect after_copy("abcdef", grid, grid.transpose()) fails :wrong_shape([3, 2], [2, 3])
   expect after_copy("abcdef", grid, View.packed(7, 1, [2, 3])) fails :outside_buffer
   expect after_copy("abcdef", View.packed(7, 1, [2, 3]), grid) fails :outside_buffer
-}
-
-fn moved(view: View, distance: Int) -> View {
-  View(
-    view.buffer_size + distance,
-    view.record_size,
-    view.offset + distance,
-    view.shape(),
-    view.strides(),
-  )
 }
 
 fn expect_copy_through_temporary(edit rng: Rng, to: View, from: View) {

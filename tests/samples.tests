@@ -1,4 +1,4 @@
-// Random buffers and views for the tests of copying.
+// Buffers and views for the tests, most of them random.
 
 import random { Rng }
 import strided { Field, View }
@@ -9,6 +9,21 @@ pub fn noise(edit rng: Rng, size: Int) -> List<u8> { List.filled_by(size, _ => u
 pub fn small_shape(edit rng: Rng) -> List<Int> {
   List.filled_by(rng.below(5), _ => if rng.below(30) == 0 { 0 } else { 1 + rng.below(4) })
 }
+
+// One or two long axes among some short ones.
+pub fn medium_shape(edit rng: Rng) -> List<Int> {
+  var shape = List.filled_by(rng.below(3), _ => 1 + rng.below(5))
+  if rng.below(2) == 0 {
+    shape.push(1 + rng.below(400))
+  } else {
+    shape.extend([1 + rng.below(40), 1 + rng.below(40)])
+  }
+
+  rng.shuffle(edit shape)
+  shape
+}
+
+pub fn any_record_size(edit rng: Rng) -> Int { [1, 1, 2, 3, 4, 4, 6, 8, 12][rng.below(9)] }
 
 // Makes a view as a program would, by cropping, stepping through, flipping and permuting a packed
 // array, and selecting a field. Its records never overlap.
@@ -69,6 +84,12 @@ pub fn repeating_view(edit rng: Rng, record_size: Int, shape: [Int], axis: Int) 
   buffer_size = cut.buffer_size + (shape[axis] - 1) * strides[axis]
   view = View(buffer_size, record_size, cut.offset, shape, strides)
   if rng.below(4) == 0 { view.flip(axis) } else { view }
+}
+
+// The same view, that many bytes farther into a longer buffer.
+pub fn moved(view: View, distance: Int) -> View {
+  offset = view.offset + distance
+  View(view.buffer_size + distance, view.record_size, offset, view.shape(), view.strides())
 }
 
 // Usually 0, and otherwise from 1 to `most`.
