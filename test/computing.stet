@@ -1,10 +1,9 @@
 // Checks large walks, transforms and folds on real threads: their bytes on one core and on four,
 // and how far they raise the process's peak memory.
 import cores
-import exec
 import strided { Field, Source, View }
-import unix { Process }
 import ./plain { array, mix, noise, plain_pack, plainly_folded, plainly_transformed }
+import ./processes { check_each_alone, peak_growth }
 
 // A megabyte on each core, and room for what the threads and the allocator keep.
 const little = 8 << 20
@@ -138,39 +137,21 @@ fn Job.expected(self, buffer: [u8], other: [u8]) -> List<u8> {
   }
 }
 
-fn peak() -> Int {
-  :ok(_, _, bytes) = Process.resource_usage() else panic("the peak memory isn't known")
-  bytes
-}
-
-fn Job.verdict(self) -> Text {
+fn Job.fault(self, core_count: Int) -> Text? {
+  cores.at_most(core_count)
   before = noise(@buffer_size())
   other = before.map(byte => ~byte)
   var buffer = copy before
-  start = peak()
-  @run(edit buffer, other)
-  growth = peak() - start
-  if growth >= @limit { return "took {growth} bytes" }
-  if buffer == @expected(before, other) { "ok" } else { "gave the wrong bytes" }
+  growth = peak_growth(() => @run(edit buffer, other))
+  if growth >= @limit { return "on {core_count} cores, {@name} took {growth} bytes" }
+  if buffer == @expected(before, other) { return none }
+  "on {core_count} cores, {@name} gave the wrong bytes"
 }
 
-// Each job gets a process of its own, as in memory.stet.
 fn main() -> u8 {
-  if Env.args().filter_map(arg => arg.to_int()) is [number, core_count] {
-    cores.at_most(core_count)
-    Console.print(jobs()[number].verdict())
-    return 0
-  }
-
-  for number, job in jobs() {
-    for core_count in [1, 4] {
-      verdict = exec.output("/proc/self/exe {number} {core_count}")
-      if verdict.trim() != "ok" {
-        Log.line("on {core_count} cores, {job.name} {verdict}")
-        return 1
-      }
-    }
-  }
-
-  0
+  runs = jobs().flat_map(job => [(job, 1), (job, 4)].list())
+  check_each_alone(runs.size, number => {
+    (job, core_count) = runs[number]
+    job.fault(core_count)
+  })
 }

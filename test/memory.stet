@@ -1,8 +1,8 @@
 // Checks how far large copies within a buffer raise the process's peak memory.
 import cores
-import exec
 import strided { View }
-import unix { Process }
+import ./plain { array }
+import ./processes { check_each_alone, peak_growth }
 
 const most_cores = 4
 const buffer_size = 100 << 20
@@ -12,8 +12,6 @@ const little = 8 << 20
 
 // A copy, and the most that it may add to the peak.
 data Job { name: Text, to: View, from: View, limit: Int = little }
-
-fn array(record_size: Int, shape: [Int]) -> View { View.packed(buffer_size, record_size, shape) }
 
 // Every way of flipping some of an array's axes.
 fn flips(view: View) -> List<Job> {
@@ -65,37 +63,15 @@ fn jobs() -> List<Job> {
   ]
 }
 
-fn peak() -> Int {
-  :ok(_, _, bytes) = Process.resource_usage() else panic("the peak memory isn't known")
-  bytes
-}
-
-fn growth_from(job: Job) -> Int {
+fn Job.fault(self) -> Text? {
   cores.at_most(most_cores)
   var buffer = List.filled(buffer_size, u8(1))
-  before = peak()
-  job.to.copy_within(edit buffer, job.from)
-  peak() - before
+  growth = peak_growth(() => @to.copy_within(edit buffer, @from))
+  if growth <= @limit { return none }
+  "{@name} of shape {@to.shape()}, from strides {@from.strides()}, took {growth} bytes"
 }
 
-// Each job gets a process of its own, or it would be charged for what the allocator has kept from
-// earlier ones.
 fn main() -> u8 {
-  if Env.args().first()?.to_int() is some(number) {
-    Console.print("{growth_from(jobs()[number])}")
-    return 0
-  }
-
-  for number, job in jobs() {
-    growth =
-      exec.output("/proc/self/exe {number}").trim().to_int() else panic("a job printed no number")
-    if growth > job.limit {
-      Log.line(
-        "{job.name} of shape {job.to.shape()}, from strides {job.from.strides()}, took {growth} bytes"
-      )
-      return 1
-    }
-  }
-
-  0
+  all = jobs()
+  check_each_alone(all.size, number => all[number].fault())
 }
