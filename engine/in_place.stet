@@ -2,7 +2,7 @@
 //
 // The usual such copies fall into pieces that only read their own bytes, or into pairs that only
 // read each other's. Each of those goes through a small temporary buffer, which stays in the cache.
-// A slab here is the bytes of one step of the outer loop, such as a row of a frame.
+// slabs.stet says what a slab is.
 
 part flips
 

@@ -1,6 +1,6 @@
 // Turns a copy between two views into as few loops as it can, in the order that suits memory.
 
-part proofs/plans
+part dividing, slabs, proofs/plans
 
 import ../axes { count, has_records }
 import ../axis_list { AxisList }
@@ -10,15 +10,6 @@ import ./moves { Extent, extent_of, paired, plain_extent, plain_moves, same_effe
 import ./positions { Positions, has_no_hops, stops }
 
 pub const cache_line = 64
-
-// The bytes of work that are worth giving to another core.
-pub const default_grain = 256 << 10
-
-// A loop with fewer positions than this can't be shared out evenly.
-pub const few_positions = 16
-
-// More parts than cores let those that finish early help the others.
-const most_parts = 32
 
 // No step is longer than a buffer. Saying so keeps tests for overflow out of the inner loops.
 pub type Step = Int where -(1 << 56) <= it <= 1 << 56
@@ -69,14 +60,6 @@ pub spec fn Plan.is_as_planned(self) -> Bool {
   not @is_large
     and has_no_hops(@loops)
     and (not @is_disjoint or (is_rising(@moves()) and is_nested(@sweeps())))
-}
-
-// Its footprint is at most this.
-pub spec fn Plan.most_work(self) -> Int { count_positions(@loops) * max(@width, cache_line) }
-
-// Whether it's a new plan that isn't shared between cores. The engine's claims cover just these.
-pub spec fn Plan.is_for_one_core(self, grain: Int) -> Bool {
-  @width >= 1 and @is_as_planned() and (not @is_disjoint or @most_work() < 4 * grain)
 }
 
 spec fn takes_steps(pass: Loop) -> Bool { pass.length >= 2 and pass.to_step != 0 and pass.hop == 1 }
@@ -296,121 +279,6 @@ pub fn bytes_moved(loops: [Loop], width: Int) -> Int {
   total
 }
 
-// About how many bytes pass through the cache. That's more than are moved, if the moves have gaps.
-pub fn Plan.footprint(self) -> Int {
-  claim result <= @most_work()
-
-  var to_step = cache_line, from_step = cache_line
-  for pass in @loops {
-    to_step = min(to_step, pass.to_step.abs())
-    from_step = min(from_step, pass.from_step.abs())
-  }
-
-  bytes_moved(@loops, max(@width, max(to_step, from_step)))
-}
-
-pub fn Plan.is_worth_sharing(self, grain: Size) -> Bool {
-  @is_disjoint and @footprint() >= 4 * grain
-}
-
-// How many parts to share the work in. It's a power of two, as the number of cores usually is.
-pub fn Plan.count_parts(self, grain: Size) -> Int {
-  1 << ((@footprint() / grain).clamp(4, most_parts).bit_width() - 1)
-}
-
-// How many positions go in each of so many parts. Where it costs little balance, that's a round
-// number, which takes whole vectors and cache lines.
-pub fn Loop.share(self, parts: Int) -> Int {
-  even = @length.ceil_div(parts)
-  even.round_up(
-    if even >= 1024 { 64 } else if even >= 128 { 16 } else if even >= 32 { 4 } else { 1 }
-  )
-}
-
-// A single move counts as a loop over its bytes, so that it can be cut into parts too.
-pub fn Plan.outer_loop(self) -> Loop {
-  @loops.first() else Loop { length: @width, to_step: 1, from_step: 1 }
-}
-
-// The moves at positions start..stop of the outer loop.
-pub fn Plan.part(self, start: Int, stop: Int) -> Plan {
-  require 0 <= start < stop <= @outer_loop().length
-  claim result.loops.size < @loops.size
-    or (result.loops.size == @loops.size and result.outer_loop().length == stop - start)
-
-  outer = @outer_loop()
-  var part = copy self
-  part.to_start += start * outer.to_step
-  part.from_start += start * outer.from_step
-  if part.loops.is_empty() {
-    part.width = stop - start
-  } else if stop - start == 1 {
-    part.loops.remove(0)
-  } else {
-    part.loops[0].length = stop - start
-  }
-
-  part
-}
-
-pub fn Plan.at_position(self, position: Int) -> Plan { @part(position, position + 1) }
-
-// Whether the outer loop is too short to share out evenly, though each of its positions could be.
-pub fn Plan.is_better_in_turns(self, grain: Size) -> Bool {
-  @loops.size > 0 and @loops[0].length < few_positions and @at_position(0).is_worth_sharing(grain)
-}
-
-// Calls visit on several cores, for the outer loop's positions first..stop and their slabs. A slab
-// is the bytes of one step of that loop in the destination, and `slabs` begins with the first.
-pub inline fn Plan.each_part(
-  self,
-  edit slabs: [u8],
-  positions: Size,
-  visit: pure fn(Int, Int, edit [u8]),
-) {
-  outer = @outer_loop()
-  slabs.first_items(outer.length * outer.to_step)
-    .parallel_chunks(positions * outer.to_step, (at, edit chunk) => {
-      first = at / outer.to_step
-      visit(first, min(first + positions, outer.length), edit chunk)
-    })
-}
-
-// Where the first slab could start so that it holds both what the first position writes and what
-// the given one reads, or none if those are too far apart. It's for a copy within one buffer.
-pub fn Plan.slab_start(self, reader: Int) -> Int? {
-  (to_start, to_end) = @at_position(0).to_range()
-  (from_start, from_end) = @at_position(reader).from_range()
-  start = min(to_start, from_start)
-  if max(to_end, from_end) - start <= @outer_loop().to_step { start } else { none }
-}
-
-// The same moves, in slices of the buffers that begin at the given offsets.
-pub fn Plan.within(self, to_base: Int, from_base: Int) -> Plan {
-  claim if @is_as_planned() { result.is_as_planned() }
-
-  spec distance = Move { to: -to_base, from: -from_base }
-  moved = Plan { ..self, to_start: @to_start - to_base, from_start: @from_start - from_base }
-  proof moves.spread_shifted([@start()], @sweeps(), distance)
-  moved
-}
-
-// Returns the copy as two: one into a packed buffer of `size()` bytes, and one out of it.
-pub fn Plan.through_temporary(self) -> (Plan, Plan) {
-  require @is_disjoint
-
-  var save = Plan { ..self, to_start: 0 }, restore = Plan { ..self, from_start: 0 }, step = @width
-  for i in reverse 0..@loops.size {
-    save.loops[i].to_step = step
-    restore.loops[i].from_step = step
-    step *= @loops[i].length
-  }
-
-  save.merge_loops()
-  restore.merge_loops()
-  (save, restore)
-}
-
 pub fn Plan.size(self) -> Size { bytes_moved(@loops, @width) }
 
 // The first byte that's written, and the one after the last.
@@ -460,11 +328,6 @@ inline fn Plan.range(self, first: Int, step_of: fn(Loop) -> Int) -> (Int, Int) {
   }
 
   (start, end)
-}
-
-// Whether every byte moves the same distance, to a place that no other byte moves to.
-pub fn Plan.is_shift(self) -> Bool {
-  @is_disjoint and @loops.all(pass => pass.to_step == pass.from_step)
 }
 
 // The offset in each buffer of every position of the loops, in order.
