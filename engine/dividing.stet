@@ -79,8 +79,25 @@ pub fn Plan.part(self, start: Int, stop: Int) -> Plan {
 pub fn Plan.at_position(self, position: Int) -> Plan { @part(position, position + 1) }
 
 // Whether the outer loop is too short to share out evenly, though each of its positions could be.
-pub fn Plan.is_better_in_turns(self, grain: Size) -> Bool {
+fn Plan.is_better_in_turns(self, grain: Size) -> Bool {
   @loops.size > 0 and @loops[0].length < few_positions and @at_position(0).is_worth_sharing(grain)
+}
+
+// A large plan as its short outer loops, and the rest, which is run at each of their positions.
+pub data Turns { outer: Plan, inner: Plan }
+
+// Takes off the outer loops that are better taken in turns, for as long as `allows` accepts the
+// plan that's left. If it takes none, there's one turn.
+pub inline fn Plan.in_turns(take self, grain: Size, allows: fn(Plan) -> Bool) -> Turns {
+  var outer = Plan { ..self, loops: [] }
+  while @is_better_in_turns(grain) and allows(self) { outer.loops.push(@loops.remove(0)) }
+  Turns { outer, inner: self }
+}
+
+pub inline fn Turns.each(self, visit: fn(Plan)) {
+  for (to_start, from_start) in @outer.positions() {
+    visit(Plan { ..copy @inner, to_start, from_start, is_large: true })
+  }
 }
 
 // Calls visit on several cores, for the outer loop's positions first..stop and their slabs. A slab

@@ -21,20 +21,14 @@ pub fn run(take plan: Plan, edit to: [u8], from: [u8], grain: Size = default_gra
     return
   }
 
-  // Short outer loops are taken in turn, as long as what's inside them is worth sharing.
-  var turns = Plan { ..plan, loops: [] }
-  while plan.is_better_in_turns(grain) and not plan.loops[0].shares_lines() {
-    turns.loops.push(plan.loops.remove(0))
-  }
-
-  for (to_start, from_start) in turns.positions() {
-    turn = Plan { ..copy plan, to_start, from_start, is_large: true }
+  turns = plan.in_turns(grain, rest => not rest.outer_loop().shares_lines())
+  turns.each(turn => {
     if splits_records(turn) {
       run_by_planes(turn, edit to, from, grain)
     } else {
       run_in_parts(turn, edit to, from, grain)
     }
-  }
+  })
 }
 
 // Copies within one buffer if the source is all on one side of the destination. Otherwise returns

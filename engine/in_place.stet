@@ -35,24 +35,19 @@ pub fn try_run(take plan: Plan, edit buffer: [u8], grain: Size = default_grain) 
     return true
   }
 
-  var turns = Plan { ..plan, loops: [] }
-  while plan.is_better_in_turns(grain) and own_slab(plan) is not none {
-    turns.loops.push(plan.loops.remove(0))
-  }
-
-  if turns.loops.is_empty() { return try_turn(plan, edit buffer, grain) }
+  turns = plan.in_turns(grain, rest => own_slab(rest) is not none)
+  if turns.outer.loops.is_empty() { return try_turn(turns.inner, edit buffer, grain) }
 
   // A turn only reads its own slab, so at worst that's all that has to be saved.
   var scratch = List<u8>()
-  for (to_start, from_start) in turns.positions() {
-    turn = Plan { ..copy plan, to_start, from_start }
+  turns.each(turn => {
     if not try_turn(turn, edit buffer, grain) {
       (save, restore) = turn.through_temporary()
       scratch.grow_to(turn.size(), 0)
       engine.run(save, edit scratch, buffer, grain)
       engine.run(restore, edit buffer, scratch, grain)
     }
-  }
+  })
 
   true
 }

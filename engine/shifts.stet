@@ -19,13 +19,10 @@ pub fn run(take plan: Plan, edit buffer: [u8], grain: Size) {
 
   // Turns start at the end that the bytes move toward, so that none overwrites a later one's
   // source.
-  var turns = Plan { ..plan, loops: [] }
-  while plan.is_better_in_turns(grain) { turns.loops.push(plan.loops.remove(0)) }
-  if plan.to_start > plan.from_start { turns.reverse_loops() }
-
-  for (to_start, from_start) in turns.positions() {
-    share(Plan { ..copy plan, to_start, from_start, is_large: true }, edit buffer, grain)
-  }
+  is_forward = plan.to_start > plan.from_start
+  var turns = plan.in_turns(grain, _ => true)
+  if is_forward { turns.outer.reverse_loops() }
+  turns.each(turn => share(turn, edit buffer, grain))
 }
 
 fn share(plan: Plan, edit buffer: [u8], grain: Size) {
