@@ -18,7 +18,7 @@ pub inline fn View.copy_from(self, edit buffer: [u8], from: View, from_buffer: [
   @check_buffer(buffer)
   from.check_buffer(from_buffer)
   if @record_size == from.record_size
-      and small.try_rows(@record_size, @layout(), edit buffer, from.layout(), from_buffer) {
+      and unplanned.try_rows(@record_size, @layout(), edit buffer, from.layout(), from_buffer) {
     return
   }
 
@@ -34,7 +34,7 @@ fn View.copy_any(self, edit buffer: [u8], from: View, from_buffer: [u8]) fails P
   }
 
   @check_source(from)
-  if small.try_copy(@record_size, @layout(), edit buffer, from.layout(), from_buffer) { return }
+  if unplanned.try_copy(@record_size, @layout(), edit buffer, from.layout(), from_buffer) { return }
   if not @is_empty() { engine.run(@plan_from(from), edit buffer, from_buffer) }
 }
 

@@ -18,7 +18,7 @@ import ./engine/in_place
 import ./engine/moves { Move, is_copied, plain_moves, same_effect }
 import ./engine/plan { Loop, Plan, cache_line, default_grain, ran_in_parts, sweep_of, writes_nest }
 import ./engine/serial
-import ./engine/small { Layout }
+import ./engine/unplanned { Layout }
 import ./order { merged, nth_byte, nth_index, place_of, regrouped }
 import ./shapes { has_lengths, is_row_major, product, same_shape }
 

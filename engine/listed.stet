@@ -2,10 +2,10 @@
 // starting and stopping, so the moves of the inner ones are listed once, and that list is run many
 // times.
 
+import ./by_record { move }
 import ./moves { Move, along, bytes_of, from_each, is_copied, shifted }
 import ./plan { Loop, Plan, bytes_moved, sweep_of }
 import ./positions { has_no_hops }
-import ./scalar { move }
 
 // Two inner loops that make this many moves run well enough as they are.
 const enough_moves = 32

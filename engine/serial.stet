@@ -1,17 +1,17 @@
 // Carries out a planned copy on one core.
 
 import ./block { Block }
+import ./block_transposes
+import ./by_record
+import ./large_transposes
 import ./listed
 import ./moves { Move, is_copied, is_moved, is_rising, is_written, spread }
 import ./plan { Plan, cache_line, once, sweep_of }
 import ./positions { has_no_hops }
 import ./rows
-import ./scalar
 import ./shuffles
-import ./squares
 import ./streams
 import ./tiles
-import ./transposes
 
 // Copies from one buffer to another.
 pub fn run(take plan: Plan, edit to: [u8], from: [u8]) {
@@ -43,7 +43,7 @@ inline fn run_in_any_order(take plan: Plan, edit to: [u8], from: [u8]) {
   if plan.is_large and streams.try_run(plan, edit to, from) { return }
 
   // allow(slow-guard): it only looks at a few loops.
-  if (plan.is_large or plan.width == 3) and transposes.try_run(plan, edit to, from) { return }
+  if (plan.is_large or plan.width == 3) and large_transposes.try_run(plan, edit to, from) { return }
   if plan.is_large and shuffles.try_run(plan, edit to, from) { return }
   tiles.cut(edit plan)
   spec tiled = plan.tiled_moves()
@@ -73,8 +73,8 @@ fn run_blocks(take plan: Plan, edit to: [u8], from: [u8]) {
     here = Block { ..block, to_start, from_start }
     if should_prefetch { here.prefetch(to, from) }
     is_done = plan.is_disjoint
-      and (squares.try_copy(here, edit to, from) or rows.try_copy(here, edit to, from))
-    if not is_done { scalar.copy_block(here, edit to, from) }
+      and (block_transposes.try_copy(here, edit to, from) or rows.try_copy(here, edit to, from))
+    if not is_done { by_record.copy_block(here, edit to, from) }
     proof {
       if not is_done { moves.copied_is_written(here.moves(), from, before, to) }
       moves.spread_joined(done, [here.start()], inner)
@@ -127,7 +127,7 @@ fn shift_blocks(take plan: Plan, edit buffer: [u8]) {
 
     spec before = buffer
     here = Block { ..block, to_start, from_start }
-    scalar.shift_block(here, edit buffer)
+    by_record.shift_block(here, edit buffer)
     proof moves.moved_in_turn(
       spread(done, inner),
       here.records(),

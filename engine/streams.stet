@@ -3,8 +3,8 @@
 // One core gets the most from memory when it follows a few separate streams, and asks for each line
 // a little before it's needed. That's about half as fast again as a plain memmove.
 
+import ./by_record { move }
 import ./plan { Loop, Plan, cache_line, once }
-import ./scalar { move }
 
 // How far ahead of each load and store to prefetch, in bytes.
 pub const lead = 512

@@ -10,7 +10,7 @@ import ./block { Block, inside_if_extent_fits }
 import ./moves { Move, Sweep, bytes_of, is_copied, paired, plain_moves, same_loops }
 import ./moves { along, grid_before, spread }
 import ./plan { Loop, once, sweep_of }
-import ./scalar { move }
+import ./by_record { move }
 
 // A copy with more moves than this, or wider ones, may gain from a plan.
 const most_moves = 128
@@ -68,7 +68,7 @@ pub fn try_copy(
   proof moves.loops_make_plain_moves(record_size, block.start(), axes, from.axes.items())
   proof moves.extent_of_views(record_size, block.start(), axes, from.axes.items())
   proof inside_if_extent_fits(block, to_buffer.size, from_buffer.size)
-  scalar.copy_block(block, edit to_buffer, from_buffer)
+  by_record.copy_block(block, edit to_buffer, from_buffer)
   true
 }
 
