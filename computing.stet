@@ -135,7 +135,7 @@ pub fn View.fold(
 fn View.with_axis_first(self, axis: Int) -> View fails Problem {
   claim succeeds == (0 <= axis < @rank())
   claim if succeeds {
-    result.has_same_buffer(self)
+    result.has_same_sizes(self)
       and result.offset == @offset
       and result.axes() == [@axes()[axis]] + @axes().without(axis)
   }

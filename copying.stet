@@ -11,7 +11,7 @@ const small_temporary = 512
 pub inline fn View.copy_from(self, edit buffer: [u8], from: View, from_buffer: [u8]) fails Problem {
   claim succeeds == @can_copy(buffer, from, from_buffer)
   claim if fails { buffer == old buffer }
-  claim if succeeds and @is_under_a_megabyte() {
+  claim if succeeds and @is_too_small_to_share() {
     @holds_copy(old buffer, buffer, from, from_buffer)
   }
 
@@ -29,7 +29,7 @@ fn View.copy_any(self, edit buffer: [u8], from: View, from_buffer: [u8]) fails P
   proved require buffer.size >= @buffer_size, from_buffer.size >= from.buffer_size
   claim succeeds == @matches(from)
   claim if fails { buffer == old buffer }
-  claim if succeeds and @is_under_a_megabyte() {
+  claim if succeeds and @is_too_small_to_share() {
     @holds_copy(old buffer, buffer, from, from_buffer)
   }
 
@@ -43,7 +43,9 @@ fn View.copy_any(self, edit buffer: [u8], from: View, from_buffer: [u8]) fails P
 pub fn View.copy_within(self, edit buffer: [u8], from: View) fails Problem {
   claim succeeds == @can_copy(buffer, from, buffer)
   claim if fails { buffer == old buffer }
-  claim if succeeds and @is_under_a_megabyte() { @holds_copy(old buffer, buffer, from, old buffer) }
+  claim if succeeds and @is_too_small_to_share() {
+    @holds_copy(old buffer, buffer, from, old buffer)
+  }
 
   @check_buffer(buffer)
   from.check_buffer(buffer)
@@ -72,10 +74,10 @@ pub fn View.copy_within(self, edit buffer: [u8], from: View) fails Problem {
     proof copied_through(self, old buffer, buffer, temporary, blank, records, from)
   } else {
     saved = copy buffer[from_start..from_end]
-    from_saved = plan.within(0, from_start)
+    from_saved = plan.rebased(0, from_start)
     spec part = from_saved
     engine.run(from_saved, edit buffer, saved)
-    proof if @is_under_a_megabyte() {
+    proof if @is_too_small_to_share() {
       parts = moves.Extent { to_start: 0, to_end: buffer.size, from_start, from_end }
       ran_in_parts(plan, part, parts, old buffer, old buffer, buffer)
     }
@@ -86,7 +88,7 @@ pub fn View.copy_within(self, edit buffer: [u8], from: View) fails Problem {
 pub inline fn View.pack(self, buffer: [u8]) -> List<u8> fails Problem {
   claim succeeds == (buffer.size >= @buffer_size and @byte_count() <= Size.max_items())
   claim if succeeds { result.size == @byte_count() }
-  claim if succeeds and @is_under_a_megabyte() { @is_packed_in(result, buffer) }
+  claim if succeeds and @is_too_small_to_share() { @is_packed_in(result, buffer) }
 
   @check_buffer(buffer)
   packed = @side_by_side() else fail :too_large
@@ -94,7 +96,7 @@ pub inline fn View.pack(self, buffer: [u8]) -> List<u8> fails Problem {
   spec blank = records
   packed.copy_from(edit records, self, buffer)
   proof shapes.count_of_same_shape(@axes(), packed.axes())
-  proof if @is_under_a_megabyte() { copy_packs(packed, blank, records, self, buffer) }
+  proof if @is_too_small_to_share() { copy_packs(packed, blank, records, self, buffer) }
   records
 }
 
@@ -115,7 +117,7 @@ pub fn View.reshape_or_copy(self, buffer: [u8], shape: [Int]) -> Reshaped fails 
   }
 
   claim if succeeds and result is :shared(view) {
-    view.has_same_buffer(self) and view.has_shape(shape) and view.has_records_of(self)
+    view.has_same_sizes(self) and view.has_shape(shape) and view.has_records_of(self)
   }
 
   claim if succeeds and result is :copied(view, records) {
@@ -124,7 +126,7 @@ pub fn View.reshape_or_copy(self, buffer: [u8], shape: [Int]) -> Reshaped fails 
       and view.is_packed()
       and view.buffer_size == records.size
       and records.size == @byte_count()
-      and (not @is_under_a_megabyte() or @is_packed_in(records, buffer))
+      and (not @is_too_small_to_share() or @is_packed_in(records, buffer))
       and every other: View { not (other.has_shape(shape) and other.has_records_of(self)) }
   }
 
@@ -174,7 +176,7 @@ fn View.plan_from(self, from: View) -> Plan {
   proved require @matches(from), has_records(@axes())
   claim never panics
   claim same_effect(result.moves(), @moves_from(from))
-  claim if @is_under_a_megabyte() { result.is_for_one_core(default_grain) }
+  claim if @is_too_small_to_share() { result.is_for_one_core(default_grain) }
   claim result.is_sound() and result.extent().fits(@buffer_size, from.buffer_size)
 
   Plan(@record_size, @offset, @axis_list, from.offset, from.axis_list)
@@ -256,5 +258,8 @@ spec fn View.is_packed(self) -> Bool {
 
 spec fn View.byte_count(self) -> Int { count(@axes()) * @record_size }
 
-// A copy of such a view runs on one core. The bytes of larger ones are only tested.
-spec fn View.is_under_a_megabyte(self) -> Bool { count(@axes()) * max(@record_size, 64) < 1 << 20 }
+// A copy of at most 16,383 records that's under a megabyte runs on one core. The number of records
+// matters because each may use a cache line. The bytes of larger copies are only tested.
+spec fn View.is_too_small_to_share(self) -> Bool {
+  count(@axes()) <= 16_383 and @byte_count() < 1 << 20
+}

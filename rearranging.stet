@@ -13,7 +13,7 @@ pub inline fn View.slice(self, axis: Int, start: Int, stop: Int, step: Int = 1) 
   claim succeeds
     == (0 <= axis < @rank() and 0 <= start <= stop <= @axes()[axis].length and step > 0)
   claim if succeeds {
-    result.has_same_buffer(self)
+    result.has_same_sizes(self)
       and result.has_shape(@shape().with_item_at(axis, (stop - start).ceil_div(step)))
   }
 
@@ -60,7 +60,7 @@ pub inline fn View.slice(self, axis: Int, start: Int, stop: Int, step: Int = 1) 
 pub inline fn View.flip(self, axis: Int) -> View fails Problem {
   claim never panics
   claim succeeds == (0 <= axis < @rank())
-  claim if succeeds { result.has_same_buffer(self) and result.has_shape(@shape()) }
+  claim if succeeds { result.has_same_sizes(self) and result.has_shape(@shape()) }
   claim if succeeds {
     every index: List<Int> {
       if is_index(result.axes(), index) {
@@ -81,7 +81,7 @@ pub inline fn View.pick(self, axis: Int, position: Int) -> View fails Problem {
   claim never panics
   claim succeeds == (0 <= axis < @rank() and 0 <= position < @axes()[axis].length)
   claim if succeeds {
-    result.has_same_buffer(self) and result.has_shape(@shape().without(axis))
+    result.has_same_sizes(self) and result.has_shape(@shape().without(axis))
   }
 
   claim if succeeds {
@@ -114,7 +114,7 @@ pub fn View.permute(self, order: [Int]) -> View fails Problem {
   claim never panics
   claim succeeds == is_permutation(order, range_list(0, @rank()))
   claim if succeeds {
-    result.has_same_buffer(self)
+    result.has_same_sizes(self)
       and result.offset == @offset
       and result.axes() == order.map(axis => @axes()[axis])
   }
@@ -137,7 +137,7 @@ pub fn View.swap_axes(self, first: Int, second: Int) -> View fails Problem {
   claim never panics
   claim succeeds == (0 <= first < @rank() and 0 <= second < @rank())
   claim if succeeds {
-    result.has_same_buffer(self)
+    result.has_same_sizes(self)
       and result.offset == @offset
       and result.axes() == @axes().swapped(first, second)
   }
@@ -149,7 +149,7 @@ pub fn View.swap_axes(self, first: Int, second: Int) -> View fails Problem {
 // Reverses the order of the axes, which transposes a matrix.
 pub fn View.transpose(self) -> View {
   claim never panics
-  claim result.has_same_buffer(self) and result.offset == @offset
+  claim result.has_same_sizes(self) and result.offset == @offset
   claim result.axes() == @axes().reversed()
 
   View { ..self, axis_list: @axis_list.reversed() }
@@ -160,7 +160,7 @@ pub fn View.repeat(self, axis: Int, times: Int) -> View fails Problem {
   claim never panics
   claim succeeds == (0 <= axis <= @rank() and times >= 0)
   claim if succeeds {
-    result.has_same_buffer(self)
+    result.has_same_sizes(self)
       and result.offset == @offset
       and result.axes() == @axes()[..axis] + [Axis(times, 0)] + @axes()[axis..]
   }
@@ -182,7 +182,7 @@ pub fn View.broadcast(self, shape: [Int]) -> View fails Problem {
       })
 
   claim if succeeds {
-    result.has_same_buffer(self) and result.offset == @offset and result.has_shape(shape)
+    result.has_same_sizes(self) and result.offset == @offset and result.has_shape(shape)
   }
 
   // The new axes never move, and nor do those that had a length of 1, since their stride was 0.
@@ -331,7 +331,7 @@ pub proof fn joining_undoes_cutting(view: View, size: Int) {
 // no strides can do that.
 pub fn View.reshape(self, shape: [Int]) -> View fails Problem {
   claim never panics
-  claim if succeeds { result.has_same_buffer(self) and result.has_shape(shape) }
+  claim if succeeds { result.has_same_sizes(self) and result.has_shape(shape) }
   claim if succeeds { count(result.axes()) == count(@axes()) }
   claim if succeeds { result.has_records_of(self) }
 

@@ -290,6 +290,7 @@ spec fn View.has_shape(self, shape: [Int]) -> Bool { has_lengths(@axes(), shape)
 // Where the record at an index starts.
 spec fn View.address(self, index: [Int]) -> Int { @offset + distance(@axes(), index) }
 
-spec fn View.has_same_buffer(self, other: View) -> Bool {
+// A view doesn't know which buffer it's of, so the claims can only compare that buffer's size.
+spec fn View.has_same_sizes(self, other: View) -> Bool {
   @buffer_size == other.buffer_size and @record_size == other.record_size
 }

@@ -22,7 +22,7 @@ fn Job.run_on_cores(
     rest.edit_split(end - start, (edit edited, edit above) => {
       job = Job {
         ..self,
-        to: @to.within(start, end),
+        to: @to.rebased(start, end),
         before: @before.between(below, edited.size, above),
         sources: @sources.map(source => source.between(below, edited.size, above)),
       }
@@ -57,11 +57,11 @@ fn Source.between(self, below: [u8], size: Int, above: [u8]) -> Source {
   :within(view) = self else return self
   (start, end) = (below.size, below.size + size)
   if view.offset < start {
-    :from(view.within(0, start), below)
+    :from(view.rebased(0, start), below)
   } else if view.offset >= end {
-    :from(view.within(end, end + above.size), above)
+    :from(view.rebased(end, end + above.size), above)
   } else {
-    :within(view.within(start, end))
+    :within(view.rebased(start, end))
   }
 }
 
@@ -79,7 +79,7 @@ fn Job.run_in_parts(
   if parts < most_parts
       and @axis_to_halve(parts, grain) is some(axis)
       and @halves(axis) is some((low, cut, high)) {
-    (first, second) = (low.within(0, cut), high.within(cut, buffer.size))
+    (first, second) = (low.rebased(0, cut), high.rebased(cut, buffer.size))
     buffer.edit_split(cut, (edit low_bytes, edit high_bytes) => {
       _ = parallel.both_complete(
         () => first.run_in_parts(edit low_bytes, 2 * parts, grain, operation),
@@ -113,15 +113,16 @@ fn Job.halves(self, axis: Int) -> (Job, Int, Job)? {
 }
 
 // The same job, in a slice of the destination's buffer.
-fn Job.within(self, start: Int, end: Int) -> Job {
+fn Job.rebased(self, start: Int, end: Int) -> Job {
   Job {
     ..self,
-    to: @to.within(start, end),
+    to: @to.rebased(start, end),
     before: @before.rebased(start, end),
     sources: @sources.map(source => source.rebased(start, end)),
   }
 }
 
+// A source in another buffer stays as it is.
 fn Source.rebased(self, start: Int, end: Int) -> Source {
-  if self is :within(view) { :within(view.within(start, end)) } else { self }
+  if self is :within(view) { :within(view.rebased(start, end)) } else { self }
 }

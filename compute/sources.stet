@@ -115,11 +115,11 @@ fn View.save(self, buffer: [u8]) -> Saved {
     }
   }
 
-  Saved { view: @within(start, end), bytes: buffer[start..end] }
+  Saved { view: @rebased(start, end), bytes: buffer[start..end] }
 }
 
 // The same records, in a slice of the buffer.
-fn View.within(self, start: Int, end: Int) -> View {
+fn View.rebased(self, start: Int, end: Int) -> View {
   require start <= @range().0, @range().1 <= end
 
   View { ..self, buffer_size: end - start, offset: @offset - start }

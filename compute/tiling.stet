@@ -96,7 +96,7 @@ fn next_corner(edit corner: [Int], shape: [Int], sides: [Int]) -> Bool {
 fn View.tile(self, corner: [Int], sides: [Int]) -> View {
   require corner.size == @rank(), sides.size == @rank()
   require every i in 0..@rank() { 0 <= corner[i] < @axis_list.at(i).length and sides[i] >= 1 }
-  claim result.has_same_buffer(self) and result.offset == @address(corner)
+  claim result.has_same_sizes(self) and result.offset == @address(corner)
   claim has_records(result.axes()) and result.rank() == @rank()
   claim every i, axis in @axes() {
     result.axes()[i] == Axis(min(sides[i], axis.length - corner[i]), axis.stride)

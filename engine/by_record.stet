@@ -12,13 +12,13 @@ pub fn copy_block(block: Block, edit to: [u8], from: [u8]) {
   match block.width {
     1 => exact<1>(block, edit to, from)
     2 => exact<2>(block, edit to, from)
-    3 => from_both_ends<2>(block, edit to, from)
+    3 => in_two_moves<2>(block, edit to, from)
     4 => exact<4>(block, edit to, from)
-    5..=7 => from_both_ends<4>(block, edit to, from)
+    5..=7 => in_two_moves<4>(block, edit to, from)
     8 => exact<8>(block, edit to, from)
-    9..=15 => from_both_ends<8>(block, edit to, from)
+    9..=15 => in_two_moves<8>(block, edit to, from)
     16 => exact<16>(block, edit to, from)
-    17..=32 => from_both_ends<16>(block, edit to, from)
+    17..=32 => in_two_moves<16>(block, edit to, from)
     else => wide(block, edit to, from)
   }
 }
@@ -78,7 +78,7 @@ simd fn exact<width>(block: Block, edit to: [u8], from: [u8]) {
 }
 
 // Covers a record of up to 2 * half bytes with two moves, which may overlap.
-simd fn from_both_ends<half>(block: Block, edit to: [u8], from: [u8]) {
+simd fn in_two_moves<half>(block: Block, edit to: [u8], from: [u8]) {
   require half <= block.width <= 2 * half, block.is_inside(to.size, from.size)
   claim is_copied(block.moves(), from, old to, to)
 

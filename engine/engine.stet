@@ -43,7 +43,7 @@ pub fn try_apart(plan: Plan, edit buffer: [u8], grain: Size = default_grain) -> 
   (to_start, to_end) = plan.to_range()
   (from_start, from_end) = plan.from_range()
   if from_start < to_end and to_start < from_end { return false }
-  part = plan.within(to_start, from_start)
+  part = plan.rebased(to_start, from_start)
   spec moved = part
   if to_end <= from_start {
     run(part, edit buffer[..from_start][to_start..to_end], buffer[from_start..from_end], grain)

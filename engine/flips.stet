@@ -34,12 +34,12 @@ fn flip(plan: Plan, edit buffer: [u8], grain: Size) {
     buffer.edit_split(at, (edit low, edit high) => {
       _ = parallel.both_complete(
         () => flip(first, edit low, grain),
-        () => flip(second.within(at, at), edit high, grain),
+        () => flip(second.rebased(at, at), edit high, grain),
       )
     })
   } else {
     if outer.length % 2 == 1 { flip(plan.at_position(half), edit buffer, grain) }
-    swap_pieces(first.within(0, at), edit buffer[..at], edit buffer[at..], grain)
+    swap_pieces(first.rebased(0, at), edit buffer[..at], edit buffer[at..], grain)
   }
 }
 
@@ -51,7 +51,7 @@ fn swap_pieces(plan: Plan, edit low: [u8], edit high: [u8], grain: Size) {
   if is_one_piece(plan, grain) {
     distance = plan.from_range().0 - plan.to_start
     var scratch = List<u8>()
-    exchange(plan, edit low, plan.within(-distance, distance), edit high, edit scratch)
+    exchange(plan, edit low, plan.rebased(-distance, distance), edit high, edit scratch)
     return
   }
 
@@ -64,12 +64,12 @@ fn swap_pieces(plan: Plan, edit low: [u8], edit high: [u8], grain: Size) {
       _ = if outer.from_step > 0 {
         parallel.both_complete(
           () => swap_pieces(first, edit a, edit c, grain),
-          () => swap_pieces(second.within(to_cut, from_cut), edit b, edit d, grain),
+          () => swap_pieces(second.rebased(to_cut, from_cut), edit b, edit d, grain),
         )
       } else {
         parallel.both_complete(
-          () => swap_pieces(first.within(0, from_cut), edit a, edit d, grain),
-          () => swap_pieces(second.within(to_cut, 0), edit b, edit c, grain),
+          () => swap_pieces(first.rebased(0, from_cut), edit a, edit d, grain),
+          () => swap_pieces(second.rebased(to_cut, 0), edit b, edit c, grain),
         )
       }
     })

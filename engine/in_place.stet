@@ -70,15 +70,15 @@ fn own_slab(plan: Plan) -> Int? {
 fn try_turn(plan: Plan, edit buffer: [u8], grain: Size) -> Bool {
   outer = plan.outer_loop()
   if own_slab(plan) is some(start) {
-    by_slabs(plan.within(start, start), edit buffer[start..], grain)
+    by_slabs(plan.rebased(start, start), edit buffer[start..], grain)
   } else if outer.length >= few_positions
       and outer.from_step == -outer.to_step
       and plan.slab_start(outer.length - 1) is some(start) {
-    from_both_ends(plan.within(start, start), edit buffer[start..], grain)
+    by_opposite_slabs(plan.rebased(start, start), edit buffer[start..], grain)
   } else if as_own_transpose(plan) is some(square) {
     start = plan.to_start
     transpose_band(
-      square.within(start, start),
+      square.rebased(start, start),
       Band { start: 0, stop: outer.length },
       edit buffer[start..],
       grain,
@@ -104,7 +104,7 @@ fn by_slabs(plan: Plan, edit slabs: [u8], grain: Size) {
     var scratch = List<u8>()
     for start in first..stop by group {
       through(
-        plan.part(start, min(start + group, stop)).within(base, base),
+        plan.part(start, min(start + group, stop)).rebased(base, base),
         edit chunk,
         edit scratch,
       )
@@ -113,7 +113,7 @@ fn by_slabs(plan: Plan, edit slabs: [u8], grain: Size) {
 }
 
 // For slabs that each read the one that's as far from the other end, as in flipping a frame.
-fn from_both_ends(plan: Plan, edit slabs: [u8], grain: Size) {
+fn by_opposite_slabs(plan: Plan, edit slabs: [u8], grain: Size) {
   outer = plan.outer_loop()
   half = outer.length / 2
   if outer.length % 2 == 1 {
@@ -157,8 +157,8 @@ fn swap_ends(
   var scratch = List<u8>()
   for start in first..stop by group {
     end = min(start + group, stop)
-    to_low = plan.part(start, end).within(low_base, high_base)
-    to_high = plan.part(length - end, length - start).within(high_base, low_base)
+    to_low = plan.part(start, end).rebased(low_base, high_base)
+    to_high = plan.part(length - end, length - start).rebased(high_base, low_base)
     exchange(to_low, edit low, to_high, edit high, edit scratch)
   }
 }

@@ -35,7 +35,7 @@ fn share(plan: Plan, edit buffer: [u8], grain: Size) {
       base = start + first * outer.to_step
 
       // allow(slow-guard): it only looks at a few loops.
-      serial.shift(plan.part(first, stop).within(base, base), edit chunk)
+      serial.shift(plan.part(first, stop).rebased(base, base), edit chunk)
     })
   } else if edge <= outer.length / 16 {
     shift_with_edges(plan, edge, edit buffer, grain)
@@ -63,7 +63,7 @@ fn shift_with_edges(plan: Plan, edge: Size, edit buffer: [u8], grain: Size) {
 
   plan.each_part(edit buffer[plan.to_start..], positions, (first, stop, edit chunk) => {
     base = plan.to_start + first * outer.to_step
-    (outside, inside) = cut_edge(plan.within(base, base), first, stop, edge)
+    (outside, inside) = cut_edge(plan.rebased(base, base), first, stop, edge)
 
     // allow(slow-guard): it only looks at a few loops.
     if inside is some(rest) { serial.shift(rest, edit chunk) }

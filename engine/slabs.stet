@@ -18,7 +18,7 @@ pub fn Plan.slab_start(self, reader: Int) -> Int? {
 }
 
 // The same moves, in slices of the buffers that begin at the given offsets.
-pub fn Plan.within(self, to_base: Int, from_base: Int) -> Plan {
+pub fn Plan.rebased(self, to_base: Int, from_base: Int) -> Plan {
   claim if @is_as_planned() { result.is_as_planned() }
 
   spec distance = Move { to: -to_base, from: -from_base }
