@@ -300,33 +300,6 @@ pub fn View.join_records(self) -> View fails Problem {
   View { ..self, record_size, axis_list: @axis_list.without(@rank() - 1) }
 }
 
-// Whether each record of this view is just `pieces` records of the other one, in row-major order.
-spec fn View.is_made_of(self, other: View, pieces: Int) -> Bool {
-  pieces >= 1 and every n in 0..count(other.axes()) {
-    other.address(nth_index(other.axes(), n))
-      == @address(nth_index(@axes(), n / pieces)) + n % pieces * other.record_size
-  }
-}
-
-// The first two pieces of the first record are one stride apart.
-proof fn pieces_lie_side_by_side(whole: View, cut: View, pieces: Axis) {
-  require cut.axes().last() == pieces, pieces.length >= 2, has_records(cut.axes())
-  require whole.is_made_of(cut, pieces.length)
-  claim pieces.stride == cut.record_size
-
-  prove count(cut.axes()) >= 2
-  prove cut.address(nth_index(cut.axes(), 0)) == whole.address(nth_index(whole.axes(), 0))
-  prove cut.address(nth_index(cut.axes(), 1))
-    == whole.address(nth_index(whole.axes(), 0)) + cut.record_size
-}
-
-// Joining undoes cutting, for any view and any size that its records can be cut into. The claim
-// also says that neither call fails.
-pub proof fn joining_undoes_cutting(view: View, size: Int) {
-  require size >= 1, view.record_size % size == 0
-  claim view.split_records(size).join_records() == view
-}
-
 // Gives the same records another shape, in the same row-major order. It fails with :needs_copy if
 // no strides can do that.
 pub fn View.reshape(self, shape: [Int]) -> View fails Problem {
@@ -362,26 +335,22 @@ pub fn View.reshape(self, shape: [Int]) -> View fails Problem {
   View { ..self, axis_list: AxisList.of(axes) }
 }
 
+inline fn View.axis(self, axis: Int) -> Axis fails Problem {
+  if not (0 <= axis < @rank()) { fail :bad_axis(axis) }
+  @axis_list.at(axis)
+}
+
+// Whether each record of this view is just `pieces` records of the other one, in row-major order.
+spec fn View.is_made_of(self, other: View, pieces: Int) -> Bool {
+  pieces >= 1 and every n in 0..count(other.axes()) {
+    other.address(nth_index(other.axes(), n))
+      == @address(nth_index(@axes(), n / pieces)) + n % pieces * other.record_size
+  }
+}
+
 // Whether each record of the other view is at the same place in this one's row-major order.
 spec fn View.has_records_of(self, other: View) -> Bool {
   every n in 0..count(other.axes()) {
     @address(nth_index(@axes(), n)) == other.address(nth_index(other.axes(), n))
   }
-}
-
-proof fn other_view_divides_runs(view: View, runs: [Axis], other: View, shape: [Int]) {
-  require order.same_order(runs, view.axes()), order.is_merged(runs)
-  require product(shape) == count(view.axes()), 0 < product(shape) <= Int.max_value()
-  require other.has_shape(shape), other.has_records_of(view)
-  claim order.divides_runs(shape, runs)
-
-  shapes.count_is_product(other.axes(), shape)
-  order.first_has_no_distance(view.axes())
-  order.first_has_no_distance(other.axes())
-  order.only_cuts_keep_order(runs, other.axes(), shape)
-}
-
-inline fn View.axis(self, axis: Int) -> Axis fails Problem {
-  if not (0 <= axis < @rank()) { fail :bad_axis(axis) }
-  @axis_list.at(axis)
 }

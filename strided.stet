@@ -5,9 +5,10 @@
 
 pub module
 
-part computing, copying, rearranging, proofs/advice, proofs/indexes, proofs/packing, proofs/sparing
+part computing, copying, rearranging
 part compute/access, compute/batches, compute/cursor, compute/jobs, compute/running
 part compute/sharing, compute/sources, compute/tiling
+part proofs/advice, proofs/indexes, proofs/packing, proofs/regrouping, proofs/sparing
 
 import parallel
 import ./axes { Axis, Length, ahead, back, count, distance, fits, is_index }

@@ -2,6 +2,51 @@
 
 part of strided
 
+spec fn View.record_has(self, index: [Int], byte: Int) -> Bool {
+  @address(index) <= byte < @address(index) + @record_size
+}
+
+// A copy changes no byte that's outside all of the destination's records.
+pub proof fn copy_spares_other_bytes(
+  to: View,
+  before: [u8],
+  after: [u8],
+  from: View,
+  source: [u8],
+  byte: Int,
+) {
+  require to.holds_copy(before, after, from, source), 0 <= byte < before.size
+  require every n in 0..count(to.axes()) { not to.record_has(nth_index(to.axes(), n), byte) }
+  claim after[byte] == before[byte]
+
+  prove every n, move in to.moves_from(from) { move.to != byte } by {
+    move_is_in_record(to, from, n)
+  }
+}
+
+// Each byte of a record arrives at the same index, unless a later record of the destination has it.
+pub proof fn copy_keeps_indexes(
+  to: View,
+  before: [u8],
+  after: [u8],
+  from: View,
+  source: [u8],
+  index: [Int],
+  byte: Int,
+) {
+  spec at = to.address(index) + byte
+
+  require to.matches(from), to.holds_copy(before, after, from, source)
+  require is_index(to.axes(), index), 0 <= byte < to.record_size, 0 <= at < after.size
+  require every n in place_of(to.axes(), index) + 1..count(to.axes()) {
+    not to.record_has(nth_index(to.axes(), n), at)
+  }
+
+  claim after[at] == source.get(from.address(index) + byte)
+
+  last_move_is_own(to, from, index, byte)
+}
+
 proof fn every_index_has_a_place(axes: [Axis], other: [Axis], index: [Int]) {
   spec place = place_of(axes, index)
 
