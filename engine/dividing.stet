@@ -94,9 +94,17 @@ pub inline fn Plan.in_turns(take self, grain: Size, allows: fn(Plan) -> Bool) ->
   Turns { outer, inner: self }
 }
 
-pub inline fn Turns.each(self, visit: fn(Plan)) {
-  for (to_start, from_start) in @outer.positions() {
-    visit(Plan { ..copy @inner, to_start, from_start, is_large: true })
+// Gives the plan of each turn, in order.
+pub type TurnPlans { inner: read Plan, positions: Positions }
+
+pub inline fn Turns.plans(self) -> TurnPlans {
+  TurnPlans { inner: @inner, positions: @outer.positions() }
+}
+
+pub TurnPlans is Iterator {
+  fn next(edit self) -> Plan? {
+    (to_start, from_start) = try @positions.next()
+    Plan { ..copy @inner, to_start, from_start, is_large: true }
   }
 }
 

@@ -22,13 +22,13 @@ pub fn run(take plan: Plan, edit to: [u8], from: [u8], grain: Size = default_gra
   }
 
   turns = plan.in_turns(grain, rest => not rest.outer_loop().shares_lines())
-  turns.each(turn => {
+  for turn in turns.plans() {
     if splits_records(turn) {
       run_by_planes(turn, edit to, from, grain)
     } else {
       run_in_parts(turn, edit to, from, grain)
     }
-  })
+  }
 }
 
 // Copies within one buffer if the source is all on one side of the destination. Otherwise returns

@@ -40,14 +40,14 @@ pub fn try_run(take plan: Plan, edit buffer: [u8], grain: Size = default_grain) 
 
   // A turn only reads its own slab, so at worst that's all that has to be saved.
   var scratch = List<u8>()
-  turns.each(turn => {
+  for turn in turns.plans() {
     if not try_turn(turn, edit buffer, grain) {
       (save, restore) = turn.through_temporary()
       scratch.grow_to(turn.size(), 0)
       engine.run(save, edit scratch, buffer, grain)
       engine.run(restore, edit buffer, scratch, grain)
     }
-  })
+  }
 
   true
 }

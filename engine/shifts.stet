@@ -22,7 +22,7 @@ pub fn run(take plan: Plan, edit buffer: [u8], grain: Size) {
   is_forward = plan.to_start > plan.from_start
   var turns = plan.in_turns(grain, _ => true)
   if is_forward { turns.outer.reverse_loops() }
-  turns.each(turn => share(turn, edit buffer, grain))
+  for turn in turns.plans() { share(turn, edit buffer, grain) }
 }
 
 fn share(plan: Plan, edit buffer: [u8], grain: Size) {
