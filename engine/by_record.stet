@@ -44,7 +44,6 @@ inline fn shift_records<width>(block: Block, edit buffer: [u8]) {
   claim is_moved(block.records(), block.width, old buffer, buffer)
 
   spec (start, rows, columns) = (block.start(), sweep_of(block.rows), sweep_of(block.columns))
-  proof moves.grid_ends(start, rows, columns, bytes_of(block.width))
   for row in 0..block.rows.length {
     for column in 0..block.columns.length {
       spec done = grid_before(start, rows, columns, row, column)
@@ -105,6 +104,7 @@ inline fn copy_records<pieces>(block: Block, piece: Size, edit to: [u8], from: [
     for column in 0..block.columns.length {
       spec done = grid_before(start, rows, columns, row, column)
 
+      // The records so far have been copied, in order.
       invariant is_copied(along(done, record), from, old to, to)
 
       spec before = to

@@ -197,6 +197,7 @@ pub fn Plan.reverse_loops(edit self) {
   claim if (old self).is_shift() { @to_start - @from_start == old @to_start - old @from_start }
 
   for i in 0..@loops.size {
+    // The loops so far have been reversed, and the others haven't.
     invariant @loops.map(sweep_of) == sweeps[..i].map(moves.reversed) + sweeps[i..]
     invariant if (old self).is_shift() {
       @to_start - @from_start == old @to_start - old @from_start

@@ -76,8 +76,6 @@ fn arrange(edit sides: List<Loop>, tiles: ProofOnly<List<Move>>, width: ProofOnl
 
   // The last two loops become a block, which can't hop, so both must be within the tile.
   while sides.size < 2 {
-    invariant same_moves(spread(tiles, sides.map(sweep_of) + bytes), all)
-
     spec before = sides.map(sweep_of) + bytes
     sides.insert(0, once)
     prove (sides.map(sweep_of) + bytes)[1..] == before

@@ -265,7 +265,6 @@ inline fn copy_rows<half>(width: Size, planes: Side, rows: Side, edit to: [u8], 
   spec inner = rows.sweep()
   claim is_copied(spread([start], [outer, inner, bytes_of(width)]), from, old to, to)
 
-  proof moves.grid_ends(start, outer, inner, bytes_of(width))
   for plane in 0..planes.length {
     proof moves.next_row(start, outer, inner, plane)
     for row in 0..rows.length {

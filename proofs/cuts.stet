@@ -108,7 +108,6 @@ proof fn last_axis_divides_run(before: [Axis], run: Axis, outer: [Axis], last: A
     prove nth_distance(before + [run], run.length) == next.stride
 
     prove nth_distance(before + [run], run.length - 1) == (run.length - 1) * run.stride by {
-      last_moves_fastest(before, run, run.length - 1)
       first_has_no_distance(before)
     }
 
@@ -155,5 +154,4 @@ proof fn nothing_is_left(runs: [Axis], taken: Int, rest: Int) {
   claim rest == 1 and taken == runs.size
 
   shapes.count_of_joined(runs[..taken], runs[taken..])
-  if taken < runs.size { prove count(runs[taken..]) >= 2 }
 }

@@ -12,7 +12,6 @@ proof fn row_major_distance(record_size: Int, axes: [Axis], n: Int) {
     outer = axes[..axes.size - 1]
 
     row_major_distance(record_size * last.length, outer, n / last.length)
-    prove n % last.length * last.stride == n % last.length * record_size
   }
 }
 

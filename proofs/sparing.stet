@@ -54,7 +54,7 @@ proof fn records_are_apart(
 
   // Each record is within its view's range, which settles it if the ranges lie apart.
   distance_is_in_reach(to_axes, written)
-  distance_is_in_reach(from_axes, index)
+  distance_is_in_reach(from_axes, index)  // The same goes for the source.
   if to.high(to_axes) > from.low(from_axes) and from.high(from_axes) > to.low(to_axes) {
     distance_from_first(to_axes, written)
     if written[0] == index[0] {

@@ -126,7 +126,6 @@ proof fn loops_visit_records(start: Move, to: [Axis], from: [Axis]) {
         and record.from == start.from + nth_distance(from, n)
     } by {
       nth_along(spread([start], outer), sweep, n)
-      order.last_moves_fastest(from[..last], from[last], n)
     }
   }
 }
