@@ -1,9 +1,10 @@
 # strided
-Views of many-dimensional arrays of records over one byte buffer. You can slice, flip, transpose, repeat and reshape a view, or select one field of every record, and get another view of the same bytes. You can then copy between views, or run your own operation over them.
+This package lets you treat one buffer of bytes as a many-dimensional array of records, such as an image or a matrix. You can slice, flip, transpose, repeat or reshape that array without moving any bytes. You can then copy from one arrangement to another, or run your own operation over it.
 
-A view is an offset, plus a length and a stride in bytes for each axis. It holds no bytes, so any number of views can describe one buffer, and you pass that buffer to the calls that read or write.
+Each arrangement is a *view*. It has an offset, and for each axis a length and a *stride*, which is the step in bytes. A view holds no bytes, so you pass the buffer to the calls that read or write.
 
-Add the package with `stet add DIR local/strided`, where DIR is this folder.
+## Getting started
+Add the package with `stet add DIR local/strided`, where DIR is this folder. This program looks at twelve bytes as two rows of three records, reads one field of them by columns, and then mirrors each row.
 
 ```stet
 import local/strided { Field, View }
@@ -18,10 +19,11 @@ fn main() {
   Console.print(buffer.utf8_lossy())  // c3b2a1f6e5d4
 }
 ```
-demo/main.stet shows more. Build it with `stet build demo/main.stet -o tmp/demo`.
 
-## Calls
-Axes and positions count from 0. One that's out of range fails with a `Problem`, and is never wrapped or cut to fit.
+There's a longer example in demo/main.stet, which `stet run demo/main.stet` runs.
+
+## Views and copies
+Axes and positions count from 0. A call that's given one out of range fails with a `Problem`, and never wraps it or cuts it to fit.
 
 | To make a view | |
 |-|-|
@@ -46,10 +48,8 @@ Axes and positions count from 0. One that's out of range fails with a `Problem`,
 | `pack(buffer)` | Returns the records in a new buffer, in row-major order. |
 | `reshape_or_copy(buffer, shape)` | Returns `:shared(view)` if strides can do it, and otherwise `:copied(view, new_buffer)`. |
 
-A view knows only its buffer's size, so nothing stops you from passing another buffer that's long enough.
-
-## Computing
-These calls run your operation on *batches*, which are one or more whole records side by side, as plain bytes. The package chooses their sizes. With no records, your operation never runs.
+## Running your own operation
+Your operation gets *batches*, which are one or more whole records side by side, as plain bytes. The package chooses their sizes, and never runs the operation if there are no records.
 
 | To compute | Your operation |
 |-|-|
@@ -58,7 +58,7 @@ These calls run your operation on *batches*, which are one or more whole records
 | `to.transform_with(edit buffer, source, operation)`, `to.transform_with_both(edit buffer, first, second, operation)` | Also gets each source's records for the same indexes. A source has the destination's shape, and any record size. |
 | `to.fold(edit buffer, source, axis, operation)` | Edits a batch of running values, and gets one source record for each. The destination has the source's shape less that axis, and holds the starting values. Each value meets its records from position 0 upward. |
 
-A source is `:from(view, other_buffer)`, or `:within(view)` if it's in the destination's buffer, where they may overlap in any way. The result is as if every view had been packed first. The operation of a transform or a fold must treat each record alone, since batches may run in any order and on several cores.
+A source is `:from(view, other_buffer)`, or `:within(view)` if it's in the destination's buffer, where the two may overlap in any way. The result is as if every view had been packed first. The operation of a transform or a fold must treat each record alone, since batches may run in any order and on several cores.
 
 ```stet
 import local/strided { View }
@@ -88,34 +88,34 @@ fn main() {
 }
 ```
 
-If your operation needs a whole pixel, vector or row, join it into one record first. Where the last axis is flipped, repeated or has gaps, `pack` the view and join a `View.packed` of the new buffer.
+If your operation needs a whole pixel or row at once, call `join_records` first. If that needs a copy, `pack` the view and join a `View.packed` of the new buffer.
 
-```stet
-import local/strided { View }
+## What's proved
+Stet's compiler proves these for every input. The claims stand at the top of each call's code.
 
-fn main() {
-  image: List<u8> = [10, 20, 30, 40, 50, 60]
-  pixels = View.packed(image.size, record_size: 1, shape: [1, 2, 3]).join_records()
+- **No view reaches outside its buffer,** however it was made. `get` and `set` read and write exactly the record at their index.
+- **The calls that make a view accept just the valid requests, and give just the records that you asked for,** in that order. None of them panics, given a valid `buffer_size`.
+- **`reshape` and `join_records` only ask for a copy if no view at all would do,** and `reshape_or_copy` only makes one then. Joining undoes `split_records`.
+- **A copy, a transform or a fold accepts just the valid requests,** and changes no byte when it refuses one. A walk refuses a short buffer.
+- **A copy gives the right bytes if it has at most 16,383 records and is under a megabyte,** so a 128 × 128 image is already too large for this proof. Each record arrives at its own index, unless a later one overwrites it, and no other byte changes. Overlapping views give the same bytes as going through a temporary buffer, and `pack` gives the records in row-major order.
+- **At any size, the loops that are planned for a copy** describe the right result, and stay inside both buffers.
+- **`packs_within`, below, accepts a view exactly when its packed bytes are within your limit.** It never panics or allocates.
 
-  var grey: List<u8> = [0, 0]
-  View.packed(grey.size, record_size: 1, shape: pixels.shape())
-    .transform_with(edit grey, :from(pixels, image), (edit means, colors) => {
-      for i in 0..means.size { means[i] = u8(colors[3 * i..][..3].sum(byte => Int(byte)) / 3) }
-    })
+## What's only tested
+The proofs about copies, walks, transforms and folds only cover calls that return. These things are tested instead, mostly on random views against plain models, with buffers of up to 100 MB.
 
-  Console.print("{grey.map(byte => Int(byte))}")  // [20, 50]
-}
-```
-
-**Memory.** A walk adds about a megabyte at most, or a few records if they're larger. So does a transform or a fold on each core, if the destination could have been cut from a packed array and repeats no records, and each source is in another buffer or a separate range. A transform's source may also be the destination itself, or another field of its records. Otherwise each view may be saved once: its records or the range that they lie in, whichever is smaller.
+- **The bytes of a larger copy** are only tested, even on one core.
+- **What a walk, a transform or a fold gives your operation, and the bytes that it leaves,** are only tested. Two steps are proved: cutting a tile from a view, and the check that a source needn't be saved first.
+- **That these calls end and never panic** is only tested. Their indexes are checked at run time, so a bug would panic and couldn't reach outside a buffer.
+- **Which `Problem` a refusal gives** is only tested, except for `:needs_copy` and the kinds that `join_records` gives.
+- **The limits on memory** below are only tested, and so is the speed of jobs with large records.
 
 ## Limits
-- **Where a destination's own records overlap, the last in row-major order wins,** in a copy, a transform or a fold. Each record is written unless its axis has a stride of 0, so the time follows the number of records and not the buffer's size.
-- **`pack` and `reshape_or_copy` have no limit of their own.** They try to allocate any size that a list could have, and running out of memory ends the program. If your shapes come from outside, make the check below first.
-- **`reshape` refuses more records than an Int can count,** with `:too_large`, as `count` and `pack` do. Only repeating or overlapping records can make that many, and such a view can still be sliced, read and walked.
-- **A `buffer_size` below 0 or above 2^56 is the caller's mistake,** and panics. Check one that you read from a file.
-
-This check accepts a view just when its packed bytes are within your limit. Make it before `pack`, or before a `reshape_or_copy`, whose copy has the same bytes. The count alone isn't enough, since records may be large and may overlap.
+- A view knows only its buffer's size, so nothing stops you from passing another buffer that's long enough.
+- A `buffer_size` below 0 or above 2^56 is the caller's mistake, and panics. Check one that you read from a file.
+- Where a destination's own records overlap, the last in row-major order wins, in a copy, a transform or a fold. Along an axis with a stride of 0, only the last position is computed. Every other record is written, so the time follows their number and not the buffer's size.
+- Repeating or overlapping records can give a view more than an Int can count. It can still be sliced, read and walked, but `count`, `reshape` and `pack` fail with `:too_large`.
+- `pack` and `reshape_or_copy` try to allocate any size that a list could have, and running out of memory ends the program. If your shapes come from outside, make this check before either call. The count alone isn't enough, since records may be large and may overlap.
 
 ```stet
 fn packs_within(view: View, limit: Int) -> Bool {
@@ -124,80 +124,26 @@ fn packs_within(view: View, limit: Int) -> Bool {
 }
 ```
 
+## Memory
+When the package has to *save* a view, it copies either the records or the range of bytes that they lie in, whichever is smaller. A view is *cut* if it could have been cut from a packed array and repeats no records.
+
+`copy_within` saves nothing if the views lie in separate ranges. It may save any other source, except in these copies between cut views:
+- If one view is the other shifted, it saves at most about a quarter of it, and only on several cores.
+- If the copy is a megabyte or more, and flips any axes, transposes a square matrix or rearranges the records within each row, it uses about half a megabyte on each core. Except in a flip, it uses one row if that's more. A row is one position of the axis with the longest stride. For a quarter turn, transpose and then flip.
+
+A walk adds about a megabyte at most, or a few records if they're larger. So does a transform or a fold on each core, if the destination is cut and each source is in another buffer or a separate range. A transform's source may also be the destination itself, or another field of its records. Otherwise each view may be saved once.
+
 ## Speed
-A copy sorts its loops to follow the destination, merges those that adjoin, and moves each unbroken stretch at once. Transposes go by tiles, and common patterns use vector instructions.
-- **Small copies** aren't planned, and a view of up to four axes is sliced without allocating. `slice`, `pick`, `flip`, `get`, `set`, `pack` and `copy_from` are inlined, so an 8 × 8 block that's in the cache is sliced and copied in about 10 ns. One at a random place in a large frame takes about 80 ns, mostly waiting for memory.
-- **Most copies of about a megabyte or more run on several cores,** with the same result. Set `STET_CORES=1` to keep a program on one. Those that shuffle small records are fastest with AVX-512, and take up to five times as long with AVX2.
-- **`copy_within` needs no temporary copy of its source** if the views lie in separate ranges. Nor does it for these copies, if both views could have been cut from packed arrays and neither repeats its records. Any other may save the source's records or the range that they lie in, whichever is smaller.
-  - One view is the other shifted. On several cores it saves the edges of their parts, which is at most about a quarter of it.
-  - It's a megabyte or more, and flips any axes, transposes a square matrix, or rearranges the records within each row. Those use about half a megabyte on each core, or except for a flip, one row if that's more. A row here is one position of the axis with the longest stride. A quarter turn isn't one of these, but you can transpose and then flip.
+A copy reorders and merges its loops to move long stretches at once, and uses vector instructions for common patterns. A view of up to four axes is sliced without allocating. There are measurements in [bench/README.md](bench/README.md).
 
-These are GB/s on a shared Xeon with four cores and AVX-512, where runs can differ by 2x. To repeat them, build bench/main.stet as the demo is built, and pass it the side. bench/load.stet times a whole program's mix of jobs.
+- Most copies, transforms and folds of about a megabyte or more run on several cores, with the same result, so a program that uses the package has threads. Set `STET_CORES=1` to keep it on one. A transform or a fold stays on one if its destination's records overlap or its axes interleave, and so does a fold with very few running values.
+- Records of a kilobyte or more that repeat or overlap aren't copied for each index, so a broadcast lookup table is a cheap source. Your operation often gets them one to a batch. A walk does the same from two kilobytes. A transform may still copy them if they're in the destination's buffer, and at most twice the size of its records.
+- A fold copies each running value out and back once, so a large one adds nothing for each source record.
 
-| Copy | 256 × 256 | 4096 × 4096 |
-|-|-:|-:|
-| Packed to packed | 35 | 26 |
-| Transpose, 1-byte records | 16 | 14 |
-| Transpose, 4-byte records | 16 | 9 |
-| Transpose, 3-byte records | 17 | 16 |
-| Transpose in place, 4-byte records | 11 | 9 |
-| Mirror each row, 4-byte records | 34 | 25 |
-| RGB to BGR | 2.4 | 29 |
-| Three planes to RGB pixels | 31 | 28 |
-| A 4-byte field of 24-byte records | 8 | 7 |
-| As many 4-byte records, reversing 16 or 24 axes of length 2 | 3.2 | 0.4 |
+## Working on the package
+The public calls are in strided.stet, rearranging.stet, copying.stet and computing.stet. The code in engine/ carries out copies, as [its README](engine/README.md) explains, and the code in compute/ carries out the other calls. The lemmas are in proofs/ and engine/proofs/. To check a change, run `stet prove --thorough` and `stet test --thorough --scripts`.
 
-A walk, a transform or a fold goes by tiles that fit in the cache, and packs a tile only where it has to. Most large transforms and folds run on several cores, but not if the destination's records overlap or its axes interleave, or if a fold has very few running values. A call takes about a microsecond to start.
-- **Records of a kilobyte or more that repeat or overlap aren't copied for each index,** so a broadcast lookup table or long sliding windows make a cheap source. Your operation reads them where they lie, or where they were saved, often one to a batch. A walk does the same from two kilobytes. A transform may still copy them if they're in the destination's buffer, and at most twice the size of its records.
-- **A fold copies each running value out and back once,** and its size adds nothing for each source record. Counting 16 million values into one histogram takes about 50 ms, whether that's 16 KB or 1 MB.
-
-These are milliseconds for 4096 × 4096 floats, from bench/computing.stet.
-
-| Computation | Four cores | One core |
-|-|-:|-:|
-| Add two matrices, one transposed, by packing it first | 36 | 58 |
-| The same, by a transform | 14 | 43 |
-| Add a matrix's own transpose to it | 38 | 52 |
-| Fold along axis 0 | 5 | 10 |
-| Fold along axis 1 | 5 | 21 |
-| Fold into one value, which calls the operation for each record | 93 | 93 |
-| Walk, transposed | 22 | 24 |
-
-## What's proved
-**Views**
-- No view reaches outside its buffer, however it was made. `get` and `set` read and write exactly the record at their index.
-- If a view has any records, `View(…)` accepts it exactly when it fits, and keeps the offset and every stride that's ever taken. `View.packed` accepts it exactly when it fits too, and gives it row-major strides.
-- `slice`, `pick`, `flip`, `transpose`, `swap_axes`, `permute`, `repeat`, `broadcast`, `field` and `split_records` accept just the valid requests, and give exactly the records that were asked for.
-- `reshape` refuses a shape with a negative length or the wrong number of records, and a view with more records than an Int can count. Otherwise it gives that shape with the same records in the same order, or asks for a copy. It only asks if no view at all would do.
-- `join_records` refuses a view with no axes as a bad axis, and a size of 0 or above 2^56 as a bad record size. Otherwise it gives a view without the last axis, whose records are the old ones joined in order, or asks for a copy. It too only asks if no view at all would do.
-- Joining undoes cutting: whenever `split_records` accepts a view, `join_records` accepts the result and gives that view back.
-- None of those calls panics, whatever numbers it's given, as long as `buffer_size` is a `Size`.
-- `shape()` and `strides()` report the view's own lengths and strides.
-
-**Copies.** These are about calls that return, since a copy isn't proved never to panic.
-- `copy_from` and `copy_within` accept just the valid requests, and change nothing when they refuse one.
-- `pack` and `reshape_or_copy` accept just the valid requests too, unless the new buffer would be too long for a list. `reshape_or_copy` also refuses more records than an Int can count, and it copies only if no view would do.
-- `packs_within`, the check above, accepts a view exactly when the buffer that `pack` or `reshape_or_copy` would make of it is within the limit. It never panics or allocates, for any view and any limit. A test checks that this page shows the code that's proved, which is in proofs/advice.stet.
-- **A copy gives the right bytes if it has at most 16,383 records and is under a megabyte.** So a 128 × 128 image is already too large for this proof. Each record arrives at its own index, the later one wins where the destination's records overlap, and no other byte changes. `copy_within` gives the same bytes as going through a temporary buffer, however the views overlap, and `pack` and `reshape_or_copy` give the records in row-major order.
-- At any size, a copy's *plan*, which is its loops once they're sorted, reversed and merged, describes the same result as a plain copy and stays inside both buffers. A plan that's marked `is_disjoint` writes no byte twice.
-- Making a plan never panics, and nor does the shortcut that copies a few records without one. The loops that a core runs over its part of a plan always end, and so do the recursions that divide a plan.
-
-**Walks, transforms and folds.** These are about calls that return, too. The results themselves are only tested.
-- A transform or a fold accepts just the valid requests. One that's refused, or that has no records, changes no byte and doesn't start computing.
-- A walk refuses a short buffer, and starts only if the buffer is long enough and there are records.
-- These calls work on one block of a view at a time, called a *tile*. A tile has just the records of its block, and stays inside the buffer. That the tiles cover each record once is only tested.
-- A source in the destination's buffer is saved first, unless a check finds that there's no need. When it finds that, it's right: writing one record of the destination can't change the source's record at another index. Acting on the check, and saving a source, are only tested.
-
-The claims are in strided.stet, rearranging.stet, copying.stet, computing.stet and compute/. engine/moves.stet says what they mean by a copy, and the two proofs/ folders have the lemmas.
-
-## What's only tested
-- **The bytes of a larger copy.** That's one of 16,384 records or more, or of a megabyte or more, even on one core. The proofs also leave out the code that only such copies reach: engine/streams.stet, shuffles.stet and flips.stet, and most of engine.stet, shifts.stet and in_place.stet. The tests in engine/ put small copies through that code, and compare them with plain ones. On real threads, test/large.stet checks copies of up to 72 MB, and test/generated.stet checks 600 random ones.
-- **That a copy as a whole never panics,** however small it is. Its indexes and arithmetic are checked at run time, as is the rule that each wave of a long shift lies apart from its source. So a bug there would panic, and couldn't reach outside a buffer.
-- **That a copy on several cores ends as a whole.**
-- **Which `Problem` a refusal gives, and the numbers in it.** Only `:needs_copy` and the kinds that `join_records` gives are proved.
-- **The limits on the memory of `copy_within`.** tests/memory.tests counts the bytes that it allocates, and test/memory.stet checks the peak of large copies, allowing 8 MB for four cores and their threads.
-- **What a walk, a transform or a fold gives your operation, and the bytes that it leaves.** computing.tests cuts small random views into tiles and cores' parts, and compares the outcome with packing first. On real threads, test/generated.stet checks about 450 large random calls, and test/computing.stet checks 16 on one core and on four.
-- **That walks, transforms and folds end, never panic and keep to their limits on memory.** computing.tests checks what's saved, and test/computing.stet checks the peak.
-- **The speed of jobs with large records.** computing.tests checks that those which repeat aren't copied, and that a fold's tiles stay long. test/large_records.stet times lookups in tables of up to 4 MB, and histograms of up to 1 MB.
-
-The tests in tests/ also compare the calls with a plain model that lists every record.
+Tests are in three places, because Stet runs them in different ways:
+- A .tests file beside a module can call that module's private functions.
+- The files in tests/ use only the public calls. They run in Stet's sandbox, and share their model and their random views.
+- The programs in test/ are *scripts*, which Stet only looks for in that folder. They're built and run for real, so they can check large arrays, threads, peak memory and times. A script can't import a .tests file, so the helpers that both kinds use are in test/plain.stet.
