@@ -7,7 +7,7 @@ import ../axes { Axis }
 import ../axis_list { AxisList }
 import ./engine
 import ./plan { Plan }
-import ../test/plain { plainly_copied }
+import ../test/plain { starts }
 import ../tests/samples { noise }
 
 fn axes_of(view: View) -> AxisList {
@@ -17,6 +17,16 @@ fn axes_of(view: View) -> AxisList {
 
 pub fn planned(to: View, from: View) -> Plan {
   Plan(to.record_size, to.offset, axes_of(to), from.offset, axes_of(from))
+}
+
+// Returns the buffer as it is once each record has been copied in turn.
+pub fn plainly_copied(to: View, take buffer: List<u8>, from: View, source: [u8]) -> List<u8> {
+  (size, from_starts) = (to.record_size, starts(from))
+  for i, start in starts(to) {
+    buffer[start..][..size].copy_from(source[from_starts[i]..][..size])
+  }
+
+  buffer
 }
 
 pub fn expect_plain_run(edit rng: Rng, to: View, from: View, grain: Size) {

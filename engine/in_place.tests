@@ -1,8 +1,8 @@
 import random { Rng }
 import ../strided { View }
-import ../test/plain { array, plainly_copied }
+import ../test/plain { array }
 import ../tests/samples { any_record_size, cut_view, medium_shape, moved, noise }
-import ./helpers { planned }
+import ./helpers { plainly_copied, planned }
 
 // Says whether the copy could be made in place.
 fn expect_as_through_temporary(edit rng: Rng, to: View, from: View, grain: Size) -> Bool {

@@ -12,7 +12,7 @@ pub fn noise(size: Size) -> List<u8> {
 }
 
 // Lists where each record starts, in row-major order.
-fn starts(view: View) -> List<Int> {
+pub fn starts(view: View) -> List<Int> {
   var all: List<Int> = [view.offset]
   strides = view.strides()
   for axis, length in view.shape() {
@@ -41,16 +41,6 @@ pub fn plain_pack(view: View, buffer: [u8]) -> List<u8> {
 fn plainly_written(view: View, take buffer: List<u8>, records: [u8]) -> List<u8> {
   for i, start in starts(view) {
     for byte in 0..view.record_size { buffer[start + byte] = records[i * view.record_size + byte] }
-  }
-
-  buffer
-}
-
-// Returns the buffer as it is once each record has been copied in turn.
-pub fn plainly_copied(to: View, take buffer: List<u8>, from: View, source: [u8]) -> List<u8> {
-  (size, from_starts) = (to.record_size, starts(from))
-  for i, start in starts(to) {
-    buffer[start..][..size].copy_from(source[from_starts[i]..][..size])
   }
 
   buffer
