@@ -59,11 +59,6 @@ pub fn is_pair_copied_right(to: View, from: View) -> Bool {
   apart == expected_apart and within == plainly_written(to, source, records)
 }
 
-// An operation that adds one-byte records.
-pub fn add(edit totals: [u8], more: [u8]) {
-  for i, byte in more { totals[i] += byte }
-}
-
 // An operation whose result for a record depends on each of its bytes and its source's, and on how
 // often and in what order it's applied. `from` may be empty.
 pub fn mix(edit batch: [u8], record_size: Int, from: [u8]) {

@@ -1,5 +1,6 @@
 import strided { View }
-import ../test/plain { add, array }
+import ../test/plain { array }
+import ./samples { add }
 
 // Folds one-byte digits into two-byte numbers, so the result shows the order that they came in.
 fn as_numbers(digits: View, axis: Int) -> List<u16> {

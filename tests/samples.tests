@@ -1,4 +1,4 @@
-// Buffers and views for the tests, most of them random.
+// Buffers, views and an operation for the tests. Most of them are random.
 
 import random { Rng }
 import strided { Field, View }
@@ -90,6 +90,11 @@ pub fn repeating_view(edit rng: Rng, record_size: Int, shape: [Int], axis: Int) 
 pub fn moved(view: View, distance: Int) -> View {
   offset = view.offset + distance
   View(view.buffer_size + distance, view.record_size, offset, view.shape(), view.strides())
+}
+
+// An operation that adds one-byte records.
+pub fn add(edit totals: [u8], more: [u8]) {
+  for i, byte in more { totals[i] += byte }
 }
 
 // Usually 0, and otherwise from 1 to `most`.

@@ -1,5 +1,6 @@
 import strided { View }
-import ../test/plain { add, array }
+import ../test/plain { array }
+import ./samples { add }
 
 test "two sources are matched by index, whatever their layouts and record sizes" {
   var buffer = List.filled(12, u8(0))
