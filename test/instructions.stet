@@ -4,6 +4,7 @@ import cores
 import exec { any_argument }
 import io
 import settings
+import strided { Field }
 import unix { Process }
 import ./plain { array }
 
@@ -13,12 +14,17 @@ const columns = 1920
 const table_size = 1 << 16
 
 // Each limit is what the job took at commit fd3b045, on x86-64.
-table Job         | records: Int   | most_instructions: Int {
-  histogram       | many           | 26
-  large_histogram | many           | 26
-  byte_histogram  | many           | 30
-  total           | many           | 24
-  lookup          | rows * columns | 30
+table Job            | records: Int   | most_instructions: Int {
+  histogram          | many           | 26
+  large_histogram    | many           | 26
+  byte_histogram     | many           | 30
+  total              | many           | 24
+  lookup             | rows * columns | 30
+  backward_histogram | many           | 26
+  field_histogram    | many           | 30
+  row_totals         | many           | 19
+  turned_lookup      | rows * columns | 30
+  lookup_of_a_source | rows * columns | 43
 }
 
 // A job's source, and its destination before and after one call.
@@ -26,11 +32,14 @@ data Bytes { source: List<u8>, before: List<u8>, after: List<u8> }
 
 fn Job.bytes(self) -> Bytes {
   match self {
-    :histogram => counted(two_byte_values(), 16 << 10, List.filled(2048, 8192))
+    :histogram | :backward_histogram =>
+      counted(two_byte_values(), 16 << 10, List.filled(2048, 8192))
     :large_histogram => counted(two_byte_values(), 512 << 10, List.filled(2048, 8192))
     :byte_histogram => counted(one_byte_values(), 2048, List.filled(256, 65_536))
     :total => counted(one_byte_values(), 8, [2_139_095_040])
-    :lookup => looked_up()
+    :field_histogram => counted(two_byte_values(), 2048, List.filled(256, 65_536))
+    :row_totals => counted(one_byte_values(), 16, [1_069_547_520, 1_069_547_520])
+    :lookup | :turned_lookup | :lookup_of_a_source => looked_up()
   }
 }
 
@@ -59,15 +68,33 @@ fn looked_up() -> Bytes {
 }
 
 fn Job.run(self, edit buffer: [u8], source: [u8]) {
-  (one_value, frame) = (array(buffer.size, []), array(1, [rows, columns]))
+  (one_value, bytes, pairs) = (array(buffer.size, []), array(1, [many]), array(2, [many]))
+  frame = array(1, [rows, columns])
   tables = array(table_size, []).broadcast([rows, columns])
   match self {
     :histogram | :large_histogram => {
-      one_value.fold(edit buffer, :from(array(2, [many]), source), 0, count_two_bytes)
+      one_value.fold(edit buffer, :from(pairs, source), 0, count_two_bytes)
     }
-    :byte_histogram => one_value.fold(edit buffer, :from(array(1, [many]), source), 0, count_bytes)
-    :total => one_value.fold(edit buffer, :from(array(1, [many]), source), 0, add_bytes)
+    :byte_histogram => one_value.fold(edit buffer, :from(bytes, source), 0, count_bytes)
+    :total => one_value.fold(edit buffer, :from(bytes, source), 0, add_bytes)
     :lookup => frame.transform_with(edit buffer, :from(tables, source), look_up)
+    :backward_histogram => {
+      one_value.fold(edit buffer, :from(pairs.flip(0), source), 0, count_two_bytes)
+    }
+    :field_histogram => {
+      low_bytes = pairs.field(Field { offset: 0, size: 1 })
+      one_value.fold(edit buffer, :from(low_bytes, source), 0, count_bytes)
+    }
+    :row_totals => {
+      array(8, [2]).fold(edit buffer, :from(bytes.reshape([2, many / 2]), source), 1, add_bytes)
+    }
+    :turned_lookup => {
+      turned = frame.flip(0).transpose()
+      turned.transform_with(edit buffer, :from(tables.transpose(), source), look_up)
+    }
+    :lookup_of_a_source => {
+      frame.transform_with_both(edit buffer, :within(frame), :from(tables, source), look_up_other)
+    }
   }
 }
 
@@ -92,6 +119,10 @@ fn add_bytes(edit totals: [u8], values: [u8]) {
 
 fn look_up(edit pixels: [u8], tables: [u8]) {
   for i, edit pixel in pixels { pixel = tables[i * table_size + Int(pixel)] }
+}
+
+fn look_up_other(edit results: [u8], pixels: [u8], tables: [u8]) {
+  for i, edit byte in results { byte = tables[i * table_size + Int(pixels[i])] }
 }
 
 // Returns whether the destination is then as one call should leave it.
