@@ -98,8 +98,32 @@ inline fn line_of(source: SourceTile?, at: Cursor) -> Line {
   source?.batches.line(at.line) else Line { first: 0, step: 0, size: 0 }
 }
 
-// Runs the operation on each batch of a line. In the loop over lines, it would be slower.
-fn run_line(
+// Runs the operation on each batch of a line. The arms all do the same, but each gets a copy of the
+// loop and the operation, in which the numbers that it matched are constants. A batch may be just
+// one record, and this spares it work that would cost as much as the operation's own, such as
+// starting a loop. test/instructions.stet counts the difference.
+inline fn run_line(
+  length: Int,
+  lines: Lines,
+  edit bytes: [u8],
+  first: [u8],
+  second: [u8],
+  operation: pure fn(edit [u8], [u8], [u8]),
+) {
+  require lines.to.size >= 1
+
+  match (lines.to.step, lines.to.size, lines.first.size) {
+    // A fold, whose running values stay put, of one byte at a time, two, or any other number.
+    (0, _, 1) => run_batches(length, lines, edit bytes, first, second, operation)
+    (0, _, 2) => run_batches(length, lines, edit bytes, first, second, operation)
+    (0, _, _) => run_batches(length, lines, edit bytes, first, second, operation)
+    // One byte at a time is edited, as in a lookup.
+    (_, 1, _) => run_batches(length, lines, edit bytes, first, second, operation)
+    else => run_batches(length, lines, edit bytes, first, second, operation)
+  }
+}
+
+inline fn run_batches(
   length: Int,
   lines: Lines,
   edit bytes: [u8],
