@@ -108,7 +108,7 @@ The proofs about copies, walks, transforms and folds only cover calls that retur
 - **What a walk, a transform or a fold gives your operation, and the bytes that it leaves,** are only tested. Two steps are proved: cutting a tile from a view, and the check that a source needn't be saved first.
 - **That these calls end and never panic** is only tested. Their indexes are checked at run time, so a bug would panic and couldn't reach outside a buffer.
 - **Which `Problem` a refusal gives** is only tested, except for `:needs_copy` and the kinds that `join_records` gives.
-- **The limits on memory** below are only tested, and so is the speed of jobs with large records.
+- **The limits on memory** below are only tested, and so are the speed of jobs with large records and the instructions that a histogram, a total or a lookup takes for each record.
 
 ## Limits
 - A view knows only its buffer's size, so nothing stops you from passing another buffer that's long enough.
@@ -146,4 +146,4 @@ The public calls are in strided.stet, rearranging.stet, copying.stet and computi
 Tests are in three places, because Stet runs them in different ways:
 - A .tests file beside a module can call that module's private functions.
 - The files in tests/ use only the public calls. They run in Stet's sandbox, and share their model and their random views.
-- The programs in test/ are *scripts*, which Stet only looks for in that folder. They're built and run for real, so they can check large arrays, threads, peak memory and times. A script can't import a .tests file, so the helpers that both kinds use are in test/plain.stet.
+- The programs in test/ are *scripts*, which Stet only looks for in that folder. They're built and run for real, so they can check large arrays, threads, peak memory and times. One counts instructions with valgrind, and skips that if it isn't installed. A script can't import a .tests file, so the helpers that both kinds use are in test/plain.stet.

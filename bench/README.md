@@ -32,4 +32,4 @@ These are milliseconds for 4096 × 4096 floats, from computing.stet.
 | Fold into one value, which calls the operation for each record | 93 | 93 |
 | Walk, transposed | 22 | 24 |
 
-A call takes about a microsecond to start. Counting 16 million values into one histogram takes about 50 ms, whether that's 16 KB or 1 MB.
+A call takes about a microsecond to start. Counting 16 million values into one histogram takes about 20 ms, whether that's 16 KB or 1 MB.
