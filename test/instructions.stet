@@ -5,7 +5,6 @@ import exec { any_argument }
 import io
 import settings
 import strided { Field }
-import unix { Process }
 import ./plain { array }
 
 const many = 1 << 24
@@ -133,12 +132,11 @@ fn Job.is_right_after(self, calls: Int) -> Bool {
   buffer == after
 }
 
-// Runs this script again, to make so many calls on one core, and counts all its instructions.
+// Has this script's optimized build make so many calls on one core, and counts all that it runs.
 fn Job.instructions_with(self, calls: Int) -> Int {
-  :ok(script) = Process.program_path() else panic("this script's path isn't known")
   run = exec.run("""
     valgrind --tool=cachegrind --cache-sim=no --cachegrind-out-file=/dev/stdout
-    {any_argument(script)} {any_argument(@name)} {calls}
+    tmp/instructions {any_argument(@name)} {calls}
     """)
 
   report = run.output_if_ok() else panic("valgrind failed")
@@ -163,6 +161,8 @@ fn main() -> u8 {
     return 0
   }
 
+  // A script is run as a development build, which takes several times as many instructions.
+  _ = exec.output("stet build test/instructions.stet -o tmp/instructions")
   var code: u8 = 0
   for job in Job.all {
     count = (job.instructions_with(1) - job.instructions_with(0)) / job.records
